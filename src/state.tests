@@ -1,0 +1,40 @@
+// These tests break each rule in `State.rules` on purpose. The routes never do, so nothing else
+// would notice if a rule were weakened or removed.
+
+// Ann is a designer, and Bo and Cy are glassmakers.
+fn sample_state() -> State {
+  var state = State {}
+  admit(edit state, "ann", :designer)
+  for id in ["bo", "cy"] { admit(edit state, id, :glassmaker) }
+  state
+}
+
+fn admit(edit state: State, id: Str, role: Role) {
+  state.participants.put(id, Participant { role, company: "Maison" })
+}
+
+// Returns whether the rules let `user_id` make this edit to the sample.
+fn is_allowed(user_id: Str, make_edit: fn(edit State)) -> Bool {
+  before = sample_state()
+  role = if user_id == "operator" { operator_role } else { 0 }
+  var after = copy before, tx = saved_state.fake_tx(user_id, Moment.epoch(), role)
+  make_edit(edit after)
+  saved_state.run_rules(before, after, edit tx)
+  tx.broken_rule is none
+}
+
+test "only the operator admits a member" {
+  expect is_allowed("operator", state => admit(edit state, "di", :designer))
+  expect not is_allowed("di", state => admit(edit state, "di", :designer))
+  expect not is_allowed("bo", state => state.participants.remove("cy"))
+}
+
+test "a participant's role never changes" {
+  expect not is_allowed("operator", state => admit(edit state, "bo", :designer))
+}
+
+test "a removed member's rows are deleted, and nobody else's are" {
+  var state = sample_state(), tx = saved_state.fake_tx("bo", Moment.epoch())
+  state.remove_member(edit tx, "bo")
+  expect state.participants.all().keys() == ["ann", "cy"]
+}
