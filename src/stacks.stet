@@ -1,0 +1,80 @@
+// A shape as a stack of sections. They share one upright axis, and their widths run the same way.
+import json { Json }
+
+pub type Mm = Decimal(2)
+pub type Length = Mm where 0.01 <= it <= 500
+
+pub type Shape = oval | rectangle
+pub data Dimensions { width_mm: Length, depth_mm: Length }
+
+// Its sides run straight from `bottom` to `top`, and are upright if it has no `top`.
+pub data Section { shape: Shape, height_mm: Length, bottom: Dimensions, top: Dimensions? }
+pub Section is Json
+
+// From the bottom up.
+pub type Stack = List<Section>
+  where 1 <= it.size <= 100 and it.sum(section => section.height_mm.units) <= 50_000,
+    "must have 1 to 100 sections, and be at most 500 mm high"
+
+// The geometry is worked out in hundredths of a millimeter. A Level is a height above the table.
+pub type Level = Int where 0 <= it <= 100_000
+pub type Extent = Int where 1 <= it <= 50_000
+
+pub fn mm(hundredths: Int) -> Mm { Mm.units(hundredths) }
+
+// The heights between two levels, including both.
+pub data Span { from: Level, to: Level } where from <= to
+
+// A horizontal cut through a shape.
+pub data Outline { shape: Shape, width: Extent, depth: Extent }
+
+// How a width or a depth changes from the bottom of a piece to its top.
+pub data Side { bottom: Extent, top: Extent }
+
+// A section in its place.
+pub data Piece { shape: Shape, from: Level, to: Level, width: Side, depth: Side } where from < to
+
+pub fn place(stack: Stack, floor: Level) -> List<Piece> {
+  claim result.size == stack.size
+
+  var pieces = List<Piece>(), from = floor
+  for Section { shape, height_mm, bottom, top } in stack {
+    end = top else bottom
+    to = from + height_mm.units
+    width = Side { bottom: bottom.width_mm.units, top: end.width_mm.units }
+    depth = Side { bottom: bottom.depth_mm.units, top: end.depth_mm.units }
+    pieces.push(Piece { shape, from, to, width, depth })
+    from = to
+  }
+
+  pieces
+}
+
+pub fn Piece.height(self) -> Int { @to - @from }
+
+// A cube with sides of 0.01 mm holds one picoliter.
+pub type Picoliters = Int
+
+// π/4 lies between this many billionths and one more.
+const quarter_pi = 785_398_163
+
+// Six times the volume that the piece would have as a rectangle, by the prismatoid formula.
+fn Piece.six_boxes(self) -> Int {
+  ends = @width.bottom * @depth.bottom + @width.top * @depth.top
+  four_middles = (@width.bottom + @width.top) * (@depth.bottom + @depth.top)
+  @height() * (ends + four_middles)
+}
+
+pub fn Piece.volume_at_least(self) -> Picoliters {
+  match @shape {
+    :rectangle => @six_boxes() / 6
+    :oval => Int(i128(@six_boxes()) * quarter_pi / 6_000_000_000)
+  }
+}
+
+pub fn Piece.volume_at_most(self) -> Picoliters {
+  match @shape {
+    :rectangle => @six_boxes().ceil_div(6)
+    :oval => Int(i128(@six_boxes()) * (quarter_pi + 1) / 6_000_000_000) + 1
+  }
+}

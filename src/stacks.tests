@@ -1,0 +1,42 @@
+import math { pi }
+import ./samples { block, cylinder, tapered }
+
+fn cubic_mm(section: Section) -> Int { place([section], 0)[0].volume_at_least() / 1_000_000 }
+
+test "volumes agree with the school formulas" {
+  expect cubic_mm(block(50, 40, 25)) == 50_000
+  expect cubic_mm(cylinder(100, 20)) == 31_415
+  expect cubic_mm(tapered(block(30, 20, 20), 10, 10)) == 7_000  // h (a² + ab + b²) / 3
+  expect cubic_mm(tapered(cylinder(30, 20), 10, 10)) == 5_497
+  expect cubic_mm(block(500, 500, 500)) == 125_000_000
+}
+
+test "a volume is that of many thin slices, and its two bounds are close" (piece: Piece) {
+  var sliced = 0.0
+  for slice in 0..1000 {
+    up = (F64(slice) + 0.5) / 1000.0
+    width = F64(piece.width.bottom) * (1.0 - up) + F64(piece.width.top) * up
+    depth = F64(piece.depth.bottom) * (1.0 - up) + F64(piece.depth.top) * up
+    area = if piece.shape is :oval { pi * width * depth / 4.0 } else { width * depth }
+    sliced += area * F64(piece.to - piece.from) / 1000.0
+  }
+
+  (least, most) = (piece.volume_at_least(), piece.volume_at_most())
+  expect (F64(least) - sliced).abs() <= sliced * 1e-5 + 1.0
+  expect least <= most <= least + least / 100_000_000 + 2
+}
+
+test "each section stands on the one before" {
+  pieces = place([block(50, 40, 25), tapered(cylinder(10, 20), 15, 12)], 400)
+  expect pieces.map(piece => (piece.from, piece.to)) == [(400, 5400), (5400, 6400)]
+  expect pieces[0].width == Side { bottom: 4000, top: 4000 }
+  expect pieces[1].depth == Side { bottom: 2000, top: 1200 }
+}
+
+test "a stack that's empty, flat or too high can't be read" {
+  tall = json.encode(cylinder(300, 20))
+  expect json.try_decode<Stack>("[{tall}]") is not none
+  expect json.try_decode<Stack>("[{tall},{tall}]") is none
+  expect json.try_decode<Stack>("[{tall.replace("300.00", "0")}]") is none
+  expect json.try_decode<Stack>("[]") is none
+}
