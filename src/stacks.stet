@@ -78,3 +78,33 @@ pub fn Piece.volume_at_most(self) -> Picoliters {
     :oval => Int(i128(@six_boxes()) * (quarter_pi + 1) / 6_000_000_000) + 1
   }
 }
+
+// A side's size at a level, times the piece's height so that it's a whole number.
+fn Piece.scaled(self, side: Side, level: Level) -> Int {
+  side.bottom * (@to - level) + side.top * (level - @from)
+}
+
+pub fn Piece.covers(self, span: Span) -> Bool { @from <= span.from and span.to <= @to }
+
+// An outline that's at least as wide and as deep as the piece is anywhere in the span.
+pub fn Piece.widest(self, span: Span) -> Outline {
+  require @covers(span)
+
+  width = max(@scaled(@width, span.from), @scaled(@width, span.to)).ceil_div(@height())
+  depth = max(@scaled(@depth, span.from), @scaled(@depth, span.to)).ceil_div(@height())
+  Outline { shape: @shape, width, depth }
+}
+
+// An outline that's at most as wide and as deep as the piece is anywhere in the span.
+pub fn Piece.narrowest(self, span: Span) -> Outline {
+  require @covers(span)
+
+  width = min(@scaled(@width, span.from), @scaled(@width, span.to)) / @height()
+  depth = min(@scaled(@depth, span.from), @scaled(@depth, span.to)) / @height()
+  Outline { shape: @shape, width, depth }
+}
+
+pub fn Span.halves(self) -> (Span, Span) {
+  middle = (@from + @to) / 2
+  (Span { from: @from, to: middle }, Span { from: middle, to: @to })
+}

@@ -1,0 +1,117 @@
+// Finds the heights where one shape isn't strictly inside another. Touching counts as crossing.
+//
+// Comparing the ends of each section isn't enough, since a rectangle's corners can come through an
+// oval partway up when their proportions change.
+part lemmas/crossings
+
+import ./stacks { Extent, Outline, Piece, Side, Span }
+
+// The spans are in order, and right to about 0.01 mm. What's closer than that may count as
+// touching.
+pub fn find(inner: [Piece], outer: [Piece]) -> List<Span> {
+  claim if result.is_empty() { stays_inside(inner, outer) }
+
+  var found = List<Span>()
+  for done, piece in inner {
+    invariant if found.is_empty() { stays_inside(inner[..done], outer) }
+
+    for passed, around in outer {
+      invariant if found.is_empty() {
+        stays_inside(inner[..done], outer)
+          and every i in 0..passed { piece_stays_inside(piece, outer[i]) }
+      }
+
+      // Pieces that only meet at one level are compared too, as there may be no glass between their
+      // flat ends.
+      (from, to) = (max(piece.from, around.from), min(piece.to, around.to))
+      if from <= to { search(piece, around, Span { from, to }, edit found) }
+    }
+  }
+
+  found
+}
+
+// Halves the span until each part is clear, or too thin to halve.
+fn search(inner: Piece, outer: Piece, span: Span, edit found: List<Span>) {
+  require inner.covers(span), outer.covers(span)
+
+  claim if found.is_empty() {
+    (old found).is_empty() and is_clear(inner, outer, span.from, span.to)
+  }
+
+  (widest, narrowest) = (inner.widest(span), outer.narrowest(span))
+  if fits(widest, narrowest) {
+    prove every nm in span.from * nm_per_level..=span.to * nm_per_level {
+      is_inside_at(inner, outer, nm)
+    } by {
+      clear_if_bounds_fit(inner, outer, span, widest, narrowest, nm)
+    }
+
+    return
+  }
+
+  if span.to - span.from > 1 {
+    (lower, upper) = span.halves()
+    search(inner, outer, lower, edit found)
+    search(inner, outer, upper, edit found)
+  } else if edit found.last() is some(last) and last.to >= span.from {
+    last.to = max(last.to, span.to)
+  } else {
+    found.push(span)
+  }
+}
+
+fn fits(inner: Outline, outer: Outline) -> Bool {
+  if inner.shape is :rectangle and outer.shape is :oval {
+    across = i128(inner.width) * outer.depth
+    along = i128(inner.depth) * outer.width
+    whole = i128(outer.width) * outer.depth
+    across * across + along * along < whole * whole
+  } else {
+    inner.width < outer.width and inner.depth < outer.depth
+  }
+}
+
+// What the claims mean by "inside". They speak of every height in nanometers, and round no size.
+
+const nm_per_level = 10_000
+
+pub spec fn stays_inside(inner: [Piece], outer: [Piece]) -> Bool {
+  every piece in inner {
+    every around in outer { piece_stays_inside(piece, around) }
+  }
+}
+
+spec fn piece_stays_inside(inner: Piece, outer: Piece) -> Bool {
+  is_clear(inner, outer, max(inner.from, outer.from), min(inner.to, outer.to))
+}
+
+spec fn is_clear(inner: Piece, outer: Piece, from: Int, to: Int) -> Bool {
+  every nm in from * nm_per_level..=to * nm_per_level { is_inside_at(inner, outer, nm) }
+}
+
+// Each size is multiplied by the heights of both pieces, which leaves their proportions alone.
+spec fn is_inside_at(inner: Piece, outer: Piece, nm: Int) -> Bool {
+  is_inside(
+    inner.shape is :rectangle and outer.shape is :oval,
+    size_at(inner, inner.width, nm) * (outer.to - outer.from),
+    size_at(inner, inner.depth, nm) * (outer.to - outer.from),
+    size_at(outer, outer.width, nm) * (inner.to - inner.from),
+    size_at(outer, outer.depth, nm) * (inner.to - inner.from),
+  )
+}
+
+spec fn size_at(piece: Piece, side: Side, nm: Int) -> Int {
+  side.bottom * (piece.to * nm_per_level - nm) + side.top * (nm - piece.from * nm_per_level)
+}
+
+// A corner is inside an oval if (w / W)² + (d / D)² < 1.
+spec fn is_inside(has_corner_in_oval: Bool, w: Int, d: Int, outer_w: Int, outer_d: Int) -> Bool {
+  if has_corner_in_oval {
+    square(w * outer_d) + square(d * outer_w) < square(outer_w * outer_d)
+  } else {
+    w < outer_w and d < outer_d
+  }
+}
+
+spec fn square(n: Int) -> Int { n * n }
