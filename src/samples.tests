@@ -1,4 +1,5 @@
-// Shapes for the other tests.
+// Shapes and sketches for the other tests.
+import ./sketches { Pump, Sketch }
 import ./stacks { Dimensions, Length, Section, Shape }
 
 pub fn upright(shape: Shape, height: Length, width: Length, depth: Length) -> Section {
@@ -15,4 +16,24 @@ pub fn cylinder(height: Length, diameter: Length) -> Section {
 
 pub fn tapered(section: Section, width: Length, depth: Length) -> Section {
   Section { ..section, top: Dimensions { width_mm: width, depth_mm: depth } }
+}
+
+// A square-shouldered bottle, 80 mm high. Its walls and neck are 3 mm thick, its shoulder is 4 mm
+// and its base is 6 mm.
+pub fn flacon() -> Sketch {
+  Sketch {
+    name: "Flacon",
+    label_ml: 50,
+    quantity: 10_000,
+    outer: [block(70, 46, 30), cylinder(10, 16)],
+    base_mm: 6,
+    inner: [block(60, 40, 24), cylinder(14, 10)],
+    pump: Pump {
+      body_diameter_mm: 8,
+      body_length_mm: 20,
+      tube_diameter_mm: 2,
+      tube_length_mm: 53,
+      weight_g: 12,
+    },
+  }
 }

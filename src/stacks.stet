@@ -35,7 +35,8 @@ pub data Side { bottom: Extent, top: Extent }
 pub data Piece { shape: Shape, from: Level, to: Level, width: Side, depth: Side } where from < to
 
 pub fn place(stack: Stack, floor: Level) -> List<Piece> {
-  claim result.size == stack.size
+  claim result.size == stack.size and result[0].from == floor
+  claim result[result.size - 1].to > floor
 
   var pieces = List<Piece>(), from = floor
   for Section { shape, height_mm, bottom, top } in stack {

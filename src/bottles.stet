@@ -1,0 +1,68 @@
+// A sketch whose shapes make a bottle. Everything that's measured is measured on one of these.
+import ./crossings
+import ./sketches { Pump, Sketch }
+import ./stacks { Length, Level, Piece, Side, Span }
+
+pub type Bottle {
+  pub readonly sketch: Sketch,
+  pub readonly outer: List<Piece>,
+  pub readonly inner: List<Piece>,
+  pub readonly pump: List<Piece>,  // what's below the rim
+  pub readonly floor: Level,       // the bottom of the inside
+  pub readonly rim: Level,
+}
+  // The inner shape doesn't cross or touch the outer one, at its sides, its base or its top.
+  claim crossings.stays_inside(@inner, @outer)
+  claim @inner.size > 0 and @outer.size > 0 and 0 < @floor < @rim
+  claim @inner[0].from == @floor and @inner[@inner.size - 1].to == @rim
+  claim @outer[0].from == 0 and @outer[@outer.size - 1].to == @rim
+  // Nor does the pump touch the glass.
+  claim crossings.stays_inside(@pump, @inner)
+
+pub table Fault | message: Str {
+  shapes_cross  | "The inner shape crosses or touches the outer one."
+  no_opening    | "The inner shape ends below the rim, so the bottle has no opening."
+  pump_too_long | "The pump reaches below the bottom of the inner shape."
+  pump_too_wide | "The pump touches the glass."
+}
+
+pub data Refusal { fault: Fault, heights: List<Span> }
+
+pub fn Bottle.new(sketch: Sketch) -> Bottle {
+  claim if succeeds { result.sketch == sketch }
+
+  floor: Level = sketch.base_mm.units
+  (outer, inner) = (stacks.place(sketch.outer, 0), stacks.place(sketch.inner, floor))
+  (rim, mouth) = (outer[outer.size - 1].to, inner[inner.size - 1].to)
+
+  var crossed = crossings.find(inner, outer)
+  if mouth > rim { crossed.push(Span { from: max(rim, floor), to: mouth }) }
+  refuse_any(:shapes_cross, crossed)
+  if mouth < rim {
+    fail Refusal { fault: :no_opening, heights: [Span { from: mouth, to: rim }] }
+  }
+
+  pump = hang(sketch.pump, floor, rim)
+  refuse_any(:pump_too_wide, crossings.find(pump, inner))
+  Bottle { sketch, outer, inner, pump, floor, rim }
+}
+
+fn refuse_any(fault: Fault, heights: [Span]) {
+  if not heights.is_empty() { fail Refusal { fault, heights } }
+}
+
+// A pump that fits where it hangs can also be put in, since it's no wider at the bottom.
+fn hang(pump: Pump, floor: Level, rim: Level) -> List<Piece> {
+  joint = rim - pump.body_length_mm.units
+  tip = joint - pump.tube_length_mm.units
+  if tip < floor {
+    fail Refusal { fault: :pump_too_long, heights: [Span { from: max(tip, 0), to: floor }] }
+  }
+
+  [rod(pump.tube_diameter_mm, tip, joint), rod(pump.body_diameter_mm, joint, rim)]
+}
+
+fn rod(diameter: Length, from: Level, to: Level) -> Piece {
+  side = Side { bottom: diameter.units, top: diameter.units }
+  Piece { shape: :oval, from, to, width: side, depth: side }
+}
