@@ -2,6 +2,9 @@
 //
 // What must never happen, and what stops it:
 // - A glassmaker becomes a designer, and so sees rivals' quotes. `State.rules` refuses that.
+// - A sketch whose shapes cross is accepted. Only a `Bottle` is saved or measured, and it has
+//   claims.
+// - Someone else sees or changes a designer's sketch. See access.stet's claims and `State.rules`.
 
 import cores
 import settings
@@ -10,14 +13,21 @@ import server/auth
 import server/config
 import server/http
 import server/members
+import server/private_rows
 import server/saved_state
+import ./access
 import ./accounts
+import ./designers
 import ./participants
 import ./state { database, operator_role }
+
+// These are the only ways to look inside a private row, and each has a claim about whom it lets in.
+claim never uses private_rows.read_as except [access.designer_for]
 
 fn add_routes(edit router: http.Router<Text>) {
   accounts.add_routes(edit router)
   participants.add_routes(edit router)
+  designers.add_routes(edit router)
   router.health("/healthz", () => true)
 }
 

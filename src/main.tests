@@ -4,6 +4,9 @@ import tasks
 import server/access_test { Customer }
 import server/request_search
 import server/scenarios { Reply, TestClient, anonymous, as_user, day, kill, start, wait }
+import server/two_worlds
+import ./samples { block, cylinder, flacon }
+import ./sketches { Sketch }
 
 fn with_server(scenario: fn()) {
   scenarios.run(
@@ -61,10 +64,86 @@ test "when a member is given both roles at once, only one is kept" with scenario
   })
 }
 
+fn submit(designer: TestClient, sketch: Sketch) -> Reply {
+  designer.post("/bottles", json.encode(sketch))
+}
+
+test "a designer keeps bottles, lists them in pages and deletes them" with scenarios {
+  with_server(() => {
+    ann = admitted("ann", "designer").client
+    first = submit(ann, flacon()).text_at("id")
+    second = submit(ann, Sketch { ..flacon(), name: "Été" }).text_at("id")
+    expect ann.get("/bottles/{first}").json_at("sketch") == json.encode(flacon())
+
+    page = ann.get("/bottles?limit=1")
+    expect page.int_at("bottles.size") == 1 and page.text_at("bottles.0.id") == first
+    expect ann.get("/bottles?from={page.text_at("next")}").text_at("bottles.0.name") == "Été"
+
+    expect ann.delete("/bottles/{second}").status() == 204
+    expect ann.get("/bottles/{second}").status() == 404
+  })
+}
+
+test "only an admitted designer may submit" with scenarios {
+  with_server(() => {
+    expect submit(anonymous(), flacon()).status() == 401
+    expect submit(sign_up("di").client, flacon()).text_at("error") == "not_a_designer"
+    expect submit(admitted("bo", "glassmaker").client, flacon()).status() == 403
+  })
+}
+
+test "crossing shapes are refused with their heights, and aren't kept" with scenarios {
+  with_server(() => {
+    ann = admitted("ann", "designer").client
+    refused = submit(ann, Sketch { ..flacon(), inner: [block(60, 47, 24), cylinder(14, 10)] })
+    expect refused.status() == 422 and refused.text_at("error") == "shapes_cross"
+    expect refused.json_at("heights") == `[{"from_mm":6.00,"to_mm":66.00}]`
+    expect ann.get("/bottles").int_at("bottles.size") == 0
+
+    negative = ann.post("/bottles", json.encode(flacon()).replace(`"base_mm":6`, `"base_mm":-6`))
+    expect negative.status() == 400 and negative.text_at("field") == "base_mm"
+  })
+}
+
+fn submit_once(designer: TestClient, i: Int) -> Reply {
+  submit(designer.with_header("idempotency-key", "key-{i}"), flacon())
+}
+
+// Each run has a different fault: a crash, a power loss, a full disk or a failed sync.
+test "whatever fails, an accepted sketch is kept and a retry doesn't save it twice" with scenarios {
+  with_server(() => {
+    ann = admitted("ann", "designer").client
+    replies = simulate(() => tasks.map_index(3, i => submit_once(ann, i)))
+
+    saved = ann.get("/bottles")
+    for reply in replies {
+      if reply.end is :status(201) { expect saved.contains(reply.text_at("id")) }
+    }
+
+    retries = tasks.map_index(3, i => submit_once(ann, i))
+    expect retries.all(reply => reply.status() == 201)
+    expect ann.get("/bottles").int_at("bottles.size") == 3
+  })
+}
+
+test "nobody else can tell that Ann has a sketch" with scenarios {
+  two_worlds.run(with_server, worlds => {
+    (ann, di) = (admitted("ann", "designer").client, admitted("di", "designer").client)
+    (bo, guest) = (admitted("bo", "glassmaker").client, anonymous())
+    _ = worlds.secretly(owner: ann, outsiders: [di, bo, guest], () => submit(ann, flacon()))
+  })
+}
+
 // The next two tests find each route by themselves.
 fn set_up_customer(name: Str) -> Customer {
-  designer = admitted(name, "designer").client
-  Customer { people: [designer], staff: [log_in("operator")], staff_only: ["/participants/*"] }
+  (designer, spare) = (admitted(name, "designer").client, log_in(name))
+  expect submit(designer, Sketch { ..flacon(), name }).status() == 201
+  Customer {
+    people: [designer],
+    staff: [log_in("operator")],
+    staff_only: ["/participants/*"],
+    leavers: [(spare, spare.new_request("POST", "/logout", ""))],
+  }
 }
 
 test "each route keeps customers apart" with scenarios {

@@ -3,7 +3,12 @@ import ./sketches { Pump, Sketch }
 import ./stacks { Dimensions, Length, Section, Shape }
 
 pub fn upright(shape: Shape, height: Length, width: Length, depth: Length) -> Section {
-  Section { shape, height_mm: height, bottom: Dimensions { width_mm: width, depth_mm: depth }, top: none }
+  Section {
+    shape,
+    height_mm: height,
+    bottom: Dimensions { width_mm: width, depth_mm: depth },
+    top: none,
+  }
 }
 
 pub fn block(height: Length, width: Length, depth: Length) -> Section {

@@ -1,8 +1,10 @@
 // The stored data, and the rules that it follows. Rows are kept in memory, and each change is
 // synced to a log on disk before its response is sent.
 import json { Json }
+import server/private_rows { Private }
 import server/saved_state { Tx }
 import server/store
+import ./sketches { Sketch }
 
 pub type Role = designer | glassmaker
 pub Role is Json
@@ -13,7 +15,8 @@ pub type Company = Text where 1 <= it.size <= 200 and not it.is_blank(), "must h
 pub data Participant { role: Role, company: Company }
 
 pub type State {
-  pub participants: store.Table<Text, Participant> = store.Table(),  // by member
+  pub participants: store.Table<Text, Participant> = store.Table(),          // by member
+  pub sketches: store.Table<(Text, Text), Private<Sketch>> = store.Table(),  // by designer and id
 }
 
 pub State is store.Tables
@@ -23,10 +26,14 @@ pub const database = saved_state.Database<State>.new()
 // The role that server/members gives to the account named in the settings.
 pub const operator_role = 1
 
+pub fn State.role_of(self, member_id: Str) -> Role? { @participants.get(member_id)?.role }
+
 // Deletes a removed member's rows. The library calls it as that member.
 pub fn State.remove_member(edit self, edit tx: Tx, _member_id: Str) {
-  State { participants: _ } = self  // A new table won't compile until it's listed here.
+  // A new table won't compile until it's listed here.
+  State { participants: _, sketches: _ } = self
   @participants.remove(tx.user_id)
+  _ = @sketches.remove_range(:under(tx.user_id))
 }
 
 pub State is saved_state.Stored {
@@ -34,7 +41,7 @@ pub State is saved_state.Stored {
 
   // This runs after every change, whichever route made it. If a rule is broken, nothing is saved.
   fn rules(before: State, after: State, edit tx: Tx) {
-    State { participants } = after  // A new table won't compile until it's listed here.
+    State { participants, sketches } = after  // A new table won't compile until it's listed here.
 
     by_operator = participants.all_changes(before.participants, (id, _, saved) => {
       tx.role >= operator_role or (saved is none and id == tx.user_id)
@@ -48,5 +55,18 @@ pub State is saved_state.Stored {
     })
 
     tx.guard_rule("a participant's role never changes", same_role)
+
+    own_sketches = sketches.all_changes(before.sketches, ((owner, _), _, saved) => {
+      owner == tx.user_id and (saved is none or saved?.owner == owner)
+    })
+
+    tx.guard_rule("a designer changes only their own sketches", own_sketches)
+
+    count = sketches.count_under(tx.user_id)
+    tx.guard_rule(
+      "a designer has at most 10,000 sketches",
+      count <= 10_000 or count <= before.sketches.count_under(tx.user_id),
+      message: "You have too many bottles. Delete one first.",
+    )
   }
 }

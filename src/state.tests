@@ -1,16 +1,22 @@
 // These tests break each rule in `State.rules` on purpose. The routes never do, so nothing else
 // would notice if a rule were weakened or removed.
+import ./samples { flacon }
 
-// Ann is a designer, and Bo and Cy are glassmakers.
+// Ann is a designer with one sketch, and Bo and Cy are glassmakers.
 fn sample_state() -> State {
   var state = State {}
   admit(edit state, "ann", :designer)
   for id in ["bo", "cy"] { admit(edit state, id, :glassmaker) }
+  add_sketch(edit state, "ann", 0)
   state
 }
 
 fn admit(edit state: State, id: Str, role: Role) {
   state.participants.put(id, Participant { role, company: "Maison" })
+}
+
+fn add_sketch(edit state: State, owner: Str, number: Int) {
+  state.sketches.put((owner, "{number}"), Private(owner, flacon()))
 }
 
 // Returns whether the rules let `user_id` make this edit to the sample.
@@ -33,8 +39,24 @@ test "a participant's role never changes" {
   expect not is_allowed("operator", state => admit(edit state, "bo", :designer))
 }
 
+test "a designer changes only their own sketches" {
+  expect is_allowed("ann", state => state.sketches.remove(("ann", "0")))
+  expect not is_allowed("bo", state => state.sketches.remove(("ann", "0")))
+  expect not is_allowed("bo", state => add_sketch(edit state, "ann", 1))
+  expect not is_allowed("ann", state => state.sketches.put(("ann", "1"), Private("bo", flacon())))
+}
+
+test "a designer has at most 10,000 sketches" {
+  expect is_allowed("ann", state => for i in 1..10_000 { add_sketch(edit state, "ann", i) })
+  expect not is_allowed("ann", state => for i in 1..10_001 { add_sketch(edit state, "ann", i) })
+}
+
 test "a removed member's rows are deleted, and nobody else's are" {
   var state = sample_state(), tx = saved_state.fake_tx("bo", Moment.epoch())
   state.remove_member(edit tx, "bo")
-  expect state.participants.all().keys() == ["ann", "cy"]
+  expect state.participants.all().keys() == ["ann", "cy"] and state.sketches.size() == 1
+
+  tx = saved_state.fake_tx("ann", Moment.epoch())
+  state.remove_member(edit tx, "ann")
+  expect state.sketches.size() == 0
 }

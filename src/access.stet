@@ -1,0 +1,33 @@
+// Who may do what. Handlers look inside private rows only through these functions.
+import error
+import server/http { SignedIn }
+import server/private_rows { Private, Reader }
+import ./sketches { Sketch }
+import ./state { State }
+
+// A caller who was admitted as a designer.
+pub check Designer { reader: Reader }
+
+pub fn designer_for(state: State, caller: SignedIn<Text>) -> Designer {
+  claim if succeeds {
+    result.reader.owner == caller.id and state.role_of(caller.id) == :designer
+  }
+
+  if state.role_of(caller.id) != :designer {
+    fail error.forbidden("Only an admitted designer can do this.", code: "not_a_designer")
+  }
+
+  Designer { reader: private_rows.read_as(caller.id) }
+}
+
+// Returns none if it's someone else's.
+pub fn Designer.read(self, stored: Private<Sketch>) -> Sketch? {
+  claim if result is not none { stored.owner == @reader.owner }
+
+  stored.read(@reader)
+}
+
+// Someone else's sketch gets 404, as if it didn't exist.
+pub fn Designer.sketch(self, state: State, id: Str) -> Sketch {
+  error.found(@read(error.found(state.sketches.get((@reader.owner, id)))))
+}

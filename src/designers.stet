@@ -1,0 +1,73 @@
+// The routes for a designer's bottles.
+import json { Json }
+import server/http { Created, Reply, Request, Response, SignedIn }
+import server/private_rows { Private }
+import server/verbs { Verbs }
+import ./access
+import ./bottles { Bottle, Refusal }
+import ./reports { Report }
+import ./sketches { Ml, Sketch }
+import ./state { database }
+
+pub fn add_routes(edit router: http.Router<Text>) {
+  // allow(mass-assignment): every field of a Sketch is the designer's to choose.
+  router.write("POST /bottles", submit)
+  router.read("GET /bottles", list)
+  router.read("GET /bottles/:id", show)
+  router.write("DELETE /bottles/:id", delete)
+}
+
+type Examined = sound(Bottle) | refused(Refusal)
+
+fn examine(sketch: Sketch) -> Examined {
+  :sound(Bottle(sketch) catch refusal { return :refused(refusal) })
+}
+
+fn submit(caller: SignedIn<Text>, request: Request, sketch: Sketch) -> Response {
+  _ = access.designer_for(database.state(), caller)  // so that nobody else starts the long work
+  bottle = match request.compute(() => examine(sketch)) {
+    :sound(bottle) => bottle
+    :refused(refusal) => return http.json(422, json.encode(reports.of_refusal(refusal)))
+  }
+
+  database.write(request, caller, (state, tx) => {
+    _ = access.designer_for(state, caller)
+    id = tx.new_id()
+    state.sketches.insert((tx.user_id, id), Private(tx.user_id, bottle.sketch))
+    Created(Report { id, sketch }).respond()
+  })
+}
+
+fn show(caller: SignedIn<Text>, request: Request, id: Str) -> Report {
+  database.read(request, state => {
+    Report { id, sketch: access.designer_for(state, caller).sketch(state, id) }
+  })
+}
+
+type PageSize = Int where 1 <= it <= 200
+data Wanted is http.Query { from: Text = "", limit: PageSize = 50 }
+
+data Summary { id: Text, name: Text, label_ml: Ml }
+data Page { bottles: List<Summary>, next: Text? }
+Page is Json { writes_null = true }
+
+fn list(caller: SignedIn<Text>, request: Request, wanted: Wanted) -> Page {
+  database.read(request, state => {
+    designer = access.designer_for(state, caller)
+    rows = state.sketches.all().under(caller.id)
+    page = rows.page(wanted.from, wanted.limit, ((_, id), stored) => {
+      sketch = try designer.read(stored)
+      Summary { id, name: sketch.name, label_ml: sketch.label_ml }
+    })
+
+    Page { bottles: page.items, next: page.next }
+  })
+}
+
+fn delete(caller: SignedIn<Text>, request: Request, id: Str) -> Response {
+  database.write(request, caller, (state, tx) => {
+    _ = access.designer_for(state, caller).sketch(state, id)
+    state.sketches.remove((tx.user_id, id))
+    http.empty(204)
+  })
+}

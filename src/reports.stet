@@ -1,0 +1,22 @@
+// What a designer is told about a sketch.
+import json { Json }
+import ./bottles { Refusal }
+import ./sketches { Sketch }
+import ./stacks { mm, Mm }
+
+pub data Report { id: Text, sketch: Sketch }
+pub Report is Json
+
+pub data Heights { from_mm: Mm, to_mm: Mm }
+
+// The server's usual error, with heights added.
+pub data RefusalReport { error: Text, message: Text, heights: List<Heights> }
+pub RefusalReport is Json
+
+pub fn of_refusal(refusal: Refusal) -> RefusalReport {
+  RefusalReport {
+    error: refusal.fault.name,
+    message: refusal.fault.message,
+    heights: refusal.heights.map(span => Heights { from_mm: mm(span.from), to_mm: mm(span.to) }),
+  }
+}
