@@ -5,6 +5,7 @@ import server/private_rows { Private }
 import server/verbs { Verbs }
 import ./access
 import ./bottles { Bottle, Refusal }
+import ./measurements { Measurements }
 import ./reports { Report }
 import ./sketches { Ml, Sketch }
 import ./state { database }
@@ -17,31 +18,32 @@ pub fn add_routes(edit router: http.Router<Text>) {
   router.write("DELETE /bottles/:id", delete)
 }
 
-type Examined = sound(Bottle) | refused(Refusal)
+type Examined = sound(Measurements) | refused(Refusal)
 
 fn examine(sketch: Sketch) -> Examined {
-  :sound(Bottle(sketch) catch refusal { return :refused(refusal) })
+  bottle = Bottle(sketch) catch refusal { return :refused(refusal) }
+  :sound(Measurements(bottle))
 }
 
 fn submit(caller: SignedIn<Text>, request: Request, sketch: Sketch) -> Response {
   _ = access.designer_for(database.state(), caller)  // so that nobody else starts the long work
-  bottle = match request.compute(() => examine(sketch)) {
-    :sound(bottle) => bottle
+  measured = match request.compute(() => examine(sketch)) {
+    :sound(measured) => measured
     :refused(refusal) => return http.json(422, json.encode(reports.of_refusal(refusal)))
   }
 
   database.write(request, caller, (state, tx) => {
     _ = access.designer_for(state, caller)
     id = tx.new_id()
-    state.sketches.insert((tx.user_id, id), Private(tx.user_id, bottle.sketch))
-    Created(Report { id, sketch }).respond()
+    state.sketches.insert((tx.user_id, id), Private(tx.user_id, measured.bottle.sketch))
+    Created(reports.of_bottle(id, measured)).respond()
   })
 }
 
 fn show(caller: SignedIn<Text>, request: Request, id: Str) -> Report {
-  database.read(request, state => {
-    Report { id, sketch: access.designer_for(state, caller).sketch(state, id) }
-  })
+  sketch = database.read(request, state => access.designer_for(state, caller).sketch(state, id))
+  :sound(measured) = request.compute(() => examine(sketch)) else panic("only bottles are saved")
+  reports.of_bottle(id, measured)
 }
 
 type PageSize = Int where 1 <= it <= 200

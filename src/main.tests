@@ -84,6 +84,15 @@ test "a designer keeps bottles, lists them in pages and deletes them" with scena
   })
 }
 
+test "a bottle is measured when it's submitted, and when it's read" with scenarios {
+  with_server(() => {
+    ann = admitted("ann", "designer").client
+    created = submit(ann, flacon())
+    expect created.json_at("filling.capacity_ml") == "58.699"
+    expect ann.get("/bottles/{created.text_at("id")}").body == created.body
+  })
+}
+
 test "only an admitted designer may submit" with scenarios {
   with_server(() => {
     expect submit(anonymous(), flacon()).status() == 401

@@ -1,11 +1,17 @@
 // What a designer is told about a sketch.
 import json { Json }
 import ./bottles { Refusal }
+import ./filling { Filling }
+import ./measurements { Measurements }
 import ./sketches { Sketch }
 import ./stacks { mm, Mm }
 
-pub data Report { id: Text, sketch: Sketch }
+pub data Report { id: Text, sketch: Sketch, filling: Filling }
 pub Report is Json
+
+pub fn of_bottle(id: Str, measured: Measurements) -> Report {
+  Report { id, sketch: measured.bottle.sketch, filling: measured.filling }
+}
 
 pub data Heights { from_mm: Mm, to_mm: Mm }
 

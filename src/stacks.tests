@@ -1,4 +1,3 @@
-import math { pi }
 import ./samples { block, cylinder, tapered }
 
 fn cubic_mm(section: Section) -> Int { place([section], 0)[0].volume_at_least() / 1_000_000 }
