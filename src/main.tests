@@ -89,6 +89,7 @@ test "a bottle is measured when it's submitted, and when it's read" with scenari
     ann = admitted("ann", "designer").client
     created = submit(ann, flacon())
     expect created.json_at("filling.capacity_ml") == "58.699"
+    expect created.json_at("balance.filled.tipping_angle_deg") == "21.85"
     expect ann.get("/bottles/{created.text_at("id")}").body == created.body
   })
 }

@@ -1,16 +1,22 @@
 // What a designer is told about a sketch.
 import json { Json }
+import ./balance { Balance }
 import ./bottles { Refusal }
 import ./filling { Filling }
 import ./measurements { Measurements }
 import ./sketches { Sketch }
 import ./stacks { mm, Mm }
 
-pub data Report { id: Text, sketch: Sketch, filling: Filling }
+pub data Report { id: Text, sketch: Sketch, filling: Filling, balance: Balance }
 pub Report is Json
 
 pub fn of_bottle(id: Str, measured: Measurements) -> Report {
-  Report { id, sketch: measured.bottle.sketch, filling: measured.filling }
+  Report {
+    id,
+    sketch: measured.bottle.sketch,
+    filling: measured.filling,
+    balance: measured.balance,
+  }
 }
 
 pub data Heights { from_mm: Mm, to_mm: Mm }
