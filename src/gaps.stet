@@ -1,0 +1,68 @@
+// The level distance from an outline to another that's around it, in hundredths of a millimeter.
+import ./stacks { Outline }
+
+pub type Direction = nearest | sideways | frontways | diagonal
+
+// It's 0 if the inner outline reaches the outer one.
+pub fn between(inner: Outline, outer: Outline, direction: Direction) -> F64 {
+  gap = match direction {
+    :nearest => nearest(inner, outer)
+    :sideways => gap_toward(inner, outer, 1.0)
+    :frontways => gap_toward(inner, outer, 0.0)
+    :diagonal => gap_toward(inner, outer, 0.5)
+  }
+
+  max(gap, 0.0)
+}
+
+fn radii(outline: Outline) -> (F64, F64) { (F64(outline.width) / 2.0, F64(outline.depth) / 2.0) }
+
+// How far an outline reaches in the direction whose squared cosine with its width is `lean`.
+fn reach(outline: Outline, lean: F64) -> F64 {
+  (a, b) = radii(outline)
+  match outline.shape {
+    :rectangle => a * lean.sqrt() + b * (1.0 - lean).sqrt()
+    :oval => (a * a * lean + b * b * (1.0 - lean)).sqrt()
+  }
+}
+
+fn gap_toward(inner: Outline, outer: Outline, lean: F64) -> F64 {
+  reach(outer, lean) - reach(inner, lean)
+}
+
+// Both outlines are convex, so this is the least gap in any direction.
+fn nearest(inner: Outline, outer: Outline) -> F64 {
+  on_axes = min(gap_toward(inner, outer, 0.0), gap_toward(inner, outer, 1.0))
+  match (inner.shape, outer.shape) {
+    (_, :rectangle) => on_axes
+    (:oval, :oval) => min(on_axes, gap_toward(inner, outer, turning_lean(inner, outer)))
+    (:rectangle, :oval) => corner_to_oval(inner, outer)
+  }
+}
+
+// The gap between two ovals stops growing or shrinking in at most one direction between their axes.
+// Returns that lean, or an axis's if there's none.
+fn turning_lean(inner: Outline, outer: Outline) -> F64 {
+  ((a, b), (outer_a, outer_b)) = (radii(inner), radii(outer))
+  (p, q) = (a * a - b * b, outer_a * outer_a - outer_b * outer_b)
+  if p == 0.0 or q == 0.0 or p == q { return 0.0 }
+  lean = ((p * outer_b).powi(2) - (q * b).powi(2)) / (p * q * (q - p))
+  if 0.0 < lean < 1.0 { lean } else { 0.0 }
+}
+
+// The oval's nearest point to the corner (x, y) is (a²x / (a² - t), b²y / (b² - t)), for the t that
+// puts it on the oval.
+fn corner_to_oval(rectangle: Outline, oval: Outline) -> F64 {
+  ((x, y), (a, b)) = (radii(rectangle), radii(oval))
+  if (x / a).powi(2) + (y / b).powi(2) >= 1.0 { return 0.0 }
+
+  // This t is too large, and `excess` is convex, so Newton's method falls steadily to the answer.
+  var t = min(a * (a - x), b * (b - y))
+  loop {
+    (u, v) = (a * x / (a * a - t), b * y / (b * b - t))
+    excess = u * u + v * v - 1.0
+    step = excess / (2.0 * (u * u / (a * a - t) + v * v / (b * b - t)))
+    if step <= t * 1e-12 or t - step == t { return t * (u / a).hypot(v / b) }
+    t -= step
+  }
+}

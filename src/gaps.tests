@@ -1,0 +1,76 @@
+import math { pi }
+import ./stacks { Shape }
+
+fn oval(width: stacks.Extent, depth: stacks.Extent) -> Outline {
+  Outline { shape: :oval, width, depth }
+}
+
+fn rectangle(width: stacks.Extent, depth: stacks.Extent) -> Outline {
+  Outline { shape: :rectangle, width, depth }
+}
+
+fn is_near(a: F64, b: F64) -> Bool { (a - b).abs() < 1e-6 }
+
+test "gaps that can be worked by hand" {
+  expect is_near(between(oval(600, 600), oval(1000, 1000), :nearest), 200.0)
+  expect is_near(between(rectangle(600, 800), oval(1200, 1200), :nearest), 100.0)
+  expect between(rectangle(900, 900), oval(1000, 1000), :nearest) == 0.0
+
+  (inner, outer) = (rectangle(600, 800), rectangle(1200, 1000))
+  expect between(inner, outer, :nearest) == 100.0 and between(inner, outer, :frontways) == 100.0
+  expect between(inner, outer, :sideways) == 300.0
+  expect is_near(between(inner, outer, :diagonal), 400.0 / 2.0.sqrt())
+}
+
+test "two flat ovals are nearer between their axes than on them" {
+  expect between(oval(5400, 1400), oval(6000, 2000), :nearest) < 280.0
+}
+
+// A quarter of an outline, as points.
+fn points(outline: Outline) -> List<(F64, F64)> {
+  (a, b) = (F64(outline.width) / 2.0, F64(outline.depth) / 2.0)
+  List.filled_by(201, i => {
+    part = F64(i) / 200.0
+    match outline.shape {
+      :oval => (a * (part * pi / 2.0).cos(), b * (part * pi / 2.0).sin())
+      :rectangle => (a * min(2.0 - 2.0 * part, 1.0), b * min(2.0 * part, 1.0))
+    }
+  })
+}
+
+type Size100 = Int where 1 <= it <= 100
+
+test "the nearest gap is the least distance between points on the two outlines" (
+  shapes: (Shape, Shape),
+  sizes: [Size100; 4],
+) {
+  inner = Outline { shape: shapes.0, width: sizes[0] * 10, depth: sizes[1] * 10 }
+  outer = Outline {
+    shape: shapes.1,
+    width: inner.width + sizes[2] * 10,
+    depth: inner.depth + sizes[3] * 10,
+  }
+
+  gap = between(inner, outer, :nearest)
+  corner = (F64(inner.width) / F64(outer.width)).hypot(F64(inner.depth) / F64(outer.depth))
+  if shapes == (:rectangle, :oval) and corner > 1.0 {
+    expect gap < 1e-6
+    return
+  }
+
+  var least = F64.infinity()
+  around = points(outer)
+  for (x, y) in points(inner) {
+    for (outer_x, outer_y) in around { least = min(least, (x - outer_x).hypot(y - outer_y)) }
+  }
+
+  // The points are under 10 apart, so the nearest pair may be a little out of line.
+  expect gap - 1e-6 <= least <= gap.hypot(10.0) + 0.1
+}
+
+test "any two outlines have a gap, of at most the outer one's radius" (
+  inner: Outline,
+  outer: Outline,
+) {
+  expect 0.0 <= between(inner, outer, :nearest) <= F64(min(outer.width, outer.depth)) / 2.0
+}
