@@ -1,0 +1,87 @@
+// How thick the glass is at each height of the inner shape. Thickness is the shortest distance to
+// the outside, so a slope or a flat shoulder is measured straight through and not on the level.
+import ./bottles { Bottle }
+import ./gaps { Direction }
+import ./stacks { Level, mm, Mm, Outline, Piece, Span }
+
+// `thinnest` is over every direction, and `thickest` is over the sides, the faces and the
+// diagonals. Neither is overstated. On a slope they can fall short by up to 0.1 mm, and 0.2 % more.
+pub data Wall { span: Span, thinnest: Mm, thickest: Mm }
+
+// Each band of this many levels is measured as if it were at its widest all the way up, so that no
+// thin spot falls between two samples.
+const band_height = 5
+
+// From the floor to the rim.
+pub fn measure(bottle: Bottle) -> List<Wall> {
+  var walls = List<Wall>()
+  for piece in bottle.inner {
+    for from in piece.from..piece.to by band_height {
+      wall = measure_band(bottle, piece, Span { from, to: min(from + band_height, piece.to) })
+      if edit walls.last() is some(last)
+          and (last.thinnest, last.thickest) == (wall.thinnest, wall.thickest) {
+        last.span.to = wall.span.to
+      } else {
+        walls.push(wall)
+      }
+    }
+  }
+
+  walls
+}
+
+data Band { span: Span, outline: Outline }
+
+const round_about: [Direction; 3] = [:sideways, :frontways, :diagonal]
+
+fn measure_band(bottle: Bottle, piece: Piece, span: Span) -> Wall {
+  band = Band { span, outline: piece.widest(span) }
+  var thinnest = band.distance_to(bottle.outer, :nearest), thickest = mm(0)
+  if roof(bottle, piece, span.to) is some(above) { thinnest = min(thinnest, above) }
+  for direction in round_about {
+    thickest = max(thickest, band.distance_to(bottle.outer, direction))
+  }
+
+  Wall { span, thinnest, thickest }
+}
+
+// The glass between a level and the top face. The bore ends in that face, so it only counts as a
+// wall where the inside spreads out from the opening by more than it's below it.
+fn roof(bottle: Bottle, piece: Piece, level: Level) -> Mm? {
+  here = piece.narrowest(Span { from: level, to: level })
+  opening = bottle.inner[bottle.inner.size - 1].top()
+  below_rim = bottle.rim - level
+  if round_about.any(direction => gaps.between(opening, here, direction) > F64(below_rim)) {
+    mm(below_rim)
+  } else {
+    none
+  }
+}
+
+// A part of the outer shape, none of which is nearer to the band than `distance`.
+data Stretch { piece: Piece, span: Span, distance: F64 }
+
+fn is_nearer(a: Stretch, b: Stretch) -> Bool { a.distance < b.distance }
+
+// Halves whichever stretch might be nearest, until it's short enough to be taken as upright.
+fn Band.distance_to(self, outer: [Piece], direction: Direction) -> Mm {
+  whole_pieces = outer.map(piece => @stretch(piece, piece.span(), direction))
+  var stretches = Heap.of(whole_pieces, is_nearer)
+  loop {
+    Stretch { piece, span, distance } = stretches.pop(is_nearer) else panic("a stack isn't empty")
+    if piece.is_upright() or F64(span.to - span.from) <= 1.0 + distance / 500.0 {
+      // The allowance keeps a float's last digit from taking 0.01 mm off an exact thickness.
+      return mm((distance + 1e-6).floor().to_int() else panic("a distance is finite"))
+    }
+
+    (lower, upper) = span.halves()
+    stretches.push(@stretch(piece, lower, direction), is_nearer)
+    stretches.push(@stretch(piece, upper, direction), is_nearer)
+  }
+}
+
+fn Band.stretch(self, piece: Piece, span: Span, direction: Direction) -> Stretch {
+  across = gaps.between(@outline, piece.narrowest(span), direction)
+  up = F64(max(max(span.from - @span.to, @span.from - span.to), 0))
+  Stretch { piece, span, distance: (across * across + up * up).sqrt() }
+}

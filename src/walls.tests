@@ -1,0 +1,110 @@
+import math { pi }
+import ./samples { block, cylinder, flacon, tapered }
+import ./sketches { Pump, Sketch }
+import ./stacks { Length, Section, Shape, Stack }
+
+fn bottle_of(outer: Stack, base_mm: Length, inner: Stack) -> Bottle {
+  pump = Pump {
+    body_diameter_mm: 0.1,
+    body_length_mm: 0.1,
+    tube_diameter_mm: 0.1,
+    tube_length_mm: 0.1,
+    weight_g: 0,
+  }
+
+  Bottle(Sketch { ..flacon(), outer, base_mm, inner, pump })
+}
+
+fn wall_at(bottle: Bottle, level: Int) -> Wall {
+  measure(bottle).first_where(wall => wall.span.from < level <= wall.span.to)
+    else panic("no wall there")
+}
+
+test "upright walls are measured exactly, from the floor to the rim" {
+  bottle = Bottle(flacon())
+  expect wall_at(bottle, 3000).thinnest == 3 and wall_at(bottle, 3000).thickest == 4.24
+  expect wall_at(bottle, 8000).thinnest == 3 and wall_at(bottle, 8000).thickest == 3
+
+  walls = measure(bottle)
+  expect walls[0].span.from == 600 and walls[walls.size - 1].span.to == 8000
+  for i in 1..walls.size { expect walls[i - 1].span.to == walls[i].span.from }
+}
+
+test "a thin flat shoulder is found, though the glass beside it is thick" {
+  bottle = bottle_of(flacon().outer, 6, [block(63.5, 40, 24), cylinder(10.5, 10)])
+  expect wall_at(bottle, 6950).thinnest == 0.5
+  expect wall_at(bottle, 6800).thinnest == 2
+}
+
+test "so is a thin top around the opening, but a neck that narrows a little isn't one" {
+  flat_top = bottle_of([block(50, 40, 40)], 5, [block(44.6, 30, 30), cylinder(0.4, 10)])
+  expect wall_at(flat_top, 4960).thinnest == 0.4
+
+  narrowing = bottle_of([cylinder(50, 20)], 5, [tapered(cylinder(45, 14), 10, 10)])
+  expect measure(narrowing).all(wall => wall.thinnest >= 3)
+}
+
+// The wall is 4 mm on the level, which is 4 / √2 straight through.
+test "a slope is measured straight through" {
+  bottle = bottle_of([tapered(cylinder(20, 20), 60, 60)], 4, [tapered(cylinder(16, 20), 52, 52)])
+  expect 2.78 <= wall_at(bottle, 1000).thinnest <= 2.82
+}
+
+test "a square inside is thinnest at its corners" {
+  wall = wall_at(bottle_of([cylinder(50, 60)], 5, [block(45, 30, 40)]), 2000)
+  expect wall.thinnest == 5 and wall.thickest == 15
+}
+
+// The plain version: points on both surfaces, and the distance between every pair.
+
+type Point = (F64, F64, F64)
+
+fn ring(piece: Piece, level: Int, count: Int) -> List<Point> {
+  up = F64(level - piece.from) / F64(piece.to - piece.from)
+  a = (F64(piece.width.bottom) * (1.0 - up) + F64(piece.width.top) * up) / 200.0
+  b = (F64(piece.depth.bottom) * (1.0 - up) + F64(piece.depth.top) * up) / 200.0
+  List.filled_by(count + 1, i => {
+    (part, z) = (F64(i) / F64(count), F64(level) / 100.0)
+    match piece.shape {
+      :oval => (a * (part * pi / 2.0).cos(), b * (part * pi / 2.0).sin(), z)
+      :rectangle => (a * min(2.0 - 2.0 * part, 1.0), b * min(2.0 * part, 1.0), z)
+    }
+  })
+}
+
+fn least_distance(inside: [Point], outside: [Point]) -> F64 {
+  var least = F64.infinity()
+  for (x, y, z) in inside {
+    for (u, v, w) in outside {
+      least = min(least, (x - u) * (x - u) + (y - v) * (y - v) + (z - w) * (z - w))
+    }
+  }
+
+  least.sqrt()
+}
+
+type Step = Int where 0 <= it <= 4
+
+fn drawn(shape: Shape, height: Length, least: Int, steps: [Step; 4]) -> Section {
+  sizes = steps.map(step => Mm(least + step))
+  tapered(samples.upright(shape, height, sizes[0], sizes[1]), sizes[2], sizes[3])
+}
+
+test "the thinnest wall is the least distance between points on the two surfaces" (
+  shapes: (Shape, Shape),
+  outer_steps: [Step; 4],
+  inner_steps: [Step; 4],
+  height: Step,
+) {
+  // The opening is as wide as the inside ever is, so there's no roof.
+  bottle = bottle_of([drawn(shapes.0, 4, 10, outer_steps)], 1, [
+    drawn(shapes.1, 2.5, 2, inner_steps),
+    samples.upright(shapes.1, 0.5, 6, 6),
+  ])
+  level = 120 + height * 50
+  var outside = List<Point>()
+  for at in 0..=400 by 5 { outside.append(ring(bottle.outer[0], at, 60)) }
+
+  plain = least_distance(ring(bottle.inner[0], level, 40), outside)
+  expect plain - 0.1 <= F64(wall_at(bottle, level).thinnest) <= plain + 1e-6
+}
