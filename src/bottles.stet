@@ -1,7 +1,7 @@
 // A sketch whose shapes make a bottle. Everything that's measured is measured on one of these.
 import ./crossings
 import ./sketches { Pump, Sketch }
-import ./stacks { Length, Level, Piece, Side, Span }
+import ./stacks { Length, Level, Outline, Piece, Side, Span }
 
 pub type Bottle {
   pub readonly sketch: Sketch,
@@ -46,6 +46,10 @@ pub fn Bottle.new(sketch: Sketch) -> Bottle {
   refuse_any(:pump_too_wide, crossings.find(pump, inner))
   Bottle { sketch, outer, inner, pump, floor, rim }
 }
+
+// The outside and the inside, at the rim.
+pub fn Bottle.neck(self) -> Outline { @outer[@outer.size - 1].top() }
+pub fn Bottle.bore(self) -> Outline { @inner[@inner.size - 1].top() }
 
 fn refuse_any(fault: Fault, heights: [Span]) {
   if not heights.is_empty() { fail Refusal { fault, heights } }

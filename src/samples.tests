@@ -1,4 +1,5 @@
-// Shapes and sketches for the other tests.
+// Shapes, sketches and terms for the other tests.
+import ./limits { Limits, Range }
 import ./sketches { Pump, Sketch }
 import ./stacks { Dimensions, Length, Section, Shape }
 
@@ -40,5 +41,17 @@ pub fn flacon() -> Sketch {
       tube_length_mm: 53,
       weight_g: 12,
     },
+  }
+}
+
+// The flacon is well within these.
+pub fn roomy_limits() -> Limits {
+  Limits {
+    wall_mm: Range { min: 2, max: 20 },
+    max_taper_deg: 70,
+    allows_ledges: true,
+    neck_mm: Range { min: 13, max: 20 },
+    bore_mm: Range { min: 8, max: 12 },
+    glass_weight_g: Range { min: 10, max: 400 },
   }
 }

@@ -49,9 +49,8 @@ fn measure_band(bottle: Bottle, piece: Piece, span: Span) -> Wall {
 // wall where the inside spreads out from the opening by more than it's below it.
 fn roof(bottle: Bottle, piece: Piece, level: Level) -> Mm? {
   here = piece.narrowest(Span { from: level, to: level })
-  opening = bottle.inner[bottle.inner.size - 1].top()
   below_rim = bottle.rim - level
-  if round_about.any(direction => gaps.between(opening, here, direction) > F64(below_rim)) {
+  if round_about.any(direction => gaps.between(bottle.bore(), here, direction) > F64(below_rim)) {
     mm(below_rim)
   } else {
     none

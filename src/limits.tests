@@ -1,0 +1,110 @@
+import ./balance
+import ./bottles { Bottle }
+import ./samples { block, cylinder, flacon, roomy_limits, tapered, upright }
+import ./sketches { Sketch }
+import ./stacks { mm }
+
+fn failed(sketch: Sketch, limits: Limits) -> List<Text> {
+  bottle = Bottle(sketch)
+  all = readings.of(bottle, balance.measure(bottle).glass_weight_g)
+  limits.failures(all).map(it => "{it.rule.name} {mm(it.span.from)}-{mm(it.span.to)}: {it.figure}")
+}
+
+fn exactly(figure: Bound) -> Range { Range { min: figure, max: figure } }
+
+// The flacon is right on every one of these.
+fn tight() -> Limits {
+  Limits {
+    wall_mm: Range { min: 3, max: 5 },
+    max_taper_deg: 0,
+    allows_ledges: true,
+    neck_mm: exactly(16),
+    bore_mm: exactly(10),
+    glass_weight_g: exactly(99.78),
+  }
+}
+
+test "a figure that's right on a limit passes" { expect failed(flacon(), tight()) == [] }
+
+test "the neck, the bore and the weight each fail just past their limits" {
+  expect failed(flacon(), Limits { ..tight(), neck_mm: exactly(16.01) })
+    == ["neck_too_narrow 80.00-80.00: 16.00"]
+  expect failed(flacon(), Limits { ..tight(), neck_mm: exactly(15.99) })
+    == ["neck_too_wide 80.00-80.00: 16.00"]
+  expect failed(flacon(), Limits { ..tight(), bore_mm: exactly(10.01) })
+    == ["bore_too_narrow 80.00-80.00: 10.00"]
+  expect failed(flacon(), Limits { ..tight(), bore_mm: exactly(9.99) })
+    == ["bore_too_wide 80.00-80.00: 10.00"]
+  expect failed(flacon(), Limits { ..tight(), glass_weight_g: exactly(99.79) })
+    == ["too_light 0.00-80.00: 99.78"]
+  expect failed(flacon(), Limits { ..tight(), glass_weight_g: exactly(99.77) })
+    == ["too_heavy 0.00-80.00: 99.78"]
+}
+
+test "an oval neck has to suit in both width and depth" {
+  sketch = Sketch { ..flacon(), outer: [block(70, 46, 30), upright(:oval, 10, 17, 15)] }
+  expect failed(sketch, Limits { ..roomy_limits(), neck_mm: exactly(16) })
+    == ["neck_too_narrow 80.00-80.00: 15.00", "neck_too_wide 80.00-80.00: 17.00"]
+}
+
+// Just above the inner shoulder, the bore is more than 3 mm from the foot of the neck.
+test "walls fail at the heights where they're thin or thick" {
+  expect failed(flacon(), Limits { ..tight(), wall_mm: Range { min: 3.01, max: 5 } })
+    == ["wall_too_thin 6.00-66.00: 3.00", "wall_too_thin 69.75-80.00: 3.00"]
+  expect failed(flacon(), Limits { ..tight(), wall_mm: Range { min: 3, max: 4.5 } })
+    == ["wall_too_thick 66.00-66.60: 4.96"]
+}
+
+test "the base is held to the thinnest wall" {
+  sketch = Sketch { ..flacon(), base_mm: 1, inner: [block(65, 40, 24), cylinder(14, 10)] }
+  expect failed(sketch, roomy_limits()) == ["wall_too_thin 0.00-1.00: 1.00"]
+}
+
+test "a taper fails inside or out, whichever way it leans, with the steepest of a run" {
+  sketch = Sketch {
+    ..flacon(),
+    outer: [tapered(block(2, 42, 30), 46, 30), block(68, 46, 30), cylinder(10, 16)],
+    inner: [
+      block(50, 40, 24),
+      tapered(block(5, 40, 24), 40, 20),
+      tapered(block(5, 40, 20), 20, 20),
+      cylinder(14, 10),
+    ],
+  }
+
+  expect failed(sketch, Limits { ..roomy_limits(), max_taper_deg: 20 })
+    == ["outer_taper 0.00-2.00: 45.00", "inner_taper 56.00-66.00: 63.44"]
+  expect failed(sketch, Limits { ..roomy_limits(), max_taper_deg: 45 })
+    == ["inner_taper 61.00-66.00: 63.44"]
+}
+
+test "a ledge fails unless the glassmaker allows them, even if only the shape changes" {
+  smooth = Limits { ..roomy_limits(), allows_ledges: false }
+  expect failed(flacon(), smooth)
+    == ["outer_ledge 70.00-70.00: 90.00", "inner_ledge 66.00-66.00: 90.00"]
+
+  tube = Sketch {
+    ..flacon(),
+    outer: [cylinder(40, 16), cylinder(40, 16)],
+    inner: [cylinder(74, 10)],
+  }
+
+  expect failed(tube, smooth) == []
+  expect failed(Sketch { ..tube, outer: [block(40, 16, 16), cylinder(40, 16)] }, smooth)
+    == ["outer_ledge 40.00-40.00: 90.00"]
+}
+
+test "a failure has no height at which its rule is kept" (thicknesses: List<Bound>) {
+  all = List.filled_by(thicknesses.size, i => {
+    Reading {
+      rule: :wall_too_thin,
+      span: stacks.Span { from: i * 2, to: i * 2 + 2 },
+      figure: thicknesses[i],
+    }
+  })
+
+  failures = tight().failures(all)
+  for i, thickness in thicknesses {
+    expect failures.any(it => it.span.from < i * 2 + 1 < it.span.to) == (thickness < 3)
+  }
+}
