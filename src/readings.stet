@@ -6,20 +6,20 @@ import ./stacks { Extent, mm, Outline, Piece, Span }
 import ./walls
 
 // A rule is named for how it fails. It's either a minimum or a maximum.
-pub table Rule | unit: Str | is_minimum: Bool {
-  too_little_room | "ml"  | false  // The reading is how much room is missing.
-  wall_too_thin   | "mm"  | true
-  wall_too_thick  | "mm"  | false
-  outer_taper     | "deg" | false
-  inner_taper     | "deg" | false
-  outer_ledge     | "deg" | false
-  inner_ledge     | "deg" | false
-  neck_too_narrow | "mm"  | true
-  neck_too_wide   | "mm"  | false
-  bore_too_narrow | "mm"  | true
-  bore_too_wide   | "mm"  | false
-  too_light       | "g"   | true
-  too_heavy       | "g"   | false
+pub table Rule    | unit: Str | is_minimum: Bool {
+  too_little_room | "ml"      | false  // The reading is how much room is missing.
+  wall_too_thin   | "mm"      | true
+  wall_too_thick  | "mm"      | false
+  outer_taper     | "deg"     | false
+  inner_taper     | "deg"     | false
+  outer_ledge     | "deg"     | false
+  inner_ledge     | "deg"     | false
+  neck_too_narrow | "mm"      | true
+  neck_too_wide   | "mm"      | false
+  bore_too_narrow | "mm"      | true
+  bore_too_wide   | "mm"      | false
+  too_light       | "g"       | true
+  too_heavy       | "g"       | false
 }
 
 pub Rule is Json
@@ -63,7 +63,10 @@ fn wall_readings(bottle: Bottle) -> List<Reading> {
 // How far each piece's steepest side leans from upright, either way, rounded up.
 fn tapers(rule: Rule, pieces: [Piece]) -> List<Reading> {
   pieces.map(piece => {
-    change = max((piece.width.top - piece.width.bottom).abs(), (piece.depth.top - piece.depth.bottom).abs())
+    change = max(
+      (piece.width.top - piece.width.bottom).abs(),
+      (piece.depth.top - piece.depth.bottom).abs(),
+    )
     degrees = (F64(change) / 2.0).atan2(F64(piece.height())).to_degrees()
 
     // The allowance keeps a float's last digit from making 45° into 45.01°.
@@ -77,7 +80,11 @@ fn ledges(rule: Rule, pieces: [Piece]) -> List<Reading> {
   var found = List<Reading>()
   for i in 1..pieces.size {
     if pieces[i - 1].top() != pieces[i].bottom() {
-      found.push(Reading { rule, span: Span { from: pieces[i].from, to: pieces[i].from }, figure: 90 })
+      found.push(Reading {
+        rule,
+        span: Span { from: pieces[i].from, to: pieces[i].from },
+        figure: 90,
+      })
     }
   }
 

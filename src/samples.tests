@@ -1,5 +1,6 @@
 // Shapes, sketches and terms for the other tests.
 import ./limits { Limits, Range }
+import ./prices { Prices, Tier }
 import ./sketches { Pump, Sketch }
 import ./stacks { Dimensions, Length, Section, Shape }
 
@@ -53,5 +54,15 @@ pub fn roomy_limits() -> Limits {
     neck_mm: Range { min: 13, max: 20 },
     bore_mm: Range { min: 8, max: 12 },
     glass_weight_g: Range { min: 10, max: 400 },
+  }
+}
+
+pub fn usual_prices() -> Prices {
+  Prices {
+    mold_eur: 8_500,
+    tiers: [
+      Tier { min_quantity: 5_000, bottle_eur: 0.6, glass_eur_per_kg: 1.5 },
+      Tier { min_quantity: 10_000, bottle_eur: 0.42, glass_eur_per_kg: 1.2 },
+    ],
   }
 }

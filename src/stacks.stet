@@ -54,9 +54,18 @@ pub fn place(stack: Stack, floor: Level) -> List<Piece> {
 
 pub fn Piece.height(self) -> Int { @to - @from }
 pub fn Piece.span(self) -> Span { Span { from: @from, to: @to } }
-pub fn Piece.bottom(self) -> Outline { Outline { shape: @shape, width: @width.bottom, depth: @depth.bottom } }
-pub fn Piece.top(self) -> Outline { Outline { shape: @shape, width: @width.top, depth: @depth.top } }
-pub fn Piece.is_upright(self) -> Bool { @width.bottom == @width.top and @depth.bottom == @depth.top }
+
+pub fn Piece.bottom(self) -> Outline {
+  Outline { shape: @shape, width: @width.bottom, depth: @depth.bottom }
+}
+
+pub fn Piece.top(self) -> Outline {
+  Outline { shape: @shape, width: @width.top, depth: @depth.top }
+}
+
+pub fn Piece.is_upright(self) -> Bool {
+  @width.bottom == @width.top and @depth.bottom == @depth.top
+}
 
 // A cube with sides of 0.01 mm holds one picoliter.
 pub type Picoliters = Int
