@@ -3,7 +3,24 @@ import error
 import server/http { SignedIn }
 import server/private_rows { Private, Reader }
 import ./sketches { Sketch }
-import ./state { State }
+import ./state { Role, State }
+import ./terms { Terms }
+
+pub fn permit(state: State, caller: SignedIn<Text>, role: Role) {
+  claim succeeds == (state.role_of(caller.id) == role)
+
+  if state.role_of(caller.id) != role {
+    fail error.forbidden("Only an admitted {role} can do this.", code: "not_a_{role}")
+  }
+}
+
+pub fn own_terms(state: State, caller: SignedIn<Text>) -> Terms {
+  claim before private_rows.read_as(owner) { owner == caller.id }
+
+  permit(state, caller, :glassmaker)
+  stored = error.found(state.terms.get(caller.id))
+  error.found(stored.read(private_rows.read_as(caller.id)))
+}
 
 // A caller who was admitted as a designer.
 pub check Designer { reader: Reader }
@@ -13,10 +30,7 @@ pub fn designer_for(state: State, caller: SignedIn<Text>) -> Designer {
     result.reader.owner == caller.id and state.role_of(caller.id) == :designer
   }
 
-  if state.role_of(caller.id) != :designer {
-    fail error.forbidden("Only an admitted designer can do this.", code: "not_a_designer")
-  }
-
+  permit(state, caller, :designer)
   Designer { reader: private_rows.read_as(caller.id) }
 }
 

@@ -26,14 +26,14 @@ fn examine(sketch: Sketch) -> Examined {
 }
 
 fn submit(caller: SignedIn<Text>, request: Request, sketch: Sketch) -> Response {
-  _ = access.designer_for(database.state(), caller)  // so that nobody else starts the long work
+  access.permit(database.state(), caller, :designer)  // so that nobody else starts the long work
   measured = match request.compute(() => examine(sketch)) {
     :sound(measured) => measured
     :refused(refusal) => return http.json(422, json.encode(reports.of_refusal(refusal)))
   }
 
   database.write(request, caller, (state, tx) => {
-    _ = access.designer_for(state, caller)
+    access.permit(state, caller, :designer)
     id = tx.new_id()
     state.sketches.insert((tx.user_id, id), Private(tx.user_id, measured.bottle.sketch))
     Created(reports.of_bottle(id, measured)).respond()

@@ -1,6 +1,8 @@
 // A service that tells a designer whether a perfume bottle can be made, and at what price.
 //
 // What must never happen, and what stops it:
+// - A glassmaker sees or changes another's terms. See the claim below, those in access.stet, and
+//   `State.rules`.
 // - A glassmaker becomes a designer, and so sees rivals' quotes. `State.rules` refuses that.
 // - A sketch whose shapes cross is accepted. Only a `Bottle` is saved or measured, and it has
 //   claims.
@@ -18,16 +20,18 @@ import server/saved_state
 import ./access
 import ./accounts
 import ./designers
+import ./glassmakers
 import ./participants
 import ./state { database, operator_role }
 
 // These are the only ways to look inside a private row, and each has a claim about whom it lets in.
-claim never uses private_rows.read_as except [access.designer_for]
+claim never uses private_rows.read_as except [access.designer_for, access.own_terms]
 
 fn add_routes(edit router: http.Router<Text>) {
   accounts.add_routes(edit router)
   participants.add_routes(edit router)
   designers.add_routes(edit router)
+  glassmakers.add_routes(edit router)
   router.health("/healthz", () => true)
 }
 

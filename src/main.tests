@@ -5,8 +5,10 @@ import server/access_test { Customer }
 import server/request_search
 import server/scenarios { Reply, TestClient, anonymous, as_user, day, kill, start, wait }
 import server/two_worlds
-import ./samples { block, cylinder, flacon }
+import ./samples { block, cylinder, flacon, tapered, usual_terms }
 import ./sketches { Sketch }
+import ./stacks { Stack }
+import ./terms { Terms }
 
 fn with_server(scenario: fn()) {
   scenarios.run(
@@ -144,12 +146,71 @@ test "nobody else can tell that Ann has a sketch" with scenarios {
   })
 }
 
+fn set_terms(glassmaker: TestClient, terms: Terms) -> Reply {
+  glassmaker.put("/terms", json.encode(terms))
+}
+
+fn other_terms() -> Terms {
+  var terms = usual_terms()
+  terms.limits.wall_mm.min = 3.5
+  terms.prices.mold_eur = 7_000
+  terms
+}
+
+test "each glassmaker keeps their own terms, through a crash" with scenarios {
+  with_server(() => {
+    (bo, cy) = (admitted("bo", "glassmaker").client, admitted("cy", "glassmaker").client)
+    expect set_terms(bo, usual_terms()).status() == 200
+    expect cy.get("/terms").status() == 404 and cy.delete("/terms").status() == 404
+    expect set_terms(cy, other_terms()).status() == 200
+
+    kill()
+    start([])
+    expect bo.get("/terms").body == json.encode(usual_terms())
+    expect bo.delete("/terms").status() == 204 and bo.get("/terms").status() == 404
+    expect cy.get("/terms").body == json.encode(other_terms())
+  })
+}
+
+test "terms are refused from a designer, or if a range is upside down" with scenarios {
+  with_server(() => {
+    expect set_terms(admitted("ann", "designer").client, usual_terms()).status() == 403
+
+    upside_down = json.encode(usual_terms()).replace(`"min":2.00`, `"min":21`)
+    refused = admitted("bo", "glassmaker").client.put("/terms", upside_down)
+    expect refused.status() == 400 and refused.text_at("field") == "limits.wall_mm"
+  })
+}
+
+// Bo sets different terms in each of two worlds. Then the others try every route, and the test
+// fails if they're sent anything different.
+test "no rival, stranger or operator can tell what a glassmaker's terms are" with scenarios {
+  two_worlds.run(with_server, worlds => {
+    (bo, cy) = (admitted("bo", "glassmaker").client, admitted("cy", "glassmaker").client)
+    expect set_terms(cy, usual_terms()).status() == 200
+    expect submit(admitted("ann", "designer").client, flacon()).status() == 201
+    outsiders = [cy, sign_up("di").client, log_in("operator"), anonymous()]
+    _ = worlds.secretly_either(
+      owner: bo,
+      outsiders: outsiders,
+      () => set_terms(bo, usual_terms()),
+      () => set_terms(bo, other_terms()),
+    )
+    expect submit(cy, flacon()).status() == 403
+  })
+}
+
 // The next two tests find each route by themselves.
 fn set_up_customer(name: Str) -> Customer {
   (designer, spare) = (admitted(name, "designer").client, log_in(name))
-  expect submit(designer, Sketch { ..flacon(), name }).status() == 201
+  glassmaker = admitted("{name}-glass", "glassmaker").client
+  expect set_terms(glassmaker, usual_terms()).status() == 200
+
+  outer: Stack = [tapered(block(70, 46, 30), 48, 32), cylinder(10, 16)]
+  expect submit(designer, Sketch { ..flacon(), name, outer }).status() == 201
   Customer {
-    people: [designer],
+    people: [designer, glassmaker],
+    refused: [(glassmaker, "/bottles/*"), (designer, "/terms")],
     staff: [log_in("operator")],
     staff_only: ["/participants/*"],
     leavers: [(spare, spare.new_request("POST", "/logout", ""))],

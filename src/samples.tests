@@ -3,6 +3,7 @@ import ./limits { Limits, Range }
 import ./prices { Prices, Tier }
 import ./sketches { Pump, Sketch }
 import ./stacks { Dimensions, Length, Section, Shape }
+import ./terms { Terms }
 
 pub fn upright(shape: Shape, height: Length, width: Length, depth: Length) -> Section {
   Section {
@@ -66,3 +67,5 @@ pub fn usual_prices() -> Prices {
     ],
   }
 }
+
+pub fn usual_terms() -> Terms { Terms { limits: roomy_limits(), prices: usual_prices() } }

@@ -5,6 +5,7 @@ import server/private_rows { Private }
 import server/saved_state { Tx }
 import server/store
 import ./sketches { Sketch }
+import ./terms { Terms }
 
 pub type Role = designer | glassmaker
 pub Role is Json
@@ -17,6 +18,7 @@ pub data Participant { role: Role, company: Company }
 pub type State {
   pub participants: store.Table<Text, Participant> = store.Table(),          // by member
   pub sketches: store.Table<(Text, Text), Private<Sketch>> = store.Table(),  // by designer and id
+  pub terms: store.Table<Text, Private<Terms>> = store.Table(),              // by glassmaker
 }
 
 pub State is store.Tables
@@ -31,8 +33,9 @@ pub fn State.role_of(self, member_id: Str) -> Role? { @participants.get(member_i
 // Deletes a removed member's rows. The library calls it as that member.
 pub fn State.remove_member(edit self, edit tx: Tx, _member_id: Str) {
   // A new table won't compile until it's listed here.
-  State { participants: _, sketches: _ } = self
+  State { participants: _, sketches: _, terms: _ } = self
   @participants.remove(tx.user_id)
+  @terms.remove(tx.user_id)
   _ = @sketches.remove_range(:under(tx.user_id))
 }
 
@@ -41,7 +44,8 @@ pub State is saved_state.Stored {
 
   // This runs after every change, whichever route made it. If a rule is broken, nothing is saved.
   fn rules(before: State, after: State, edit tx: Tx) {
-    State { participants, sketches } = after  // A new table won't compile until it's listed here.
+    // A new table won't compile until it's listed here.
+    State { participants, sketches, terms } = after
 
     by_operator = participants.all_changes(before.participants, (id, _, saved) => {
       tx.role >= operator_role or (saved is none and id == tx.user_id)
@@ -55,6 +59,12 @@ pub State is saved_state.Stored {
     })
 
     tx.guard_rule("a participant's role never changes", same_role)
+
+    own_terms = terms.all_changes(before.terms, (owner, _, saved) => {
+      owner == tx.user_id and (saved is none or saved?.owner == owner)
+    })
+
+    tx.guard_rule("a glassmaker changes only their own terms", own_terms)
 
     own_sketches = sketches.all_changes(before.sketches, ((owner, _), _, saved) => {
       owner == tx.user_id and (saved is none or saved?.owner == owner)

@@ -1,12 +1,16 @@
 // These tests break each rule in `State.rules` on purpose. The routes never do, so nothing else
 // would notice if a rule were weakened or removed.
-import ./samples { flacon }
+import ./samples { flacon, usual_terms }
 
-// Ann is a designer with one sketch, and Bo and Cy are glassmakers.
+// Ann is a designer with one sketch, and Bo and Cy are glassmakers with terms.
 fn sample_state() -> State {
   var state = State {}
   admit(edit state, "ann", :designer)
-  for id in ["bo", "cy"] { admit(edit state, id, :glassmaker) }
+  for id in ["bo", "cy"] {
+    admit(edit state, id, :glassmaker)
+    state.terms.put(id, Private(id, usual_terms()))
+  }
+
   add_sketch(edit state, "ann", 0)
   state
 }
@@ -39,6 +43,13 @@ test "a participant's role never changes" {
   expect not is_allowed("operator", state => admit(edit state, "bo", :designer))
 }
 
+test "a glassmaker changes only their own terms" {
+  expect is_allowed("bo", state => state.terms.remove("bo"))
+  expect not is_allowed("bo", state => state.terms.remove("cy"))
+  expect not is_allowed("bo", state => state.terms.put("di", Private("di", usual_terms())))
+  expect not is_allowed("bo", state => state.terms.put("bo", Private("cy", usual_terms())))
+}
+
 test "a designer changes only their own sketches" {
   expect is_allowed("ann", state => state.sketches.remove(("ann", "0")))
   expect not is_allowed("bo", state => state.sketches.remove(("ann", "0")))
@@ -55,6 +66,7 @@ test "a removed member's rows are deleted, and nobody else's are" {
   var state = sample_state(), tx = saved_state.fake_tx("bo", Moment.epoch())
   state.remove_member(edit tx, "bo")
   expect state.participants.all().keys() == ["ann", "cy"] and state.sketches.size() == 1
+  expect state.terms.all().keys() == ["cy"]
 
   tx = saved_state.fake_tx("ann", Moment.epoch())
   state.remove_member(edit tx, "ann")
