@@ -2,9 +2,10 @@
 import error
 import server/http { SignedIn }
 import server/private_rows { Private, Reader }
-import ./sketches { Sketch }
+import ./measurements { Measurements }
+import ./sketches { Quantity, Sketch }
 import ./state { Role, State }
-import ./terms { Terms }
+import ./terms { Offer, Terms }
 
 pub fn permit(state: State, caller: SignedIn<Text>, role: Role) {
   claim succeeds == (state.role_of(caller.id) == role)
@@ -44,4 +45,31 @@ pub fn Designer.read(self, stored: Private<Sketch>) -> Sketch? {
 // Someone else's sketch gets 404, as if it didn't exist.
 pub fn Designer.sketch(self, state: State, id: Str) -> Sketch {
   error.found(@read(error.found(state.sketches.get((@reader.owner, id)))))
+}
+
+// Each glassmaker's verdict. This is the only code that reads terms for anyone but their owner, so
+// it's for designers alone, and never returns the terms themselves.
+pub fn offers(
+  state: State,
+  caller: SignedIn<Text>,
+  measured: Measurements,
+  quantity: Quantity,
+) -> List<Offer> {
+  claim before private_rows.read_as(_) { state.role_of(caller.id) == :designer }
+
+  permit(state, caller, :designer)
+  var found = List<Offer>()
+  for row in state.terms.all() {
+    (glassmaker_id, stored) = (row.key(), row.value())
+    terms = stored.read(private_rows.read_as(glassmaker_id))
+      else panic("terms are under their owner's id")
+    maker = state.participants.get(glassmaker_id) else panic("terms are removed with their owner")
+    found.push(Offer {
+      glassmaker_id,
+      company: maker.company,
+      verdict: terms.judge(measured, quantity),
+    })
+  }
+
+  found
 }

@@ -7,7 +7,7 @@ import ./access
 import ./bottles { Bottle, Refusal }
 import ./measurements { Measurements }
 import ./reports { Report }
-import ./sketches { Ml, Sketch }
+import ./sketches { Ml, Quantity, Sketch }
 import ./state { database }
 
 pub fn add_routes(edit router: http.Router<Text>) {
@@ -32,18 +32,24 @@ fn submit(caller: SignedIn<Text>, request: Request, sketch: Sketch) -> Response 
     :refused(refusal) => return http.json(422, json.encode(reports.of_refusal(refusal)))
   }
 
+  offers = database.read(request, state => access.offers(state, caller, measured, sketch.quantity))
   database.write(request, caller, (state, tx) => {
     access.permit(state, caller, :designer)
     id = tx.new_id()
     state.sketches.insert((tx.user_id, id), Private(tx.user_id, measured.bottle.sketch))
-    Created(reports.of_bottle(id, measured)).respond()
+    Created(reports.of_bottle(id, measured, offers)).respond()
   })
 }
 
-fn show(caller: SignedIn<Text>, request: Request, id: Str) -> Report {
+data Order is http.Query { quantity: Quantity? }
+
+// Verdicts aren't saved, so these are by the glassmakers' terms as they are now.
+fn show(caller: SignedIn<Text>, request: Request, id: Str, order: Order) -> Report {
   sketch = database.read(request, state => access.designer_for(state, caller).sketch(state, id))
   :sound(measured) = request.compute(() => examine(sketch)) else panic("only bottles are saved")
-  reports.of_bottle(id, measured)
+  quantity = order.quantity else sketch.quantity
+  offers = database.read(request, state => access.offers(state, caller, measured, quantity))
+  reports.of_bottle(id, measured, offers)
 }
 
 type PageSize = Int where 1 <= it <= 200

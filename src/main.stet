@@ -1,6 +1,8 @@
 // A service that tells a designer whether a perfume bottle can be made, and at what price.
 //
 // What must never happen, and what stops it:
+// - A bottle is quoted though it's too small or breaks a limit, or at the wrong price. See the
+//   claims on `Terms.judge`.
 // - A glassmaker sees or changes another's terms. See the claim below, those in access.stet, and
 //   `State.rules`.
 // - A glassmaker becomes a designer, and so sees rivals' quotes. `State.rules` refuses that.
@@ -25,7 +27,7 @@ import ./participants
 import ./state { database, operator_role }
 
 // These are the only ways to look inside a private row, and each has a claim about whom it lets in.
-claim never uses private_rows.read_as except [access.designer_for, access.own_terms]
+claim never uses private_rows.read_as except [access.designer_for, access.own_terms, access.offers]
 
 fn add_routes(edit router: http.Router<Text>) {
   accounts.add_routes(edit router)

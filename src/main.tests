@@ -5,6 +5,7 @@ import server/access_test { Customer }
 import server/request_search
 import server/scenarios { Reply, TestClient, anonymous, as_user, day, kill, start, wait }
 import server/two_worlds
+import ./readings { Figure }
 import ./samples { block, cylinder, flacon, tapered, usual_terms }
 import ./sketches { Sketch }
 import ./stacks { Stack }
@@ -182,6 +183,72 @@ test "terms are refused from a designer, or if a range is upside down" with scen
   })
 }
 
+test "a designer gets the cheapest quote first, and the heights where a rule fails" with scenarios {
+  with_server(() => {
+    var cheap = usual_terms()
+    cheap.prices.mold_eur = 8_000
+    for (name, terms) in [("bo", usual_terms()), ("cy", other_terms()), ("di", cheap)] {
+      expect set_terms(admitted(name, "glassmaker").client, terms).status() == 200
+    }
+
+    report = submit(admitted("ann", "designer").client, flacon())
+    expect report.int_at("quotes.size") == 2 and report.int_at("declined.size") == 1
+    expect report.text_at("quotes.0.glassmaker.company") == "Maison di"
+    expect report.json_at("quotes.1.price")
+      == `{"quantity":10000,"each_eur":0.5397,"bottles_eur":5397.00,"mold_eur":8500.00,"total_eur":13897.00}`
+    expect report.text_at("declined.0.glassmaker.company") == "Maison cy"
+    expect report.json_at("declined.0.failures.0")
+      == `{"rule":"wall_too_thin","from_mm":6.00,"to_mm":66.00,"measured":3.00,"unit":"mm"}`
+    expect not report.contains("3.50") and not report.contains("7000.00")
+  })
+}
+
+test "nobody quotes for a bottle that's a microliter too small" with scenarios {
+  with_server(() => {
+    expect set_terms(admitted("bo", "glassmaker").client, usual_terms()).status() == 200
+    ann = admitted("ann", "designer").client
+    expect submit(ann, Sketch { ..flacon(), label_ml: 54.117 }).int_at("quotes.size") == 1
+
+    report = submit(ann, Sketch { ..flacon(), label_ml: 54.118 })
+    expect report.int_at("quotes.size") == 0 and report.json_at("filling.holds_label") == "false"
+    expect report.json_at("declined.0.failures")
+      == `[{"rule":"too_little_room","from_mm":6.00,"to_mm":80.00,"measured":0.01,"unit":"ml"}]`
+  })
+}
+
+test "a saved bottle is quoted for any quantity, on the terms of the day" with scenarios {
+  with_server(() => {
+    (ann, bo) = (admitted("ann", "designer").client, admitted("bo", "glassmaker").client)
+    path = "/bottles/{submit(ann, flacon()).text_at("id")}"
+    expect ann.get(path).int_at("quotes.size") == 0
+
+    expect set_terms(bo, usual_terms()).status() == 200
+    expect ann.get("{path}?quantity=5000").json_at("quotes.0.price.each_eur") == "0.7497"
+    expect ann.get("{path}?quantity=4999").int_at("declined.0.minimum_order") == 5_000
+    expect ann.get("{path}?quantity=0").status() == 400
+
+    expect bo.delete("/me").status() == 204
+    wait(1s)
+    expect ann.get(path).int_at("quotes.size") == 0 and ann.get(path).int_at("declined.size") == 0
+  })
+}
+
+test "a verdict never mixes a glassmaker's old limits with their new prices" with scenarios {
+  with_server(() => {
+    (ann, bo) = (admitted("ann", "designer").client, admitted("bo", "glassmaker").client)
+    expect set_terms(bo, usual_terms()).status() == 200
+    replies = simulate(only: [], () => tasks.map_index(3, i => {
+      if i == 1 { set_terms(bo, other_terms()) } else { submit(ann, flacon()) }
+    }))
+
+    expect replies[1].status() == 200
+    for report in [replies[0], replies[2]] {
+      expect report.int_at("declined.size") == 1
+        or report.json_at("quotes.0.price.mold_eur") == "8500.00"
+    }
+  })
+}
+
 // Bo sets different terms in each of two worlds. Then the others try every route, and the test
 // fails if they're sent anything different.
 test "no rival, stranger or operator can tell what a glassmaker's terms are" with scenarios {
@@ -200,30 +267,52 @@ test "no rival, stranger or operator can tell what a glassmaker's terms are" wit
   })
 }
 
-// The next two tests find each route by themselves.
-fn set_up_customer(name: Str) -> Customer {
-  (designer, spare) = (admitted(name, "designer").client, log_in(name))
-  glassmaker = admitted("{name}-glass", "glassmaker").client
-  expect set_terms(glassmaker, usual_terms()).status() == 200
+// The next three tests find each route by themselves. Designers are meant to see every glassmaker's
+// name and quote, so each role is kept apart from its own kind in a test of its own.
 
-  outer: Stack = [tapered(block(70, 46, 30), 48, 32), cylinder(10, 16)]
-  expect submit(designer, Sketch { ..flacon(), name, outer }).status() == 201
+fn customer(name: Str, client: TestClient, refused: Str) -> Customer {
+  spare = log_in(name)
   Customer {
-    people: [designer, glassmaker],
-    refused: [(glassmaker, "/bottles/*"), (designer, "/terms")],
+    people: [client],
+    refused: [(client, refused)],
     staff: [log_in("operator")],
     staff_only: ["/participants/*"],
     leavers: [(spare, spare.new_request("POST", "/logout", ""))],
   }
 }
 
-test "each route keeps customers apart" with scenarios {
+fn set_up_designer(name: Str) -> Customer {
+  designer = admitted(name, "designer").client
+  outer: Stack = [tapered(block(70, 46, 30), 48, 32), tapered(cylinder(10, 16), 15, 15)]
+  inner: Stack = [tapered(block(60, 40, 24), 41, 25), tapered(cylinder(14, 10), 9, 9)]
+  expect submit(designer, Sketch { ..flacon(), name, outer, inner }).status() == 201
+  customer(name, designer, refused: "/terms")
+}
+
+fn set_up_glassmaker(name: Str) -> Customer {
+  glassmaker = admitted(name, "glassmaker").client
+  var terms = usual_terms()
+  terms.limits.glass_weight_g.max = Figure(name.bytes.sum(letter => Int(letter)))  // theirs alone
+  expect set_terms(glassmaker, terms).status() == 200
+  customer(name, glassmaker, refused: "/bottles/*")
+}
+
+test "each route keeps designers apart" with scenarios {
   set_time_limit(5m)
-  access_test.run(with_server, set_up_customer)
+  access_test.run(with_server, set_up_designer, [:untested("/terms")])
+}
+
+test "each route keeps glassmakers apart" with scenarios {
+  set_time_limit(5m)
+  access_test.run(with_server, set_up_glassmaker, [:untested("/bottles/*")])
 }
 
 test "no sequence of requests breaks a rule" (seed: request_search.Seed) with scenarios {
-  request_search.run(with_server, seed, set_up_customer)
+  set_time_limit(5m)
+  request_search.run(with_server, seed, name => {
+    (designer, glassmaker) = (set_up_designer(name), set_up_glassmaker("{name}-glass"))
+    Customer { ..designer, people: designer.people + glassmaker.people }
+  })
 }
 
 test "an old session needs the password to delete the account" with scenarios {

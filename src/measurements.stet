@@ -2,14 +2,28 @@
 import ./balance { Balance }
 import ./bottles { Bottle }
 import ./filling { Filling }
+import ./readings { Figure, Reading }
+import ./stacks { Span }
 
 pub type Measurements {
   pub readonly bottle: Bottle,
   pub readonly filling: Filling,
   pub readonly balance: Balance,
+  pub readonly readings: List<Reading>,
 }
   claim if @filling.holds_label { filling.spare_room(@bottle) >= 0 }
+  claim @readings.size > 0 and @readings[0].rule is :too_little_room
+  claim @filling.holds_label == (@readings[0].figure <= 0)
 
 pub fn Measurements.new(bottle: Bottle) -> Measurements {
-  Measurements { bottle, filling: filling.measure(bottle), balance: balance.measure(bottle) }
+  (filled, weighed) = (filling.measure(bottle), balance.measure(bottle))
+  missing = filled.required_air_ml - filled.air_space_ml
+  room = Reading {
+    rule: :too_little_room,
+    span: Span { from: bottle.floor, to: bottle.rim },
+    figure: Figure.units(missing.units.ceil_div(10)),
+  }
+
+  all = [room] + readings.of(bottle, weighed.glass_weight_g)
+  Measurements { bottle, filling: filled, balance: weighed, readings: all }
 }

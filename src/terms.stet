@@ -1,7 +1,45 @@
 // All that a glassmaker keeps with us, and that their rivals mustn't learn.
 import json { Json }
+import ./filling
 import ./limits { Limits }
-import ./prices { Prices }
+import ./measurements { Measurements }
+import ./prices { Prices, Quote }
+import ./readings { Reading }
+import ./sketches { Quantity }
 
 pub data Terms { limits: Limits, prices: Prices }
 pub Terms is Json
+
+// What a designer may learn of a glassmaker's terms. Only `Terms.judge` can make one.
+pub type Verdict {
+  pub readonly quote: Quote?,
+  pub readonly failures: List<Reading>,
+  pub readonly minimum_order: Quantity?,  // only if the order is smaller
+}
+  // There's either a quote or a reason why not.
+  claim (@quote is none) == (not @failures.is_empty() or @minimum_order is not none)
+
+pub fn Terms.judge(self, measured: Measurements, quantity: Quantity) -> Verdict {
+  // No mold is quoted for a bottle that can't hold its perfume, however lax the limits are.
+  claim if result.quote is not none { filling.spare_room(measured.bottle) >= 0 }
+  claim (result.quote is not none)
+    == (measured.readings.all(reading => @limits.allow(reading))
+      and @prices.tiers.any(tier => tier.min_quantity <= quantity))
+  claim every reading in measured.readings {
+    @limits.allow(reading) or any failure in result.failures { limits.covers(failure, reading) }
+  }
+
+  claim if result.quote is some(quote) {
+    @prices.gives(quote, quantity, measured.balance.glass_weight_g)
+  }
+
+  failures = @limits.failures(measured.readings)
+  priced = @prices.quote(quantity, measured.balance.glass_weight_g)
+  Verdict {
+    quote: if failures.is_empty() { priced } else { none },
+    failures,
+    minimum_order: if priced is none { @prices.minimum_order() } else { none },
+  }
+}
+
+pub data Offer { glassmaker_id: Text, company: Text, verdict: Verdict }
