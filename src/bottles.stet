@@ -11,6 +11,8 @@ pub type Bottle {
   pub readonly floor: Level,       // the bottom of the inside
   pub readonly rim: Level,
 }
+  claim stacks.is_placed(@outer, @sketch.outer) and stacks.is_placed(@inner, @sketch.inner)
+  claim @floor == @sketch.base_mm.units
   // The inner shape doesn't cross or touch the outer one, at its sides, its base or its top.
   claim crossings.stays_inside(@inner, @outer)
   claim @inner.size > 0 and @outer.size > 0 and 0 < @floor < @rim

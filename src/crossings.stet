@@ -35,6 +35,9 @@ pub fn find(inner: [Piece], outer: [Piece]) -> List<Span> {
 fn search(inner: Piece, outer: Piece, span: Span, edit found: List<Span>) {
   require inner.covers(span), outer.covers(span)
 
+  decreases span.to - span.from
+
+  claim terminates
   claim if found.is_empty() {
     (old found).is_empty() and is_clear(inner, outer, span.from, span.to)
   }
@@ -52,6 +55,8 @@ fn search(inner: Piece, outer: Piece, span: Span, edit found: List<Span>) {
 
   if span.to - span.from > 1 {
     (lower, upper) = span.halves()
+
+    // allow(deep-input): a span has at most 100,000 levels, so it's halved at most 17 times.
     search(inner, outer, lower, edit found)
     search(inner, outer, upper, edit found)
   } else if edit found.last() is some(last) and last.to >= span.from {

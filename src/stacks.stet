@@ -35,8 +35,25 @@ pub data Side { bottom: Extent, top: Extent }
 // A section in its place.
 pub data Piece { shape: Shape, from: Level, to: Level, width: Side, depth: Side } where from < to
 
+// Whether these are the stack's own sections, each standing on the one before.
+pub spec fn is_placed(pieces: [Piece], stack: [Section]) -> Bool {
+  pieces.size == stack.size
+    and (every i in 0..pieces.size { is_piece_of(pieces[i], stack[i]) })
+    and every i in 1..pieces.size { pieces[i].from == pieces[i - 1].to }
+}
+
+spec fn is_piece_of(piece: Piece, section: Section) -> Bool {
+  top = section.top else section.bottom
+  piece.shape == section.shape
+    and piece.to - piece.from == section.height_mm.units
+    and piece.width.bottom == section.bottom.width_mm.units
+    and piece.depth.bottom == section.bottom.depth_mm.units
+    and piece.width.top == top.width_mm.units
+    and piece.depth.top == top.depth_mm.units
+}
+
 pub fn place(stack: Stack, floor: Level) -> List<Piece> {
-  claim result.size == stack.size and result[0].from == floor
+  claim is_placed(result, stack) and result[0].from == floor
   claim result[result.size - 1].to > floor
 
   var pieces = List<Piece>(), from = floor

@@ -58,19 +58,22 @@ pub State is saved_state.Stored {
       earlier is none or saved is none or earlier?.role == saved?.role
     })
 
-    tx.guard_rule("a participant's role never changes", same_role)
+    kept_same_role = tx.keeps_rule("a participant's role never changes", same_role)
+    proved require kept_same_role
 
     own_terms = terms.all_changes(before.terms, (owner, _, saved) => {
       owner == tx.user_id and (saved is none or saved?.owner == owner)
     })
 
-    tx.guard_rule("a glassmaker changes only their own terms", own_terms)
+    kept_own_terms = tx.keeps_rule("a glassmaker changes only their own terms", own_terms)
+    proved require kept_own_terms
 
     own_sketches = sketches.all_changes(before.sketches, ((owner, _), _, saved) => {
       owner == tx.user_id and (saved is none or saved?.owner == owner)
     })
 
-    tx.guard_rule("a designer changes only their own sketches", own_sketches)
+    kept_own_sketches = tx.keeps_rule("a designer changes only their own sketches", own_sketches)
+    proved require kept_own_sketches
 
     count = sketches.count_under(tx.user_id)
     tx.guard_rule(
