@@ -6,6 +6,7 @@ import server/verbs { Verbs }
 import ./access
 import ./bottles { Bottle, Refusal }
 import ./measurements { Measurements }
+import ./paging { Wanted }
 import ./reports { Report }
 import ./sketches { Ml, Quantity, Sketch }
 import ./state { database }
@@ -51,9 +52,6 @@ fn show(caller: SignedIn<Text>, request: Request, id: Str, order: Order) -> Repo
   offers = database.read(request, state => access.offers(state, caller, measured, quantity))
   reports.of_bottle(id, measured, offers)
 }
-
-type PageSize = Int where 1 <= it <= 200
-data Wanted is http.Query { from: Text = "", limit: PageSize = 50 }
 
 data Summary { id: Text, name: Text, label_ml: Ml }
 data Page { bottles: List<Summary>, next: Text? }

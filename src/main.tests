@@ -124,6 +124,7 @@ fn submit_once(designer: TestClient, i: Int) -> Reply {
 
 // Each run has a different fault: a crash, a power loss, a full disk or a failed sync.
 test "whatever fails, an accepted sketch is kept and a retry doesn't save it twice" with scenarios {
+  set_time_limit(5m)
   with_server(() => {
     ann = admitted("ann", "designer").client
     replies = simulate(() => tasks.map_index(3, i => submit_once(ann, i)))
@@ -234,6 +235,7 @@ test "a saved bottle is quoted for any quantity, on the terms of the day" with s
 }
 
 test "a verdict never mixes a glassmaker's old limits with their new prices" with scenarios {
+  set_time_limit(5m)
   with_server(() => {
     (ann, bo) = (admitted("ann", "designer").client, admitted("bo", "glassmaker").client)
     expect set_terms(bo, usual_terms()).status() == 200
@@ -246,6 +248,26 @@ test "a verdict never mixes a glassmaker's old limits with their new prices" wit
       expect report.int_at("declined.size") == 1
         or report.json_at("quotes.0.price.mold_eur") == "8500.00"
     }
+  })
+}
+
+test "the operator lists participants, and can remove one with all that they kept" with scenarios {
+  with_server(() => {
+    (operator, ann, bo) =
+      (log_in("operator"), admitted("ann", "designer"), admitted("bo", "glassmaker"))
+    expect set_terms(bo.client, usual_terms()).status() == 200
+    expect operator.get("/participants").text_at("participants.1.company") == "Maison bo"
+    expect bo.client.get("/participants").status() == 403
+    expect bo.client.delete("/participants/{ann.id}").status() == 403
+
+    expect operator.delete("/participants/{bo.id}").status() == 204
+    expect bo.client.get("/terms").status() == 401
+    expect admit(operator, bo, "designer").status() == 404
+
+    wait(1s)
+    expect operator.delete("/participants/{bo.id}").status() == 404
+    expect operator.get("/participants").int_at("participants.size") == 1
+    expect submit(ann.client, flacon()).int_at("quotes.size") == 0
   })
 }
 

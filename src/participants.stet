@@ -2,10 +2,16 @@
 import error
 import json { Json }
 import server/http { Request, Response, Staff }
+import server/members
 import server/verbs { Verbs }
+import ./paging { Wanted }
 import ./state { Company, database, Participant, Role }
 
-pub fn add_routes(edit router: http.Router<Text>) { router.write("PUT /participants/:id", admit) }
+pub fn add_routes(edit router: http.Router<Text>) {
+  router.write("PUT /participants/:id", admit)
+  router.read("GET /participants", list)
+  router.write("DELETE /participants/:id", remove)
+}
 
 data Admission is Json { role: Role, company: Company }
 data ParticipantView is Json { id: Text, role: Role, company: Text }
@@ -21,5 +27,27 @@ fn admit(operator: Staff<Text>, request: Request, id: Str, admission: Admission)
 
     state.participants.put(id, Participant { role, company })
     http.json_of(200, ParticipantView { id, role, company })
+  })
+}
+
+data Page { participants: List<ParticipantView>, next: Text? }
+Page is Json { writes_null = true }
+
+fn list(_: Staff<Text>, request: Request, wanted: Wanted) -> Page {
+  database.read(request, state => {
+    page = state.participants.all().page(wanted.from, wanted.limit, (id, participant) => {
+      ParticipantView { id, role: participant.role, company: participant.company }
+    })
+
+    Page { participants: page.items, next: page.next }
+  })
+}
+
+// The whole account goes, so that it can't come back in the other role. Its sessions end at once,
+// and `State.remove_member` then deletes its rows.
+fn remove(operator: Staff<Text>, request: Request, id: Str) -> Response {
+  database.write(request, operator, (_, tx) => {
+    members.remove_account(edit tx, id, members.as_staff(operator), database)
+    http.empty(204)
   })
 }
