@@ -67,8 +67,13 @@ pub fn Limits.failures(self, all: [Reading]) -> List<Reading> {
   found
 }
 
+// A sloping wall that's right at a limit dips in and out of it as its last digit is rounded. That
+// would be hundreds of failures, so those within 1 mm of each other are joined.
+const joined_gap = 100
+
 fn runs_on(earlier: Reading, later: Reading) -> Bool {
-  earlier.rule == later.rule and earlier.span.from <= later.span.from <= earlier.span.to
+  earlier.rule == later.rule
+    and earlier.span.from <= later.span.from <= earlier.span.to + joined_gap
 }
 
 fn worse(rule: Rule, a: Figure, b: Figure) -> Figure {

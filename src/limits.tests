@@ -94,17 +94,32 @@ test "a ledge fails unless the glassmaker allows them, even if only the shape ch
     == ["outer_ledge 40.00-40.00: 90.00"]
 }
 
-test "a failure has no height at which its rule is kept" (thicknesses: List<Bound>) {
+test "a sloping wall that's right at the limit is one failure" {
+  sketch = Sketch {
+    ..flacon(),
+    outer: [tapered(cylinder(80, 33), 61.37, 61.37)],
+    base_mm: 5,
+    inner: [tapered(cylinder(75, 29.03), 55.63, 55.63)],
+  }
+
+  limits = Limits { ..roomy_limits(), wall_mm: Range { min: 2.81, max: 20 } }
+  expect failed(sketch, limits).count(line => line.starts_with("wall_too_thin")) == 1
+}
+
+// As many as can be stacked under the highest level.
+type Thicknesses = List<Bound> where it.size <= 980
+
+test "a failure never spans over 1 mm at which its rule is kept" (thicknesses: Thicknesses) {
   all = List.filled_by(thicknesses.size, i => {
     Reading {
       rule: :wall_too_thin,
-      span: stacks.Span { from: i * 2, to: i * 2 + 2 },
+      span: stacks.Span { from: i * 102, to: i * 102 + 102 },
       figure: thicknesses[i],
     }
   })
 
   failures = tight().failures(all)
   for i, thickness in thicknesses {
-    expect failures.any(it => it.span.from < i * 2 + 1 < it.span.to) == (thickness < 3)
+    expect failures.any(it => it.span.from < i * 102 + 51 < it.span.to) == (thickness < 3)
   }
 }
