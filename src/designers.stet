@@ -12,10 +12,14 @@ import ./sketches { Ml, Quantity, Sketch }
 import ./state { database }
 
 pub fn add_routes(edit router: http.Router<Text>) {
-  // allow(mass-assignment): every field of a Sketch is the designer's to choose.
-  router.write("POST /bottles", submit)
+  // Measuring takes some 10 ms for a usual bottle, but most of a second for the largest.
+  router.with(http.Options { cpu: 5s }, group => {
+    // allow(mass-assignment): every field of a Sketch is the designer's to choose.
+    group.write("POST /bottles", submit)
+    group.read("GET /bottles/:id", show)
+  })
+
   router.read("GET /bottles", list)
-  router.read("GET /bottles/:id", show)
   router.write("DELETE /bottles/:id", delete)
 }
 

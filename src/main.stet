@@ -49,7 +49,7 @@ fn main() {
   port = settings.port("PORT") else 8080
 
   http_config = http.Config {
-    max_body: 65_536,
+    max_body: 256 << 10,  // room for 200 sections, however they're indented
     staff_role: operator_role,
     logged_params: ["id"],  // The log shows each write's :id, so it mustn't be a secret.
   }

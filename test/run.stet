@@ -1,33 +1,111 @@
-// A check of the built server, for what a simulation can't show: real sockets, files and speed.
-// It runs in an empty folder, with the program's path in PROGRAM and its address in URL.
+// A check of the built server, for what a simulation can't show: real sockets and files, and the
+// largest sketch. It runs in an empty folder, with the program in PROGRAM and its address in URL.
 import exec
 import json { Json }
 import settings
+import tasks
 import web
 
 data Login is Json { name: Text, password: Text }
 data Joined is Json { id: Text, token: Text }
+data Quoted is Json { price: json.RawJson }
+data Report is Json { id: Text, quotes: List<Quoted> }
+
+const password = "a long password"
+const glassmaker_count = 20
 
 // Starts the server, and waits until it says that it's ready.
 fn start() -> exec.Child {
   program = settings.program("PROGRAM") else panic("PROGRAM isn't set")
-  options = exec.Start { output: :pipe, error: :inherit, overrides: exec.any_environment() }
+  options = exec.Start {
+    output: :pipe,
+    error: :inherit,
+    overrides: exec.any_environment(),
+    settings: [
+      exec.EnvVar { name: "OPERATOR_NAME", value: "operator" },
+      exec.EnvVar { name: "OPERATOR_PASSWORD", value: "a long password" },
+    ],
+  }
+
   :started(server) = exec.start(program, options) else panic("the server didn't start")
   if Exec.stream(server, :output)?.next() is none { panic("the server didn't start") }
   server
 }
 
-fn main() {
+// Returns the member's id, and a client that's signed in as them.
+fn sign_in(name: Str, is_new: Bool) -> (Text, web.Client) {
   url = settings.url("URL") else panic("URL isn't set")
-  api = web.Client { site: web.site(url) }
-  var server = start()
-  login = json.encode(Login { name: "ann", password: "a long password" })
-  ann = api.post_json<Joined>("/join", login)
+  guest = web.Client { site: web.site(url) }
+  login = json.encode(Login { name, password })
+  member = if is_new {
+    guest.post_json<Joined>("/join", login)
+  } else {
+    guest.post_json<Joined>("/login", login)
+  }
 
-  // The account is really on the disk.
+  (member.id, web.Client { ..guest, auth: web.bearer_from_secret(copy member.token, url) })
+}
+
+fn put(body: Str) -> web.Request {
+  web.Request { method: "PUT", body: :bytes("application/json", body) }
+}
+
+fn admitted(operator: web.Client, name: Str, role: Str) -> web.Client {
+  (id, client) = sign_in(name, is_new: true)
+  admission = json.object().put("role", role).put("company", name).finish()
+  _ = operator.request("/participants/{id}", put(admission))
+  client
+}
+
+// Limits that allow anything, and the longest price table.
+fn largest_terms() -> Text {
+  tiers = List.filled_by(
+    100,
+    i => `{"bottle_eur":10000,"glass_eur_per_kg":10000,"min_quantity":` + "{i + 1}}",
+  )
+  `{"limits":{"wall_mm":ANY,"max_taper_deg":90,"allows_ledges":true,"neck_mm":ANY,"bore_mm":ANY,"glass_weight_g":ANY},"prices":{"mold_eur":10000000,"tiers":[TIERS]}}`
+    .replace("ANY", `{"min":0,"max":1000000}`)
+    .replace("TIERS", tiers.join(","))
+}
+
+// A hundred sections, whose width and depth trade places in each.
+fn zigzag(shape: Str, height: Str, large: Int, small: Int) -> Text {
+  wide = json.object().put("width_mm", large).put("depth_mm", small).finish()
+  deep = json.object().put("width_mm", small).put("depth_mm", large).finish()
+  start = "\{\"shape\":\"{shape}\",\"height_mm\":{height}"
+  pair = "{start},\"bottom\":{wide},\"top\":{deep}},{start},\"bottom\":{deep},\"top\":{wide}}"
+  List.filled(50, pair).join(",")
+}
+
+// The slowest kind to measure: as tall as can be, with corners far inside a twisting oval.
+fn largest_sketch() -> Text {
+  `{"name":"Giant","label_ml":50,"quantity":1000000000,"outer":[OUTER],"base_mm":1,"inner":[INNER],"pump":{"body_diameter_mm":5,"body_length_mm":20,"tube_diameter_mm":2,"tube_length_mm":470,"weight_g":12}}`
+    .replace("OUTER", zigzag("oval", "5", 500, 300))
+    .replace("INNER", zigzag("rectangle", "4.99", 20, 10))
+}
+
+fn submit(designer: web.Client, sketch: Str) -> Report {
+  json.decode<Report>(designer.post("/bottles", :bytes("application/json", sketch)).body)
+}
+
+fn main() {
+  var server = start()
+  (_, operator) = sign_in("operator", is_new: false)
+  terms = largest_terms()
+  for i in 0..glassmaker_count {
+    _ = admitted(operator, "glassmaker-{i}", "glassmaker").request("/terms", put(terms))
+  }
+
+  (ann, sketch) = (admitted(operator, "ann", "designer"), largest_sketch())
+  reports = tasks.map_index(4, _ => submit(ann, sketch))
+  if reports.any(report => report.quotes.size != glassmaker_count) { panic("a quote is missing") }
+
+  // The sketch and the terms are really on the disk.
   _ = exec.stop(server, :kill, 0s)
   server = start()
-  if api.post_json<Joined>("/login", login).id != ann.id { panic("the account is lost") }
+  if ann.get_json<Report>("/bottles/{reports[0].id}") != reports[0] {
+    panic("the report has changed")
+  }
 
   if exec.stop(server, :term, 10s) is not :exited(0) { panic("the server didn't stop cleanly") }
 }
