@@ -18,3 +18,27 @@
    every height where it does.
 5. A quote is what the glassmaker's price table says for that quantity.
 6. A designer's sketch is seen by nobody else, and isn't lost once it has been accepted.
+
+## Other rules
+- Touching counts as crossing, and shapes that come within about 0.01 mm may count as touching.
+- A bottle that's too small is still kept and measured. Every glassmaker declines it.
+- Volumes are rounded to 0.001 ml, against the bottle. The pump and its tube count as solid.
+- A wall's thickness is the shortest distance from the inside to the outside, in any direction. It's
+  never overstated, and on a slope it may be understated by about 0.1 mm.
+- The maximum wall is compared with the thickest of the side, the face and the 45° diagonal.
+- The base, and a flat top around the opening, are held to the minimum wall but not the maximum. A
+  thin collar or shelf isn't a wall, and only meets the rules on ledges and taper.
+- Taper is how far a section's steepest side leans from upright, in or out, on either shape.
+- A ledge is where a section doesn't start with the size and shape that the one below ended with.
+  `allows_ledges` decides those, and `max_taper_deg` doesn't.
+- The neck and the bore are measured at the rim. Both their width and their depth have to suit.
+- A figure that's right on a limit passes.
+- Failures of one rule that are within 1 mm of each other are reported as one. A failure shows the
+  bottle's worst figure, and not the limit.
+- Glass weighs 2.5 g/ml, and its weight is rounded up to 0.01 g.
+- The tipping angle is toward the nearest edge of the foot, and takes the perfume as not moving.
+- Prices are in euros before tax. A tier prices the whole order, so a larger order can cost less.
+  One bottle is rounded to €0.0001 and the order to a cent, with a half going up.
+- Quotes aren't saved and bind nobody. Reading a bottle quotes it again, on the terms of the day.
+- A glassmaker who has no terms isn't in any report.
+- Removing a participant deletes their account, with its sketches or terms.
