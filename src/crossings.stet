@@ -13,6 +13,7 @@ pub fn find(inner: [Piece], outer: [Piece]) -> List<Span> {
 
   var found = List<Span>()
   for done, piece in inner {
+    // Until a crossing is found, every piece so far is inside.
     invariant if found.is_empty() { stays_inside(inner[..done], outer) }
 
     for passed, around in outer {

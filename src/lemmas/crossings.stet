@@ -68,8 +68,6 @@ proof fn in_proportion(
     least,
   )
 
-  between_ends(inner, inner_side, span, nm)
-  between_ends(outer, outer_side, span, nm)
   share_of_bounds(
     size_at(inner, inner_side, nm),
     size_at(outer, outer_side, nm),
@@ -85,17 +83,6 @@ proof fn share_of_bounds(a: Int, b: Int, a_height: Int, b_height: Int, most: Int
   require 0 <= a <= most * a_height * nm_per_level, b >= least * b_height * nm_per_level
 
   claim is_share_at_most(a * b_height, b * a_height, most, least)
-
-  mul_monotonic(a, most * a_height * nm_per_level, b_height * least)
-  mul_monotonic(least * b_height * nm_per_level, b, a_height * most)
-}
-
-proof fn between_ends(piece: Piece, side: Side, span: Span, nm: Int) {
-  require span.from * nm_per_level <= nm <= span.to * nm_per_level
-
-  spec low = size_at(piece, side, span.from * nm_per_level)
-  spec high = size_at(piece, side, span.to * nm_per_level)
-  claim min(low, high) <= size_at(piece, side, nm) <= max(low, high)
 }
 
 spec fn is_share_at_most(part: Int, whole: Int, numerator: Int, denominator: Int) -> Bool {
@@ -118,8 +105,6 @@ proof fn inside_if_smaller(
   claim is_inside(has_corner, w, d, outer_w, outer_d)
 
   if has_corner {
-    mul_monotonic(w * narrowest.width, widest.width * outer_w, outer_d * narrowest.depth)
-    mul_monotonic(d * narrowest.depth, widest.depth * outer_d, outer_w * narrowest.width)
     in_circle_if_nearer(
       w * outer_d,
       d * outer_w,
@@ -138,13 +123,6 @@ proof fn in_circle_if_nearer(x: Int, y: Int, r: Int, a: Int, b: Int, c: Int) {
 
   claim square(x) + square(y) < square(r)
 
-  square_grows(x * c, a * r)
-  square_grows(y * c, b * r)
   mul_monotonic(square(a) + square(b) + 1, square(c), square(r))
   prove (square(x) + square(y)) * square(c) < square(r) * square(c)
-}
-
-proof fn square_grows(a: Int, b: Int) {
-  require 0 <= a <= b
-  claim square(a) <= square(b)
 }
