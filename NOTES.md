@@ -3,7 +3,8 @@
 ## Open questions
 - **Who may be a designer?** Quotes and failures give away a glassmaker's prices and limits, so a
   rival who could sign up as a designer would learn them. An operator therefore admits each account,
-  in one role for good. The operator has to know who is behind it, and mustn't be a glassmaker.
+  in one role for good. The operator has to know who is behind it, and mustn't be a glassmaker. The
+  service refuses that of the operator's own account, but can't tell if one person has two.
 - **How much air is required?** SPEC.md gives no figure. It's what the perfume grows by from 20 °C
   to its warmest, plus a cushion so that the air isn't squeezed to nothing. The defaults are 50 °C,
   0.11 % a degree and 3 % of the label, and a sketch may give its own.
@@ -18,6 +19,7 @@
    every height where it does.
 5. A quote is what the glassmaker's price table says for that quantity.
 6. A designer's sketch is seen by nobody else, and isn't lost once it has been accepted.
+7. An operator's account is never admitted as a glassmaker.
 
 ## Other rules
 - Touching counts as crossing, and shapes that come within about 0.01 mm may count as touching.
@@ -42,3 +44,5 @@
 - Quotes aren't saved and bind nobody. Reading a bottle quotes it again, on the terms of the day.
 - A glassmaker who has no terms isn't in any report.
 - Removing a participant deletes their account, with its sketches or terms.
+- An operator's account that was admitted as a glassmaker before rule 7 can't admit or remove anyone.
+  Start the server with a new `OPERATOR_NAME`, and review the designers whom the old one admitted.

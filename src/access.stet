@@ -1,10 +1,11 @@
 // Who may do what. Handlers look inside private rows only through these functions.
 import error
 import server/http { SignedIn }
+import server/members { Members }
 import server/private_rows { Private, Reader }
 import ./measurements { Measurements }
 import ./sketches { Quantity, Sketch }
-import ./state { Role, State }
+import ./state { is_operator, Role, State }
 import ./terms { Offer, Terms }
 
 pub fn permit(state: State, caller: SignedIn<Text>, role: Role) {
@@ -12,6 +13,22 @@ pub fn permit(state: State, caller: SignedIn<Text>, role: Role) {
 
   if state.role_of(caller.id) != role {
     fail error.forbidden("Only an admitted {role} can do this.", code: "not_a_{role}")
+  }
+}
+
+// An operator's account could once be admitted as a glassmaker. Such an account mustn't choose the
+// designers, or remove its rivals.
+pub fn permit_operating(state: State, operator_id: Str) {
+  claim succeeds == (state.role_of(operator_id) != :glassmaker)
+
+  if state.role_of(operator_id) == :glassmaker {
+    fail error.forbidden("A glassmaker can't act as the operator.", code: "operator_is_glassmaker")
+  }
+}
+
+pub fn permit_admitting(accounts: Members, member_id: Str, role: Role) {
+  if role is :glassmaker and is_operator(accounts, member_id) {
+    fail error.conflict("An operator can't be a glassmaker.", code: "operator_is_glassmaker")
   }
 }
 

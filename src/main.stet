@@ -6,6 +6,8 @@
 // - A glassmaker sees or changes another's terms. See the claim below, those in access.stet, and
 //   `State.rules`.
 // - A glassmaker becomes a designer, and so sees rivals' quotes. `State.rules` refuses that.
+// - A glassmaker is the operator, and so admits a designer of their own. `State.rules` refuses that
+//   too.
 // - A sketch whose shapes cross is accepted. Only a `Bottle` is saved or measured, and it has
 //   claims.
 // - Someone else sees or changes a designer's sketch. See access.stet's claims and `State.rules`.

@@ -56,6 +56,26 @@ test "only the operator admits members, and a role is for good" with scenarios {
   })
 }
 
+fn operator_named(name: Str) -> Member {
+  logged_in = anonymous().post("/login", "name={name}&password={name}+password", :form)
+  Member { id: logged_in.text_at("id"), client: as_user(name).with_login(logged_in) }
+}
+
+test "no operator can be a glassmaker, whichever operator admits them" with scenarios {
+  with_server(() => {
+    kill()
+    start(["OPERATOR_NAME=deputy", "OPERATOR_PASSWORD=deputy password"])
+    (operator, deputy) = (operator_named("operator"), operator_named("deputy"))
+    for member in [operator, deputy] {
+      refused = admit(operator.client, member, "glassmaker")
+      expect refused.status() == 409 and refused.text_at("error") == "operator_is_glassmaker"
+      expect set_terms(member.client, usual_terms()).status() == 403
+    }
+
+    expect admit(operator.client, deputy, "designer").status() == 200
+  })
+}
+
 test "when a member is given both roles at once, only one is kept" with scenarios {
   with_server(() => {
     (operator, bo) = (log_in("operator"), sign_up("bo"))

@@ -4,6 +4,7 @@ import json { Json }
 import server/http { Request, Response, Staff }
 import server/members
 import server/verbs { Verbs }
+import ./access
 import ./paging { Wanted }
 import ./state { Company, database, Participant, Role }
 
@@ -20,7 +21,9 @@ data ParticipantView is Json { id: Text, role: Role, company: Text }
 fn admit(operator: Staff<Text>, request: Request, id: Str, admission: Admission) -> Response {
   Admission { role, company } = admission
   database.write(request, operator, (state, tx) => {
+    access.permit_operating(state, tx.user_id)
     _ = error.found(tx.members.get(id))
+    access.permit_admitting(tx.members, id, role)
     if state.participants.get(id) is some(earlier) and earlier.role != role {
       fail error.conflict("A participant's role can't be changed.", code: "role_is_fixed")
     }
@@ -46,7 +49,10 @@ fn list(_: Staff<Text>, request: Request, wanted: Wanted) -> Page {
 // The whole account goes, so that it can't come back in the other role. Its sessions end at once,
 // and `State.remove_member` then deletes its rows.
 fn remove(operator: Staff<Text>, request: Request, id: Str) -> Response {
-  database.write(request, operator, (_, tx) => {
+  claim before members.remove_account { access.permit_operating returned _ }
+
+  database.write(request, operator, (state, tx) => {
+    access.permit_operating(state, tx.user_id)
     members.remove_account(edit tx, id, members.as_staff(operator), database)
     http.empty(204)
   })

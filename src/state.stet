@@ -1,6 +1,7 @@
 // The stored data, and the rules that it follows. Rows are kept in memory, and each change is
 // synced to a log on disk before its response is sent.
 import json { Json }
+import server/members { Members }
 import server/private_rows { Private }
 import server/saved_state { Tx }
 import server/store
@@ -27,6 +28,11 @@ pub const database = saved_state.Database<State>.new()
 
 // The role that server/members gives to the account named in the settings.
 pub const operator_role = 1
+
+// There can be several, since each new OPERATOR_NAME adds one.
+pub fn is_operator(accounts: Members, member_id: Str) -> Bool {
+  accounts.get(member_id) is some(member) and member.role >= operator_role
+}
 
 pub fn State.role_of(self, member_id: Str) -> Role? { @participants.get(member_id)?.role }
 
@@ -60,6 +66,23 @@ pub State is saved_state.Stored {
 
     kept_same_role = tx.keeps_rule("a participant's role never changes", same_role)
     proved require kept_same_role
+
+    // A glassmaker who was an operator could admit a designer of their own, and so read every
+    // rival's quotes. The second rule is for one who was admitted before there was a first.
+    no_operator_makes_glass = participants.all_changes(before.participants, (id, _, saved) => {
+      saved?.role != :glassmaker or not is_operator(tx.members, id)
+    })
+
+    kept_operator_apart =
+      tx.keeps_rule("an operator isn't admitted as a glassmaker", no_operator_makes_glass)
+    proved require kept_operator_apart
+
+    no_glassmaker_admits = participants.all_changes(before.participants, (_, _, saved) => {
+      saved is none or before.role_of(tx.user_id) != :glassmaker
+    })
+
+    kept_glassmaker_apart = tx.keeps_rule("a glassmaker admits nobody", no_glassmaker_admits)
+    proved require kept_glassmaker_apart
 
     own_terms = terms.all_changes(before.terms, (owner, _, saved) => {
       owner == tx.user_id and (saved is none or saved?.owner == owner)

@@ -43,6 +43,27 @@ test "a participant's role never changes" {
   expect not is_allowed("operator", state => admit(edit state, "bo", :designer))
 }
 
+// Returns whether the rules let an operator admit a new account, which has the given rank.
+fn can_admit(operator_id: Str, rank: Int, role: Role) -> Bool {
+  before = sample_state()
+  var after = copy before, tx = saved_state.fake_tx(operator_id, Moment.epoch(), operator_role)
+  id = members.add_account(edit tx, "di", members.no_password(), database).id
+  members.set_role(edit tx, id, rank, members.allowed_by_app(), database)
+  admit(edit after, id, role)
+  saved_state.run_rules(before, after, edit tx)
+  tx.broken_rule is none
+}
+
+test "an operator isn't admitted as a glassmaker" {
+  expect can_admit("operator", 0, :glassmaker) and can_admit("operator", operator_role, :designer)
+  expect not can_admit("operator", operator_role, :glassmaker)
+}
+
+test "a glassmaker admits nobody, even if they're an operator" {
+  expect can_admit("ann", 0, :designer)
+  expect not can_admit("bo", 0, each(Role.all))
+}
+
 test "a glassmaker changes only their own terms" {
   expect is_allowed("bo", state => state.terms.remove("bo"))
   expect not is_allowed("bo", state => state.terms.remove("cy"))
