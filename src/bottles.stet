@@ -18,8 +18,20 @@ pub type Bottle {
   claim @inner.size > 0 and @outer.size > 0 and 0 < @floor < @rim
   claim @inner[0].from == @floor and @inner[@inner.size - 1].to == @rim
   claim @outer[0].from == 0 and @outer[@outer.size - 1].to == @rim
-  // Nor does the pump touch the glass.
-  claim crossings.stays_inside(@pump, @inner)
+  // The pump is the sketch's. Its body hangs from the rim, and its tube from the body.
+  claim @pump.size == 2 and @pump[1].to == @rim and @pump[0].to == @pump[1].from
+  claim is_rod(@pump[1], @sketch.pump.body_diameter_mm, @sketch.pump.body_length_mm)
+  claim is_rod(@pump[0], @sketch.pump.tube_diameter_mm, @sketch.pump.tube_length_mm)
+  // It doesn't reach below the floor, or touch the glass beside it.
+  claim @pump[0].from >= @floor and crossings.stays_inside(@pump, @inner)
+
+pub spec fn is_rod(piece: Piece, diameter: Length, length: Length) -> Bool {
+  piece.shape is :oval
+    and piece.to - piece.from == length.units
+    and piece.width.bottom == diameter.units
+    and piece.width.top == diameter.units
+    and piece.depth == piece.width
+}
 
 pub table Fault | message: Str {
   shapes_cross  | "The inner shape crosses or touches the outer one."
