@@ -1,8 +1,9 @@
 // What a bottle weighs, and how far it can lean before it falls.
 import ./bottles { Bottle }
 import ./filling
-import ./sketches { Grams }
+import ./sketches { Grams, Sketch }
 import ./stacks { mm, Mm, Solid, solid_below }
+import ./volumes { microliters }
 
 pub type Degrees = Decimal(2)
 
@@ -29,6 +30,8 @@ fn Mass.with_solid(self, solid: Solid, grams_per_ml: F64) -> Mass {
 }
 
 pub fn measure(bottle: Bottle) -> Balance {
+  claim is_glass_weight(bottle.sketch, result.glass_weight_g)
+
   sketch = bottle.sketch
   pump_grams = F64(sketch.pump.weight_g)
   pump_center = F64(mm(bottle.rim) + sketch.pump.center_above_rim_mm)
@@ -44,8 +47,18 @@ pub fn measure(bottle: Bottle) -> Balance {
   }
 }
 
-// Rounded up.
+// Whether this is what the glass weighs, at 0.01 g for 4 µl. It's rounded up, and 1 µl is allowed
+// for the rounding of the volumes.
+pub spec fn is_glass_weight(sketch: Sketch, weight: Grams) -> Bool {
+  0 <= microliters(4 * weight.units) - volumes.of_glass(sketch) < microliters(4 + 1)
+}
+
 fn glass_weight(bottle: Bottle) -> Grams {
+  claim is_glass_weight(bottle.sketch, result)
+
+  proof volumes.stack_is_bounded(bottle.outer, bottle.sketch.outer)
+  proof volumes.stack_is_bounded(bottle.inner, bottle.sketch.inner)
+
   outside = bottle.outer.sum(piece => piece.volume_at_most())
   inside = bottle.inner.sum(piece => piece.volume_at_least())
   Grams.units((outside - inside).ceil_div(pl_per_centigram))

@@ -1,5 +1,5 @@
 import ./samples { block, cylinder, flacon, tapered }
-import ./sketches { Pump, Sketch }
+import ./sketches { Pump }
 
 // The glass is 96,600 mm³ at 35 mm and 640π at 75, less 57,600 at 36 and 350π at 73. The pump is
 // 12 g at 80 mm, and the perfume is 42.5 g at 32.12 mm. The foot's nearest edge is 15 mm away.

@@ -3,6 +3,7 @@
 import ./bottles { Bottle }
 import ./sketches { filling_celsius, Ml }
 import ./stacks { Level, mm, Mm, solid_below, Solid }
+import ./volumes { microliters }
 
 pub data Filling {
   capacity_ml: Ml,  // to the brim, with no pump
@@ -20,27 +21,25 @@ const pl_per_ul = 1_000_000
 // A Percent's units in a whole.
 const whole = 100_000
 
-// The picoliters that are left once the pump and the perfume are in, and the perfume has warmed and
-// has its cushion of air.
-pub spec fn spare_room(bottle: Bottle) -> Int {
-  perfume = bottle.sketch.perfume
-  growth = perfume.expansion_percent_per_degree.units * (perfume.warmest_celsius - 20)
-  needed =
-    bottle.sketch.label_ml.units * (100_000 + growth + perfume.air_cushion_percent.units) * 10
-  bottle.inner.sum(piece => piece.volume_at_least())
-    - bottle.pump.sum(piece => piece.volume_at_most())
-    - needed
-}
-
 pub fn measure(bottle: Bottle) -> Filling {
   // Rounding never passes a bottle that's too small, nor fails one with 4 µl to spare.
-  claim if result.holds_label { spare_room(bottle) >= 0 } else { spare_room(bottle) < 4_000_000 }
+  spec spare = volumes.spare_room(bottle.sketch)
+  claim if result.holds_label { spare >= 0 } else { spare < microliters(4) }
   claim result.holds_label == (result.air_space_ml >= result.required_air_ml)
 
   // Warm perfume has somewhere to go.
   claim if result.holds_label {
     bottle.sketch.label_ml + result.expansion_ml + result.pump_ml <= result.capacity_ml
   }
+
+  // The capacity that's reported is never too much, nor the pump too little.
+  spec inside = volumes.of_stack(bottle.sketch.inner, volumes.pi_below)
+  spec pump = volumes.of_pump(bottle.sketch.pump, volumes.pi_above)
+  claim 0 <= inside - microliters(result.capacity_ml.units) < microliters(2)
+  claim 0 <= microliters(result.pump_ml.units) - pump < microliters(2)
+
+  proof volumes.stack_is_bounded(bottle.inner, bottle.sketch.inner)
+  proof volumes.pump_is_bounded(bottle)
 
   (label, perfume) = (bottle.sketch.label_ml, bottle.sketch.perfume)
   capacity_ml = Ml.units(bottle.inner.sum(piece => piece.volume_at_least()).floor_div(pl_per_ul))

@@ -4,6 +4,7 @@ import ./bottles { Bottle }
 import ./filling { Filling }
 import ./readings { Figure, Reading }
 import ./stacks { Span }
+import ./volumes
 
 pub type Measurements {
   pub readonly bottle: Bottle,
@@ -11,7 +12,7 @@ pub type Measurements {
   pub readonly balance: Balance,
   pub readonly readings: List<Reading>,
 }
-  claim if @filling.holds_label { filling.spare_room(@bottle) >= 0 }
+  claim if @filling.holds_label { volumes.spare_room(@bottle.sketch) >= 0 }
   claim @readings.size > 0 and @readings[0].rule is :too_little_room
   claim @filling.holds_label == (@readings[0].figure <= 0)
 

@@ -42,7 +42,7 @@ pub spec fn is_placed(pieces: [Piece], stack: [Section]) -> Bool {
     and every i in 1..pieces.size { pieces[i].from == pieces[i - 1].to }
 }
 
-spec fn is_piece_of(piece: Piece, section: Section) -> Bool {
+pub spec fn is_piece_of(piece: Piece, section: Section) -> Bool {
   top = section.top else section.bottom
   piece.shape == section.shape
     and piece.to - piece.from == section.height_mm.units
@@ -91,7 +91,7 @@ pub type Picoliters = Int
 const quarter_pi = 785_398_163
 
 // Six times the volume that the piece would have as a rectangle, by the prismatoid formula.
-fn Piece.six_boxes(self) -> Int {
+pub fn Piece.six_boxes(self) -> Int {
   ends = @width.bottom * @depth.bottom + @width.top * @depth.top
   four_middles = (@width.bottom + @width.top) * (@depth.bottom + @depth.top)
   @height() * (ends + four_middles)

@@ -1,11 +1,11 @@
 // All that a glassmaker keeps with us, and that their rivals mustn't learn.
 import json { Json }
-import ./filling
 import ./limits { Limits }
 import ./measurements { Measurements }
 import ./prices { Prices, Quote }
 import ./readings { Reading }
 import ./sketches { Quantity }
+import ./volumes
 
 pub data Terms { limits: Limits, prices: Prices }
 pub Terms is Json
@@ -21,7 +21,7 @@ pub type Verdict {
 
 pub fn Terms.judge(self, measured: Measurements, quantity: Quantity) -> Verdict {
   // No mold is quoted for a bottle that can't hold its perfume, however lax the limits are.
-  claim if result.quote is not none { filling.spare_room(measured.bottle) >= 0 }
+  claim if result.quote is not none { volumes.spare_room(measured.bottle.sketch) >= 0 }
   claim (result.quote is not none)
     == (measured.readings.all(reading => @limits.allow(reading))
       and @prices.tiers.any(tier => tier.min_quantity <= quantity))

@@ -1,0 +1,82 @@
+// What the claims mean by a volume. It's worked out from the sketch's own numbers, with no rounding
+// and none of the code that measures a bottle.
+part lemmas/volumes
+
+import ./bottles { Bottle }
+import ./sketches { Pump, Sketch }
+import ./stacks { Length, Piece, Section }
+
+// In trillionths. π is between these two.
+pub const pi_below = 3_141_592_653_589
+pub const pi_above = 3_141_592_653_590
+
+// Volumes here are in a unit so small that they're whole numbers.
+pub const picoliter = 24_000_000_000_000
+pub spec fn microliters(count: Int) -> Int { count * 1_000_000 * picoliter }
+
+// The room that's left once the pump and the perfume are in, and the perfume has warmed and has its
+// cushion of air. π is taken against the bottle.
+pub spec fn spare_room(sketch: Sketch) -> Int {
+  perfume = sketch.perfume
+  growth = perfume.expansion_percent_per_degree.units * (perfume.warmest_celsius - 20)
+  needed = sketch.label_ml.units * (100_000 + growth + perfume.air_cushion_percent.units) * 10
+  of_stack(sketch.inner, pi_below) - of_pump(sketch.pump, pi_above) - needed * picoliter
+}
+
+// The glass, with π taken to make it the most.
+pub spec fn of_glass(sketch: Sketch) -> Int {
+  of_stack(sketch.outer, pi_above) - of_stack(sketch.inner, pi_below)
+}
+
+pub spec fn of_pump(pump: Pump, pi: Int) -> Int {
+  of_cylinder(pump.body_diameter_mm, pump.body_length_mm, pi)
+    + of_cylinder(pump.tube_diameter_mm, pump.tube_length_mm, pi)
+}
+
+spec fn of_cylinder(diameter: Length, length: Length, pi: Int) -> Int {
+  6 * pi * diameter.units * diameter.units * length.units
+}
+
+pub spec fn of_stack(stack: [Section], pi: Int) -> Int {
+  stack.sum(section => of_section(section, pi))
+}
+
+// An oval covers π/4 of the rectangle around it.
+spec fn of_section(section: Section, pi: Int) -> Int {
+  quarters = if section.shape is :oval { pi } else { 4_000_000_000_000 }
+  section.height_mm.units * six_mean_areas(section) * quarters
+}
+
+// The integral of width times depth, from the bottom to the top, times six.
+spec fn six_mean_areas(section: Section) -> Int {
+  (width, depth) = (section.bottom.width_mm.units, section.bottom.depth_mm.units)
+  (wider, deeper) = (widening(section), deepening(section))
+  6 * width * depth + 3 * (width * deeper + depth * wider) + 2 * wider * deeper
+}
+
+spec fn widening(section: Section) -> Int {
+  (section.top else section.bottom).width_mm.units - section.bottom.width_mm.units
+}
+
+spec fn deepening(section: Section) -> Int {
+  (section.top else section.bottom).depth_mm.units - section.bottom.depth_mm.units
+}
+
+// The areas at the middles of the lowest `count` of `n` equal slices, added up, times 4n².
+spec fn sliced(section: Section, n: Int, count: Int) -> Int {
+  if count <= 0 { return 0 }
+  width = 2 * n * section.bottom.width_mm.units + (2 * count - 1) * widening(section)
+  depth = 2 * n * section.bottom.depth_mm.units + (2 * count - 1) * deepening(section)
+  sliced(section, n, count - 1) + width * depth
+}
+
+// So that the integral isn't taken on trust: the mean area of n slices differs from it by
+// widening × deepening / 12n², which vanishes as the slices get thinner.
+pub proof fn slices_approach_the_integral(section: Section, n: Int) {
+  require n > 0
+
+  claim 3 * sliced(section, n, n)
+    == 2 * n * n * n * six_mean_areas(section) - n * widening(section) * deepening(section)
+
+  slices_add_up(section, n, n)
+}
