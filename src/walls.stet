@@ -12,11 +12,51 @@ pub data Wall { span: Span, thinnest: Mm, thickest: Mm }
 // thin spot falls between two samples.
 const band_height = 5
 
-// From the floor to the rim.
+// Whether the walls take in every height between two levels, and no other.
+pub spec fn cover(walls: [Wall], from: Int, to: Int) -> Bool {
+  (every level in from..to {
+    any wall in walls { wall.span.from <= level < wall.span.to }
+  }) and every wall in walls { from <= wall.span.from and wall.span.to <= to }
+}
+
+// Whether a band has been measured at every height between two levels.
+spec fn is_measured(from: Int, to: Int) -> Bool {
+  every level in from..to {
+    any measure_band(_, _, span) returned _ { span.from <= level < span.to }
+  }
+}
+
+// Whether each band that has been measured is in a wall with the same figures.
+spec fn has_every_band(walls: [Wall]) -> Bool {
+  every measure_band(_, _, span) returned band {
+    any wall in walls {
+      wall.span.from <= span.from
+        and span.to <= wall.span.to
+        and wall.thinnest == band.thinnest
+        and wall.thickest == band.thickest
+    }
+  }
+}
+
 pub fn measure(bottle: Bottle) -> List<Wall> {
+  claim cover(result, bottle.floor, bottle.rim)
+  claim is_measured(bottle.floor, bottle.rim) and has_every_band(result)
+  claim before measure_band(measured, piece, span) {
+    measured == bottle and bottle.inner.has(piece) and piece.covers(span)
+  }
+
   var walls = List<Wall>()
-  for piece in bottle.inner {
-    for from in piece.from..piece.to by band_height {
+  for done, piece in bottle.inner {
+    spec reached = if done == 0 { bottle.floor } else { bottle.inner[done - 1].to }
+
+    invariant cover(walls, bottle.floor, reached)
+    invariant is_measured(bottle.floor, reached) and has_every_band(walls)
+
+    var from = piece.from
+    while from < piece.to {
+      invariant piece.from <= from <= piece.to and cover(walls, bottle.floor, from)
+      invariant is_measured(bottle.floor, from) and has_every_band(walls)
+
       wall = measure_band(bottle, piece, Span { from, to: min(from + band_height, piece.to) })
       if edit walls.last() is some(last)
           and (last.thinnest, last.thickest) == (wall.thinnest, wall.thickest) {
@@ -24,6 +64,8 @@ pub fn measure(bottle: Bottle) -> List<Wall> {
       } else {
         walls.push(wall)
       }
+
+      from = wall.span.to
     }
   }
 
@@ -35,6 +77,8 @@ data Band { span: Span, outline: Outline }
 const round_about: [Direction; 3] = [:sideways, :frontways, :diagonal]
 
 fn measure_band(bottle: Bottle, piece: Piece, span: Span) -> Wall {
+  claim result.span == span
+
   band = Band { span, outline: piece.widest(span) }
   var thinnest = band.distance_to(bottle.outer, :nearest), thickest = mm(0)
   if roof(bottle, piece, span.to) is some(above) { thinnest = min(thinnest, above) }
