@@ -3,10 +3,11 @@ import ./bottles { Bottle }
 import ./samples { block, cylinder, flacon, roomy_limits, tapered, upright }
 import ./sketches { Sketch }
 import ./stacks { mm }
+import ./walls
 
 fn failed(sketch: Sketch, limits: Limits) -> List<Text> {
   bottle = Bottle(sketch)
-  all = readings.of(bottle, balance.measure(bottle).glass_weight_g)
+  all = readings.of(bottle, walls.measure(bottle), balance.measure(bottle).glass_weight_g)
   limits.failures(all).map(it => "{it.rule.name} {mm(it.span.from)}-{mm(it.span.to)}: {it.figure}")
 }
 

@@ -3,7 +3,7 @@ import json { Json }
 import ./bottles { Bottle }
 import ./sketches { Grams }
 import ./stacks { Extent, mm, Outline, Piece, Span }
-import ./walls
+import ./walls { Wall }
 
 // A rule is named for how it fails. It's either a minimum or a maximum.
 pub table Rule    | unit: Str | is_minimum: Bool {
@@ -29,11 +29,64 @@ pub type Figure = Decimal(2)
 
 pub data Reading { rule: Rule, span: Span, figure: Figure }
 
+// Whether a bottle with these walls and this weight calls for the reading. Room is left to
+// `Measurements`.
+pub spec fn is_due(reading: Reading, bottle: Bottle, measured: [Wall], weight: Grams) -> Bool {
+  (neck, bore) = (bottle.outer[bottle.outer.size - 1], bottle.inner[bottle.inner.size - 1])
+  rim = bottle.rim
+  match reading.rule {
+    :too_little_room => false
+    :wall_too_thin => reading.says(0, bottle.floor, bottle.floor) or any wall in measured {
+      reading.says(wall.span.from, wall.span.to, wall.thinnest.units)
+    }
+    :wall_too_thick => any wall in measured {
+      reading.says(wall.span.from, wall.span.to, wall.thickest.units)
+    }
+    :outer_taper => is_taper(reading, bottle.outer)
+    :inner_taper => is_taper(reading, bottle.inner)
+    :outer_ledge => is_ledge(reading, bottle.outer)
+    :inner_ledge => is_ledge(reading, bottle.inner)
+    :neck_too_narrow => reading.says(rim, rim, min(neck.width.top, neck.depth.top))
+    :neck_too_wide => reading.says(rim, rim, max(neck.width.top, neck.depth.top))
+    :bore_too_narrow => reading.says(rim, rim, min(bore.width.top, bore.depth.top))
+    :bore_too_wide => reading.says(rim, rim, max(bore.width.top, bore.depth.top))
+    :too_light | :too_heavy => reading.says(0, rim, weight.units)
+  }
+}
+
+spec fn Reading.says(self, from: Int, to: Int, hundredths: Int) -> Bool {
+  @span.from == from and @span.to == to and @figure.units == hundredths
+}
+
+spec fn is_taper(reading: Reading, pieces: [Piece]) -> Bool {
+  any piece in pieces {
+    taper(piece) is some(angle) and reading.says(piece.from, piece.to, angle.units)
+  }
+}
+
+spec fn is_ledge(reading: Reading, pieces: [Piece]) -> Bool {
+  any i in 1..pieces.size {
+    has_ledge(pieces[i - 1], pieces[i]) and reading.says(pieces[i].from, pieces[i].from, 9000)
+  }
+}
+
+pub spec fn has_ledge(below: Piece, above: Piece) -> Bool {
+  below.shape != above.shape
+    or below.width.top != above.width.bottom
+    or below.depth.top != above.depth.bottom
+}
+
 // Each rule's readings are together, from the bottom up.
-pub fn of(bottle: Bottle, glass_weight: Grams) -> List<Reading> {
+pub fn of(bottle: Bottle, measured: [Wall], glass_weight: Grams) -> List<Reading> {
+  claim every reading: Reading {
+    result.has(reading) == is_due(reading, bottle, measured, glass_weight)
+  } by {
+    cases reading.rule
+  }
+
   (whole, rim) = (Span { from: 0, to: bottle.rim }, Span { from: bottle.rim, to: bottle.rim })
   (neck, bore) = (bottle.neck(), bottle.bore())
-  wall_readings(bottle)
+  wall_readings(bottle, measured)
     + tapers(:outer_taper, bottle.outer)
     + tapers(:inner_taper, bottle.inner)
     + ledges(:outer_ledge, bottle.outer)
@@ -53,30 +106,44 @@ fn length(rule: Rule, span: Span, hundredths: Int) -> Reading {
 }
 
 // The base has to be as thick as a wall, but a heavy base isn't held to a wall's maximum.
-fn wall_readings(bottle: Bottle) -> List<Reading> {
-  measured = walls.measure(bottle)
+fn wall_readings(bottle: Bottle, measured: [Wall]) -> List<Reading> {
+  claim every reading: Reading {
+    result.has(reading)
+      == (reading.rule is :wall_too_thin | :wall_too_thick and is_due(reading, bottle, measured, 0))
+  }
+
   [length(:wall_too_thin, Span { from: 0, to: bottle.floor }, bottle.floor)]
     + measured.map(wall => length(:wall_too_thin, wall.span, wall.thinnest.units))
     + measured.map(wall => length(:wall_too_thick, wall.span, wall.thickest.units))
 }
 
-// How far each piece's steepest side leans from upright, either way, rounded up.
 fn tapers(rule: Rule, pieces: [Piece]) -> List<Reading> {
-  pieces.map(piece => {
-    change = max(
-      (piece.width.top - piece.width.bottom).abs(),
-      (piece.depth.top - piece.depth.bottom).abs(),
-    )
-    degrees = (F64(change) / 2.0).atan2(F64(piece.height())).to_degrees()
+  claim every reading: Reading {
+    result.has(reading) == (reading.rule == rule and is_taper(reading, pieces))
+  }
 
-    // The allowance keeps a float's last digit from making 45° into 45.01°.
-    figure = Figure.from_float(degrees - 1e-9, :ceiling) else panic("an angle is finite")
-    Reading { rule, span: piece.span(), figure }
+  pieces.map(piece => {
+    Reading { rule, span: piece.span(), figure: taper(piece) else panic("an angle is finite") }
   })
+}
+
+// How far a piece's steepest side leans from upright, either way, rounded up. It's never none, but
+// a claim can't call a function that panics.
+pub fn taper(piece: Piece) -> Figure? {
+  change =
+    max((piece.width.top - piece.width.bottom).abs(), (piece.depth.top - piece.depth.bottom).abs())
+  degrees = (F64(change) / 2.0).atan2(F64(piece.height())).to_degrees()
+
+  // The allowance keeps a float's last digit from making 45° into 45.01°.
+  Figure.from_float(degrees - 1e-9, :ceiling)
 }
 
 // A piece that doesn't start as the one below it ends leaves a flat ledge.
 fn ledges(rule: Rule, pieces: [Piece]) -> List<Reading> {
+  claim every reading: Reading {
+    result.has(reading) == (reading.rule == rule and is_ledge(reading, pieces))
+  }
+
   var found = List<Reading>()
   for i in 1..pieces.size {
     if pieces[i - 1].top() != pieces[i].bottom() {
