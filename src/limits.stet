@@ -1,6 +1,11 @@
 // What one glassmaker can make, and where a bottle goes beyond it.
+part lemmas/limits
+
 import json { Json }
+import ./measurements { Measurements }
 import ./readings { Figure, Reading, Rule }
+import ./stacks { Piece, Span }
+import ./walls { Wall }
 
 pub type Bound = Figure where 0 <= it <= 1_000_000
 pub type Taper = Figure where 0 <= it <= 90
@@ -20,6 +25,69 @@ pub data Limits {
 
 pub Limits is Json
 
+// Whether the bottle breaks a rule at a height. This is what the claims hold a verdict to, so it
+// goes by the bottle and the limits, and uses neither the readings nor `allow`.
+pub spec fn Limits.are_broken(self, measured: Measurements, rule: Rule, level: Int) -> Bool {
+  (bottle, weight) = (measured.bottle, measured.balance.glass_weight_g.units)
+  (neck, bore) = (bottle.outer[bottle.outer.size - 1], bottle.inner[bottle.inner.size - 1])
+  match rule {
+    :too_little_room => bottle.floor <= level <= bottle.rim and not measured.filling.holds_label
+    :wall_too_thin => (0 <= level <= bottle.floor and bottle.floor < @wall_mm.min.units)
+      or any wall in measured.walls {
+        wall.span.has(level) and wall.thinnest.units < @wall_mm.min.units
+      }
+    :wall_too_thick => any wall in measured.walls {
+      wall.span.has(level) and wall.thickest.units > @wall_mm.max.units
+    }
+    :outer_taper => leans_past(bottle.outer, level, @max_taper_deg)
+    :inner_taper => leans_past(bottle.inner, level, @max_taper_deg)
+    :outer_ledge => not @allows_ledges and has_ledge_at(bottle.outer, level)
+    :inner_ledge => not @allows_ledges and has_ledge_at(bottle.inner, level)
+    :neck_too_narrow => level == bottle.rim and ends_under(neck, @neck_mm.min)
+    :neck_too_wide => level == bottle.rim and ends_over(neck, @neck_mm.max)
+    :bore_too_narrow => level == bottle.rim and ends_under(bore, @bore_mm.min)
+    :bore_too_wide => level == bottle.rim and ends_over(bore, @bore_mm.max)
+    :too_light => 0 <= level <= bottle.rim and weight < @glass_weight_g.min.units
+    :too_heavy => 0 <= level <= bottle.rim and weight > @glass_weight_g.max.units
+  }
+}
+
+spec fn leans_past(pieces: [Piece], level: Int, limit: Taper) -> Bool {
+  any piece in pieces {
+    piece.from <= level <= piece.to and readings.taper(piece) is some(angle) and angle > limit
+  }
+}
+
+spec fn has_ledge_at(pieces: [Piece], level: Int) -> Bool {
+  any i in 1..pieces.size {
+    pieces[i].from == level and readings.has_ledge(pieces[i - 1], pieces[i])
+  }
+}
+
+spec fn ends_under(piece: Piece, limit: Bound) -> Bool {
+  piece.width.top < limit.units or piece.depth.top < limit.units
+}
+
+spec fn ends_over(piece: Piece, limit: Bound) -> Bool {
+  piece.width.top > limit.units or piece.depth.top > limit.units
+}
+
+// Whether each height where a rule is broken is in a failure of that rule, and each failure starts
+// and ends at such a height.
+pub spec fn Limits.are_reported(self, measured: Measurements, failures: [Reading]) -> Bool {
+  (every rule: Rule {
+    every level: Int {
+      if @are_broken(measured, rule, level) {
+        any failure in failures { failure.rule == rule and failure.span.has(level) }
+      }
+    }
+  })
+    and every failure in failures {
+      @are_broken(measured, failure.rule, failure.span.from)
+        and @are_broken(measured, failure.rule, failure.span.to)
+    }
+}
+
 pub fn Limits.allow(self, reading: Reading) -> Bool {
   figure = reading.figure
   match reading.rule {
@@ -37,10 +105,27 @@ pub fn Limits.allow(self, reading: Reading) -> Bool {
   }
 }
 
+// Whether the failure takes in the reading's heights, with a figure that's at least as bad.
 pub spec fn covers(failure: Reading, reading: Reading) -> Bool {
   failure.rule == reading.rule
     and failure.span.from <= reading.span.from
     and reading.span.to <= failure.span.to
+    and if reading.rule is :wall_too_thin | :neck_too_narrow | :bore_too_narrow | :too_light {
+      failure.figure <= reading.figure
+    } else {
+      failure.figure >= reading.figure
+    }
+}
+
+// Whether the failure's start, its end and its figure each come from a reading that isn't allowed.
+pub spec fn Limits.is_founded(self, failure: Reading, all: [Reading]) -> Bool {
+  (any first in all {
+    first.rule == failure.rule and not @allow(first) and first.span.from == failure.span.from
+  })
+    and (any last in all {
+      last.rule == failure.rule and not @allow(last) and last.span.to == failure.span.to
+    })
+    and any worst in all { covers(failure, worst) and worst.figure == failure.figure }
 }
 
 // The readings that aren't allowed. Those that run on from one another become one, which has the
@@ -51,7 +136,7 @@ pub fn Limits.failures(self, all: [Reading]) -> List<Reading> {
     @allow(reading) or any failure in result { covers(failure, reading) }
   }
 
-  claim every failure in result { not @allow(failure) }
+  claim every failure in result { not @allow(failure) and @is_founded(failure, all) }
 
   var found = List<Reading>()
   for reading in all {

@@ -26,6 +26,8 @@ pub fn mm(hundredths: Int) -> Mm { Mm.units(hundredths) }
 // The heights between two levels, including both.
 pub data Span { from: Level, to: Level } where from <= to
 
+pub spec fn Span.has(self, level: Int) -> Bool { @from <= level <= @to }
+
 // A horizontal cut through a shape.
 pub data Outline { shape: Shape, width: Extent, depth: Extent }
 

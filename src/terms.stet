@@ -3,7 +3,7 @@ import json { Json }
 import ./limits { Limits }
 import ./measurements { Measurements }
 import ./prices { Prices, Quote }
-import ./readings { Reading }
+import ./readings { Reading, Rule }
 import ./sketches { Quantity }
 import ./volumes
 
@@ -19,7 +19,30 @@ pub type Verdict {
   // There's either a quote or a reason why not.
   claim (@quote is none) == (not @failures.is_empty() or @minimum_order is not none)
 
+// Whether this is the verdict that the terms call for. With the claim on Verdict, it has a quote
+// exactly when no rule is broken at any height and the order reaches a tier.
+pub spec fn Terms.give(self, verdict: Verdict, measured: Measurements, quantity: Int) -> Bool {
+  @limits.are_reported(measured, verdict.failures)
+    and (if verdict.quote is some(quote) {
+      @prices.gives(quote, quantity, measured.balance.glass_weight_g)
+    })
+    and match verdict.minimum_order {
+      none => any tier in @prices.tiers { tier.min_quantity <= quantity }
+      some(least) => least == @prices.tiers[0].min_quantity
+        and every tier in @prices.tiers { quantity < tier.min_quantity }
+    }
+}
+
 pub fn Terms.judge(self, measured: Measurements, quantity: Quantity) -> Verdict {
+  claim @give(result, measured, quantity)
+
+  // No mold is quoted for a bottle that the glassmaker can't make.
+  claim if result.quote is not none {
+    every rule: Rule {
+      every level: Int { not @limits.are_broken(measured, rule, level) }
+    }
+  }
+
   // No mold is quoted for a bottle that can't hold its perfume, however lax the limits are.
   claim if result.quote is not none { volumes.spare_room(measured.bottle.sketch) >= 0 }
   claim (result.quote is not none)
@@ -34,6 +57,7 @@ pub fn Terms.judge(self, measured: Measurements, quantity: Quantity) -> Verdict 
   }
 
   failures = @limits.failures(measured.readings)
+  proof limits.failures_are_reported(@limits, measured, failures)
   priced = @prices.quote(quantity, measured.balance.glass_weight_g)
   Verdict {
     quote: if failures.is_empty() { priced } else { none },

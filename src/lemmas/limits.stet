@@ -1,0 +1,112 @@
+// Why the readings that aren't allowed are just the places where a rule is broken.
+part of limits
+
+spec fn is_refused_at(limits: Limits, measured: Measurements, rule: Rule, level: Int) -> Bool {
+  any reading in measured.readings {
+    reading.rule == rule and reading.span.has(level) and not limits.allow(reading)
+  }
+}
+
+// Offers the prover one reading that might be the refused one.
+proof fn consider(limits: Limits, measured: Measurements, level: Int, reading: Reading) {
+  spec weight = measured.balance.glass_weight_g
+  spec is_due = readings.is_due(reading, measured.bottle, measured.walls, weight)
+  claim if is_due and reading.span.has(level) and not limits.allow(reading) {
+    is_refused_at(limits, measured, reading.rule, level)
+  }
+}
+
+proof fn breach_has_reading(limits: Limits, measured: Measurements, rule: Rule, level: Int) {
+  require limits.are_broken(measured, rule, level)
+
+  claim is_refused_at(limits, measured, rule, level)
+
+  bottle = measured.bottle
+  is_refused = is_refused_at(limits, measured, rule, level)
+  match rule {
+    :too_little_room => {}
+    :wall_too_thin | :wall_too_thick => {
+      base = Reading {
+        rule,
+        span: Span { from: 0, to: bottle.floor },
+        figure: Figure.units(bottle.floor),
+      }
+
+      consider(limits, measured, level, base)
+      prove every wall in measured.walls {
+        if wall.span.has(level) and not limits.allow(of_wall(rule, wall)) { is_refused }
+      } by {
+        consider(limits, measured, level, of_wall(rule, wall))
+      }
+    }
+    :outer_taper | :inner_taper => {
+      pieces = if rule is :outer_taper { bottle.outer } else { bottle.inner }
+      prove every piece in pieces {
+        if piece.span().has(level)
+            and readings.taper(piece) is some(angle)
+            and angle > limits.max_taper_deg {
+          is_refused
+        }
+      } by {
+        figure = readings.taper(piece) else 0
+        consider(limits, measured, level, Reading { rule, span: piece.span(), figure })
+      }
+    }
+    :outer_ledge | :inner_ledge => {
+      span = Span { from: level, to: level }
+      consider(limits, measured, level, Reading { rule, span, figure: 90 })
+    }
+    :neck_too_narrow | :neck_too_wide | :bore_too_narrow | :bore_too_wide => {
+      end = if rule is :neck_too_narrow | :neck_too_wide { bottle.neck() } else { bottle.bore() }
+      span = Span { from: bottle.rim, to: bottle.rim }
+      size = if rule.is_minimum { min(end.width, end.depth) } else { max(end.width, end.depth) }
+      consider(limits, measured, level, Reading { rule, span, figure: Figure.units(size) })
+    }
+    :too_light | :too_heavy => {
+      span = Span { from: 0, to: bottle.rim }
+      figure = Figure.units(measured.balance.glass_weight_g.units)
+      consider(limits, measured, level, Reading { rule, span, figure })
+    }
+  }
+}
+
+spec fn of_wall(rule: Rule, wall: Wall) -> Reading {
+  thickness = if rule is :wall_too_thin { wall.thinnest } else { wall.thickest }
+  Reading { rule, span: wall.span, figure: Figure.units(thickness.units) }
+}
+
+proof fn reading_is_breach(limits: Limits, measured: Measurements, reading: Reading, level: Int) {
+  require measured.readings.has(reading), not limits.allow(reading), reading.span.has(level)
+
+  claim limits.are_broken(measured, reading.rule, level) by { cases reading.rule }
+}
+
+pub proof fn failures_are_reported(limits: Limits, measured: Measurements, failures: [Reading]) {
+  require every reading in measured.readings {
+    limits.allow(reading) or any failure in failures { covers(failure, reading) }
+  }
+
+  require every failure in failures { limits.is_founded(failure, measured.readings) }
+
+  claim limits.are_reported(measured, failures)
+
+  prove every rule: Rule {
+    every level: Int {
+      if limits.are_broken(measured, rule, level) {
+        any failure in failures { failure.rule == rule and failure.span.has(level) }
+      }
+    }
+  } by {
+    breach_has_reading(limits, measured, rule, level)
+  }
+
+  prove every reading in measured.readings {
+    if not limits.allow(reading) {
+      limits.are_broken(measured, reading.rule, reading.span.from)
+        and limits.are_broken(measured, reading.rule, reading.span.to)
+    }
+  } by {
+    reading_is_breach(limits, measured, reading, reading.span.from)
+    reading_is_breach(limits, measured, reading, reading.span.to)
+  }
+}
