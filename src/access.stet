@@ -64,6 +64,22 @@ pub fn Designer.sketch(self, state: State, id: Str) -> Sketch {
   error.found(@read(error.found(state.sketches.get((@reader.owner, id)))))
 }
 
+// Whether the offer is under the name of the glassmaker who has this row, and is by their terms.
+spec fn is_offer_of(
+  offer: Offer,
+  state: State,
+  row: (Text, Private<Terms>),
+  measured: Measurements,
+  quantity: Int,
+) -> Bool {
+  (id, stored) = row
+  offer.glassmaker_id == id
+    and state.participants.row(id) is some(maker)
+    and offer.company == maker.company
+    and stored.read(private_rows.read_as(id)) is some(terms)
+    and terms.give(offer.verdict, measured, quantity)
+}
+
 // Each glassmaker's verdict. This is the only code that reads terms for anyone but their owner, so
 // it's for designers alone, and never returns the terms themselves.
 pub fn offers(
@@ -73,11 +89,18 @@ pub fn offers(
   quantity: Quantity,
 ) -> List<Offer> {
   claim before private_rows.read_as(_) { state.role_of(caller.id) == :designer }
+  claim succeeds == (state.role_of(caller.id) == :designer)
+
+  // There's one offer from each glassmaker who has terms.
+  spec rows = state.terms.entries()
+  claim if succeeds {
+    result.size == rows.size
+      and every i in 0..rows.size { is_offer_of(result[i], state, rows[i], measured, quantity) }
+  }
 
   permit(state, caller, :designer)
   var found = List<Offer>()
-  for row in state.terms.all() {
-    (glassmaker_id, stored) = (row.key(), row.value())
+  for (glassmaker_id, stored) in state.terms.all().to_list() {
     terms = stored.read(private_rows.read_as(glassmaker_id))
       else panic("terms are under their owner's id")
     maker = state.participants.get(glassmaker_id) else panic("terms are removed with their owner")
