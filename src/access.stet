@@ -61,6 +61,10 @@ pub fn Designer.read(self, stored: Private<Sketch>) -> Sketch? {
 
 // Someone else's sketch gets 404, as if it didn't exist.
 pub fn Designer.sketch(self, state: State, id: Str) -> Sketch {
+  claim if succeeds {
+    state.sketches.row((@reader.owner, id)) is some(stored) and @read(stored) == some(result)
+  }
+
   error.found(@read(error.found(state.sketches.get((@reader.owner, id)))))
 }
 

@@ -10,6 +10,7 @@ import ./paging { Wanted }
 import ./reports { Report }
 import ./sketches { Ml, Quantity, Sketch }
 import ./state { database }
+import ./terms { Offer }
 
 pub fn add_routes(edit router: http.Router<Text>) {
   // Measuring takes some 10 ms for a usual bottle, but most of a second for the largest.
@@ -30,7 +31,17 @@ fn examine(sketch: Sketch) -> Examined {
   :sound(Measurements(bottle))
 }
 
+// Whether these are the offers that this request got for this bottle.
+spec fn were_asked_for(offers: [Offer], measured: Measurements) -> Bool {
+  any access.offers(_, _, judged, _) returned found { judged == measured and found == offers }
+}
+
 fn submit(caller: SignedIn<Text>, request: Request, sketch: Sketch) -> Response {
+  claim before Measurements.new(bottle) { bottle.sketch == sketch }
+  claim before access.offers(_, _, _, quantity) { quantity == sketch.quantity }
+  claim before reports.of_bottle(_, measured, offers) { were_asked_for(offers, measured) }
+  claim before Created<Report>.respond(sent) { reports.of_bottle returned sent.value }
+
   access.permit(database.state(), caller, :designer)  // so that nobody else starts the long work
   measured = match request.compute(() => examine(sketch)) {
     :sound(measured) => measured
@@ -50,6 +61,18 @@ data Order is http.Query { quantity: Quantity? }
 
 // Verdicts aren't saved, so these are by the glassmakers' terms as they are now.
 fn show(caller: SignedIn<Text>, request: Request, id: Str, order: Order) -> Report {
+  claim before access.Designer.sketch(_, _, asked_id) { asked_id == id }
+  claim before Measurements.new(bottle) { access.Designer.sketch returned bottle.sketch }
+  claim before access.offers(_, _, _, quantity) {
+    any access.Designer.sketch returned saved { quantity == (order.quantity else saved.quantity) }
+  }
+
+  claim before reports.of_bottle(shown_id, measured, offers) {
+    shown_id == id and were_asked_for(offers, measured)
+  }
+
+  claim if succeeds { reports.of_bottle returned result }
+
   sketch = database.read(request, state => access.designer_for(state, caller).sketch(state, id))
   :sound(measured) = request.compute(() => examine(sketch)) else panic("only bottles are saved")
   quantity = order.quantity else sketch.quantity
