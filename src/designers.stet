@@ -2,6 +2,7 @@
 import json { Json }
 import server/http { Created, Reply, Request, Response, SignedIn }
 import server/private_rows { Private }
+import server/saved_state { Tx }
 import server/verbs { Verbs }
 import ./access
 import ./bottles { Bottle, Refusal }
@@ -9,7 +10,7 @@ import ./measurements { Measurements }
 import ./paging { Wanted }
 import ./reports { Report }
 import ./sketches { Ml, Quantity, Sketch }
-import ./state { database }
+import ./state { database, State }
 import ./terms { Offer }
 
 pub fn add_routes(edit router: http.Router<Text>) {
@@ -42,6 +43,11 @@ fn submit(caller: SignedIn<Text>, request: Request, sketch: Sketch) -> Response 
   claim before reports.of_bottle(_, measured, offers) { were_asked_for(offers, measured) }
   claim before Created<Report>.respond(sent) { reports.of_bottle returned sent.value }
 
+  // A bottle is only reported once it has been saved, under the id in the report.
+  claim before reports.of_bottle(id, measured, _) {
+    save_bottle(id: id, bottle: measured.bottle) returned _
+  }
+
   access.permit(database.state(), caller, :designer)  // so that nobody else starts the long work
   measured = match request.compute(() => examine(sketch)) {
     :sound(measured) => measured
@@ -50,11 +56,19 @@ fn submit(caller: SignedIn<Text>, request: Request, sketch: Sketch) -> Response 
 
   offers = database.read(request, state => access.offers(state, caller, measured, sketch.quantity))
   database.write(request, caller, (state, tx) => {
-    access.permit(state, caller, :designer)
     id = tx.new_id()
-    state.sketches.insert((tx.user_id, id), Private(tx.user_id, measured.bottle.sketch))
+    save_bottle(edit state, caller, tx, id, measured.bottle)
     Created(reports.of_bottle(id, measured, offers)).respond()
   })
+}
+
+pub fn save_bottle(edit state: State, caller: SignedIn<Text>, tx: Tx, id: Str, bottle: Bottle) {
+  claim if succeeds {
+    state.sketches.row((tx.user_id, id)) == some(Private(tx.user_id, bottle.sketch))
+  }
+
+  access.permit(state, caller, :designer)
+  state.sketches.insert((tx.user_id, id), Private(tx.user_id, bottle.sketch))
 }
 
 data Order is http.Query { quantity: Quantity? }
@@ -80,27 +94,37 @@ fn show(caller: SignedIn<Text>, request: Request, id: Str, order: Order) -> Repo
   reports.of_bottle(id, measured, offers)
 }
 
-data Summary { id: Text, name: Text, label_ml: Ml }
-data Page { bottles: List<Summary>, next: Text? }
-Page is Json { writes_null = true }
+pub data Summary { id: Text, name: Text, label_ml: Ml }
+pub data Page { bottles: List<Summary>, next: Text? }
+pub Page is Json { writes_null = true }
 
 fn list(caller: SignedIn<Text>, request: Request, wanted: Wanted) -> Page {
-  database.read(request, state => {
-    designer = access.designer_for(state, caller)
-    rows = state.sketches.all().under(caller.id)
-    page = rows.page(wanted.from, wanted.limit, ((_, id), stored) => {
-      sketch = try designer.read(stored)
-      Summary { id, name: sketch.name, label_ml: sketch.label_ml }
-    })
+  database.read(request, state => page_of(state, caller, wanted))
+}
 
-    Page { bottles: page.items, next: page.next }
+pub fn page_of(state: State, caller: SignedIn<Text>, wanted: Wanted) -> Page {
+  designer = access.designer_for(state, caller)
+  rows = state.sketches.all().under(caller.id)
+  page = rows.page(wanted.from, wanted.limit, ((_, id), stored) => {
+    sketch = try designer.read(stored)
+    Summary { id, name: sketch.name, label_ml: sketch.label_ml }
   })
+
+  Page { bottles: page.items, next: page.next }
 }
 
 fn delete(caller: SignedIn<Text>, request: Request, id: Str) -> Response {
-  database.write(request, caller, (state, tx) => {
-    _ = access.designer_for(state, caller).sketch(state, id)
-    state.sketches.remove((tx.user_id, id))
-    http.empty(204)
-  })
+  database.write(request, caller, (state, tx) => remove_bottle(edit state, caller, tx, id))
+}
+
+pub fn remove_bottle(edit state: State, caller: SignedIn<Text>, tx: Tx, id: Str) -> Response {
+  // Only the sketch that was named goes.
+  claim if succeeds {
+    state.sketches.row((tx.user_id, id)) is none
+      and state.sketches.differs_only_at(old state.sketches, (tx.user_id, id))
+  }
+
+  _ = access.designer_for(state, caller).sketch(state, id)
+  state.sketches.remove((tx.user_id, id))
+  http.empty(204)
 }

@@ -2,9 +2,10 @@
 // rival's.
 import server/http { Request, Response, SignedIn }
 import server/private_rows { Private }
+import server/saved_state { Tx }
 import server/verbs { Verbs }
 import ./access
-import ./state { database }
+import ./state { database, State }
 import ./terms { Terms }
 
 pub fn add_routes(edit router: http.Router<Text>) {
@@ -16,11 +17,18 @@ pub fn add_routes(edit router: http.Router<Text>) {
 
 // Limits and prices are replaced together, so no quote mixes old ones with new.
 fn set(caller: SignedIn<Text>, request: Request, terms: Terms) -> Response {
-  database.write(request, caller, (state, tx) => {
-    access.permit(state, caller, :glassmaker)
-    state.terms.put(tx.user_id, Private(tx.user_id, terms))
-    http.json_of(200, terms)
-  })
+  database.write(request, caller, (state, tx) => save_terms(edit state, caller, tx, terms))
+}
+
+pub fn save_terms(edit state: State, caller: SignedIn<Text>, tx: Tx, terms: Terms) -> Response {
+  claim succeeds == ((old state).role_of(caller.id) == :glassmaker)
+  claim if succeeds {
+    state.terms.row(tx.user_id) == some(Private(tx.user_id, terms))
+  }
+
+  access.permit(state, caller, :glassmaker)
+  state.terms.put(tx.user_id, Private(tx.user_id, terms))
+  http.json_of(200, terms)
 }
 
 fn show(caller: SignedIn<Text>, request: Request) -> Terms {
@@ -28,9 +36,13 @@ fn show(caller: SignedIn<Text>, request: Request) -> Terms {
 }
 
 fn withdraw(caller: SignedIn<Text>, request: Request) -> Response {
-  database.write(request, caller, (state, tx) => {
-    _ = access.own_terms(state, caller)
-    state.terms.remove(tx.user_id)
-    http.empty(204)
-  })
+  database.write(request, caller, (state, tx) => remove_terms(edit state, caller, tx))
+}
+
+pub fn remove_terms(edit state: State, caller: SignedIn<Text>, tx: Tx) -> Response {
+  claim if succeeds { state.terms.row(tx.user_id) is none }
+
+  _ = access.own_terms(state, caller)
+  state.terms.remove(tx.user_id)
+  http.empty(204)
 }

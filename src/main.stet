@@ -31,6 +31,9 @@ import ./state { database, operator_role }
 // These are the only ways to look inside a private row, and each has a claim about whom it lets in.
 claim never uses private_rows.read_as except [access.designer_for, access.own_terms, access.offers]
 
+// No other code can put a sketch in a row, so only one that makes a Bottle is saved.
+claim never uses private_rows.Private.new except [designers.save_bottle, glassmakers.save_terms]
+
 fn add_routes(edit router: http.Router<Text>) {
   accounts.add_routes(edit router)
   participants.add_routes(edit router)

@@ -98,6 +98,13 @@ pub State is saved_state.Stored {
     kept_own_sketches = tx.keeps_rule("a designer changes only their own sketches", own_sketches)
     proved require kept_own_sketches
 
+    same_sketch = sketches.all_changes(before.sketches, (_, earlier, saved) => {
+      earlier is none or saved is none or earlier == saved
+    })
+
+    kept_same_sketch = tx.keeps_rule("a saved sketch is never overwritten", same_sketch)
+    proved require kept_same_sketch
+
     count = sketches.count_under(tx.user_id)
     tx.guard_rule(
       "a designer has at most 10,000 sketches",

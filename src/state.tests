@@ -78,6 +78,11 @@ test "a designer changes only their own sketches" {
   expect not is_allowed("ann", state => state.sketches.put(("ann", "1"), Private("bo", flacon())))
 }
 
+test "a saved sketch is never overwritten" {
+  renamed = Sketch { ..flacon(), name: "Other" }
+  expect not is_allowed("ann", state => state.sketches.put(("ann", "0"), Private("ann", renamed)))
+}
+
 test "a designer has at most 10,000 sketches" {
   expect is_allowed("ann", state => for i in 1..10_000 { add_sketch(edit state, "ann", i) })
   expect not is_allowed("ann", state => for i in 1..10_001 { add_sketch(edit state, "ann", i) })
