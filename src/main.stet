@@ -3,8 +3,8 @@
 // What must never happen, and what stops it:
 // - A bottle is quoted though it's too small or breaks a limit, or at the wrong price. See the
 //   claims on `Terms.judge`.
-// - A glassmaker sees or changes another's terms. See the claim below, those in access.stet, and
-//   `State.rules`.
+// - A glassmaker sees or changes another's terms. See privacy.stet, the claims below and in
+//   access.stet, and `State.rules`.
 // - A glassmaker becomes a designer, and so sees rivals' quotes. `State.rules` refuses that.
 // - A glassmaker is the operator, and so admits a designer of their own. `State.rules` refuses that
 //   too.
@@ -26,6 +26,7 @@ import ./accounts
 import ./designers
 import ./glassmakers
 import ./participants
+import ./privacy
 import ./state { database, operator_role }
 
 // These are the only ways to look inside a private row, and each has a claim about whom it lets in.

@@ -309,6 +309,18 @@ test "no rival, stranger or operator can tell what a glassmaker's terms are" wit
   })
 }
 
+test "nor whether a glassmaker has any terms" with scenarios {
+  two_worlds.run(with_server, worlds => {
+    (bo, cy) = (admitted("bo", "glassmaker").client, admitted("cy", "glassmaker").client)
+    outsiders = [cy, sign_up("di").client, log_in("operator"), anonymous()]
+    _ = worlds.secretly(owner: bo, outsiders: outsiders, () => set_terms(bo, usual_terms()))
+    expect cy.get("/terms").status() == 404
+
+    // An exact guess at Bo's terms is treated like any other.
+    expect set_terms(cy, usual_terms()).status() == 200
+  })
+}
+
 // The next three tests find each route by themselves. Designers are meant to see every glassmaker's
 // name and quote, so each role is kept apart from its own kind in a test of its own.
 

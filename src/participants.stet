@@ -3,10 +3,11 @@ import error
 import json { Json }
 import server/http { Request, Response, Staff }
 import server/members
+import server/saved_state { Tx }
 import server/verbs { Verbs }
 import ./access
 import ./paging { Wanted }
-import ./state { Company, database, Participant, Role }
+import ./state { Company, database, Participant, Role, State }
 
 pub fn add_routes(edit router: http.Router<Text>) {
   router.write("PUT /participants/:id", admit)
@@ -14,36 +15,41 @@ pub fn add_routes(edit router: http.Router<Text>) {
   router.write("DELETE /participants/:id", remove)
 }
 
-data Admission is Json { role: Role, company: Company }
-data ParticipantView is Json { id: Text, role: Role, company: Text }
+pub data Admission { role: Role, company: Company }
+pub Admission is Json
+pub data ParticipantView is Json { id: Text, role: Role, company: Text }
 
 // Admits a member, or renames the company of one who is already in.
 fn admit(operator: Staff<Text>, request: Request, id: Str, admission: Admission) -> Response {
-  Admission { role, company } = admission
-  database.write(request, operator, (state, tx) => {
-    access.permit_operating(state, tx.user_id)
-    _ = error.found(tx.members.get(id))
-    access.permit_admitting(tx.members, id, role)
-    if state.participants.get(id) is some(earlier) and earlier.role != role {
-      fail error.conflict("A participant's role can't be changed.", code: "role_is_fixed")
-    }
-
-    state.participants.put(id, Participant { role, company })
-    http.json_of(200, ParticipantView { id, role, company })
-  })
+  database.write(request, operator, (state, tx) => save_admission(edit state, tx, id, admission))
 }
 
-data Page { participants: List<ParticipantView>, next: Text? }
-Page is Json { writes_null = true }
+pub fn save_admission(edit state: State, tx: Tx, id: Str, admission: Admission) -> Response {
+  Admission { role, company } = admission
+  access.permit_operating(state, tx.user_id)
+  _ = error.found(tx.members.get(id))
+  access.permit_admitting(tx.members, id, role)
+  if state.participants.get(id) is some(earlier) and earlier.role != role {
+    fail error.conflict("A participant's role can't be changed.", code: "role_is_fixed")
+  }
+
+  state.participants.put(id, Participant { role, company })
+  http.json_of(200, ParticipantView { id, role, company })
+}
+
+pub data Page { participants: List<ParticipantView>, next: Text? }
+pub Page is Json { writes_null = true }
 
 fn list(_: Staff<Text>, request: Request, wanted: Wanted) -> Page {
-  database.read(request, state => {
-    page = state.participants.all().page(wanted.from, wanted.limit, (id, participant) => {
-      ParticipantView { id, role: participant.role, company: participant.company }
-    })
+  database.read(request, state => page_of(state, wanted))
+}
 
-    Page { participants: page.items, next: page.next }
+pub fn page_of(state: State, wanted: Wanted) -> Page {
+  page = state.participants.all().page(wanted.from, wanted.limit, (id, participant) => {
+    ParticipantView { id, role: participant.role, company: participant.company }
   })
+
+  Page { participants: page.items, next: page.next }
 }
 
 // The whole account goes, so that it can't come back in the other role. Its sessions end at once,
