@@ -1,8 +1,8 @@
 // Shapes, sketches and terms for the other tests.
 import ./limits { Limits, Range }
 import ./prices { Prices, Tier }
-import ./sketches { Pump, Sketch }
-import ./stacks { Dimensions, Length, Section, Shape }
+import ./sketches { Grams, Ml, Pump, Sketch }
+import ./stacks { Dimensions, Length, Mm, Section, Shape }
 import ./terms { Terms }
 
 pub fn upright(shape: Shape, height: Length, width: Length, depth: Length) -> Section {
@@ -42,6 +42,47 @@ pub fn flacon() -> Sketch {
       tube_diameter_mm: 2,
       tube_length_mm: 53,
       weight_g: 12,
+    },
+  }
+}
+
+pub type Step = Int where 0 <= it <= 15
+pub data DrawnSection { shape: Shape, height: Step, sizes: [Step; 4] }
+
+// A generated Sketch is hardly ever a bottle, but one of these always is.
+pub data Drawing {
+  outer: [DrawnSection; 3],
+  inner: [DrawnSection; 3],
+  base: Step,
+  label: Step,
+  pump: Step,
+}
+
+fn DrawnSection.section(self, height: Int, least: Int, step: Int) -> Section {
+  sizes = @sizes.map(steps => Mm(least + step * steps))
+  tapered(upright(@shape, Mm(height), sizes[0], sizes[1]), sizes[2], sizes[3])
+}
+
+// The inside is 5 to 20 mm across, and the outside 29 to 59 mm. Their sections end at different
+// heights.
+pub fn Drawing.sketch(self) -> Sketch {
+  (base, heights) = (1 + @base, @inner.map(drawn => 1 + drawn.height))
+  rim = base + heights.sum()
+  (first, second) = (1 + (rim - 3) * @outer[0].height / 30, 1 + (rim - 3) * @outer[1].height / 30)
+  outer_heights = [first, second, rim - first - second]
+  Sketch {
+    ..flacon(),
+    label_ml: Ml.units(1 + 200 * @label),
+    outer: List.filled_by(3, i => @outer[i].section(outer_heights[i], 29, 2)),
+    base_mm: Mm(base),
+    inner: List.filled_by(3, i => @inner[i].section(heights[i], 5, 1)),
+    pump: Pump {
+      body_diameter_mm: 4.9,
+      body_length_mm: Mm(heights[2]),
+      tube_diameter_mm: Mm.units(10 + 30 * @pump),
+      tube_length_mm: Mm(heights[1]),
+      weight_g: Grams(@pump),
+      center_above_rim_mm: Mm(@base),
     },
   }
 }
