@@ -5,11 +5,13 @@ import ./gaps { Direction }
 import ./stacks { Level, mm, Mm, Outline, Piece, Span }
 
 // `thinnest` is over every direction, and `thickest` is over the sides, the faces and the
-// diagonals. Neither is overstated. On a slope they can fall short by up to 0.1 mm, and 0.2 % more.
+// diagonals. Each is the worst in its band, and neither is overstated. On a slope they can fall
+// short by up to 0.1 mm, and 0.2 % more. They can fall further short where a nearly flat section
+// widens one way as it narrows the other.
 pub data Wall { span: Span, thinnest: Mm, thickest: Mm }
 
 // Each band of this many levels is measured as if it were at its widest all the way up, so that no
-// thin spot falls between two samples.
+// thin spot falls between two samples. For thick spots, it's measured at its narrower end.
 const band_height = 5
 
 // Whether the walls take in every height between two levels, and no other.
@@ -82,8 +84,12 @@ fn measure_band(bottle: Bottle, piece: Piece, span: Span) -> Wall {
   band = Band { span, outline: piece.widest(span) }
   var thinnest = band.distance_to(bottle.outer, :nearest), thickest = mm(0)
   if roof(bottle, piece, span.to) is some(above) { thinnest = min(thinnest, above) }
+  bottom = piece.widest(Span { from: span.from, to: span.from })
+  top = piece.widest(Span { from: span.to, to: span.to })
   for direction in round_about {
-    thickest = max(thickest, band.distance_to(bottle.outer, direction))
+    narrows = gaps.between(top, bottom, direction) > 0.0
+    narrow = Band { span, outline: if narrows { top } else { bottom } }
+    thickest = max(thickest, narrow.distance_to(bottle.outer, direction))
   }
 
   Wall { span, thinnest, thickest }

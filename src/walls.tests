@@ -1,5 +1,5 @@
 import math { pi }
-import ./samples { block, cylinder, flacon, tapered }
+import ./samples { block, cylinder, Drawing, flacon, tapered }
 import ./sketches { Pump, Sketch }
 import ./stacks { Length, Section, Shape, Stack }
 
@@ -48,6 +48,14 @@ test "so is a thin top around the opening, but a neck that narrows a little isn'
 test "a slope is measured straight through" {
   bottle = bottle_of([tapered(cylinder(20, 20), 60, 60)], 4, [tapered(cylinder(16, 20), 52, 52)])
   expect 2.78 <= wall_at(bottle, 1000).thinnest <= 2.82
+}
+
+// At the waist, the inside is 10 mm across and the wall is 15 mm.
+test "a thick spot is found at the end of a nearly flat slope" {
+  waist: Stack = [tapered(cylinder(0.5, 30), 10, 10), tapered(cylinder(0.5, 10), 30, 30)]
+  inner: Stack = [cylinder(20, 30), waist[0], waist[1], cylinder(24, 30)]
+  bottle = bottle_of([cylinder(50, 40)], 5, inner)
+  expect wall_at(bottle, 2550).thickest == 15 and wall_at(bottle, 2551).thickest == 15
 }
 
 test "a square inside is thinnest at its corners" {
@@ -107,4 +115,76 @@ test "the thinnest wall is the least distance between points on the two surfaces
 
   plain = least_distance(ring(bottle.inner[0], level, 40), outside)
   expect plain - 0.1 <= F64(wall_at(bottle, level).thinnest) <= plain + 1e-6
+}
+
+// A second plain version, for whole stacks: from one height inside, try every height outside. It
+// uses `gaps.between`, which has its own.
+
+fn outline_at(piece: Piece, level: Int) -> Outline {
+  (above, below) = (piece.to - level, level - piece.from)
+  sizes = [piece.width, piece.depth].map(
+    side => (side.bottom * above + side.top * below) / (above + below)
+  )
+  Outline { shape: piece.shape, width: sizes[0], depth: sizes[1] }
+}
+
+fn scanned(bottle: Bottle, inside: Outline, level: Int, direction: Direction) -> F64 {
+  var least = F64.infinity()
+  for piece in bottle.outer {
+    for at in piece.from..=piece.to {
+      least =
+        min(least, gaps.between(inside, outline_at(piece, at), direction).hypot(F64(at - level)))
+    }
+  }
+
+  least / 100.0
+}
+
+fn scanned_wall(bottle: Bottle, piece: Piece, level: Int) -> (F64, F64) {
+  inside = outline_at(piece, level)
+  across: [Direction; 3] = [:sideways, :frontways, :diagonal]
+  var thickest = 0.0
+  for direction in across {
+    thickest = max(thickest, scanned(bottle, inside, level, direction))
+  }
+
+  (scanned(bottle, inside, level, :nearest), thickest)
+}
+
+// How fast a piece's sides spread one way while they close in the other.
+fn twist(piece: Piece) -> F64 {
+  (wider, deeper) = (piece.width.top - piece.width.bottom, piece.depth.top - piece.depth.bottom)
+  if wider * deeper >= 0 { return 0.0 }
+  F64(min(wider.abs(), deeper.abs())) / 2.0 / F64(piece.height())
+}
+
+// The least that may be reported for a true thickness, as the comment on Wall says.
+fn least_for(thickness: F64, bottle: Bottle, piece: Piece) -> F64 {
+  var outer_twist = 0.0
+  for around in bottle.outer { outer_twist = max(outer_twist, twist(around)) }
+  thickness * 0.998 - 0.1 - twist(piece) * 0.05 - outer_twist * (0.01 + thickness * 0.002)
+}
+
+type Percent = Int where 0 <= it < 100
+
+test "both figures of a band are the worst found by trying every height outside" (
+  drawing: Drawing,
+  up: Percent,
+) {
+  set_time_limit(120s)
+  bottle = Bottle(drawing.sketch())
+  for piece in bottle.inner {
+    from = piece.from + piece.height() * up / 100 / band_height * band_height
+    wall = wall_at(bottle, from + band_height)
+    var thinnest = F64.infinity(), thickest = 0.0
+    for level in [from, from + band_height] {
+      (thin, thick) = scanned_wall(bottle, piece, level)
+      (thinnest, thickest) = (min(thinnest, thin), max(thickest, thick))
+    }
+
+    // The top face may be nearer still. The plain version's rounding adds up to 0.01 mm.
+    to_top = F64(bottle.rim - from - band_height) / 100.0
+    expect least_for(min(thinnest, to_top), bottle, piece) <= F64(wall.thinnest) <= thinnest + 0.01
+    expect least_for(thickest, bottle, piece) <= F64(wall.thickest) <= thickest + 0.01
+  }
 }
