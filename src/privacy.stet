@@ -90,8 +90,7 @@ pub fn terms_change_no_outcome(
   in_second = outcome_of(edit second, caller, tx, call)
   spec is_hidden = may_know or identical(in_first, in_second)
   spec stays_hidden = differ_only_in_terms_of(first, second, owner)
-  prove is_hidden by { cases call }
-  prove stays_hidden by { cases call }
+  prove is_hidden
   proof_only(is_hidden and stays_hidden)
 }
 

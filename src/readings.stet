@@ -80,8 +80,6 @@ pub spec fn has_ledge(below: Piece, above: Piece) -> Bool {
 pub fn of(bottle: Bottle, measured: [Wall], glass_weight: Grams) -> List<Reading> {
   claim every reading: Reading {
     result.has(reading) == is_due(reading, bottle, measured, glass_weight)
-  } by {
-    cases reading.rule
   }
 
   (whole, rim) = (Span { from: 0, to: bottle.rim }, Span { from: bottle.rim, to: bottle.rim })

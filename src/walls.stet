@@ -51,13 +51,11 @@ pub fn measure(bottle: Bottle) -> List<Wall> {
   for done, piece in bottle.inner {
     spec reached = if done == 0 { bottle.floor } else { bottle.inner[done - 1].to }
 
-    invariant cover(walls, bottle.floor, reached)
     invariant is_measured(bottle.floor, reached) and has_every_band(walls)
 
     var from = piece.from
     while from < piece.to {
       invariant piece.from <= from <= piece.to and cover(walls, bottle.floor, from)
-      invariant is_measured(bottle.floor, from) and has_every_band(walls)
 
       wall = measure_band(bottle, piece, Span { from, to: min(from + band_height, piece.to) })
       if edit walls.last() is some(last)

@@ -78,7 +78,7 @@ spec fn of_wall(rule: Rule, wall: Wall) -> Reading {
 proof fn reading_is_breach(limits: Limits, measured: Measurements, reading: Reading, level: Int) {
   require measured.readings.has(reading), not limits.allow(reading), reading.span.has(level)
 
-  claim limits.are_broken(measured, reading.rule, level) by { cases reading.rule }
+  claim limits.are_broken(measured, reading.rule, level)
 }
 
 pub proof fn failures_are_reported(limits: Limits, measured: Measurements, failures: [Reading]) {
@@ -106,6 +106,7 @@ pub proof fn failures_are_reported(limits: Limits, measured: Measurements, failu
         and limits.are_broken(measured, reading.rule, reading.span.to)
     }
   } by {
+    // A failure starts and ends where refused readings do.
     reading_is_breach(limits, measured, reading, reading.span.from)
     reading_is_breach(limits, measured, reading, reading.span.to)
   }

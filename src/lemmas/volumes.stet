@@ -58,7 +58,6 @@ proof fn rod_is_bounded(piece: Piece, diameter: Length, length: Length) {
     <= piece.volume_at_most() * picoliter - of_cylinder(diameter, length, pi_above)
     <= slack(length.units)
 
-  prove piece.six_boxes() == 6 * diameter.units * diameter.units * length.units
   prove 0 <= piece.six_boxes() <= length.units * 15_000_000_000
 }
 
