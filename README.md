@@ -10,7 +10,8 @@ glassmaker's quote, or the heights where the bottle breaks their rules.
     OPERATOR_NAME=operator OPERATOR_PASSWORD='a long password' tmp/main
 
 It listens on 127.0.0.1:8080 (`HOST`, `PORT`) and keeps its data in data/ (`DATA`). Anyone can make
-an account, but it's of no use until the operator admits it as a designer or a glassmaker.
+an account, but it's of no use until the operator admits it as a designer or a glassmaker. An
+operator's own account can't be a glassmaker, and gets 409 `operator_is_glassmaker`.
 
 ```sh
 api() { curl -s -X "$2" "127.0.0.1:8080$3" -H "Authorization: Bearer $1" ${4:+--json "$4"}; }
@@ -83,21 +84,50 @@ A sketch that isn't a bottle gets 422 with the `heights` at fault, and the `erro
 or because the quantity is under their `minimum_order`. NOTES.md says how each is measured.
 
 ## What's proved, and what's tested
-Proved:
-- A bottle's inner shape is strictly inside its outer one at every height, to the nanometer, and has
-  a base. That a sound sketch is accepted, and the heights in a refusal, are only tested.
-- A bottle is quoted only if it has room for the label, the warm perfume's growth, the cushion and
-  the pump. The formula for one section's volume, and where the pump hangs, are only tested.
-- A glassmaker quotes exactly when every measurement is within their limits and the order reaches a
-  tier. Every measurement that isn't is inside a reported failure of its rule. Taking the
-  measurements, and which limit each is compared with, are only tested.
+A proof covers the calls that return, and trusts sign-in, the store and the server library.
+
+**Proved, of a bottle:**
+- Its inner shape is strictly inside its outer one at every height, to the nanometer, and has a
+  base. No other sketch is saved. That a sound sketch is accepted, and which heights a refusal
+  lists, are only tested.
+- Its pump is the sketch's body and tube. It hangs from the rim, and neither touches the sides nor
+  reaches below the floor.
+- It's quoted only if it has room for the label, the warm perfume's growth, the cushion and that
+  pump. It isn't declined for room if it has 0.004 ml to spare.
+- Its capacity and its pump's volume are right to 0.002 ml, and its glass weight to 0.013 g. These
+  and the room are held to exact volumes of the sketch (src/volumes.stet), which take only π's
+  digits and an oval's area on trust.
+
+**Proved, of a verdict:**
+- A glassmaker quotes exactly when the bottle breaks none of their limits at any height, and the
+  order reaches a tier. Each height where it breaks one is in a failure of that rule, and each
+  failure starts and ends at such a height. The wall is measured from the floor to the rim with no
+  gap. The thickness that's found there, and a taper's angle, are only tested.
 - A quote is the mold plus the bottles, at the largest tier that the quantity reaches.
-- No request changes another member's terms or sketches, or a participant's role. Stored terms are
-  opened only for their owner or a designer, and a sketch only for its owner. This trusts sign-in.
+- A report has one entry for each glassmaker who has terms, under their own name, with their quote
+  or all of their failures. It's for the sketch and the quantity that were asked for, and the
+  cheapest quote is first. Writing it as JSON is only tested.
 
-Checked on every change: only the operator admits members, and a designer has at most 10,000 bottles.
+**Proved, of who sees and changes what:**
+- A glassmaker's terms, and whether they have any, make no difference to what a rival, an operator
+  or an unadmitted member is told, even in a refusal. Designers see quotes, and so does an operator
+  who's admitted as one. The proof covers the functions that src/privacy.stet lists, and not timing.
+  That the routes use the data only through those functions is tested, by trying every route in two
+  worlds.
+- Stored terms are opened only for their owner or a designer, and a sketch only for its owner.
+- A change touches only the terms and sketches of the member that it's made for, and never overwrites
+  a sketch. **This stops at removal.** When the operator removes a participant, their terms or
+  sketches are deleted by a change that's made in that participant's name. That only the operator
+  or the member can remove an account is only tested.
+- No change switches a participant's role. That a removed account can't come back in the other role
+  is only tested.
+- An operator's account is never admitted as a glassmaker, and a glassmaker admits nobody. Nothing
+  can tell if one person has two accounts.
 
-Only tested: wall thickness and volumes, against plain versions that use points and slices; fill
-height, weight and tipping angle, against figures worked by hand; copying all of this into replies;
-that no reply to a rival depends on a glassmaker's terms; and that what's saved survives crashes and
-disk faults.
+**Checked on every change:** only the operator admits members, and a designer has at most 10,000
+bottles.
+
+**Only tested:** wall thickness, against plain versions that use points and try every height; fill
+height, the weight with pump and perfume, and the tipping angle, against thin slices and figures
+worked by hand; that nobody else can tell that a designer has a sketch; and that what's saved
+survives crashes and disk faults.

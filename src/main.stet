@@ -3,6 +3,8 @@
 // What must never happen, and what stops it:
 // - A bottle is quoted though it's too small or breaks a limit, or at the wrong price. See the
 //   claims on `Terms.judge`.
+// - A report drops a verdict, or puts it under the wrong name. See the claims on `access.offers`,
+//   `reports.of_bottle` and the handlers in designers.stet.
 // - A glassmaker sees or changes another's terms. See privacy.stet, the claims below and in
 //   access.stet, and `State.rules`.
 // - A glassmaker becomes a designer, and so sees rivals' quotes. `State.rules` refuses that.
