@@ -58,6 +58,24 @@ test "a thick spot is found at the end of a nearly flat slope" {
   expect wall_at(bottle, 2550).thickest == 15 and wall_at(bottle, 2551).thickest == 15
 }
 
+// Half way through the twist, the inside is 22 mm across, and its wall is 25√2 - 11 mm.
+test "a thick spot is found where a nearly flat section twists, inside or out" {
+  waist = tapered(samples.upright(:oval, 0.05, 40, 4), 4, 40)
+  inside = bottle_of([block(50, 50, 50)], 5, [cylinder(20, 44), waist, cylinder(24.95, 44)])
+  expect wall_at(inside, 2505).thickest == 24.35
+
+  // The corners are 45 / √2 mm from the axis, at every height.
+  outer: Stack = [block(25, 60, 30), tapered(block(0.05, 60, 30), 30, 60), block(24.95, 30, 60)]
+  expect wall_at(bottle_of(outer, 5, [cylinder(45, 10)]), 2505).thickest == 26.81
+}
+
+// The inside is never both 30 mm wide and 30 mm deep, so its corners stay √226 mm from the axis.
+test "a twist doesn't make a wall thinner than it is" {
+  waist = tapered(block(0.05, 30, 2), 2, 30)
+  bottle = bottle_of([cylinder(50, 40)], 5, [cylinder(20, 30), waist, cylinder(24.95, 30)])
+  expect wall_at(bottle, 2505).thinnest == 4.96
+}
+
 test "a square inside is thinnest at its corners" {
   wall = wall_at(bottle_of([cylinder(50, 60)], 5, [block(45, 30, 40)]), 2000)
   expect wall.thinnest == 5 and wall.thickest == 15
