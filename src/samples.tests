@@ -87,6 +87,51 @@ pub fn Drawing.sketch(self) -> Sketch {
   }
 }
 
+// A bottle with a nearly flat section in each shape, at about the same height.
+pub data Fold {
+  outer: [DrawnSection; 3],
+  inner: [DrawnSection; 3],
+  offset: Step,
+  top: Step,
+}
+
+fn DrawnSection.flat(self, least: Int, step: Int) -> Section {
+  heights: [Length; 6] = [0.01, 0.02, 0.04, 0.05, 0.1, 0.2]
+  Section { ..@section(1, least, step), height_mm: heights[@height % 6] }
+}
+
+fn DrawnSection.straight(self, height: Mm, least: Int, step: Int) -> Section {
+  Section { ..@section(1, least, step), height_mm: height, top: none }
+}
+
+// Its sizes are a Drawing's. The rim is 0.5 to 8 mm above the inner fold.
+pub fn Fold.sketch(self) -> Sketch {
+  (inner_fold, outer_fold) = (@inner[1].flat(5, 1), @outer[1].flat(29, 2))
+  (above, outer_below) = (Mm.units(50 + 50 * @top), Mm.units(185 + 2 * @offset))
+  rim = 2 + inner_fold.height_mm + above
+  Sketch {
+    ..flacon(),
+    outer: [
+      @outer[0].straight(outer_below, 29, 2),
+      outer_fold,
+      @outer[2].straight(rim - outer_below - outer_fold.height_mm, 29, 2),
+    ],
+    base_mm: 1,
+    inner: [@inner[0].straight(1, 5, 1), inner_fold, @inner[2].straight(above, 5, 1)],
+    pump: tiny_pump(),
+  }
+}
+
+pub fn tiny_pump() -> Pump {
+  Pump {
+    body_diameter_mm: 0.1,
+    body_length_mm: 0.1,
+    tube_diameter_mm: 0.1,
+    tube_length_mm: 0.1,
+    weight_g: 0,
+  }
+}
+
 // The flacon is well within these.
 pub fn roomy_limits() -> Limits {
   Limits {

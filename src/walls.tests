@@ -1,18 +1,10 @@
 import math { pi }
-import ./samples { block, cylinder, Drawing, flacon, tapered }
-import ./sketches { Pump, Sketch }
+import ./samples { block, cylinder, Drawing, flacon, Fold, tapered, tiny_pump }
+import ./sketches { Sketch }
 import ./stacks { Length, Section, Shape, Stack }
 
 fn bottle_of(outer: Stack, base_mm: Length, inner: Stack) -> Bottle {
-  pump = Pump {
-    body_diameter_mm: 0.1,
-    body_length_mm: 0.1,
-    tube_diameter_mm: 0.1,
-    tube_length_mm: 0.1,
-    weight_g: 0,
-  }
-
-  Bottle(Sketch { ..flacon(), outer, base_mm, inner, pump })
+  Bottle(Sketch { ..flacon(), outer, base_mm, inner, pump: tiny_pump() })
 }
 
 fn wall_at(bottle: Bottle, level: Int) -> Wall {
@@ -135,52 +127,53 @@ test "the thinnest wall is the least distance between points on the two surfaces
   expect plain - 0.1 <= F64(wall_at(bottle, level).thinnest) <= plain + 1e-6
 }
 
-// A second plain version, for whole stacks: from one height inside, try every height outside. It
-// uses `gaps.between`, which has its own.
+// A second plain version, for whole stacks: from heights all through a band, try every height
+// outside. It uses `gaps.between`, which has its own.
 
-fn outline_at(piece: Piece, level: Int) -> Outline {
-  (above, below) = (piece.to - level, level - piece.from)
-  sizes = [piece.width, piece.depth].map(
-    side => (side.bottom * above + side.top * below) / (above + below)
-  )
-  Outline { shape: piece.shape, width: sizes[0], depth: sizes[1] }
+// A height inside or outside, with the shape's outline there.
+data Cut { level: F64, outline: Outline }
+
+// Cuts a span into equal steps, which may be less than a level.
+fn cuts(piece: Piece, span: Span, steps: Int) -> List<Cut> {
+  List.filled_by(steps + 1, i => {
+    at = span.from * (steps - i) + span.to * i
+    (above, below) = (piece.to * steps - at, at - piece.from * steps)
+    sizes = [piece.width, piece.depth].map(
+      side => (side.bottom * above + side.top * below) / (above + below)
+    )
+    outline = Outline { shape: piece.shape, width: sizes[0], depth: sizes[1] }
+    Cut { level: F64(at) / F64(steps), outline }
+  })
 }
 
-fn scanned(bottle: Bottle, inside: Outline, level: Int, direction: Direction) -> F64 {
+fn scanned(inside: Cut, outside: [Cut], direction: Direction) -> F64 {
   var least = F64.infinity()
-  for piece in bottle.outer {
-    for at in piece.from..=piece.to {
-      least =
-        min(least, gaps.between(inside, outline_at(piece, at), direction).hypot(F64(at - level)))
-    }
+  for Cut { level, outline } in outside {
+    least = min(least, gaps.between(inside.outline, outline, direction).hypot(level - inside.level))
   }
 
   least / 100.0
 }
 
-fn scanned_wall(bottle: Bottle, piece: Piece, level: Int) -> (F64, F64) {
-  inside = outline_at(piece, level)
+// The least that may be reported for a true thickness, as the comment on Wall says.
+fn least_for(thickness: F64) -> F64 { thickness * 0.998 - 0.1 }
+
+fn check_band(bottle: Bottle, piece: Piece, from: Int, steps: Int) {
+  span = Span { from, to: min(from + band_height, piece.to) }
+  outside = bottle.outer.flat_map(around => cuts(around, around.span(), max(around.height(), 40)))
   across: [Direction; 3] = [:sideways, :frontways, :diagonal]
-  var thickest = 0.0
-  for direction in across {
-    thickest = max(thickest, scanned(bottle, inside, level, direction))
+  var thinnest = F64.infinity(), thickest = 0.0
+  for inside in cuts(piece, span, steps) {
+    thinnest = min(thinnest, scanned(inside, outside, :nearest))
+    for direction in across {
+      thickest = max(thickest, scanned(inside, outside, direction))
+    }
   }
 
-  (scanned(bottle, inside, level, :nearest), thickest)
-}
-
-// How fast a piece's sides spread one way while they close in the other.
-fn twist(piece: Piece) -> F64 {
-  (wider, deeper) = (piece.width.top - piece.width.bottom, piece.depth.top - piece.depth.bottom)
-  if wider * deeper >= 0 { return 0.0 }
-  F64(min(wider.abs(), deeper.abs())) / 2.0 / F64(piece.height())
-}
-
-// The least that may be reported for a true thickness, as the comment on Wall says.
-fn least_for(thickness: F64, bottle: Bottle, piece: Piece) -> F64 {
-  var outer_twist = 0.0
-  for around in bottle.outer { outer_twist = max(outer_twist, twist(around)) }
-  thickness * 0.998 - 0.1 - twist(piece) * 0.05 - outer_twist * (0.01 + thickness * 0.002)
+  // The top face may be nearer still. The plain version's rounding adds up to 0.01 mm.
+  (wall, to_top) = (wall_at(bottle, span.to), F64(bottle.rim - span.to) / 100.0)
+  expect least_for(min(thinnest, to_top)) <= F64(wall.thinnest) <= thinnest + 0.01
+  expect least_for(thickest) <= F64(wall.thickest) <= thickest + 0.01
 }
 
 type Percent = Int where 0 <= it < 100
@@ -193,16 +186,13 @@ test "both figures of a band are the worst found by trying every height outside"
   bottle = Bottle(drawing.sketch())
   for piece in bottle.inner {
     from = piece.from + piece.height() * up / 100 / band_height * band_height
-    wall = wall_at(bottle, from + band_height)
-    var thinnest = F64.infinity(), thickest = 0.0
-    for level in [from, from + band_height] {
-      (thin, thick) = scanned_wall(bottle, piece, level)
-      (thinnest, thickest) = (min(thinnest, thin), max(thickest, thick))
-    }
-
-    // The top face may be nearer still. The plain version's rounding adds up to 0.01 mm.
-    to_top = F64(bottle.rim - from - band_height) / 100.0
-    expect least_for(min(thinnest, to_top), bottle, piece) <= F64(wall.thinnest) <= thinnest + 0.01
-    expect least_for(thickest, bottle, piece) <= F64(wall.thickest) <= thickest + 0.01
+    check_band(bottle, piece, from, steps: 1)
   }
+}
+
+test "so they are in a nearly flat section, whichever way it spreads" (fold: Fold) {
+  set_time_limit(120s)
+  bottle = Bottle(fold.sketch())
+  piece = bottle.inner[1]
+  for from in piece.from..piece.to by band_height { check_band(bottle, piece, from, steps: 20) }
 }
