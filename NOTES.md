@@ -27,7 +27,7 @@
 - Volumes are rounded to 0.001 ml, against the bottle. The pump and its tube count as solid.
 - A wall's thickness is the shortest distance from the inside to the outside, in any direction. Each
   0.05 mm of height gets its worst figure, which is never overstated. On a slope it may be understated
-  by about 0.1 mm, or by more where a nearly flat section widens one way as it narrows the other.
+  by up to 0.1 mm and 0.2 %.
 - The maximum wall is compared with the thickest of the side, the face and the 45° diagonal.
 - The base, and a flat top around the opening, are held to the minimum wall but not the maximum. A
   thin collar or shelf isn't a wall, and only meets the rules on ledges and taper.

@@ -15,6 +15,46 @@ pub fn between(inner: Outline, outer: Outline, direction: Direction) -> F64 {
   max(gap, 0.0)
 }
 
+// A part of a shape whose sides run straight from one outline to another.
+pub data Slope { bottom: Outline, top: Outline }
+
+// The gap between two slopes, whatever their heights. For `nearest`, that's the least between any
+// of their outlines. In another direction, it's between the outlines that reach least far.
+pub fn between_slopes(inner: Slope, outer: Slope, direction: Direction) -> F64 {
+  gap = match direction {
+    :nearest => nearest_ends(inner, outer)
+    :sideways => least_reach(outer, 1.0) - least_reach(inner, 1.0)
+    :frontways => least_reach(outer, 0.0) - least_reach(inner, 0.0)
+    :diagonal => least_reach(outer, 0.5) - least_reach(inner, 0.5)
+  }
+
+  max(gap, 0.0)
+}
+
+// Only the ends matter. A convex outline that's around both ends of a slope is around all of it,
+// and a point that's inside both ends is inside all of it.
+fn nearest_ends(inner: Slope, outer: Slope) -> F64 {
+  var least = F64.infinity()
+  for inside in [inner.bottom, inner.top] {
+    for outside in [outer.bottom, outer.top] { least = min(least, nearest(inside, outside)) }
+  }
+
+  least
+}
+
+// An oval that widens one way as it narrows the other may reach least far partway up.
+fn least_reach(slope: Slope, lean: F64) -> F64 {
+  at_ends = min(reach(slope.bottom, lean), reach(slope.top, lean))
+  ((a, b), (top_a, top_b)) = (radii(slope.bottom), radii(slope.top))
+  (wider, deeper) = (top_a - a, top_b - b)
+  if slope.bottom.shape is :rectangle or wider * deeper >= 0.0 { return at_ends }
+
+  // The square of its reach is a parabola, which is lowest here.
+  up = -(a * wider * lean + b * deeper * (1.0 - lean))
+    / (wider * wider * lean + deeper * deeper * (1.0 - lean))
+  if 0.0 < up < 1.0 { oval_reach(a + wider * up, b + deeper * up, lean) } else { at_ends }
+}
+
 fn radii(outline: Outline) -> (F64, F64) { (F64(outline.width) / 2.0, F64(outline.depth) / 2.0) }
 
 // How far an outline reaches in the direction whose squared cosine with its width is `lean`.
@@ -22,9 +62,11 @@ fn reach(outline: Outline, lean: F64) -> F64 {
   (a, b) = radii(outline)
   match outline.shape {
     :rectangle => a * lean.sqrt() + b * (1.0 - lean).sqrt()
-    :oval => (a * a * lean + b * b * (1.0 - lean)).sqrt()
+    :oval => oval_reach(a, b, lean)
   }
 }
+
+fn oval_reach(a: F64, b: F64, lean: F64) -> F64 { (a * a * lean + b * b * (1.0 - lean)).sqrt() }
 
 fn gap_toward(inner: Outline, outer: Outline, lean: F64) -> F64 {
   reach(outer, lean) - reach(inner, lean)

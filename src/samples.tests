@@ -88,12 +88,7 @@ pub fn Drawing.sketch(self) -> Sketch {
 }
 
 // A bottle with a nearly flat section in each shape, at about the same height.
-pub data Fold {
-  outer: [DrawnSection; 3],
-  inner: [DrawnSection; 3],
-  offset: Step,
-  top: Step,
-}
+pub data Fold { outer: [DrawnSection; 3], inner: [DrawnSection; 3], offset: Step, top: Step }
 
 fn DrawnSection.flat(self, least: Int, step: Int) -> Section {
   heights: [Length; 6] = [0.01, 0.02, 0.04, 0.05, 0.1, 0.2]

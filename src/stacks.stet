@@ -138,6 +138,10 @@ pub fn Piece.narrowest(self, span: Span) -> Outline {
   Outline { shape: @shape, width, depth }
 }
 
+pub fn Span.ends(self) -> (Span, Span) {
+  (Span { from: @from, to: @from }, Span { from: @to, to: @to })
+}
+
 pub fn Span.halves(self) -> (Span, Span) {
   middle = (@from + @to) / 2
   (Span { from: @from, to: middle }, Span { from: middle, to: @to })

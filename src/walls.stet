@@ -1,17 +1,16 @@
 // How thick the glass is at each height of the inner shape. Thickness is the shortest distance to
 // the outside, so a slope or a flat shoulder is measured straight through and not on the level.
 import ./bottles { Bottle }
-import ./gaps { Direction }
-import ./stacks { Level, mm, Mm, Outline, Piece, Span }
+import ./gaps { Direction, Slope }
+import ./stacks { Level, mm, Mm, Piece, Span }
 
 // `thinnest` is over every direction, and `thickest` is over the sides, the faces and the
 // diagonals. Each is the worst in its band, and neither is overstated. On a slope they can fall
-// short by up to 0.1 mm, and 0.2 % more. They can fall further short where a nearly flat section
-// widens one way as it narrows the other.
+// short by up to 0.1 mm, and 0.2 % more.
 pub data Wall { span: Span, thinnest: Mm, thickest: Mm }
 
-// Each band of this many levels is measured as if it were at its widest all the way up, so that no
-// thin spot falls between two samples. For thick spots, it's measured at its narrower end.
+// Each band of this many levels is measured as if all of its outlines were at each of its heights,
+// so that no thin or thick spot falls between two samples.
 const band_height = 5
 
 // Whether the walls take in every height between two levels, and no other.
@@ -72,22 +71,19 @@ pub fn measure(bottle: Bottle) -> List<Wall> {
   walls
 }
 
-data Band { span: Span, outline: Outline }
+data Band { span: Span, slope: Slope }
 
 const round_about: [Direction; 3] = [:sideways, :frontways, :diagonal]
 
 fn measure_band(bottle: Bottle, piece: Piece, span: Span) -> Wall {
   claim result.span == span
 
-  band = Band { span, outline: piece.widest(span) }
+  (bottom, top) = span.ends()
+  band = Band { span, slope: Slope { bottom: piece.widest(bottom), top: piece.widest(top) } }
   var thinnest = band.distance_to(bottle.outer, :nearest), thickest = mm(0)
   if roof(bottle, piece, span.to) is some(above) { thinnest = min(thinnest, above) }
-  bottom = piece.widest(Span { from: span.from, to: span.from })
-  top = piece.widest(Span { from: span.to, to: span.to })
   for direction in round_about {
-    narrows = gaps.between(top, bottom, direction) > 0.0
-    narrow = Band { span, outline: if narrows { top } else { bottom } }
-    thickest = max(thickest, narrow.distance_to(bottle.outer, direction))
+    thickest = max(thickest, band.distance_to(bottle.outer, direction))
   }
 
   Wall { span, thinnest, thickest }
@@ -128,7 +124,9 @@ fn Band.distance_to(self, outer: [Piece], direction: Direction) -> Mm {
 }
 
 fn Band.stretch(self, piece: Piece, span: Span, direction: Direction) -> Stretch {
-  across = gaps.between(@outline, piece.narrowest(span), direction)
+  (bottom, top) = span.ends()
+  outside = Slope { bottom: piece.narrowest(bottom), top: piece.narrowest(top) }
+  across = gaps.between_slopes(@slope, outside, direction)
   up = F64(max(max(span.from - @span.to, @span.from - span.to), 0))
   Stretch { piece, span, distance: (across * across + up * up).sqrt() }
 }

@@ -1,7 +1,7 @@
 import math { pi }
 import ./samples { block, cylinder, Drawing, flacon, Fold, tapered, tiny_pump }
 import ./sketches { Sketch }
-import ./stacks { Length, Section, Shape, Stack }
+import ./stacks { Length, Outline, Section, Shape, Stack }
 
 fn bottle_of(outer: Stack, base_mm: Length, inner: Stack) -> Bottle {
   Bottle(Sketch { ..flacon(), outer, base_mm, inner, pump: tiny_pump() })
