@@ -36,6 +36,12 @@ test "so is a thin top around the opening, but a neck that narrows a little isn'
   expect measure(narrowing).all(wall => wall.thinnest >= 3)
 }
 
+test "a thin top is found over a slit that's no higher than a band" {
+  slit = tapered(cylinder(0.05, 30), 10, 10)
+  bottle = bottle_of([cylinder(50, 40)], 5, [cylinder(44.55, 10), slit, cylinder(0.4, 10)])
+  expect wall_at(bottle, 4960).thinnest == 0.4
+}
+
 // The wall is 4 mm on the level, which is 4 / √2 straight through.
 test "a slope is measured straight through" {
   bottle = bottle_of([tapered(cylinder(20, 20), 60, 60)], 4, [tapered(cylinder(16, 20), 52, 52)])
