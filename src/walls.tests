@@ -161,24 +161,33 @@ fn scanned(inside: Cut, outside: [Cut], direction: Direction) -> F64 {
   least / 100.0
 }
 
+const across: [Direction; 3] = [:sideways, :frontways, :diagonal]
+
+// The top is a wall where it's wider, from the opening outward, than it's thick.
+fn glass_above(bottle: Bottle, inside: Cut) -> F64 {
+  thickness = F64(bottle.rim) - inside.level
+  is_wall =
+    across.any(direction => gaps.between(bottle.bore(), inside.outline, direction) > thickness)
+  if is_wall { thickness / 100.0 } else { F64.infinity() }
+}
+
 // The least that may be reported for a true thickness, as the comment on Wall says.
 fn least_for(thickness: F64) -> F64 { thickness * 0.998 - 0.1 }
 
 fn check_band(bottle: Bottle, piece: Piece, from: Int, steps: Int) {
   span = Span { from, to: min(from + band_height, piece.to) }
   outside = bottle.outer.flat_map(around => cuts(around, around.span(), max(around.height(), 40)))
-  across: [Direction; 3] = [:sideways, :frontways, :diagonal]
   var thinnest = F64.infinity(), thickest = 0.0
   for inside in cuts(piece, span, steps) {
-    thinnest = min(thinnest, scanned(inside, outside, :nearest))
+    thinnest = min(thinnest, min(scanned(inside, outside, :nearest), glass_above(bottle, inside)))
     for direction in across {
       thickest = max(thickest, scanned(inside, outside, direction))
     }
   }
 
-  // The top face may be nearer still. The plain version's rounding adds up to 0.01 mm.
-  (wall, to_top) = (wall_at(bottle, span.to), F64(bottle.rim - span.to) / 100.0)
-  expect least_for(min(thinnest, to_top)) <= F64(wall.thinnest) <= thinnest + 0.01
+  // The plain version's rounding adds up to 0.01 mm.
+  wall = wall_at(bottle, span.to)
+  expect least_for(thinnest) <= F64(wall.thinnest) <= thinnest + 0.01
   expect least_for(thickest) <= F64(wall.thickest) <= thickest + 0.01
 }
 
