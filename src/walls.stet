@@ -81,7 +81,10 @@ fn measure_band(bottle: Bottle, piece: Piece, span: Span) -> Wall {
   (bottom, top) = span.ends()
   band = Band { span, slope: Slope { bottom: piece.widest(bottom), top: piece.widest(top) } }
   var thinnest = band.distance_to(bottle.outer, :nearest), thickest = mm(0)
-  if roof(bottle, piece, span.to) is some(above) { thinnest = min(thinnest, above) }
+  if has_roof(bottle, piece, span.from) or has_roof(bottle, piece, span.to) {
+    thinnest = min(thinnest, mm(bottle.rim - span.to))
+  }
+
   for direction in round_about {
     thickest = max(thickest, band.distance_to(bottle.outer, direction))
   }
@@ -89,16 +92,12 @@ fn measure_band(bottle: Bottle, piece: Piece, span: Span) -> Wall {
   Wall { span, thinnest, thickest }
 }
 
-// The glass between a level and the top face. The bore ends in that face, so it only counts as a
-// wall where the inside spreads out from the opening by more than it's below it.
-fn roof(bottle: Bottle, piece: Piece, level: Level) -> Mm? {
+// Whether the glass between a level and the top face is a wall. The bore ends in that face, so it
+// only counts where the inside spreads out from the opening by more than it's below it.
+fn has_roof(bottle: Bottle, piece: Piece, level: Level) -> Bool {
   here = piece.narrowest(Span { from: level, to: level })
-  below_rim = bottle.rim - level
-  if round_about.any(direction => gaps.between(bottle.bore(), here, direction) > F64(below_rim)) {
-    mm(below_rim)
-  } else {
-    none
-  }
+  below_rim = F64(bottle.rim - level)
+  round_about.any(direction => gaps.between(bottle.bore(), here, direction) > below_rim)
 }
 
 // A part of the outer shape, none of which is nearer to the band than `distance`.
