@@ -35,6 +35,11 @@ test "corners that are inside at both ends can cross in the middle" {
   expect 0 < from < 5000 < to < 10_000
 }
 
+// The corners are never more than 15.04 mm from the axis, so there's nearly 5 mm of glass.
+test "a nearly flat twist doesn't cross an oval that's well clear of it" {
+  expect crossed([tapered(block(0.01, 30, 2), 2, 30)], 100, [cylinder(10, 40)]) == []
+}
+
 test "crossings that are apart are listed apart" {
   inner: Stack = [cylinder(5, 25), cylinder(5, 10), cylinder(5, 25), cylinder(5, 26)]
   expect crossed(inner, 0, [cylinder(20, 20)]) == [(0, 500), (1000, 2000)]
