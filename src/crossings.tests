@@ -1,3 +1,4 @@
+import arrays
 import ./samples { block, cylinder, tapered, upright }
 import ./stacks { Level, Stack }
 
@@ -55,10 +56,10 @@ fn Small.piece(self) -> Piece {
 }
 
 // How far the inner shape reaches toward the outer one, where 1 is touching.
-fn reach(inner: Piece, outer: Piece, level: Int) -> F64 {
-  up = F64(level) / 1000.0
-  x = between(inner.width, up) / between(outer.width, up)
-  y = between(inner.depth, up) / between(outer.depth, up)
+fn reach(inner: Piece, inner_level: Int, outer: Piece, outer_level: Int) -> F64 {
+  (inner_up, outer_up) = (F64(inner_level) / 1000.0, F64(outer_level) / 1000.0)
+  x = between(inner.width, inner_up) / between(outer.width, outer_up)
+  y = between(inner.depth, inner_up) / between(outer.depth, outer_up)
   if inner.shape is :rectangle and outer.shape is :oval {
     (x * x + y * y).sqrt()
   } else {
@@ -76,7 +77,25 @@ test "a height is listed if the shapes cross there, and not if they're well apar
   found = find([inner], [outer])
   for level in 0..=1000 by 10 {
     is_listed = found.any(span => span.from <= level <= span.to)
-    if reach(inner, outer, level) >= 1.0 { expect is_listed }
-    if reach(inner, outer, level) < 0.93 { expect not is_listed }
+    if reach(inner, level, outer, level) >= 1.0 { expect is_listed }
+    if reach(inner, level, outer, level) < 0.93 { expect not is_listed }
   }
+}
+
+// Such a section is too low to halve, so each outline of one is compared with each of the other's.
+test "corners in a section 0.01 mm high are listed only if they reach the oval within that height" (
+  inner_sizes: [Few; 4],
+  outer_sizes: [Few; 4],
+) {
+  inner = Small { shape: :rectangle, sizes: inner_sizes }.piece()
+  outer = Small { shape: :oval, sizes: arrays.map(outer_sizes, size => 20 + size / 3) }.piece()
+  var furthest = 0.0
+  for inner_level in 0..=1000 by 100 {
+    for outer_level in 0..=1000 by 100 {
+      furthest = max(furthest, reach(inner, inner_level, outer, outer_level))
+    }
+  }
+
+  is_listed = not find([Piece { ..inner, to: 1 }], [Piece { ..outer, to: 1 }]).is_empty()
+  if is_listed { expect furthest > 1.0 - 1e-9 } else { expect furthest < 1.0 }
 }
