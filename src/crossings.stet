@@ -4,7 +4,7 @@
 // oval partway up when their proportions change.
 part lemmas/crossings
 
-import ./stacks { Extent, Outline, Piece, Side, Span }
+import ./stacks { Outline, Piece, Side, Slope, Span }
 
 // The spans are in order, and right to about 0.01 mm. What's closer than that may count as
 // touching.
@@ -43,12 +43,12 @@ fn search(inner: Piece, outer: Piece, span: Span, edit found: List<Span>) {
     (old found).is_empty() and is_clear(inner, outer, span.from, span.to)
   }
 
-  (widest, narrowest) = (inner.widest(span), outer.narrowest(span))
-  if fits(widest, narrowest) {
+  (inside, outside) = (inner.slope_at_most(span), outer.slope_at_least(span))
+  if ends_fit(inside, outside) {
     prove every nm in span.from * nm_per_level..=span.to * nm_per_level {
       is_inside_at(inner, outer, nm)
     } by {
-      clear_if_bounds_fit(inner, outer, span, widest, narrowest, nm)
+      clear_if_ends_fit(inner, outer, span, inside, outside, nm)
     }
 
     return
@@ -65,6 +65,14 @@ fn search(inner: Piece, outer: Piece, span: Span, edit found: List<Span>) {
   } else {
     found.push(span)
   }
+}
+
+// If each end of one slope fits in both ends of the other, so does everything between them.
+fn ends_fit(inner: Slope, outer: Slope) -> Bool {
+  fits(inner.bottom, outer.bottom)
+    and fits(inner.bottom, outer.top)
+    and fits(inner.top, outer.bottom)
+    and fits(inner.top, outer.top)
 }
 
 fn fits(inner: Outline, outer: Outline) -> Bool {

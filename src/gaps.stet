@@ -1,5 +1,5 @@
 // The level distance from an outline to another that's around it, in hundredths of a millimeter.
-import ./stacks { Outline }
+import ./stacks { Outline, Slope }
 
 pub type Direction = nearest | sideways | frontways | diagonal
 
@@ -14,9 +14,6 @@ pub fn between(inner: Outline, outer: Outline, direction: Direction) -> F64 {
 
   max(gap, 0.0)
 }
-
-// A part of a shape whose sides run straight from one outline to another.
-pub data Slope { bottom: Outline, top: Outline }
 
 // The gap between two slopes, whatever their heights. For `nearest`, that's the least between any
 // of their outlines. In another direction, it's between the outlines that reach least far.

@@ -120,26 +120,35 @@ fn Piece.scaled(self, side: Side, level: Level) -> Int {
 
 pub fn Piece.covers(self, span: Span) -> Bool { @from <= span.from and span.to <= @to }
 
-// An outline that's at least as wide and as deep as the piece is anywhere in the span.
-pub fn Piece.widest(self, span: Span) -> Outline {
-  require @covers(span)
+// The piece's outline at a level, with its width and its depth rounded up.
+pub fn Piece.outline_at_most(self, level: Level) -> Outline {
+  require @from <= level <= @to
 
-  width = max(@scaled(@width, span.from), @scaled(@width, span.to)).ceil_div(@height())
-  depth = max(@scaled(@depth, span.from), @scaled(@depth, span.to)).ceil_div(@height())
+  width = @scaled(@width, level).ceil_div(@height())
+  depth = @scaled(@depth, level).ceil_div(@height())
   Outline { shape: @shape, width, depth }
 }
 
-// An outline that's at most as wide and as deep as the piece is anywhere in the span.
-pub fn Piece.narrowest(self, span: Span) -> Outline {
-  require @covers(span)
+// The same, rounded down.
+pub fn Piece.outline_at_least(self, level: Level) -> Outline {
+  require @from <= level <= @to
 
-  width = min(@scaled(@width, span.from), @scaled(@width, span.to)) / @height()
-  depth = min(@scaled(@depth, span.from), @scaled(@depth, span.to)) / @height()
+  width = @scaled(@width, level) / @height()
+  depth = @scaled(@depth, level) / @height()
   Outline { shape: @shape, width, depth }
 }
 
-pub fn Span.ends(self) -> (Span, Span) {
-  (Span { from: @from, to: @from }, Span { from: @to, to: @to })
+// A part of a shape, whose sides run straight from one outline to another.
+pub data Slope { bottom: Outline, top: Outline }
+
+// A slope that's around this span of the piece.
+pub fn Piece.slope_at_most(self, span: Span) -> Slope {
+  Slope { bottom: @outline_at_most(span.from), top: @outline_at_most(span.to) }
+}
+
+// A slope that's within this span of the piece.
+pub fn Piece.slope_at_least(self, span: Span) -> Slope {
+  Slope { bottom: @outline_at_least(span.from), top: @outline_at_least(span.to) }
 }
 
 pub fn Span.halves(self) -> (Span, Span) {

@@ -1,8 +1,8 @@
 // How thick the glass is at each height of the inner shape. Thickness is the shortest distance to
 // the outside, so a slope or a flat shoulder is measured straight through and not on the level.
 import ./bottles { Bottle }
-import ./gaps { Direction, Slope }
-import ./stacks { Level, mm, Mm, Piece, Span }
+import ./gaps { Direction }
+import ./stacks { Level, mm, Mm, Piece, Slope, Span }
 
 // `thinnest` is over every direction, and `thickest` is over the sides, the faces and the
 // diagonals. Each is the worst in its band, and neither is overstated. On a slope they can fall
@@ -78,8 +78,7 @@ const round_about: [Direction; 3] = [:sideways, :frontways, :diagonal]
 fn measure_band(bottle: Bottle, piece: Piece, span: Span) -> Wall {
   claim result.span == span
 
-  (bottom, top) = span.ends()
-  band = Band { span, slope: Slope { bottom: piece.widest(bottom), top: piece.widest(top) } }
+  band = Band { span, slope: piece.slope_at_most(span) }
   var thinnest = band.distance_to(bottle.outer, :nearest), thickest = mm(0)
   if has_roof(bottle, piece, span.from) or has_roof(bottle, piece, span.to) {
     thinnest = min(thinnest, mm(bottle.rim - span.to))
@@ -95,7 +94,7 @@ fn measure_band(bottle: Bottle, piece: Piece, span: Span) -> Wall {
 // Whether the glass between a level and the top face is a wall. The bore ends in that face, so it
 // only counts where the inside spreads out from the opening by more than it's below it.
 fn has_roof(bottle: Bottle, piece: Piece, level: Level) -> Bool {
-  here = piece.narrowest(Span { from: level, to: level })
+  here = piece.outline_at_least(level)
   below_rim = F64(bottle.rim - level)
   round_about.any(direction => gaps.between(bottle.bore(), here, direction) > below_rim)
 }
@@ -123,9 +122,7 @@ fn Band.distance_to(self, outer: [Piece], direction: Direction) -> Mm {
 }
 
 fn Band.stretch(self, piece: Piece, span: Span, direction: Direction) -> Stretch {
-  (bottom, top) = span.ends()
-  outside = Slope { bottom: piece.narrowest(bottom), top: piece.narrowest(top) }
-  across = gaps.between_slopes(@slope, outside, direction)
+  across = gaps.between_slopes(@slope, piece.slope_at_least(span), direction)
   up = F64(max(max(span.from - @span.to, @span.from - span.to), 0))
   Stretch { piece, span, distance: (across * across + up * up).sqrt() }
 }
