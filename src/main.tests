@@ -291,6 +291,18 @@ test "the operator lists participants, and can remove one with all that they kep
   })
 }
 
+test "a glassmaker quotes for nothing once their removal is confirmed" with scenarios {
+  with_server(() => {
+    (operator, ann, bo) =
+      (log_in("operator"), admitted("ann", "designer").client, admitted("bo", "glassmaker"))
+    expect set_terms(bo.client, usual_terms()).status() == 200
+    path = "/bottles/{submit(ann, flacon()).text_at("id")}"
+
+    expect operator.delete("/participants/{bo.id}").status() == 204
+    expect ann.get(path).int_at("quotes.size") == 0
+  })
+}
+
 // Bo sets different terms in each of two worlds. Then the others try every route, and the test
 // fails if they're sent anything different.
 test "no rival, stranger or operator can tell what a glassmaker's terms are" with scenarios {
