@@ -303,6 +303,39 @@ test "a glassmaker quotes for nothing once their removal is confirmed" with scen
   })
 }
 
+test "whatever fails, no reply names a member who is gone, or drops one who stays" with scenarios {
+  set_time_limit(5m)
+  leaves = each(true, false)
+  with_server(() => {
+    (operator, ann) = (log_in("operator"), admitted("ann", "designer").client)
+    (bo, cy) = (admitted("bo", "glassmaker"), admitted("cy", "glassmaker"))
+    for maker in [bo, cy] {
+      expect set_terms(maker.client, usual_terms()).status() == 200
+    }
+
+    path = "/bottles/{submit(ann, flacon()).text_at("id")}"
+
+    simulate(() => {
+      removal = if leaves {
+        bo.client.delete("/me")
+      } else {
+        operator.delete("/participants/{bo.id}")
+      }
+
+      replies = tasks.map_index(3, i => match i {
+        0 => operator.get("/participants")
+        1 => ann.get(path)
+        else => submit(ann, flacon())
+      })
+
+      for reply in replies {
+        if removal.end is :status(204) { expect not reply.contains(bo.id) }
+        if reply.end is :status(200 | 201) { expect reply.contains(cy.id) }
+      }
+    })
+  })
+}
+
 // Bo sets different terms in each of two worlds. Then the others try every route, and the test
 // fails if they're sent anything different.
 test "no rival, stranger or operator can tell what a glassmaker's terms are" with scenarios {
