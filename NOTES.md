@@ -44,6 +44,7 @@
   One bottle is rounded to €0.0001 and the order to a cent, with a half going up.
 - Quotes aren't saved and bind nobody. Reading a bottle quotes it again, on the terms of the day.
 - A glassmaker who has no terms isn't in any report.
-- Removing a participant deletes their account, with its sketches or terms.
+- Removing a participant deletes their account, with its sketches or terms. From then on they're in
+  no report or list.
 - An operator's account that was admitted as a glassmaker before rule 7 can't admit or remove anyone.
   Start the server with a new `OPERATOR_NAME`, and review the designers whom the old one admitted.

@@ -104,9 +104,10 @@ A proof covers the calls that return, and trusts sign-in, the store and the serv
   failure starts and ends at such a height. The wall is measured from the floor to the rim with no
   gap. The thickness that's found there, and a taper's angle, are only tested.
 - A quote is the mold plus the bottles, at the largest tier that the quantity reaches.
-- A report has one entry for each glassmaker who has terms, under their own name, with their quote
-  or all of their failures. It's for the sketch and the quantity that were asked for, and the
-  cheapest quote is first. Writing it as JSON is only tested.
+- A report has one entry for each glassmaker who has terms and an account, under their own name,
+  with their quote or all of their failures. It's for the sketch and the quantity that were asked
+  for, and the cheapest quote is first. That the accounts are up to date, and writing it as JSON,
+  are only tested.
 
 **Proved, of who sees and changes what:**
 - A glassmaker's terms, and whether they have any, make no difference to what a rival, an operator

@@ -5,7 +5,7 @@ import server/members { Members }
 import server/private_rows { Private, Reader }
 import ./measurements { Measurements }
 import ./sketches { Quantity, Sketch }
-import ./state { is_operator, Role, State }
+import ./state { is_member, is_operator, Role, State }
 import ./terms { Offer, Terms }
 
 pub fn permit(state: State, caller: SignedIn<Text>, role: Role) {
@@ -88,6 +88,7 @@ spec fn is_offer_of(
 // it's for designers alone, and never returns the terms themselves.
 pub fn offers(
   state: State,
+  accounts: Members,
   caller: SignedIn<Text>,
   measured: Measurements,
   quantity: Quantity,
@@ -95,16 +96,17 @@ pub fn offers(
   claim before private_rows.read_as(_) { state.role_of(caller.id) == :designer }
   claim succeeds == (state.role_of(caller.id) == :designer)
 
-  // There's one offer from each glassmaker who has terms.
-  spec rows = state.terms.entries()
+  // There's one offer from each glassmaker who has terms, and still has an account.
+  spec rows = state.terms.entries().filter(((id, _)) => accounts.get(id) is not none)
   claim if succeeds {
     result.size == rows.size
       and every i in 0..rows.size { is_offer_of(result[i], state, rows[i], measured, quantity) }
   }
 
   permit(state, caller, :designer)
+  current = state.terms.all().to_list().filter(((id, _)) => is_member(accounts, id))
   var found = List<Offer>()
-  for (glassmaker_id, stored) in state.terms.all().to_list() {
+  for (glassmaker_id, stored) in current {
     terms = stored.read(private_rows.read_as(glassmaker_id))
       else panic("terms are under their owner's id")
     maker = state.participants.get(glassmaker_id) else panic("terms are removed with their owner")

@@ -34,12 +34,12 @@ fn examine(sketch: Sketch) -> Examined {
 
 // Whether these are the offers that this request got for this bottle.
 spec fn were_asked_for(offers: [Offer], measured: Measurements) -> Bool {
-  any access.offers(_, _, judged, _) returned found { judged == measured and found == offers }
+  any access.offers(_, _, _, judged, _) returned found { judged == measured and found == offers }
 }
 
 fn submit(caller: SignedIn<Text>, request: Request, sketch: Sketch) -> Response {
   claim before Measurements.new(bottle) { bottle.sketch == sketch }
-  claim before access.offers(_, _, _, quantity) { quantity == sketch.quantity }
+  claim before access.offers(_, _, _, _, quantity) { quantity == sketch.quantity }
   claim before reports.of_bottle(_, measured, offers) { were_asked_for(offers, measured) }
   claim before Created<Report>.respond(sent) { reports.of_bottle returned sent.value }
 
@@ -54,7 +54,11 @@ fn submit(caller: SignedIn<Text>, request: Request, sketch: Sketch) -> Response 
     :refused(refusal) => return http.json(422, json.encode(reports.of_refusal(refusal)))
   }
 
-  offers = database.read(request, state => access.offers(state, caller, measured, sketch.quantity))
+  accounts = database.members()
+  offers = database.read(
+    request,
+    state => access.offers(state, accounts, caller, measured, sketch.quantity),
+  )
   database.write(request, caller, (state, tx) => {
     id = tx.new_id()
     save_bottle(edit state, caller, tx, id, measured.bottle)
@@ -77,7 +81,7 @@ data Order is http.Query { quantity: Quantity? }
 fn show(caller: SignedIn<Text>, request: Request, id: Str, order: Order) -> Report {
   claim before access.Designer.sketch(_, _, asked_id) { asked_id == id }
   claim before Measurements.new(bottle) { access.Designer.sketch returned bottle.sketch }
-  claim before access.offers(_, _, _, quantity) {
+  claim before access.offers(_, _, _, _, quantity) {
     any access.Designer.sketch returned saved { quantity == (order.quantity else saved.quantity) }
   }
 
@@ -90,7 +94,9 @@ fn show(caller: SignedIn<Text>, request: Request, id: Str, order: Order) -> Repo
   sketch = database.read(request, state => access.designer_for(state, caller).sketch(state, id))
   :sound(measured) = request.compute(() => examine(sketch)) else panic("only bottles are saved")
   quantity = order.quantity else sketch.quantity
-  offers = database.read(request, state => access.offers(state, caller, measured, quantity))
+  accounts = database.members()
+  offers =
+    database.read(request, state => access.offers(state, accounts, caller, measured, quantity))
   reports.of_bottle(id, measured, offers)
 }
 

@@ -5,6 +5,7 @@
 //   claims on `Terms.judge`.
 // - A report drops a verdict, or puts it under the wrong name. See the claims on `access.offers`,
 //   `reports.of_bottle` and the handlers in designers.stet.
+// - A glassmaker who was removed still quotes. See the claim on `access.offers`.
 // - A glassmaker sees or changes another's terms. See privacy.stet, the claims below and in
 //   access.stet, and `State.rules`.
 // - A glassmaker becomes a designer, and so sees rivals' quotes. `State.rules` refuses that.

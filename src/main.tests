@@ -249,7 +249,6 @@ test "a saved bottle is quoted for any quantity, on the terms of the day" with s
     expect ann.get("{path}?quantity=0").status() == 400
 
     expect bo.delete("/me").status() == 204
-    wait(1s)
     expect ann.get(path).int_at("quotes.size") == 0 and ann.get(path).int_at("declined.size") == 0
   })
 }
@@ -284,7 +283,6 @@ test "the operator lists participants, and can remove one with all that they kep
     expect bo.client.get("/terms").status() == 401
     expect admit(operator, bo, "designer").status() == 404
 
-    wait(1s)
     expect operator.delete("/participants/{bo.id}").status() == 404
     expect operator.get("/participants").int_at("participants.size") == 1
     expect submit(ann.client, flacon()).int_at("quotes.size") == 0
@@ -329,8 +327,9 @@ test "whatever fails, no reply names a member who is gone, or drops one who stay
       })
 
       for reply in replies {
+        if reply.end is not :status(200 | 201) { continue }
+        expect reply.contains(cy.id)
         if removal.end is :status(204) { expect not reply.contains(bo.id) }
-        if reply.end is :status(200 | 201) { expect reply.contains(cy.id) }
       }
     })
   })

@@ -2,12 +2,12 @@
 import error
 import json { Json }
 import server/http { Request, Response, Staff }
-import server/members
+import server/members { Members }
 import server/saved_state { Tx }
 import server/verbs { Verbs }
 import ./access
 import ./paging { Wanted }
-import ./state { Company, database, Participant, Role, State }
+import ./state { Company, database, is_member, Participant, Role, State }
 
 pub fn add_routes(edit router: http.Router<Text>) {
   router.write("PUT /participants/:id", admit)
@@ -41,11 +41,13 @@ pub data Page { participants: List<ParticipantView>, next: Text? }
 pub Page is Json { writes_null = true }
 
 fn list(_: Staff<Text>, request: Request, wanted: Wanted) -> Page {
-  database.read(request, state => page_of(state, wanted))
+  accounts = database.members()
+  database.read(request, state => page_of(state, accounts, wanted))
 }
 
-pub fn page_of(state: State, wanted: Wanted) -> Page {
+pub fn page_of(state: State, accounts: Members, wanted: Wanted) -> Page {
   page = state.participants.all().page(wanted.from, wanted.limit, (id, participant) => {
+    if not is_member(accounts, id) { return none }
     ParticipantView { id, role: participant.role, company: participant.company }
   })
 

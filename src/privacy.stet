@@ -48,7 +48,8 @@ fn run(edit state: State, caller: SignedIn<Text>, tx: Tx, call: Call) -> Outcome
       access.permit(state, caller, :designer)
       :done
     }
-    :offers(measured, quantity) => :offers(access.offers(state, caller, measured, quantity))
+    :offers(measured, quantity) =>
+      :offers(access.offers(state, tx.members, caller, measured, quantity))
     :save_bottle(id, bottle) => {
       designers.save_bottle(edit state, caller, tx, id, bottle)
       :done
@@ -61,7 +62,7 @@ fn run(edit state: State, caller: SignedIn<Text>, tx: Tx, call: Call) -> Outcome
       :done
     }
     :admit(id, admission) => :response(participants.save_admission(edit state, tx, id, admission))
-    :list_participants(wanted) => :participants(participants.page_of(state, wanted))
+    :list_participants(wanted) => :participants(participants.page_of(state, tx.members, wanted))
   }
 }
 

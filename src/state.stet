@@ -29,6 +29,10 @@ pub const database = saved_state.Database<State>.new()
 // The role that server/members gives to the account named in the settings.
 pub const operator_role = 1
 
+// A removed member's rows stay for a moment, until `State.remove_member` has run. So check this
+// before showing them to anyone else.
+pub fn is_member(accounts: Members, member_id: Str) -> Bool { accounts.get(member_id) is not none }
+
 // There can be several, since each new OPERATOR_NAME adds one.
 pub fn is_operator(accounts: Members, member_id: Str) -> Bool {
   accounts.get(member_id) is some(member) and member.role >= operator_role
