@@ -7,9 +7,23 @@
   service refuses that of the operator's own account, but can't tell if one person has two.
 - **How much air is required?** SPEC.md gives no figure. It's what the perfume grows by from 20 °C
   to its warmest, plus a cushion so that the air isn't squeezed to nothing. The defaults are 50 °C,
-  0.11 % a degree and 3 % of the label, and a sketch may give its own.
+  0.11 % a degree and 3 % of the label, and a sketch may give its own. Those may come to no air at all,
+  and a bottle that's full to the brim is then quoted. Should there be a least amount?
 - **Should a bottle that tips easily fail?** Stability isn't among the glassmakers' limits in
   SPEC.md, so the tipping angle is reported and fails nothing.
+- **Should the opening in a flat top be held to the maximum wall?** It's measured on the level, like
+  a neck. So a 40 mm cube with 3 mm of glass all over and a 10 mm opening is declined as 23 mm thick
+  there. Measuring up to the top face instead would also let a short, thick neck pass.
+- **Is the maximum wall strict enough?** A box with 8 mm sides and 3.3 mm faces passes a maximum of
+  8 mm, though its corners are 8.65 mm, since only three directions are measured. A slope may pass
+  0.1 mm over, too. The alternative is to round against the bottle, in every direction, which would
+  decline some that are right on a limit.
+- **Should a thin fin, or a narrow throat below the rim, fail?** No limit in SPEC.md names them. A
+  glassmaker who allows ledges quotes for a collar 0.01 mm thick, or for a 3 mm throat just under a
+  10 mm opening.
+- **Who removes an operator?** Nobody else can, not even a newer operator, so one who's no longer
+  trusted can still admit designers and remove anyone. The alternative is for the account named in
+  `OPERATOR_NAME` to outrank the earlier ones.
 
 ## Rules that must always hold
 1. A bottle gets a quote only if it holds its labeled volume and the required air, with the pump in.
@@ -29,8 +43,9 @@
   0.05 mm of height gets its worst figure, which is never overstated. On a slope it may be understated
   by up to 0.1 mm and 0.2 %.
 - The maximum wall is compared with the thickest of the side, the face and the 45° diagonal.
-- The base, and a flat top around the opening, are held to the minimum wall but not the maximum. A
-  thin collar or shelf isn't a wall, and only meets the rules on ledges and taper.
+- The base is held to the minimum wall but not the maximum. So is the height of a flat top, wherever
+  the inside spreads out from the opening by more than that. The opening's own wall is held to both.
+- A thin collar or shelf isn't a wall, and only meets the rules on ledges and taper.
 - Taper is how far a section's steepest side leans from upright, in or out, on either shape.
 - A ledge is where a section doesn't start with the size and shape that the one below ended with.
   `allows_ledges` decides those, and `max_taper_deg` doesn't.
@@ -46,5 +61,7 @@
 - A glassmaker who has no terms isn't in any report.
 - Removing a participant deletes their account, with its sketches or terms. From then on they're in
   no report or list.
+- Removing an operator gets 403 `outranked`, but they can leave by `DELETE /me`. If the last one does,
+  start the server with a new `OPERATOR_NAME`, since a name is only used once.
 - An operator's account that was admitted as a glassmaker before rule 7 can't admit or remove anyone.
   Start the server with a new `OPERATOR_NAME`, and review the designers whom the old one admitted.

@@ -76,6 +76,20 @@ test "no operator can be a glassmaker, whichever operator admits them" with scen
   })
 }
 
+test "an operator can leave, but no other operator can remove them" with scenarios {
+  with_server(() => {
+    kill()
+    start(["OPERATOR_NAME=deputy", "OPERATOR_PASSWORD=deputy password"])
+    (operator, deputy) = (operator_named("operator"), operator_named("deputy"))
+    refused = deputy.client.delete("/participants/{operator.id}")
+    expect refused.status() == 403 and refused.text_at("error") == "outranked"
+
+    expect operator.client.delete("/me").status() == 204
+    expect operator.client.get("/participants").status() == 401
+    expect deputy.client.get("/participants").status() == 200
+  })
+}
+
 test "when a member is given both roles at once, only one is kept" with scenarios {
   with_server(() => {
     (operator, bo) = (log_in("operator"), sign_up("bo"))

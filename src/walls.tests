@@ -36,6 +36,11 @@ test "so is a thin top around the opening, but a neck that narrows a little isn'
   expect measure(narrowing).all(wall => wall.thinnest >= 3)
 }
 
+test "the opening in a flat top is measured on the level, like a neck" {
+  cube = bottle_of([block(40, 40, 40)], 3, [block(34, 34, 34), cylinder(3, 10)])
+  expect wall_at(cube, 3900).thinnest == 15 and wall_at(cube, 3900).thickest == 23.28
+}
+
 test "a thin top is found over a slit that's no higher than a band" {
   slit = tapered(cylinder(0.05, 30), 10, 10)
   bottle = bottle_of([cylinder(50, 40)], 5, [cylinder(44.55, 10), slit, cylinder(0.4, 10)])
