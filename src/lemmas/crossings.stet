@@ -161,10 +161,6 @@ proof fn share_of_bounds(
   require a * total <= most * a_height * nm_per_level, b * total >= least * b_height * nm_per_level
 
   claim is_share_at_most(a * b_height, b * a_height, most, least)
-
-  mul_monotonic(a * total, most * a_height * nm_per_level, b_height * least)
-  mul_monotonic(least * b_height * nm_per_level, b * total, a_height * most)
-  prove a * b_height * least * total <= most * b * a_height * total
 }
 
 spec fn is_share_at_most(part: Int, whole: Int, numerator: Int, denominator: Int) -> Bool {
@@ -185,6 +181,7 @@ proof fn mixes_fit(has_corner: Bool, mix: Mix, inside: Slope, outside: Slope) {
   )
 
   if has_corner {
+    // The corner is inside the oval at each end, and so inside the one between.
     mixed_corner_fits(mix, inside, outside.bottom)
     mixed_corner_fits(mix, inside, outside.top)
     fits_mixed_oval(
@@ -261,8 +258,6 @@ proof fn circle_scales(x: Int, y: Int, r: Int, scale: Int) {
   require scale > 0, square(x) + square(y) < square(r)
 
   claim square(x * scale) + square(y * scale) < square(r * scale)
-
-  mul_monotonic(square(x) + square(y) + 1, square(r), square(scale))
 }
 
 // A size's share of the mean of a and b is at most the mean of its shares of each, which is
@@ -295,7 +290,6 @@ proof fn circle_is_convex(mix: Mix, x0: Int, y0: Int, x1: Int, y1: Int, r: Int) 
 
   mul_nonnegative(mix.bottom * mix.top, square(x0 - x1) + square(y0 - y1))
   mean = mix.of(square(x0) + square(y0), square(x1) + square(y1))
-  prove mean < mix.total() * square(r)
   mul_monotonic(mean + 1, mix.total() * square(r), mix.total())
 }
 
