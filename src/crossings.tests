@@ -1,4 +1,3 @@
-import arrays
 import ./samples { block, cylinder, tapered, upright }
 import ./stacks { Level, Stack }
 
@@ -82,13 +81,19 @@ test "a height is listed if the shapes cross there, and not if they're well apar
   }
 }
 
+type Large = Int where 20 <= it <= 30
+
 // Such a section is too low to halve, so each outline of one is compared with each of the other's.
 test "corners in a section 0.01 mm high are listed only if they reach the oval within that height" (
   inner_sizes: [Few; 4],
-  outer_sizes: [Few; 4],
+  outer_sizes: [Large; 4],
 ) {
   inner = Small { shape: :rectangle, sizes: inner_sizes }.piece()
-  outer = Small { shape: :oval, sizes: arrays.map(outer_sizes, size => 20 + size / 3) }.piece()
+  outer = Small {
+    shape: :oval,
+    sizes: [outer_sizes[0], outer_sizes[1], outer_sizes[2], outer_sizes[3]],
+  }.piece()
+
   var furthest = 0.0
   for inner_level in 0..=1000 by 100 {
     for outer_level in 0..=1000 by 100 {
