@@ -5,8 +5,9 @@ import server/access_test { Customer }
 import server/request_search
 import server/scenarios { Reply, TestClient, anonymous, as_user, day, kill, start, wait }
 import server/two_worlds
+import ./limits { Bound }
 import ./readings { Figure }
-import ./samples { block, cylinder, flacon, tapered, usual_terms }
+import ./samples { block, cylinder, flacon, tapered, upright, usual_terms }
 import ./sketches { Sketch }
 import ./stacks { Stack }
 import ./terms { Terms }
@@ -248,6 +249,60 @@ test "nobody quotes for a bottle that's a microliter too small" with scenarios {
     expect report.int_at("quotes.size") == 0 and report.json_at("filling.holds_label") == "false"
     expect report.json_at("declined.0.failures")
       == `[{"rule":"too_little_room","from_mm":6.00,"to_mm":80.00,"measured":0.01,"unit":"ml"}]`
+  })
+}
+
+// Bo's terms in README.md, but for his maximum wall.
+fn bos_terms(max_wall: Bound = 8) -> Terms {
+  var terms = usual_terms()
+  terms.limits.wall_mm.max = max_wall
+  terms.limits.max_taper_deg = 45
+  terms.limits.glass_weight_g.min = 30
+  terms
+}
+
+// Ann's report on a sketch, once Bo has set these terms.
+fn ask_bo(ann: TestClient, bo: TestClient, terms: Terms, sketch: Sketch) -> Reply {
+  expect set_terms(bo, terms).status() == 200
+  report = submit(ann, sketch)
+  expect report.status() == 201
+  report
+}
+
+fn measured(report: Reply) -> Figure {
+  json.decode<Figure>(report.json_at("declined.0.failures.0.measured"))
+}
+
+// The sides are 8 mm and the faces 3.3 mm, so the corners are 8.654 mm.
+test "a box's corners are held to the maximum wall" with scenarios {
+  with_server(() => {
+    (ann, bo) = (admitted("ann", "designer").client, admitted("bo", "glassmaker").client)
+    box = Sketch { ..flacon(), outer: [block(70, 56, 30.6), cylinder(10, 16)] }
+    report = ask_bo(ann, bo, bos_terms(), box)
+    expect report.int_at("quotes.size") == 0 and report.int_at("declined.0.failures.size") == 1
+    expect report.text_at("declined.0.failures.0.rule") == "wall_too_thick"
+    expect report.json_at("declined.0.failures.0.from_mm") == "6.00"
+    expect 61.9 <= json.decode<Figure>(report.json_at("declined.0.failures.0.to_mm")) <= 62
+    expect 8.53 <= measured(report) <= 8.65
+
+    expect ask_bo(ann, bo, bos_terms(8.66), box).json_at("quotes.0.price.total_eur") == "14598.00"
+  })
+}
+
+test "so are a box's corners around a flat oval" with scenarios {
+  with_server(() => {
+    (ann, bo) = (admitted("ann", "designer").client, admitted("bo", "glassmaker").client)
+    flask = Sketch {
+      ..flacon(),
+      label_ml: 40,
+      outer: [block(70, 76, 20), cylinder(10, 16)],
+      inner: [upright(:oval, 60, 70, 14), cylinder(14, 10)],
+    }
+
+    report = ask_bo(ann, bo, bos_terms(9), flask)
+    expect report.int_at("quotes.size") == 0 and report.int_at("declined.0.failures.size") == 1
+    expect report.text_at("declined.0.failures.0.rule") == "wall_too_thick"
+    expect 9.02 <= measured(report) <= 9.14
   })
 }
 

@@ -36,6 +36,12 @@ test "so is a thin top around the opening, but a neck that narrows a little isn'
   expect measure(narrowing).all(wall => wall.thinnest >= 3)
 }
 
+// The inside spreads 1.8 mm past the opening sideways, 0.75 mm frontways and 1.95 mm at a corner.
+test "a thin top is found where only the inside's corners spread far enough under it" {
+  inner: Stack = [block(43.1, 13.6, 11.5), block(1.9, 10, 10)]
+  expect wall_at(bottle_of([block(50, 20, 20)], 5, inner), 4810).thinnest == 1.9
+}
+
 test "the opening in a flat top is measured on the level, like a neck" {
   cube = bottle_of([block(40, 40, 40)], 3, [block(34, 34, 34), cylinder(3, 10)])
   expect wall_at(cube, 3900).thinnest == 15 and wall_at(cube, 3900).thickest == 23.28
