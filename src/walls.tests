@@ -144,8 +144,29 @@ test "the thinnest wall is the least distance between points on the two surfaces
   expect plain - 0.1 <= F64(wall_at(bottle, level).thinnest) <= plain + 1e-6
 }
 
+type Millimeters = Int where 4 <= it <= 60
+
+test "the thickest wall is as deep as the inside is under any point of the outside" (
+  shapes: (Shape, Shape),
+  sizes: [Millimeters; 4],
+) {
+  // Half as much again leaves room for a rectangle's corners in an oval.
+  room = if shapes == (:oval, :rectangle) { 3 } else { 2 }
+  (width, depth) = (sizes[0] * room / 2 + sizes[2], sizes[1] * room / 2 + sizes[3])
+  bottle = bottle_of([samples.upright(shapes.0, 2, Mm(width), Mm(depth))], 1, [
+    samples.upright(shapes.1, 1, Mm(sizes[0]), Mm(sizes[1])),
+  ])
+  inside = ring(bottle.inner[0], 150, 600)
+  var plain = 0.0
+  for point in ring(bottle.outer[0], 150, 100) {
+    plain = max(plain, least_distance(inside, [point]))
+  }
+
+  expect least_for(plain) <= F64(wall_at(bottle, 150).thickest) <= plain + 0.001
+}
+
 // A second plain version, for whole stacks: from heights all through a band, try every height
-// outside. It uses `gaps.between`, which has its own.
+// outside, all the way around. For the thinnest wall it uses `gaps`, which has its own.
 
 // A height inside or outside, with the shape's outline there.
 data Cut { level: F64, outline: Outline }
@@ -163,23 +184,57 @@ fn cuts(piece: Piece, span: Span, steps: Int) -> List<Cut> {
   })
 }
 
-fn scanned(inside: Cut, outside: [Cut], direction: Direction) -> F64 {
+// The least distance to any of the cuts, which are in order of how far they are above or below.
+fn scanned(inside: Cut, outside: [Cut], gap_to: fn(Outline) -> F64) -> F64 {
   var least = F64.infinity()
   for Cut { level, outline } in outside {
-    least = min(least, gaps.between(inside.outline, outline, direction).hypot(level - inside.level))
+    (across, up) = (max(gap_to(outline), 0.0), (level - inside.level).abs())
+    if up >= least { break }
+    least = min(least, (across * across + up * up).sqrt())
   }
 
   least / 100.0
 }
 
-const across: [Direction; 3] = [:sideways, :frontways, :diagonal]
+// How far an outline reaches along a unit vector.
+fn extent(outline: Outline, x: F64, y: F64) -> F64 {
+  (a, b) = (F64(outline.width) / 2.0 * x, F64(outline.depth) / 2.0 * y)
+  if outline.shape is :oval { (a * a + b * b).sqrt() } else { a.abs() + b.abs() }
+}
+
+// The greatest figure along any unit vector. It tries every 3°, and closes in on each peak.
+fn greatest_around(figure_along: fn(F64, F64) -> F64) -> F64 {
+  step = pi / 60.0
+  coarse = List.filled_by(31, i => figure_along((F64(i) * step).cos(), (F64(i) * step).sin()))
+  var greatest = 0.0
+  for i, figure in coarse {
+    if figure < coarse[max(i - 1, 0)] or figure < coarse[min(i + 1, 30)] { continue }
+    var angle = F64(i) * step, peak = figure
+    for halvings in 1..=14 {
+      turn = step / F64(1 << halvings)
+      for tried in [angle - turn, angle + turn] {
+        there = figure_along(tried.cos(), tried.sin())
+        if there > peak {
+          angle = tried
+          peak = there
+        }
+      }
+    }
+
+    greatest = max(greatest, peak)
+
+    // A figure that's the same all the way around has one peak, not 31.
+    if coarse.all(other => (other - figure).abs() < 1e-9) { break }
+  }
+
+  greatest
+}
 
 // The top is a wall where it's wider, from the opening outward, than it's thick.
 fn glass_above(bottle: Bottle, inside: Cut) -> F64 {
   thickness = F64(bottle.rim) - inside.level
-  is_wall =
-    across.any(direction => gaps.between(bottle.bore(), inside.outline, direction) > thickness)
-  if is_wall { thickness / 100.0 } else { F64.infinity() }
+  spread = greatest_around((x, y) => extent(inside.outline, x, y) - extent(bottle.bore(), x, y))
+  if spread > thickness + 1e-6 { thickness / 100.0 } else { F64.infinity() }
 }
 
 // The least that may be reported for a true thickness, as the comment on Wall says.
@@ -187,13 +242,17 @@ fn least_for(thickness: F64) -> F64 { thickness * 0.998 - 0.1 }
 
 fn check_band(bottle: Bottle, piece: Piece, from: Int, steps: Int) {
   span = Span { from, to: min(from + band_height, piece.to) }
-  outside = bottle.outer.flat_map(around => cuts(around, around.span(), max(around.height(), 40)))
+  var outside =
+    bottle.outer.flat_map(around => cuts(around, around.span(), max(around.height(), 40)))
   var thinnest = F64.infinity(), thickest = 0.0
   for inside in cuts(piece, span, steps) {
-    thinnest = min(thinnest, min(scanned(inside, outside, :nearest), glass_above(bottle, inside)))
-    for direction in across {
-      thickest = max(thickest, scanned(inside, outside, direction))
-    }
+    outside.sort_by(cut => (cut.level - inside.level).abs())
+    nearest = scanned(inside, outside, outline => gaps.between(inside.outline, outline, :nearest))
+    thinnest = min(thinnest, min(nearest, glass_above(bottle, inside)))
+    thickest = max(thickest, greatest_around((x, y) => {
+      reached = extent(inside.outline, x, y)
+      scanned(inside, outside, outline => extent(outline, x, y) - reached)
+    }))
   }
 
   // The plain version's rounding adds up to 0.01 mm.
