@@ -14,10 +14,6 @@
 - **Should the opening in a flat top be held to the maximum wall?** It's measured on the level, like
   a neck. So a 40 mm cube with 3 mm of glass all over and a 10 mm opening is declined as 23 mm thick
   there. Measuring up to the top face instead would also let a short, thick neck pass.
-- **Is the maximum wall strict enough?** A box with 8 mm sides and 3.3 mm faces passes a maximum of
-  8 mm, though its corners are 8.65 mm, since only three directions are measured. A slope may pass
-  0.1 mm over, too. The alternative is to round against the bottle, in every direction, which would
-  decline some that are right on a limit.
 - **Should a thin fin, or a narrow throat below the rim, fail?** No limit in SPEC.md names them. A
   glassmaker who allows ledges quotes for a collar 0.01 mm thick, or for a 3 mm throat just under a
   10 mm opening.
@@ -29,8 +25,8 @@
 1. A bottle gets a quote only if it holds its labeled volume and the required air, with the pump in.
 2. A sketch whose inner shape crosses the outer one, at any height, is refused.
 3. No glassmaker ever sees or changes another's limits or prices.
-4. A glassmaker never quotes for a bottle that breaks one of their limits, and the designer is told
-   every height where it does.
+4. A glassmaker never quotes for a bottle that breaks one of their limits, in any direction, and the
+   designer is told every height where it does.
 5. A quote is what the glassmaker's price table says for that quantity.
 6. A designer's sketch is seen by nobody else, and isn't lost once it has been accepted.
 7. An operator's account is never admitted as a glassmaker.
@@ -40,11 +36,12 @@
 - A bottle that's too small is still kept and measured. Every glassmaker declines it.
 - Volumes are rounded to 0.001 ml, against the bottle. The pump and its tube count as solid.
 - A wall's thickness is the shortest distance from the inside to the outside, in any direction. Each
-  0.05 mm of height gets its worst figure, which is never overstated. On a slope it may be understated
-  by up to 0.1 mm and 0.2 %.
-- The maximum wall is compared with the thickest of the side, the face and the 45° diagonal.
+  0.05 mm of height gets its worst figure, which is never overstated. On any section it may be
+  understated by up to 0.1 mm and 0.2 %.
+- The maximum wall is compared with the thickest wall in any direction around the bottle.
 - The base is held to the minimum wall but not the maximum. So is the height of a flat top, wherever
-  the inside spreads out from the opening by more than that. The opening's own wall is held to both.
+  the inside spreads out from the opening by more than that, in any direction. The opening's own wall
+  is held to both.
 - A thin collar or shelf isn't a wall, and only meets the rules on ledges and taper.
 - Taper is how far a section's steepest side leans from upright, in or out, on either shape.
 - A ledge is where a section doesn't start with the size and shape that the one below ended with.

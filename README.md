@@ -128,7 +128,7 @@ A proof covers the calls that return, and trusts sign-in, the store and the serv
 **Checked on every change:** only the operator admits members, and a designer has at most 10,000
 bottles.
 
-**Only tested:** wall thickness, against plain versions that use points and try every height, also
-in nearly flat sections; fill height, the weight with pump and perfume, and the tipping angle,
-against thin slices and figures worked by hand; that nobody else can tell that a designer has a
-sketch; and that what's saved survives crashes and disk faults.
+**Only tested:** wall thickness, against plain versions that use points, and that try every height
+all the way around, also in nearly flat sections; fill height, the weight with pump and perfume, and
+the tipping angle, against thin slices and figures worked by hand; that nobody else can tell that a
+designer has a sketch; and that what's saved survives crashes and disk faults.

@@ -14,7 +14,7 @@ import ./state { database, State }
 import ./terms { Offer }
 
 pub fn add_routes(edit router: http.Router<Text>) {
-  // Measuring takes some 10 ms for a usual bottle, but about a second for the largest.
+  // Measuring takes some 10 ms for a usual bottle, but up to 2 s for the largest.
   router.with(http.Options { cpu: 5s }, group => {
     // allow(mass-assignment): every field of a Sketch is the designer's to choose.
     group.write("POST /bottles", submit)

@@ -1,31 +1,39 @@
 // The level distance from an outline to another that's around it, in hundredths of a millimeter.
 import ./stacks { Outline, Slope }
 
-pub type Direction = nearest | sideways | frontways | diagonal
+// A lean is a direction's squared cosine with the width, so 1 is sideways and 0 is frontways. The
+// shapes are symmetric, so the leans between those stand for every direction.
+pub type Direction = nearest | toward(lean: F64)
 
-// It's 0 if the inner outline reaches the outer one.
-pub fn between(inner: Outline, outer: Outline, direction: Direction) -> F64 {
+// The gap between two slopes, whatever their heights. For `nearest`, that's the least between any
+// of their outlines. In another direction, it's between the outlines that reach least far. It's 0
+// if the inner one reaches the outer one.
+pub fn between_slopes(inner: Slope, outer: Slope, direction: Direction) -> F64 {
   gap = match direction {
-    :nearest => nearest(inner, outer)
-    :sideways => gap_toward(inner, outer, 1.0)
-    :frontways => gap_toward(inner, outer, 0.0)
-    :diagonal => gap_toward(inner, outer, 0.5)
+    :nearest => nearest_ends(inner, outer)
+    :toward(lean) => least_reach(outer, lean) - least_reach(inner, lean)
   }
 
   max(gap, 0.0)
 }
 
-// The gap between two slopes, whatever their heights. For `nearest`, that's the least between any
-// of their outlines. In another direction, it's between the outlines that reach least far.
-pub fn between_slopes(inner: Slope, outer: Slope, direction: Direction) -> F64 {
-  gap = match direction {
-    :nearest => nearest_ends(inner, outer)
-    :sideways => least_reach(outer, 1.0) - least_reach(inner, 1.0)
-    :frontways => least_reach(outer, 0.0) - least_reach(inner, 0.0)
-    :diagonal => least_reach(outer, 0.5) - least_reach(inner, 0.5)
-  }
+// The directions between two leans.
+pub data Sector { from: F64, to: F64 }
 
-  max(gap, 0.0)
+pub fn Sector.middle(self) -> F64 { (@from + @to) / 2.0 }
+
+pub fn Sector.split_at(self, lean: F64) -> (Sector, Sector) {
+  (Sector { from: @from, to: lean }, Sector { from: lean, to: @to })
+}
+
+// No gap in the sector is more than this. A reach is a concave function of the lean, so over each
+// half of the sector, the inner one is above its chord and the outer one is below the other half's.
+pub fn at_most(inner: Slope, outer: Slope, sector: Sector) -> F64 {
+  middle = least_reach(outer, sector.middle())
+  at_middle = middle - least_reach(inner, sector.middle())
+  at_start = 2.0 * middle - least_reach(outer, sector.to) - least_reach(inner, sector.from)
+  at_end = 2.0 * middle - least_reach(outer, sector.from) - least_reach(inner, sector.to)
+  max(max(at_start, at_end), max(at_middle, 0.0))
 }
 
 // Only the ends matter. A convex outline that's around both ends of a slope is around all of it,
@@ -69,8 +77,21 @@ fn gap_toward(inner: Outline, outer: Outline, lean: F64) -> F64 {
   reach(outer, lean) - reach(inner, lean)
 }
 
-// Both outlines are convex, so this is the least gap in any direction.
-fn nearest(inner: Outline, outer: Outline) -> F64 {
+// The greatest gap in any direction. Neither outline has to be around the other.
+pub fn widest(inner: Outline, outer: Outline) -> F64 {
+  (frontways, sideways) =
+    (max(gap_toward(inner, outer, 0.0), 0.0), max(gap_toward(inner, outer, 1.0), 0.0))
+  on_axes = max(frontways, sideways)
+  match (inner.shape, outer.shape) {
+    (:rectangle, :oval) => on_axes
+    (:oval, :oval) => max(on_axes, gap_toward(inner, outer, turning_lean(inner, outer)))
+    (:oval, :rectangle) => max(on_axes, -corner_to_oval(outer, inner))
+    (:rectangle, :rectangle) => frontways.hypot(sideways)
+  }
+}
+
+// Both outlines are convex, so this is the least gap in any direction. It's negative if they cross.
+pub fn nearest(inner: Outline, outer: Outline) -> F64 {
   on_axes = min(gap_toward(inner, outer, 0.0), gap_toward(inner, outer, 1.0))
   match (inner.shape, outer.shape) {
     (_, :rectangle) => on_axes
@@ -90,10 +111,9 @@ fn turning_lean(inner: Outline, outer: Outline) -> F64 {
 }
 
 // The oval's nearest point to the corner (x, y) is (a²x / (a² - t), b²y / (b² - t)), for the t that
-// puts it on the oval.
+// puts it on the oval. The distance is negative if the corner is outside.
 fn corner_to_oval(rectangle: Outline, oval: Outline) -> F64 {
   ((x, y), (a, b)) = (radii(rectangle), radii(oval))
-  if (x / a).powi(2) + (y / b).powi(2) >= 1.0 { return 0.0 }
 
   // This t is too large, and `excess` is convex, so Newton's method falls steadily to the answer.
   var t = min(a * (a - x), b * (b - y))
@@ -101,7 +121,7 @@ fn corner_to_oval(rectangle: Outline, oval: Outline) -> F64 {
     (u, v) = (a * x / (a * a - t), b * y / (b * b - t))
     excess = u * u + v * v - 1.0
     step = excess / (2.0 * (u * u / (a * a - t) + v * v / (b * b - t)))
-    if step <= t * 1e-12 or t - step == t { return t * (u / a).hypot(v / b) }
+    if step <= t.abs() * 1e-12 or t - step == t { return t * (u / a).hypot(v / b) }
     t -= step
   }
 }

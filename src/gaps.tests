@@ -9,6 +9,15 @@ fn rectangle(width: stacks.Extent, depth: stacks.Extent) -> Outline {
   Outline { shape: :rectangle, width, depth }
 }
 
+// The gap between two upright slopes.
+fn between(inner: Outline, outer: Outline, direction: Direction) -> F64 {
+  between_slopes(
+    Slope { bottom: inner, top: inner },
+    Slope { bottom: outer, top: outer },
+    direction,
+  )
+}
+
 fn is_near(a: F64, b: F64) -> Bool { (a - b).abs() < 1e-6 }
 
 test "gaps that can be worked by hand" {
@@ -17,9 +26,9 @@ test "gaps that can be worked by hand" {
   expect between(rectangle(900, 900), oval(1000, 1000), :nearest) == 0.0
 
   (inner, outer) = (rectangle(600, 800), rectangle(1200, 1000))
-  expect between(inner, outer, :nearest) == 100.0 and between(inner, outer, :frontways) == 100.0
-  expect between(inner, outer, :sideways) == 300.0
-  expect is_near(between(inner, outer, :diagonal), 400.0 / 2.0.sqrt())
+  expect between(inner, outer, :nearest) == 100.0 and between(inner, outer, :toward(0.0)) == 100.0
+  expect between(inner, outer, :toward(1.0)) == 300.0
+  expect is_near(between(inner, outer, :toward(0.5)), 400.0 / 2.0.sqrt())
 }
 
 test "two flat ovals are nearer between their axes than on them" {
@@ -73,4 +82,34 @@ test "any two outlines have a gap, of at most the outer one's radius" (
   outer: Outline,
 ) {
   expect 0.0 <= between(inner, outer, :nearest) <= F64(min(outer.width, outer.depth)) / 2.0
+}
+
+// Leans from 0 to 1, at equal angles.
+fn leans(count: Int) -> List<F64> {
+  List.filled_by(count + 1, i => (F64(i) / F64(count) * pi / 2.0).sin().powi(2))
+}
+
+test "the widest gap is the greatest in any direction" (inner: Outline, outer: Outline) {
+  var greatest = 0.0
+  for lean in leans(4000) {
+    greatest = max(greatest, between(inner, outer, :toward(lean)))
+  }
+
+  // The directions are 0.0004 radians apart, and a very flat oval's reach turns sharply near one.
+  expect greatest - 1e-6 <= widest(inner, outer) <= greatest + 0.5
+}
+
+test "no gap in a sector is more than its bound" (
+  inner: Slope,
+  outer: Slope,
+  ends: (Size100, Size100),
+) {
+  sloping =
+    [inner, outer].map(it => Slope { ..it, top: Outline { ..it.top, shape: it.bottom.shape } })
+  (from, to) = (F64(min(ends.0, ends.1) - 1) / 100.0, F64(max(ends.0, ends.1)) / 100.0)
+  bound = at_most(sloping[0], sloping[1], Sector { from, to })
+  for part in leans(50) {
+    lean = min(from + (to - from) * part, to)
+    expect between_slopes(sloping[0], sloping[1], :toward(lean)) <= bound + 1e-6
+  }
 }

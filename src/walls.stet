@@ -1,11 +1,10 @@
 // How thick the glass is at each height of the inner shape. Thickness is the shortest distance to
 // the outside, so a slope or a flat shoulder is measured straight through and not on the level.
 import ./bottles { Bottle }
-import ./gaps { Direction }
+import ./gaps { Direction, Sector }
 import ./stacks { Level, mm, Mm, Piece, Slope, Span }
 
-// `thinnest` is over every direction, and `thickest` is over the sides, the faces and the
-// diagonals. Each is the worst in its band, and neither is overstated. On a slope they can fall
+// Each figure is the worst in its band, in any direction, and neither is overstated. They can fall
 // short by up to 0.1 mm, and 0.2 % more.
 pub data Wall { span: Span, thinnest: Mm, thickest: Mm }
 
@@ -73,30 +72,30 @@ pub fn measure(bottle: Bottle) -> List<Wall> {
 
 data Band { span: Span, slope: Slope }
 
-const round_about: [Direction; 3] = [:sideways, :frontways, :diagonal]
+// This keeps a float's last digit from counting against an exact figure.
+const allowance = 1e-6
 
 fn measure_band(bottle: Bottle, piece: Piece, span: Span) -> Wall {
   claim result.span == span
 
   band = Band { span, slope: piece.slope_at_most(span) }
-  var thinnest = band.distance_to(bottle.outer, :nearest), thickest = mm(0)
-  if has_roof(bottle, piece, span.from) or has_roof(bottle, piece, span.to) {
-    thinnest = min(thinnest, mm(bottle.rim - span.to))
+  var thinnest = rounded_down(band.nearest_stretch(bottle.outer, :nearest).distance)
+  top = mm(bottle.rim - span.to)
+  if top < thinnest and (has_roof(bottle, piece, span.from) or has_roof(bottle, piece, span.to)) {
+    thinnest = top
   }
 
-  for direction in round_about {
-    thickest = max(thickest, band.distance_to(bottle.outer, direction))
-  }
+  Wall { span, thinnest, thickest: rounded_down(band.thickest(bottle.outer)) }
+}
 
-  Wall { span, thinnest, thickest }
+fn rounded_down(distance: F64) -> Mm {
+  mm((distance + allowance).floor().to_int() else panic("a distance is finite"))
 }
 
 // Whether the glass between a level and the top face is a wall. The bore ends in that face, so it
 // only counts where the inside spreads out from the opening by more than it's below it.
 fn has_roof(bottle: Bottle, piece: Piece, level: Level) -> Bool {
-  here = piece.outline_at_least(level)
-  below_rim = F64(bottle.rim - level)
-  round_about.any(direction => gaps.between(bottle.bore(), here, direction) > below_rim)
+  gaps.widest(bottle.bore(), piece.outline_at_least(level)) > F64(bottle.rim - level) + allowance
 }
 
 // A part of the outer shape, none of which is nearer to the band than `distance`.
@@ -105,15 +104,13 @@ data Stretch { piece: Piece, span: Span, distance: F64 }
 fn is_nearer(a: Stretch, b: Stretch) -> Bool { a.distance < b.distance }
 
 // Halves whichever stretch might be nearest, until it's short enough to be taken as upright.
-fn Band.distance_to(self, outer: [Piece], direction: Direction) -> Mm {
+fn Band.nearest_stretch(self, outer: [Piece], direction: Direction) -> Stretch {
   whole_pieces = outer.map(piece => @stretch(piece, piece.span(), direction))
   var stretches = Heap.of(whole_pieces, is_nearer)
   loop {
-    Stretch { piece, span, distance } = stretches.pop(is_nearer) else panic("a stack isn't empty")
-    if piece.is_upright() or F64(span.to - span.from) <= 1.0 + distance / 500.0 {
-      // The allowance keeps a float's last digit from taking 0.01 mm off an exact thickness.
-      return mm((distance + 1e-6).floor().to_int() else panic("a distance is finite"))
-    }
+    nearest = stretches.pop(is_nearer) else panic("a stack isn't empty")
+    Stretch { piece, span, distance } = nearest
+    if piece.is_upright() or F64(span.to - span.from) <= 1.0 + distance / 500.0 { return nearest }
 
     (lower, upper) = span.halves()
     stretches.push(@stretch(piece, lower, direction), is_nearer)
@@ -122,7 +119,79 @@ fn Band.distance_to(self, outer: [Piece], direction: Direction) -> Mm {
 }
 
 fn Band.stretch(self, piece: Piece, span: Span, direction: Direction) -> Stretch {
-  across = gaps.between_slopes(@slope, piece.slope_at_least(span), direction)
-  up = F64(max(max(span.from - @span.to, @span.from - span.to), 0))
-  Stretch { piece, span, distance: (across * across + up * up).sqrt() }
+  Patch { slope, up } = @patch(piece, span)
+  Stretch { piece, span, distance: slant(gaps.between_slopes(@slope, slope, direction), up) }
+}
+
+// A part of the outer shape, and how far it's above or below the band.
+data Patch { slope: Slope, up: F64 }
+
+fn Band.patch(self, piece: Piece, span: Span) -> Patch {
+  up = max(max(span.from - @span.to, @span.from - span.to), 0)
+  Patch { slope: piece.slope_at_least(span), up: F64(up) }
+}
+
+fn slant(across: F64, up: F64) -> F64 { (across * across + up * up).sqrt() }
+
+// A sector that's still to be searched. Its wall is no thicker than the distance to either patch.
+data Arc { sector: Sector, first: Patch, last: Patch }
+
+fn Arc.distance(self, gap_to: fn(Slope) -> F64) -> F64 {
+  min(slant(gap_to(@first.slope), @first.up), slant(gap_to(@last.slope), @last.up))
+}
+
+// Looking through the whole outer shape is slow. So after the diagonal, this only does that in a
+// direction where the patches that it has found leave room for a thicker wall.
+fn Band.thickest(self, outer: [Piece]) -> F64 {
+  diagonal = @nearest_stretch(outer, :toward(0.5))
+  start = @patch(diagonal.piece, diagonal.span)
+  var thickest = diagonal.distance
+  var arcs: List<Arc> = [Arc { sector: Sector { from: 0.0, to: 1.0 }, first: start, last: start }]
+  while arcs.pop() is some(arc) {
+    lean = @furthest_lean(arc, beyond: thickest) else continue
+    Stretch { piece, span, distance } = @nearest_stretch(outer, :toward(lean))
+    thickest = max(thickest, distance)
+
+    (before, after) = arc.sector.split_at(lean)
+    arcs.push(Arc { ..arc, sector: before, last: @patch(piece, span) })
+    arcs.push(Arc { ..arc, sector: after, first: @patch(piece, span) })
+  }
+
+  thickest
+}
+
+// The search may miss 0.01 mm. With a band's height and the rounding, that's still under 0.1 mm.
+const search_margin = 1.0
+
+// The direction in which the arc's patches are furthest away, or none if they're never beyond that
+// distance. It halves each sector that might have a further one.
+fn Band.furthest_lean(self, arc: Arc, beyond: F64) -> F64? {
+  var furthest = beyond + allowance, found: F64? = none
+  for lean in [arc.sector.from, arc.sector.to] {
+    distance = arc.distance(slope => gaps.between_slopes(@slope, slope, :toward(lean)))
+    if distance > furthest { (furthest, found) = (distance, some(lean)) }
+  }
+
+  // Most insides are upright, and for those it's quick to see that there's nothing more to find.
+  if @slope.bottom == @slope.top
+      and arc.distance(slope => gaps.widest(@slope.top, slope.top)) <= furthest + search_margin {
+    return found
+  }
+
+  var sectors: List<Sector> = [arc.sector]
+  while sectors.pop() is some(sector) {
+    if arc.distance(slope => gaps.at_most(@slope, slope, sector)) <= furthest + search_margin {
+      continue
+    }
+
+    lean = sector.middle()
+    distance = arc.distance(slope => gaps.between_slopes(@slope, slope, :toward(lean)))
+    if distance > furthest { (furthest, found) = (distance, some(lean)) }
+
+    (before, after) = sector.split_at(lean)
+    sectors.push(before)
+    sectors.push(after)
+  }
+
+  found
 }

@@ -67,11 +67,12 @@ test "a thick spot is found at the end of a nearly flat slope" {
   expect wall_at(bottle, 2550).thickest == 15 and wall_at(bottle, 2551).thickest == 15
 }
 
-// Half way through the twist, the inside is 22 mm across, and its wall is 25√2 - 11 mm.
+// Half way through the twist, the inside is 22 mm across, and 25√2 - 11 mm from the corners. At
+// either end, it's further still.
 test "a thick spot is found where a nearly flat section twists, inside or out" {
   waist = tapered(samples.upright(:oval, 0.05, 40, 4), 4, 40)
   inside = bottle_of([block(50, 50, 50)], 5, [cylinder(20, 44), waist, cylinder(24.95, 44)])
-  expect wall_at(inside, 2505).thickest == 24.35
+  expect wall_at(inside, 2505).thickest == 25.09
 
   // The corners are 45 / √2 mm from the axis, at every height.
   outer: Stack = [block(25, 60, 30), tapered(block(0.05, 60, 30), 30, 60), block(24.95, 30, 60)]
@@ -247,7 +248,7 @@ fn check_band(bottle: Bottle, piece: Piece, from: Int, steps: Int) {
   var thinnest = F64.infinity(), thickest = 0.0
   for inside in cuts(piece, span, steps) {
     outside.sort_by(cut => (cut.level - inside.level).abs())
-    nearest = scanned(inside, outside, outline => gaps.between(inside.outline, outline, :nearest))
+    nearest = scanned(inside, outside, outline => gaps.nearest(inside.outline, outline))
     thinnest = min(thinnest, min(nearest, glass_above(bottle, inside)))
     thickest = max(thickest, greatest_around((x, y) => {
       reached = extent(inside.outline, x, y)
@@ -280,4 +281,24 @@ test "so they are in a nearly flat section, whichever way it spreads" (fold: Fol
   bottle = Bottle(fold.sketch())
   piece = bottle.inner[1]
   for from in piece.from..piece.to by band_height { check_band(bottle, piece, from, steps: 20) }
+}
+
+fn widened(stack: Stack) -> Stack {
+  stack.map(section => {
+    (bottom, top) = (section.bottom, section.top else section.bottom)
+    wide =
+      samples.upright(section.shape, section.height_mm, bottom.width_mm * 8, bottom.depth_mm * 8)
+    tapered(wide, top.width_mm * 8, top.depth_mm * 8)
+  })
+}
+
+// A small error in direction matters most here.
+test "so they are in a bottle that's up to 472 mm across" (drawing: Drawing, up: Percent) {
+  set_time_limit(120s)
+  sketch = drawing.sketch()
+  bottle = bottle_of(widened(sketch.outer), sketch.base_mm, widened(sketch.inner))
+  for piece in bottle.inner {
+    from = piece.from + piece.height() * up / 100 / band_height * band_height
+    check_band(bottle, piece, from, steps: 1)
+  }
 }
