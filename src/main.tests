@@ -8,7 +8,7 @@ import server/two_worlds
 import ./limits { Bound }
 import ./readings { Figure }
 import ./samples { block, cylinder, flacon, tapered, upright, usual_terms }
-import ./sketches { Sketch }
+import ./sketches { Label, Perfume, Sketch }
 import ./stacks { Stack }
 import ./terms { Terms }
 
@@ -303,6 +303,28 @@ test "so are a box's corners around a flat oval" with scenarios {
     expect report.int_at("quotes.size") == 0 and report.int_at("declined.0.failures.size") == 1
     expect report.text_at("declined.0.failures.0.rule") == "wall_too_thick"
     expect 9.02 <= measured(report) <= 9.14
+  })
+}
+
+test "a bottle needs 3 % of air, even if its sketch asks for none" with scenarios {
+  with_server(() => {
+    (ann, bo) = (admitted("ann", "designer").client, admitted("bo", "glassmaker").client)
+    cold = Sketch { ..flacon(), perfume: Perfume { warmest_celsius: 20, air_cushion_percent: 0 } }
+    too_full: [(Label, Str); 2] = [(57.5, "1.725"), (55.9, "1.677")]
+    for (label_ml, required) in too_full {
+      report = ask_bo(ann, bo, bos_terms(), Sketch { ..cold, label_ml })
+      expect report.json_at("filling.expansion_ml") == "0.000"
+      expect report.json_at("filling.required_air_ml") == required
+      expect report.text_at("declined.0.failures.0.rule") == "too_little_room"
+    }
+
+    roomy = ask_bo(ann, bo, bos_terms(), Sketch { ..cold, label_ml: 55.8 })
+    expect roomy.json_at("filling.required_air_ml") == "1.674"
+    expect roomy.json_at("quotes.0.price.total_eur") == "13897.00"
+
+    usual = ask_bo(ann, bo, bos_terms(), flacon())
+    expect usual.json_at("filling.required_air_ml") == "3.150"
+    expect usual.json_at("quotes.0.price.total_eur") == "13897.00"
   })
 }
 
