@@ -32,6 +32,9 @@ pub fn measure(bottle: Bottle) -> Filling {
     bottle.sketch.label_ml + result.expansion_ml + result.pump_ml <= result.capacity_ml
   }
 
+  // No sketch can do without air.
+  claim if result.holds_label { volumes.has_least_air(bottle.sketch) }
+
   // The capacity that's reported is never too much, nor the pump too little.
   spec inside = volumes.of_stack(bottle.sketch.inner, volumes.pi_below)
   spec pump = volumes.of_pump(bottle.sketch.pump, volumes.pi_above)

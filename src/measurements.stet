@@ -15,7 +15,7 @@ pub type Measurements {
   pub readonly readings: List<Reading>,
 }
   claim if @filling.holds_label {
-    volumes.spare_room(@bottle.sketch) >= 0
+    volumes.spare_room(@bottle.sketch) >= 0 and volumes.has_least_air(@bottle.sketch)
   } else {
     volumes.spare_room(@bottle.sketch) < microliters(4)
   }

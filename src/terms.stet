@@ -45,6 +45,7 @@ pub fn Terms.judge(self, measured: Measurements, quantity: Quantity) -> Verdict 
 
   // No mold is quoted for a bottle that can't hold its perfume, however lax the limits are.
   claim if result.quote is not none { volumes.spare_room(measured.bottle.sketch) >= 0 }
+  claim if result.quote is not none { volumes.has_least_air(measured.bottle.sketch) }
   claim (result.quote is not none)
     == (measured.readings.all(reading => @limits.allow(reading))
       and @prices.tiers.any(tier => tier.min_quantity <= quantity))

@@ -23,6 +23,18 @@ pub spec fn spare_room(sketch: Sketch) -> Int {
   of_stack(sketch.inner, pi_below) - of_pump(sketch.pump, pi_above) - needed * picoliter
 }
 
+// The air that's over the cool perfume, with the pump in. π is taken against the bottle.
+pub spec fn of_air(sketch: Sketch) -> Int {
+  of_stack(sketch.inner, pi_below)
+    - of_pump(sketch.pump, pi_above)
+    - microliters(sketch.label_ml.units)
+}
+
+// Whether that's at least 3 % of the label, whatever the sketch says of its perfume.
+pub spec fn has_least_air(sketch: Sketch) -> Bool {
+  100 * of_air(sketch) >= 3 * microliters(sketch.label_ml.units)
+}
+
 // The glass, with π taken to make it the most.
 pub spec fn of_glass(sketch: Sketch) -> Int {
   of_stack(sketch.outer, pi_above) - of_stack(sketch.inner, pi_below)
