@@ -5,10 +5,6 @@
   rival who could sign up as a designer would learn them. An operator therefore admits each account,
   in one role for good. The operator has to know who is behind it, and mustn't be a glassmaker. The
   service refuses that of the operator's own account, but can't tell if one person has two.
-- **How much air is required?** SPEC.md gives no figure. It's what the perfume grows by from 20 °C
-  to its warmest, plus a cushion so that the air isn't squeezed to nothing. The defaults are 50 °C,
-  0.11 % a degree and 3 % of the label, and a sketch may give its own. Those may come to no air at all,
-  and a bottle that's full to the brim is then quoted. Should there be a least amount?
 - **Should a bottle that tips easily fail?** Stability isn't among the glassmakers' limits in
   SPEC.md, so the tipping angle is reported and fails nothing.
 - **Should the opening in a flat top be held to the maximum wall?** It's measured on the level, like
@@ -23,6 +19,7 @@
 
 ## Rules that must always hold
 1. A bottle gets a quote only if it holds its labeled volume and the required air, with the pump in.
+   That's never less air than 3 % of its label.
 2. A sketch whose inner shape crosses the outer one, at any height, is refused.
 3. No glassmaker ever sees or changes another's limits or prices.
 4. A glassmaker never quotes for a bottle that breaks one of their limits, in any direction, and the
@@ -33,6 +30,8 @@
 
 ## Other rules
 - Touching counts as crossing, and shapes that come within about 0.01 mm may count as touching.
+- The required air is what the perfume grows by from 20 °C to its warmest, plus a cushion. The
+  defaults are 50 °C, 0.11 % a degree and 3 % of the label, and a sketch may give its own.
 - A bottle that's too small is still kept and measured. Every glassmaker declines it.
 - Volumes are rounded to 0.001 ml, against the bottle. The pump and its tube count as solid.
 - A wall's thickness is the shortest distance from the inside to the outside, in any direction. Each

@@ -75,7 +75,8 @@ A list takes `?limit=`, and `?from=` with the `next` of the page before.
 - The pump's body hangs from the rim, and its tube from the body. Its `weight_g` includes the cap,
   and is centered at `center_above_rim_mm` (0).
 - `perfume` may give `warmest_celsius` (50), `expansion_percent_per_degree` (0.11),
-  `air_cushion_percent` (3) and `grams_per_ml` (0.85).
+  `air_cushion_percent` (3) and `grams_per_ml` (0.85). The `required_air_ml` is the growth
+  (`expansion_ml`) plus the cushion, or 3 % of the label if that's more.
 
 A sketch that isn't a bottle gets 422 with the `heights` at fault, and the `error` `shapes_cross`,
 `no_opening`, `pump_too_long` or `pump_too_wide`. A glassmaker declines one for `too_little_room`,
@@ -93,7 +94,8 @@ A proof covers the calls that return, and trusts sign-in, the store and the serv
 - Its pump is the sketch's body and tube. It hangs from the rim, and neither touches the sides nor
   reaches below the floor.
 - It's quoted only if it has room for the label, the warm perfume's growth, the cushion and that
-  pump. It isn't declined for room if it has 0.004 ml to spare.
+  pump. Its air is then at least 3 % of the label, whatever the sketch says of its perfume. It isn't
+  declined for room if it has 0.004 ml to spare.
 - Its capacity and its pump's volume are right to 0.002 ml, and its glass weight to 0.013 g. These
   and the room are held to exact volumes of the sketch (src/volumes.stet), which take only π's
   digits and an oval's area on trust.

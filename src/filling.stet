@@ -1,7 +1,7 @@
 // Whether a bottle holds its perfume and the air that it needs, with the pump in. Each volume is
 // rounded to a microliter, and always against the bottle.
 import ./bottles { Bottle }
-import ./sketches { filling_celsius, Ml }
+import ./sketches { filling_celsius, Ml, Percent }
 import ./stacks { Level, mm, Mm, solid_below, Solid }
 import ./volumes { microliters }
 
@@ -20,6 +20,9 @@ const pl_per_ul = 1_000_000
 
 // A Percent's units in a whole.
 const whole = 100_000
+
+// Of the label, however little the growth and the cushion come to.
+const least_air: Percent = 3
 
 pub fn measure(bottle: Bottle) -> Filling {
   // Rounding never passes a bottle that's too small, nor fails one with 4 µl to spare.
@@ -52,7 +55,8 @@ pub fn measure(bottle: Bottle) -> Filling {
   growth = perfume.expansion_percent_per_degree.units * (perfume.warmest_celsius - filling_celsius)
   expansion_ml = Ml.units((label.units * growth).ceil_div(whole))
   cushion_ml = Ml.units((label.units * perfume.air_cushion_percent.units).ceil_div(whole))
-  required_air_ml = expansion_ml + cushion_ml
+  least_air_ml = Ml.units((label.units * least_air.units).ceil_div(whole))
+  required_air_ml = max(expansion_ml + cushion_ml, least_air_ml)
 
   Filling {
     capacity_ml,

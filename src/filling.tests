@@ -44,6 +44,12 @@ test "a sketch can say how warm its perfume gets" {
   expect measure(Bottle(Sketch { ..flacon(), perfume })).required_air_ml == 2
 }
 
+test "the required air is at least 3 % of the label, rounded up, and isn't added to the rest" {
+  mild = Sketch { ..flacon(), perfume: Perfume { warmest_celsius: 30, air_cushion_percent: 1 } }
+  filled = measure(Bottle(Sketch { ..mild, label_ml: 50.001 }))
+  expect filled.expansion_ml == 0.551 and filled.required_air_ml == 1.501
+}
+
 // Half way up, the inside is 30 mm square, so it holds 30 (40² + 40·30 + 30²) / 3 mm³. The tube
 // takes 29π of those.
 test "the fill height follows a sloping wall" {

@@ -15,12 +15,12 @@ pub const picoliter = 24_000_000_000_000
 pub spec fn microliters(count: Int) -> Int { count * 1_000_000 * picoliter }
 
 // The room that's left once the pump and the perfume are in, and the perfume has warmed and has its
-// cushion of air. π is taken against the bottle.
+// cushion of air. Those two count as at least 3 % of the label.
 pub spec fn spare_room(sketch: Sketch) -> Int {
   perfume = sketch.perfume
   growth = perfume.expansion_percent_per_degree.units * (perfume.warmest_celsius - 20)
-  needed = sketch.label_ml.units * (100_000 + growth + perfume.air_cushion_percent.units) * 10
-  of_stack(sketch.inner, pi_below) - of_pump(sketch.pump, pi_above) - needed * picoliter
+  needed = sketch.label_ml.units * max(growth + perfume.air_cushion_percent.units, 3_000) * 10
+  of_air(sketch) - needed * picoliter
 }
 
 // The air that's over the cool perfume, with the pump in. π is taken against the bottle.
