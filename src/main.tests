@@ -8,8 +8,8 @@ import server/two_worlds
 import ./limits { Bound }
 import ./readings { Figure }
 import ./samples { block, cylinder, flacon, tapered, upright, usual_terms }
-import ./sketches { Label, Perfume, Sketch }
-import ./stacks { Stack }
+import ./sketches { Label, Perfume, Pump, Sketch }
+import ./stacks { Length, Stack }
 import ./terms { Terms }
 
 fn with_server(scenario: fn()) {
@@ -325,6 +325,31 @@ test "a bottle needs 3 % of air, even if its sketch asks for none" with scenario
     usual = ask_bo(ann, bo, bos_terms(), flacon())
     expect usual.json_at("filling.required_air_ml") == "3.150"
     expect usual.json_at("quotes.0.price.total_eur") == "13897.00"
+  })
+}
+
+fn pinched_to(throat: Length) -> Sketch {
+  Sketch {
+    ..flacon(),
+    inner: [block(60, 40, 24), cylinder(3, throat), cylinder(11, 10)],
+    pump: Pump { ..flacon().pump, body_length_mm: 8, tube_length_mm: 60 },
+  }
+}
+
+test "a throat is held to the minimum bore, but a narrow floor isn't" with scenarios {
+  with_server(() => {
+    (ann, bo) = (admitted("ann", "designer").client, admitted("bo", "glassmaker").client)
+    pinched = ask_bo(ann, bo, bos_terms(), pinched_to(5))
+    expect pinched.int_at("quotes.size") == 0
+    expect pinched.json_at("declined.0.failures")
+      == `[{"rule":"bore_too_narrow","from_mm":66.00,"to_mm":69.00,"measured":5.00,"unit":"mm"}]`
+
+    on_limit = ask_bo(ann, bo, bos_terms(), pinched_to(8))
+    expect on_limit.json_at("quotes.0.price.total_eur") == "13900.00"
+
+    inner: Stack = [tapered(block(18, 4, 4), 40, 24), block(42, 40, 24), cylinder(14, 10)]
+    funnel = ask_bo(ann, bo, bos_terms(30), Sketch { ..flacon(), label_ml: 40, inner })
+    expect funnel.json_at("quotes.0.price.total_eur") == "14217.00"
   })
 }
 
