@@ -1,6 +1,6 @@
 import ./balance
 import ./bottles { Bottle }
-import ./samples { block, cylinder, flacon, roomy_limits, tapered, upright }
+import ./samples { block, cylinder, Drawing, flacon, roomy_limits, Step, tapered, upright }
 import ./sketches { Sketch }
 import ./stacks { mm }
 import ./walls
@@ -93,6 +93,47 @@ test "a ledge fails unless the glassmaker allows them, even if only the shape ch
   expect failed(tube, smooth) == []
   expect failed(Sketch { ..tube, outer: [block(40, 16, 16), cylinder(40, 16)] }, smooth)
     == ["outer_ledge 40.00-40.00: 90.00"]
+}
+
+// The plain version: each height where the width or the depth is less than it has been, or that's
+// the rim, with that size.
+fn bores_of(bottle: Bottle) -> List<(Int, F64)> {
+  var found = List<(Int, F64)>(), widest = [0.0, 0.0]
+  for piece in bottle.inner {
+    for level in piece.from..=piece.to {
+      for i, side in [piece.width, piece.depth] {
+        grown = F64((side.top - side.bottom) * (level - piece.from)) / F64(piece.height())
+        size = F64(side.bottom) + grown
+        if size < widest[i] or level == bottle.rim { found.push((level, size)) }
+        widest[i] = max(widest[i], size)
+      }
+    }
+  }
+
+  found
+}
+
+test "the bore fails in just the sections with a narrow throat, and at a narrow rim" (
+  drawing: Drawing,
+  step: Step,
+) {
+  (bottle, least) = (Bottle(drawing.sketch()), Figure(6 + step))
+  limits = Limits { ..roomy_limits(), bore_mm: Range { min: least, max: 30 } }
+  failures = limits.failures(readings.of(bottle, [], 0)).filter(it => it.rule is :bore_too_narrow)
+  narrow = bores_of(bottle).filter(((_, size)) => size < F64(least.units))
+  for (level, _) in narrow {
+    expect failures.any(it => it.span.from <= level <= it.span.to)
+  }
+
+  for Reading { span, figure, .. } in failures {
+    inside = narrow.filter(((level, _)) => span.from <= level <= span.to)
+    expect inside.map(((_, size)) => size).min() == F64(figure.units)
+    for piece in bottle.inner {
+      if piece.from < span.to and span.from < piece.to {
+        expect inside.any(((level, _)) => piece.from <= level <= piece.to)
+      }
+    }
+  }
 }
 
 test "a sloping wall that's right at the limit is one failure" {

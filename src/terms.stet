@@ -5,6 +5,7 @@ import ./measurements { Measurements }
 import ./prices { Prices, Quote }
 import ./readings { Reading, Rule }
 import ./sketches { Quantity }
+import ./throats
 import ./volumes
 
 pub data Terms { limits: Limits, prices: Prices }
@@ -41,6 +42,11 @@ pub fn Terms.judge(self, measured: Measurements, quantity: Quantity) -> Verdict 
     every rule: Rule {
       every level: Int { not @limits.are_broken(measured, rule, level) }
     }
+  }
+
+  // Nor for one whose inside pinches to under their least bore, at any height.
+  claim if result.quote is not none {
+    throats.are_at_least(measured.bottle.inner, @limits.bore_mm.min.units)
   }
 
   // No mold is quoted for a bottle that can't hold its perfume, however lax the limits are.
