@@ -10,9 +10,8 @@
 - **Should the opening in a flat top be held to the maximum wall?** It's measured on the level, like
   a neck. So a 40 mm cube with 3 mm of glass all over and a 10 mm opening is declined as 23 mm thick
   there. Measuring up to the top face instead would also let a short, thick neck pass.
-- **Should a thin fin, or a narrow throat below the rim, fail?** No limit in SPEC.md names them. A
-  glassmaker who allows ledges quotes for a collar 0.01 mm thick, or for a 3 mm throat just under a
-  10 mm opening.
+- **Should a thin fin fail?** No limit in SPEC.md names it. A glassmaker who allows ledges quotes for
+  a collar 0.01 mm thick.
 - **Who removes an operator?** Nobody else can, not even a newer operator, so one who's no longer
   trusted can still admit designers and remove anyone. The alternative is for the account named in
   `OPERATOR_NAME` to outrank the earlier ones.
@@ -22,8 +21,8 @@
    That's never less air than 3 % of its label.
 2. A sketch whose inner shape crosses the outer one, at any height, is refused.
 3. No glassmaker ever sees or changes another's limits or prices.
-4. A glassmaker never quotes for a bottle that breaks one of their limits, in any direction, and the
-   designer is told every height where it does.
+4. A glassmaker never quotes for a bottle that breaks one of their limits, in any direction or at any
+   throat, and the designer is told every height where it does.
 5. A quote is what the glassmaker's price table says for that quantity.
 6. A designer's sketch is seen by nobody else, and isn't lost once it has been accepted.
 7. An operator's account is never admitted as a glassmaker.
@@ -46,6 +45,9 @@
 - A ledge is where a section doesn't start with the size and shape that the one below ended with.
   `allows_ledges` decides those, and `max_taper_deg` doesn't.
 - The neck and the bore are measured at the rim. Both their width and their depth have to suit.
+- A throat is any height where the inside's width, or its depth, is less than at some lower height.
+  That width or depth is held to the minimum bore, but not the maximum. The failure spans the whole
+  section, even on a slope. An inside that only widens from a narrow floor has no throat.
 - A figure that's right on a limit passes.
 - Failures of one rule that are within 1 mm of each other are reported as one. A failure shows the
   bottle's worst figure, and not the limit.

@@ -105,6 +105,8 @@ A proof covers the calls that return, and trusts sign-in, the store and the serv
   order reaches a tier. Each height where it breaks one is in a failure of that rule, and each
   failure starts and ends at such a height. The wall is measured from the floor to the rim with no
   gap. The thickness that's found there, and a taper's angle, are only tested.
+- No quoted bottle has a throat that's under the minimum bore. A narrow throat counts as breaking
+  that limit all through its section. That nothing else is taken for a throat is only tested.
 - A quote is the mold plus the bottles, at the largest tier that the quantity reaches.
 - A report has one entry for each glassmaker who has terms and an account, under their own name,
   with their quote or all of their failures. It's for the sketch and the quantity that were asked

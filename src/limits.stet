@@ -5,6 +5,7 @@ import json { Json }
 import ./measurements { Measurements }
 import ./readings { Figure, Reading, Rule }
 import ./stacks { Piece, Span }
+import ./throats
 import ./walls { Wall }
 
 pub type Bound = Figure where 0 <= it <= 1_000_000
@@ -19,7 +20,7 @@ pub data Limits {
   max_taper_deg: Taper,
   allows_ledges: Bool,
   neck_mm: Range,  // the outside, at the rim
-  bore_mm: Range,  // the opening
+  bore_mm: Range,  // the opening, and for the minimum any throat below it
   glass_weight_g: Range,
 }
 
@@ -45,7 +46,8 @@ pub spec fn Limits.are_broken(self, measured: Measurements, rule: Rule, level: I
     :inner_ledge => not @allows_ledges and has_ledge_at(bottle.inner, level)
     :neck_too_narrow => level == bottle.rim and ends_under(neck, @neck_mm.min)
     :neck_too_wide => level == bottle.rim and ends_over(neck, @neck_mm.max)
-    :bore_too_narrow => level == bottle.rim and ends_under(bore, @bore_mm.min)
+    :bore_too_narrow => (level == bottle.rim and ends_under(bore, @bore_mm.min))
+      or has_throat_at(bottle.inner, level, @bore_mm.min)
     :bore_too_wide => level == bottle.rim and ends_over(bore, @bore_mm.max)
     :too_light => 0 <= level <= bottle.rim and weight < @glass_weight_g.min.units
     :too_heavy => 0 <= level <= bottle.rim and weight > @glass_weight_g.max.units
@@ -61,6 +63,12 @@ spec fn leans_past(pieces: [Piece], level: Int, limit: Taper) -> Bool {
 spec fn has_ledge_at(pieces: [Piece], level: Int) -> Bool {
   any i in 1..pieces.size {
     pieces[i].from == level and readings.has_ledge(pieces[i - 1], pieces[i])
+  }
+}
+
+spec fn has_throat_at(pieces: [Piece], level: Int, limit: Bound) -> Bool {
+  any i in 0..pieces.size {
+    pieces[i].from <= level <= pieces[i].to and throats.is_under(pieces, i, limit.units)
   }
 }
 

@@ -1,8 +1,10 @@
 import ./balance
 import ./bottles { Bottle }
-import ./samples { block, cylinder, Drawing, flacon, roomy_limits, Step, tapered, upright }
+import ./samples {
+  block, cylinder, Drawing, flacon, roomy_limits, Step, tapered, tiny_pump, upright,
+}
 import ./sketches { Sketch }
-import ./stacks { mm }
+import ./stacks { mm, Stack }
 import ./walls
 
 fn failed(sketch: Sketch, limits: Limits) -> List<Text> {
@@ -33,7 +35,7 @@ test "the neck, the bore and the weight each fail just past their limits" {
   expect failed(flacon(), Limits { ..tight(), neck_mm: exactly(15.99) })
     == ["neck_too_wide 80.00-80.00: 16.00"]
   expect failed(flacon(), Limits { ..tight(), bore_mm: exactly(10.01) })
-    == ["bore_too_narrow 80.00-80.00: 10.00"]
+    == ["bore_too_narrow 66.00-80.00: 10.00"]
   expect failed(flacon(), Limits { ..tight(), bore_mm: exactly(9.99) })
     == ["bore_too_wide 80.00-80.00: 10.00"]
   expect failed(flacon(), Limits { ..tight(), glass_weight_g: exactly(99.79) })
@@ -93,6 +95,23 @@ test "a ledge fails unless the glassmaker allows them, even if only the shape ch
   expect failed(tube, smooth) == []
   expect failed(Sketch { ..tube, outer: [block(40, 16, 16), cylinder(40, 16)] }, smooth)
     == ["outer_ledge 40.00-40.00: 90.00"]
+}
+
+fn bore_failures(inner: Stack) -> List<Text> {
+  sketch = Sketch { ..flacon(), inner, pump: tiny_pump() }
+  failed(sketch, roomy_limits()).filter(line => line.starts_with("bore"))
+}
+
+test "only a width or a depth that has been greater is a throat" {
+  // The depth is 5 mm from the floor up, so only the width pinches, and not under 8 mm.
+  expect bore_failures([block(30, 40, 5), block(30, 9, 5), cylinder(14, 10)]) == []
+  expect bore_failures([block(30, 40, 5.01), block(30, 9, 5), cylinder(14, 10)])
+    == ["bore_too_narrow 36.00-66.00: 5.00"]
+}
+
+test "a narrow rim fails though it's no throat, and the maximum bore applies only there" {
+  expect bore_failures([cylinder(74, 7)]) == ["bore_too_narrow 80.00-80.00: 7.00"]
+  expect bore_failures([block(50, 40, 24), cylinder(10, 20), cylinder(14, 10)]) == []
 }
 
 // The plain version: each height where the width or the depth is less than it has been, or that's

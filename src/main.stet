@@ -1,8 +1,8 @@
 // A service that tells a designer whether a perfume bottle can be made, and at what price.
 //
 // What must never happen, and what stops it:
-// - A bottle is quoted though it's too small, has under 3 % of air or breaks a limit, or at the
-//   wrong price. See the claims on `Terms.judge`.
+// - A bottle is quoted though it's too small, has under 3 % of air, pinches to a narrow throat or
+//   breaks another limit, or at the wrong price. See the claims on `Terms.judge`.
 // - A report drops a verdict, or puts it under the wrong name. See the claims on `access.offers`,
 //   `reports.of_bottle` and the handlers in designers.stet.
 // - A glassmaker who was removed still quotes. See the claim on `access.offers`.

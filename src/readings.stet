@@ -3,6 +3,7 @@ import json { Json }
 import ./bottles { Bottle }
 import ./sketches { Grams }
 import ./stacks { Extent, mm, Outline, Piece, Span }
+import ./throats
 import ./walls { Wall }
 
 // A rule is named for how it fails. It's either a minimum or a maximum.
@@ -49,6 +50,7 @@ pub spec fn is_due(reading: Reading, bottle: Bottle, measured: [Wall], weight: G
     :neck_too_narrow => reading.says(rim, rim, min(neck.width.top, neck.depth.top))
     :neck_too_wide => reading.says(rim, rim, max(neck.width.top, neck.depth.top))
     :bore_too_narrow => reading.says(rim, rim, min(bore.width.top, bore.depth.top))
+      or is_throat(reading, bottle.inner)
     :bore_too_wide => reading.says(rim, rim, max(bore.width.top, bore.depth.top))
     :too_light | :too_heavy => reading.says(0, rim, weight.units)
   }
@@ -67,6 +69,12 @@ spec fn is_taper(reading: Reading, pieces: [Piece]) -> Bool {
 spec fn is_ledge(reading: Reading, pieces: [Piece]) -> Bool {
   any i in 1..pieces.size {
     has_ledge(pieces[i - 1], pieces[i]) and reading.says(pieces[i].from, pieces[i].from, 9000)
+  }
+}
+
+spec fn is_throat(reading: Reading, pieces: [Piece]) -> Bool {
+  any i in 0..pieces.size {
+    throats.least_in(pieces, i) is some(size) and reading.says(pieces[i].from, pieces[i].to, size)
   }
 }
 
@@ -92,6 +100,9 @@ pub fn of(bottle: Bottle, measured: [Wall], glass_weight: Grams) -> List<Reading
     + [
       length(:neck_too_narrow, rim, min(neck.width, neck.depth)),
       length(:neck_too_wide, rim, max(neck.width, neck.depth)),
+    ]
+    + throat_readings(bottle.inner)
+    + [
       length(:bore_too_narrow, rim, min(bore.width, bore.depth)),
       length(:bore_too_wide, rim, max(bore.width, bore.depth)),
       Reading { rule: :too_light, span: whole, figure: Figure.units(glass_weight.units) },
@@ -150,6 +161,22 @@ fn ledges(rule: Rule, pieces: [Piece]) -> List<Reading> {
         span: Span { from: pieces[i].from, to: pieces[i].from },
         figure: 90,
       })
+    }
+  }
+
+  found
+}
+
+// Each spans its whole piece, even if only part of a slope is narrow.
+fn throat_readings(pieces: [Piece]) -> List<Reading> {
+  claim every reading: Reading {
+    result.has(reading) == (reading.rule is :bore_too_narrow and is_throat(reading, pieces))
+  }
+
+  var found = List<Reading>()
+  for i, piece in pieces {
+    if throats.least_in(pieces, i) is some(size) {
+      found.push(length(:bore_too_narrow, piece.span(), size))
     }
   }
 

@@ -65,6 +65,7 @@ pub fn Terms.judge(self, measured: Measurements, quantity: Quantity) -> Verdict 
 
   failures = @limits.failures(measured.readings)
   proof limits.failures_are_reported(@limits, measured, failures)
+  proof limits.throats_are_clear(@limits, measured)
   priced = @prices.quote(quantity, measured.balance.glass_weight_g)
   Verdict {
     quote: if failures.is_empty() { priced } else { none },

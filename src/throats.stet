@@ -1,13 +1,43 @@
 // A throat is a height where the inside's width or its depth is less than it is somewhere lower.
-import ./stacks { Piece, Side }
+part lemmas/throats
 
-pub type Axis = width | depth
+import ./stacks { Extent, Piece, Side }
 
-pub fn side_of(piece: Piece, axis: Axis) -> Side {
+type Axis = width | depth
+
+fn side_of(piece: Piece, axis: Axis) -> Side {
   match axis {
     :width => piece.width
     :depth => piece.depth
   }
+}
+
+// The least width or depth of a throat in one of the pieces, or none if that piece has no throat.
+pub fn least_in(pieces: [Piece], index: Int) -> Extent? {
+  require 0 <= index < pieces.size
+
+  match (least_along(pieces, index, :width), least_along(pieces, index, :depth)) {
+    (some(width), some(depth)) => min(width, depth)
+    (width, depth) => width else depth
+  }
+}
+
+fn least_along(pieces: [Piece], index: Int, axis: Axis) -> Extent? {
+  require 0 <= index < pieces.size
+
+  Side { bottom, top } = side_of(pieces[index], axis)
+  if top < bottom { return top }
+  was_wider = pieces[..index].any(lower => {
+    side = side_of(lower, axis)
+    bottom < max(side.bottom, side.top)
+  })
+
+  if was_wider { bottom } else { none }
+}
+
+// Whether the piece has a throat that's under `least`.
+pub spec fn is_under(pieces: [Piece], index: Int, least: Int) -> Bool {
+  least_in(pieces, index) is some(size) and size < least
 }
 
 // A width or a depth at one height, as an exact fraction.

@@ -61,6 +61,16 @@ proof fn breach_has_reading(limits: Limits, measured: Measurements, rule: Rule, 
       span = Span { from: bottle.rim, to: bottle.rim }
       size = if rule.is_minimum { min(end.width, end.depth) } else { max(end.width, end.depth) }
       consider(limits, measured, level, Reading { rule, span, figure: Figure.units(size) })
+      prove every i in 0..bottle.inner.size {
+        if rule is :bore_too_narrow
+            and bottle.inner[i].span().has(level)
+            and throats.is_under(bottle.inner, i, limits.bore_mm.min.units) {
+          is_refused
+        }
+      } by {
+        figure = Figure.units(throats.least_in(bottle.inner, i) else 0)
+        consider(limits, measured, level, Reading { rule, span: bottle.inner[i].span(), figure })
+      }
     }
     :too_light | :too_heavy => {
       span = Span { from: 0, to: bottle.rim }
@@ -109,5 +119,20 @@ pub proof fn failures_are_reported(limits: Limits, measured: Measurements, failu
     // A failure starts and ends where refused readings do.
     reading_is_breach(limits, measured, reading, reading.span.from)
     reading_is_breach(limits, measured, reading, reading.span.to)
+  }
+}
+
+pub proof fn throats_are_clear(limits: Limits, measured: Measurements) {
+  spec (inner, least) = (measured.bottle.inner, limits.bore_mm.min.units)
+  claim if every level: Int { not limits.are_broken(measured, :bore_too_narrow, level) } {
+    throats.are_at_least(inner, least)
+  }
+
+  if every level: Int { not limits.are_broken(measured, :bore_too_narrow, level) } {
+    prove every i in 0..inner.size { not throats.is_under(inner, i, least) } by {
+      prove not limits.are_broken(measured, :bore_too_narrow, inner[i].from)
+    }
+
+    throats.none_is_missed(inner, least)
   }
 }
