@@ -451,6 +451,43 @@ test "whatever fails, no reply names a member who is gone, or drops one who stay
   })
 }
 
+fn start_as(name: Str) {
+  start(["OPERATOR_NAME={name}", "OPERATOR_PASSWORD={name} password"])
+}
+
+// The statuses for listing, for admitting one member and for removing another.
+fn operate(by: TestClient, newcomer: Member, leaver: Member) -> List<Int> {
+  [
+    by.get("/participants").status(),
+    admit(by, newcomer, "designer").status(),
+    by.delete("/participants/{leaver.id}").status(),
+  ]
+}
+
+test "a new operator retires the earlier one for good" with scenarios {
+  with_server(() => {
+    (ann, bo, eve) = (admitted("ann", "designer"), admitted("bo", "glassmaker"), sign_up("eve"))
+    expect set_terms(bo.client, bos_terms()).status() == 200
+    first = operator_named("operator")
+
+    start_as("second")
+    second = log_in("second")
+    for client in [first.client, log_in("operator")] {
+      expect operate(client, eve, bo) == [403, 403, 403]
+    }
+
+    expect admit(second, eve, "designer").status() == 200
+    expect admit(second, first, "glassmaker").status() == 409
+    expect submit(ann.client, flacon()).json_at("quotes.0.price.total_eur") == "13897.00"
+
+    start_as("operator")
+    expect operate(first.client, eve, bo) == [403, 403, 403]
+    expect second.get("/participants").status() == 200
+    expect second.delete("/participants/{first.id}").status() == 204
+    expect first.client.get("/participants").status() == 401
+  })
+}
+
 // Bo sets different terms in each of two worlds. Then the others try every route, and the test
 // fails if they're sent anything different.
 test "no rival, stranger or operator can tell what a glassmaker's terms are" with scenarios {
