@@ -488,6 +488,50 @@ test "a new operator retires the earlier one for good" with scenarios {
   })
 }
 
+type Candidate = operator | second | third
+type Event = start(Candidate) | start_unnamed | leave(Candidate)
+type Events = List<Event> where it.size <= 6
+
+// It's 404 from someone in charge, since there's no such member.
+fn statuses_for(client: TestClient) -> List<Int> {
+  nobody = Member { id: "nobody", client }
+  operate(client, nobody, nobody)
+}
+
+test "whoever starts or leaves, only the operator who was added last has any power" (events: Events)
+    with scenarios {
+  set_time_limit(5m)
+  with_server(() => {
+    var added: List<Candidate> = [:operator], present = Set.of(added)
+    for event in events {
+      match event {
+        :start(candidate) => {
+          start_as(candidate.name)
+          if not added.has(candidate) {
+            added.push(candidate)
+            present.add(candidate)
+          }
+        }
+        :start_unnamed => start(["OPERATOR_NAME="])
+        :leave(candidate) => if present.has(candidate) {
+          expect log_in(candidate.name).delete("/me").status() == 204
+          present.retain(other => other != candidate)
+        }
+      }
+
+      for candidate in present {
+        expected: List<Int> = if added.last() == candidate {
+          [200, 404, 404]
+        } else {
+          [403, 403, 403]
+        }
+
+        expect statuses_for(log_in(candidate.name)) == expected
+      }
+    }
+  })
+}
+
 // Bo sets different terms in each of two worlds. Then the others try every route, and the test
 // fails if they're sent anything different.
 test "no rival, stranger or operator can tell what a glassmaker's terms are" with scenarios {
