@@ -12,9 +12,9 @@
   there. Measuring up to the top face instead would also let a short, thick neck pass.
 - **Should a thin fin fail?** No limit in SPEC.md names it. A glassmaker who allows ledges quotes for
   a collar 0.01 mm thick.
-- **Who removes an operator?** Nobody else can, not even a newer operator, so one who's no longer
-  trusted can still admit designers and remove anyone. The alternative is for the account named in
-  `OPERATOR_NAME` to outrank the earlier ones.
+- **Who's in charge of data that had several operators before any could be retired?** The newest who
+  still has an account. The others are retired at the first start, whatever its `OPERATOR_NAME`, so
+  that rule 8 holds for that data too. If that's the wrong person, start with a new name.
 
 ## Rules that must always hold
 1. A bottle gets a quote only if it holds its labeled volume and the required air, with the pump in.
@@ -25,7 +25,8 @@
    throat, and the designer is told every height where it does.
 5. A quote is what the glassmaker's price table says for that quantity.
 6. A designer's sketch is seen by nobody else, and isn't lost once it has been accepted.
-7. An operator's account is never admitted as a glassmaker.
+7. An operator's account is never admitted as a glassmaker, even once they're retired.
+8. Once a new operator has been added, no earlier one can list, admit or remove anyone.
 
 ## Other rules
 - Touching counts as crossing, and shapes that come within about 0.01 mm may count as touching.
@@ -59,7 +60,11 @@
 - A glassmaker who has no terms isn't in any report.
 - Removing a participant deletes their account, with its sketches or terms. From then on they're in
   no report or list.
-- Removing an operator gets 403 `outranked`, but they can leave by `DELETE /me`. If the last one does,
-  start the server with a new `OPERATOR_NAME`, since a name is only used once.
+- A retired operator can still log in and leave, and stays a designer if they were admitted as one.
+  Everyone whom they admitted stays. The operator in charge can remove their account.
+- A start with no name, a name that was used before or a member's name retires nobody and restores
+  nobody.
+- The operator in charge gets 403 `outranked` for removing themselves, but can leave by `DELETE /me`.
+  Nobody is in charge then, until the server is started with a new `OPERATOR_NAME`.
 - An operator's account that was admitted as a glassmaker before rule 7 can't admit or remove anyone.
   Start the server with a new `OPERATOR_NAME`, and review the designers whom the old one admitted.

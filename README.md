@@ -13,6 +13,9 @@ It listens on 127.0.0.1:8080 (`HOST`, `PORT`) and keeps its data in data/ (`DATA
 an account, but it's of no use until the operator admits it as a designer or a glassmaker. An
 operator's own account can't be a glassmaker, and gets 409 `operator_is_glassmaker`.
 
+To replace the operator, start it with a new `OPERATOR_NAME`. Every earlier operator is then retired
+for good, and gets 403 `operator_is_retired` on the `/participants` routes.
+
 ```sh
 api() { curl -s -X "$2" "127.0.0.1:8080$3" -H "Authorization: Bearer $1" ${4:+--json "$4"}; }
 field() { sed "s/.*\"$1\":\"\([^\"]*\)\".*/\1/"; }
@@ -128,6 +131,8 @@ A proof covers the calls that return, and trusts sign-in, the store and the serv
   is only tested.
 - An operator's account is never admitted as a glassmaker, and a glassmaker admits nobody. Nothing
   can tell if one person has two accounts.
+- Only the operator who's recorded as in charge admits anyone. That each new operator is recorded,
+  and that a retired one can't list or remove anyone, are only tested.
 
 **Checked on every change:** only the operator admits members, and a designer has at most 10,000
 bottles.

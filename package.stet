@@ -8,3 +8,6 @@ limits src/main.stet
   may edit ($DATA or data) including $MORE_DATA
   // So no change is left out of the rules' proofs, and no glassmaker becomes an operator later.
   nobody may use saved_state.Tx.skip_proof, members.set_role
+  // So only a start changes who's in charge, and no route lets in a retired operator.
+  only src/main may use src/state.State.hand_over
+  only src/access may use http.Staff.admit, members.allowed_by_app

@@ -1,11 +1,12 @@
 // Who may do what. Handlers look inside private rows only through these functions.
 import error
-import server/http { SignedIn }
+import server/http { SignedIn, Staff }
 import server/members { Members }
 import server/private_rows { Private, Reader }
+import server/verbs
 import ./measurements { Measurements }
 import ./sketches { Quantity, Sketch }
-import ./state { is_member, is_operator, Role, State }
+import ./state { database, is_member, is_operator, Role, State }
 import ./terms { Offer, Terms }
 
 pub fn permit(state: State, caller: SignedIn<Text>, role: Role) {
@@ -16,11 +17,32 @@ pub fn permit(state: State, caller: SignedIn<Text>, role: Role) {
   }
 }
 
+// The operator who's in charge. One who's retired is refused before their request is read, and so
+// isn't sent the stored reply to an old one either.
+pub check Operator { pub readonly staff: Staff<Text> }
+
+pub Operator is verbs.Caller<Text> {
+  checks = ["in charge"]
+  fn admit(take by: Staff<Text>, _given: (), edit _tx: verbs.NoDatabase) -> Operator {
+    permit_in_charge(database.state(), by.id)
+    Operator { staff: by }
+  }
+}
+
+pub fn permit_in_charge(state: State, operator_id: Str) {
+  claim succeeds == (state.operator_id == operator_id)
+
+  if state.operator_id != operator_id {
+    fail error.forbidden("A newer operator has taken over.", code: "operator_is_retired")
+  }
+}
+
 // An operator's account could once be admitted as a glassmaker. Such an account mustn't choose the
 // designers, or remove its rivals.
 pub fn permit_operating(state: State, operator_id: Str) {
-  claim succeeds == (state.role_of(operator_id) != :glassmaker)
+  claim succeeds == (state.operator_id == operator_id and state.role_of(operator_id) != :glassmaker)
 
+  permit_in_charge(state, operator_id)
   if state.role_of(operator_id) == :glassmaker {
     fail error.forbidden("A glassmaker can't act as the operator.", code: "operator_is_glassmaker")
   }
@@ -29,6 +51,19 @@ pub fn permit_operating(state: State, operator_id: Str) {
 pub fn permit_admitting(accounts: Members, member_id: Str, role: Role) {
   if role is :glassmaker and is_operator(accounts, member_id) {
     fail error.conflict("An operator can't be a glassmaker.", code: "operator_is_glassmaker")
+  }
+}
+
+// Retired operators have the same rank as the one in charge, so a rank can't decide for them.
+pub fn permission_to_remove(
+  operator: Operator,
+  accounts: Members,
+  member_id: Str,
+) -> members.Permission {
+  if member_id != operator.staff.id and is_operator(accounts, member_id) {
+    members.allowed_by_app()
+  } else {
+    members.as_staff(operator.staff)
   }
 }
 

@@ -11,6 +11,8 @@
 // - A glassmaker becomes a designer, and so sees rivals' quotes. `State.rules` refuses that.
 // - A glassmaker is the operator, and so admits a designer of their own. `State.rules` refuses that
 //   too.
+// - An earlier operator lists, admits or removes anyone. Their routes take an `access.Operator`,
+//   and see `State.rules` and the claim on `participants.remove`.
 // - A sketch whose shapes cross is accepted. Only a `Bottle` is saved or measured, and it has
 //   claims.
 // - Someone else sees or changes a designer's sketch. See access.stet's claims and `State.rules`.
@@ -23,6 +25,7 @@ import server/config
 import server/http
 import server/members
 import server/private_rows
+import server/rules
 import server/saved_state
 import ./access
 import ./accounts
@@ -51,7 +54,7 @@ fn sign_in(request: http.SignInRequest) -> auth.SignIn<Text> {
 }
 
 // HOSTS lists the names that the server answers to, and DATA is the folder for its data.
-// OPERATOR_NAME and OPERATOR_PASSWORD make the operator's account.
+// OPERATOR_NAME and OPERATOR_PASSWORD make the operator's account, and retire any earlier one.
 fn main() {
   system.private_file_modes()  // so that this machine's other users can't read what it saves
   host = settings.host("HOST") else "127.0.0.1"
@@ -66,7 +69,17 @@ fn main() {
   // Check the settings first, since opening the data may upgrade it, and that can't be undone.
   http_config.validate(host)
   with saved_state.Store = database.open() {
-    members.add_admin_from_env("OPERATOR_NAME", "OPERATOR_PASSWORD", database, operator_role)
+    members.add_admin_from_env_with(
+      "OPERATOR_NAME",
+      "OPERATOR_PASSWORD",
+      database,
+      operator_role,
+      (draft, added) => { draft.state.hand_over(added) },
+    )
+
+    if database.state().operator_id is none {
+      database.change(rules.no_caller(), (saved, tx) => saved.find_operator(tx.members))
+    }
 
     // Up to four cores serve requests. They share what's provided above, and each has its own
     // copy of anything that's created inside this call.

@@ -62,32 +62,38 @@ fn operator_named(name: Str) -> Member {
   Member { id: logged_in.text_at("id"), client: as_user(name).with_login(logged_in) }
 }
 
-test "no operator can be a glassmaker, whichever operator admits them" with scenarios {
+fn start_as(name: Str) {
+  start(["OPERATOR_NAME={name}", "OPERATOR_PASSWORD={name} password"])
+}
+
+test "no operator can be a glassmaker, whether they're in charge or retired" with scenarios {
   with_server(() => {
     kill()
-    start(["OPERATOR_NAME=deputy", "OPERATOR_PASSWORD=deputy password"])
-    (operator, deputy) = (operator_named("operator"), operator_named("deputy"))
-    for member in [operator, deputy] {
-      refused = admit(operator.client, member, "glassmaker")
+    start_as("second")
+    (first, second) = (operator_named("operator"), operator_named("second"))
+    for member in [first, second] {
+      refused = admit(second.client, member, "glassmaker")
       expect refused.status() == 409 and refused.text_at("error") == "operator_is_glassmaker"
       expect set_terms(member.client, usual_terms()).status() == 403
     }
 
-    expect admit(operator.client, deputy, "designer").status() == 200
+    expect admit(second.client, first, "designer").status() == 200
   })
 }
 
-test "an operator can leave, but no other operator can remove them" with scenarios {
+test "an operator can leave, but neither they nor an earlier one can remove them" with scenarios {
   with_server(() => {
     kill()
-    start(["OPERATOR_NAME=deputy", "OPERATOR_PASSWORD=deputy password"])
-    (operator, deputy) = (operator_named("operator"), operator_named("deputy"))
-    refused = deputy.client.delete("/participants/{operator.id}")
-    expect refused.status() == 403 and refused.text_at("error") == "outranked"
+    start_as("second")
+    (first, second) = (operator_named("operator"), operator_named("second"))
+    for (member, reason) in [(first, "operator_is_retired"), (second, "outranked")] {
+      refused = member.client.delete("/participants/{second.id}")
+      expect refused.status() == 403 and refused.text_at("error") == reason
+    }
 
-    expect operator.client.delete("/me").status() == 204
-    expect operator.client.get("/participants").status() == 401
-    expect deputy.client.get("/participants").status() == 200
+    expect first.client.delete("/me").status() == 204
+    expect first.client.get("/participants").status() == 401
+    expect second.client.get("/participants").status() == 200
   })
 }
 
@@ -451,10 +457,6 @@ test "whatever fails, no reply names a member who is gone, or drops one who stay
   })
 }
 
-fn start_as(name: Str) {
-  start(["OPERATOR_NAME={name}", "OPERATOR_PASSWORD={name} password"])
-}
-
 // The statuses for listing, for admitting one member and for removing another.
 fn operate(by: TestClient, newcomer: Member, leaver: Member) -> List<Int> {
   [
@@ -528,6 +530,83 @@ test "whoever starts or leaves, only the operator who was added last has any pow
 
         expect statuses_for(log_in(candidate.name)) == expected
       }
+    }
+  })
+}
+
+test "a retired operator stays a designer, but can't repeat an old request" with scenarios {
+  with_server(() => {
+    first = operator_named("operator")
+    repeater = first.client.with_header("idempotency-key", "key")
+    expect admit(repeater, first, "designer").status() == 200
+
+    start_as("second")
+    expect submit(first.client, flacon()).status() == 201
+    expect admit(repeater, first, "designer").status() == 403
+    expect admit(first.client, first, "no such role").status() == 403
+  })
+}
+
+test "a start with a member's name adds no operator, and retires nobody" with scenarios {
+  with_server(() => {
+    eve = sign_up("eve").client
+    start_as("eve")
+    expect statuses_for(eve) == [403, 403, 403]
+    expect statuses_for(log_in("operator")) == [200, 404, 404]
+  })
+}
+
+test "whatever fails in a start, the new operator is never there beside the old" with scenarios {
+  set_time_limit(5m)
+  with_server(() => {
+    first = log_in("operator")
+    simulate(() => start_as("second"))
+
+    start(["OPERATOR_NAME="])
+    login = anonymous().post("/login", "name=second&password=second+password", :form)
+    expect first.get("/participants").status() == if login.status() == 200 { 403 } else { 200 }
+  })
+}
+
+// Saves what earlier releases did: two operators, a later member and no `operator_id`.
+fn save_older_data() {
+  with saved_state.Store = database.open() {
+    members.add_admin_from_env("OPERATOR_NAME", "OPERATOR_PASSWORD", database, operator_role)
+    members.add_admin_from_env("SECOND_NAME", "SECOND_PASSWORD", database, operator_role)
+    database.change(rules.no_caller(), (_, tx) => {
+      if tx.members.by_name("eve") is none {
+        _ = members.add_account(edit tx, "eve", members.no_password(), database)
+      }
+    })
+
+    database.close()
+  }
+}
+
+fn upgraded_main() -> u8 {
+  save_older_data() catch _ { return 1 }
+  main()
+}
+
+test "in older data, the newest operator is in charge, and the others are retired" with scenarios {
+  older = [
+    "OPERATOR_NAME=operator",
+    "OPERATOR_PASSWORD=operator password",
+    "SECOND_NAME=second",
+    "SECOND_PASSWORD=second password",
+  ]
+
+  scenarios.run(upgraded_main, settings: older, () => {
+    (first, second) = (operator_named("operator"), log_in("second"))
+    expect statuses_for(first.client) == [403, 403, 403]
+    expect statuses_for(second) == [200, 404, 404]
+
+    if each(true, false) {
+      expect second.delete("/participants/{first.id}").status() == 204
+    } else {
+      expect second.delete("/me").status() == 204
+      start([])
+      expect statuses_for(first.client) == [403, 403, 403]
     }
   })
 }

@@ -1,11 +1,11 @@
 // The operator's routes, which say who is a designer and who is a glassmaker.
 import error
 import json { Json }
-import server/http { Request, Response, Staff }
+import server/http { Request, Response }
 import server/members { Members }
 import server/saved_state { Tx }
 import server/verbs { Verbs }
-import ./access
+import ./access { Operator }
 import ./paging { Wanted }
 import ./state { Company, database, is_member, Participant, Role, State }
 
@@ -20,8 +20,12 @@ pub Admission is Json
 pub data ParticipantView is Json { id: Text, role: Role, company: Text }
 
 // Admits a member, or renames the company of one who is already in.
-fn admit(operator: Staff<Text>, request: Request, id: Str, admission: Admission) -> Response {
-  database.write(request, operator, (state, tx) => save_admission(edit state, tx, id, admission))
+fn admit(operator: Operator, request: Request, id: Str, admission: Admission) -> Response {
+  database.write(
+    request,
+    operator.staff,
+    (state, tx) => save_admission(edit state, tx, id, admission),
+  )
 }
 
 pub fn save_admission(edit state: State, tx: Tx, id: Str, admission: Admission) -> Response {
@@ -40,7 +44,7 @@ pub fn save_admission(edit state: State, tx: Tx, id: Str, admission: Admission) 
 pub data Page { participants: List<ParticipantView>, next: Text? }
 pub Page is Json { writes_null = true }
 
-fn list(_: Staff<Text>, request: Request, wanted: Wanted) -> Page {
+fn list(_: Operator, request: Request, wanted: Wanted) -> Page {
   accounts = database.members()
   database.read(request, state => page_of(state, accounts, wanted))
 }
@@ -56,12 +60,13 @@ pub fn page_of(state: State, accounts: Members, wanted: Wanted) -> Page {
 
 // The whole account goes, so that it can't come back in the other role. Its sessions end at once,
 // and `State.remove_member` then deletes its rows.
-fn remove(operator: Staff<Text>, request: Request, id: Str) -> Response {
+fn remove(operator: Operator, request: Request, id: Str) -> Response {
   claim before members.remove_account { access.permit_operating returned _ }
 
-  database.write(request, operator, (state, tx) => {
+  database.write(request, operator.staff, (state, tx) => {
     access.permit_operating(state, tx.user_id)
-    members.remove_account(edit tx, id, members.as_staff(operator), database)
+    permission = access.permission_to_remove(operator, tx.members, id)
+    members.remove_account(edit tx, id, permission, database)
     http.empty(204)
   })
 }

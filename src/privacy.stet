@@ -25,6 +25,7 @@ pub type Call =
   | show_sketch(id: Text)
   | list_bottles(Wanted)
   | remove_bottle(id: Text)
+  | permit_in_charge
   | permit_operating
   | admit(id: Text, Admission)
   | list_participants(Wanted)
@@ -57,6 +58,10 @@ fn run(edit state: State, caller: SignedIn<Text>, tx: Tx, call: Call) -> Outcome
     :show_sketch(id) => :sketch(access.designer_for(state, caller).sketch(state, id))
     :list_bottles(wanted) => :bottles(designers.page_of(state, caller, wanted))
     :remove_bottle(id) => :response(designers.remove_bottle(edit state, caller, tx, id))
+    :permit_in_charge => {
+      access.permit_in_charge(state, caller.id)
+      :done
+    }
     :permit_operating => {
       access.permit_operating(state, tx.user_id)
       :done
@@ -97,9 +102,10 @@ pub fn terms_change_no_outcome(
 
 pub spec fn differ_only_in_terms_of(first: State, second: State, owner: Str) -> Bool {
   // A new table won't compile until it's listed here.
-  State { participants: admitted, sketches, terms } = first
+  State { participants: admitted, sketches, terms, operator_id } = first
   identical(admitted, second.participants)
     and identical(sketches, second.sketches)
+    and operator_id == second.operator_id
     and every id: Text {
       id == owner or identical(terms.row(id), second.terms.row(id))
     }

@@ -1,7 +1,7 @@
 // The stored data, and the rules that it follows. Rows are kept in memory, and each change is
 // synced to a log on disk before its response is sent.
 import json { Json }
-import server/members { Members }
+import server/members { Members, NewMember }
 import server/private_rows { Private }
 import server/saved_state { Tx }
 import server/store
@@ -20,6 +20,9 @@ pub type State {
   pub participants: store.Table<Text, Participant> = store.Table(),          // by member
   pub sketches: store.Table<(Text, Text), Private<Sketch>> = store.Table(),  // by designer and id
   pub terms: store.Table<Text, Private<Terms>> = store.Table(),              // by glassmaker
+
+  // The operator who was added last. It stays if they leave, so that nobody is restored.
+  pub readonly operator_id: Text? = none,
 }
 
 pub State is store.Tables
@@ -33,17 +36,29 @@ pub const operator_role = 1
 // before showing them to anyone else.
 pub fn is_member(accounts: Members, member_id: Str) -> Bool { accounts.get(member_id) is not none }
 
-// There can be several, since each new OPERATOR_NAME adds one.
+// Each new OPERATOR_NAME adds one. This is also true of those who are retired.
 pub fn is_operator(accounts: Members, member_id: Str) -> Bool {
   accounts.get(member_id) is some(member) and member.role >= operator_role
 }
 
 pub fn State.role_of(self, member_id: Str) -> Role? { @participants.get(member_id)?.role }
 
+// Retires every earlier operator. It takes a new account, so none of them can come back.
+pub fn State.hand_over(edit self, successor: NewMember) { @operator_id = successor.id }
+
+// Older data has operators but no `operator_id`. The newest is in charge, and retired the others.
+pub fn State.find_operator(edit self, accounts: Members) {
+  claim if old @operator_id is not none { @operator_id == old @operator_id }
+
+  if @operator_id is none {
+    @operator_id = accounts.list().items.last_where(member => member.role >= operator_role)?.id
+  }
+}
+
 // Deletes a removed member's rows. The library calls it as that member.
 pub fn State.remove_member(edit self, edit tx: Tx, _member_id: Str) {
   // A new table won't compile until it's listed here.
-  State { participants: _, sketches: _, terms: _ } = self
+  State { participants: _, sketches: _, terms: _, operator_id: _ } = self
   @participants.remove(tx.user_id)
   @terms.remove(tx.user_id)
   _ = @sketches.remove_range(:under(tx.user_id))
@@ -55,13 +70,20 @@ pub State is saved_state.Stored {
   // This runs after every change, whichever route made it. If a rule is broken, nothing is saved.
   fn rules(before: State, after: State, edit tx: Tx) {
     // A new table won't compile until it's listed here.
-    State { participants, sketches, terms } = after
+    State { participants, sketches, terms, operator_id: _ } = after
 
     by_operator = participants.all_changes(before.participants, (id, _, saved) => {
       tx.role >= operator_role or (saved is none and id == tx.user_id)
     })
 
     tx.guard_rule("only the operator admits a member", by_operator)
+
+    not_by_retired = participants.all_changes(before.participants, (id, _, saved) => {
+      before.operator_id == tx.user_id or (saved is none and id == tx.user_id)
+    })
+
+    kept_not_by_retired = tx.keeps_rule("a retired operator admits nobody", not_by_retired)
+    proved require kept_not_by_retired
 
     // A glassmaker who became a designer could ask for their rivals' quotes.
     same_role = participants.all_changes(before.participants, (_, earlier, saved) => {

@@ -4,7 +4,7 @@ import ./samples { flacon, usual_terms }
 
 // Ann is a designer with one sketch, and Bo and Cy are glassmakers with terms.
 fn sample_state() -> State {
-  var state = State {}
+  var state = State { operator_id: "operator" }
   admit(edit state, "ann", :designer)
   for id in ["bo", "cy"] {
     admit(edit state, id, :glassmaker)
@@ -26,7 +26,7 @@ fn add_sketch(edit state: State, owner: Str, number: Int) {
 // Returns whether the rules let `user_id` make this edit to the sample.
 fn is_allowed(user_id: Str, make_edit: fn(edit State)) -> Bool {
   before = sample_state()
-  role = if user_id == "operator" { operator_role } else { 0 }
+  role = if user_id == "operator" or user_id == "retired" { operator_role } else { 0 }
   var after = copy before, tx = saved_state.fake_tx(user_id, Moment.epoch(), role)
   make_edit(edit after)
   saved_state.run_rules(before, after, edit tx)
@@ -39,13 +39,18 @@ test "only the operator admits a member" {
   expect not is_allowed("bo", state => state.participants.remove("cy"))
 }
 
+test "a retired operator admits nobody" {
+  expect not is_allowed("retired", state => admit(edit state, "di", :designer))
+  expect not is_allowed("retired", state => state.participants.remove("cy"))
+}
+
 test "a participant's role never changes" {
   expect not is_allowed("operator", state => admit(edit state, "bo", :designer))
 }
 
 // Returns whether the rules let an operator admit a new account, which has the given rank.
 fn can_admit(operator_id: Str, rank: Int, role: Role) -> Bool {
-  before = sample_state()
+  before = State { ..sample_state(), operator_id }
   var after = copy before, tx = saved_state.fake_tx(operator_id, Moment.epoch(), operator_role)
   id = members.add_account(edit tx, "di", members.no_password(), database).id
   members.set_role(edit tx, id, rank, members.allowed_by_app(), database)
