@@ -1,17 +1,6 @@
 # Notes
 
 ## Open questions
-- **Who may be a designer?** Quotes and failures give away a glassmaker's prices and limits, so a
-  rival who could sign up as a designer would learn them. An operator therefore admits each account,
-  in one role for good. The operator has to know who is behind it, and mustn't be a glassmaker. The
-  service refuses that of the operator's own account, but can't tell if one person has two.
-- **Should a bottle that tips easily fail?** Stability isn't among the glassmakers' limits in
-  SPEC.md, so the tipping angle is reported and fails nothing.
-- **Should the opening in a flat top be held to the maximum wall?** It's measured on the level, like
-  a neck. So a 40 mm cube with 3 mm of glass all over and a 10 mm opening is declined as 23 mm thick
-  there. Measuring up to the top face instead would also let a short, thick neck pass.
-- **Should a thin fin fail?** No limit in SPEC.md names it. A glassmaker who allows ledges quotes for
-  a collar 0.01 mm thick.
 - **Who's in charge of data that had several operators before any could be retired?** The newest who
   still has an account. The others are retired at the first start, whatever its `OPERATOR_NAME`, so
   that rule 8 holds for that data too. If that's the wrong person, start with a new name.
@@ -40,8 +29,10 @@
 - The maximum wall is compared with the thickest wall in any direction around the bottle.
 - The base is held to the minimum wall but not the maximum. So is the height of a flat top, wherever
   the inside spreads out from the opening by more than that, in any direction. The opening's own wall
-  is held to both.
-- A thin collar or shelf isn't a wall, and only meets the rules on ledges and taper.
+  is held to both, and is measured on the level. So a 40 mm cube with 3 mm of glass all over and a
+  10 mm opening is 23 mm thick there.
+- A thin collar or shelf isn't a wall, since real necks have thin beads. It only meets the rules on
+  ledges and taper.
 - Taper is how far a section's steepest side leans from upright, in or out, on either shape.
 - A ledge is where a section doesn't start with the size and shape that the one below ended with.
   `allows_ledges` decides those, and `max_taper_deg` doesn't.
@@ -53,11 +44,14 @@
 - Failures of one rule that are within 1 mm of each other are reported as one. A failure shows the
   bottle's worst figure, and not the limit.
 - Glass weighs 2.5 g/ml, and its weight is rounded up to 0.01 g.
-- The tipping angle is toward the nearest edge of the foot, and takes the perfume as not moving.
+- The tipping angle is toward the nearest edge of the foot, and takes the perfume as not moving. It
+  fails nothing.
 - Prices are in euros before tax. A tier prices the whole order, so a larger order can cost less.
   One bottle is rounded to €0.0001 and the order to a cent, with a half going up.
 - Quotes aren't saved and bind nobody. Reading a bottle quotes it again, on the terms of the day.
 - A glassmaker who has no terms isn't in any report.
+- The operator admits each account in one role, for good, since quotes and failures give away a
+  glassmaker's terms. They have to know who is behind it, as one person may have two accounts.
 - Removing a participant deletes their account, with its sketches or terms. From then on they're in
   no report or list.
 - A retired operator can still log in and leave, and stays a designer if they were admitted as one.
