@@ -2,6 +2,7 @@
 // largest sketch. It runs in an empty folder, with the program in PROGRAM and its address in URL.
 import exec
 import json { Json }
+import math { pi }
 import settings
 import tasks
 import web
@@ -77,11 +78,36 @@ fn zigzag(shape: Str, height: Str, large: Int, small: Int) -> Text {
   List.filled(50, pair).join(",")
 }
 
-// The slowest kind to measure: as tall as can be, with corners far inside a twisting oval.
-fn largest_sketch() -> Text {
+fn giant(outer: Str, inner: Str) -> Text {
   `{"name":"Giant","label_ml":50,"quantity":1000000000,"outer":[OUTER],"base_mm":1,"inner":[INNER],"pump":{"body_diameter_mm":5,"body_length_mm":20,"tube_diameter_mm":2,"tube_length_mm":470,"weight_g":12}}`
-    .replace("OUTER", zigzag("oval", "5", 500, 300))
-    .replace("INNER", zigzag("rectangle", "4.99", 20, 10))
+    .replace("OUTER", outer)
+    .replace("INNER", inner)
+}
+
+// Slow to measure: as tall as can be, with corners far inside a twisting oval.
+fn largest_sketch() -> Text {
+  giant(zigzag("oval", "5", 500, 300), zigzag("rectangle", "4.99", 20, 10))
+}
+
+// The slowest to search around: thin ovals that are all 60 mm from the corners of a square inside,
+// each in its own direction.
+fn ringed_sketch() -> Text {
+  rings = List.filled_by(98, i => {
+    angle = (F64(i) + 0.5) / 98.0 * pi / 2.0
+    reach = 30.0 * (angle.cos() + angle.sin()) + 60.0
+    sizes = [angle.cos(), angle.sin()].map(
+      part => min(2.0 * ((30.0 / part + 60.0) * reach).sqrt(), 500.0)
+    )
+    upright("oval", 0.01, sizes[0], sizes[1])
+  })
+
+  half = upright("rectangle", 249.51, 500.0, 500.0)
+  giant("{half},{rings.join(",")},{half}", upright("rectangle", 499.0, 60.0, 60.0))
+}
+
+fn upright(shape: Str, height: F64, width: F64, depth: F64) -> Text {
+  bottom = "\{\"width_mm\":{width.to_fixed(2)},\"depth_mm\":{depth.to_fixed(2)}}"
+  "\{\"shape\":\"{shape}\",\"height_mm\":{height.to_fixed(2)},\"bottom\":{bottom}}"
 }
 
 fn submit(designer: web.Client, sketch: Str) -> Report {
@@ -97,7 +123,7 @@ fn main() {
   }
 
   (ann, sketch) = (admitted(operator, "ann", "designer"), largest_sketch())
-  reports = tasks.map_index(4, _ => submit(ann, sketch))
+  reports = tasks.map_index(4, _ => submit(ann, sketch)) + [submit(ann, ringed_sketch())]
   if reports.any(report => report.quotes.size != glassmaker_count) { panic("a quote is missing") }
 
   // The sketch and the terms are really on the disk.
