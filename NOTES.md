@@ -36,7 +36,7 @@
 - Taper is how far a section's steepest side leans from upright, in or out, on either shape.
 - A ledge is where a section doesn't start with the size and shape that the one below ended with.
   `allows_ledges` decides those, and `max_taper_deg` doesn't.
-- The neck and the bore are measured at the rim. Both their width and their depth have to suit.
+- The neck and the opening are measured at the rim. Both their width and their depth have to suit.
 - A throat is any height where the inside's width, or its depth, is less than at some lower height.
   That width or depth is held to the minimum bore, but not the maximum. The failure spans the whole
   section, even on a slope. An inside that only widens from a narrow floor has no throat.

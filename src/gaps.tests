@@ -84,9 +84,11 @@ test "any two outlines have a gap, of at most the outer one's radius" (
   expect 0.0 <= between(inner, outer, :nearest) <= F64(min(outer.width, outer.depth)) / 2.0
 }
 
-// Leans from 0 to 1, at equal angles.
+fn eased(part: F64) -> F64 { (part * pi / 2.0).sin().powi(2) }
+
+// Leans from 0 to 1. They crowd toward the axes, where a very flat oval's reach turns sharply.
 fn leans(count: Int) -> List<F64> {
-  List.filled_by(count + 1, i => (F64(i) / F64(count) * pi / 2.0).sin().powi(2))
+  List.filled_by(count + 1, i => eased(eased(F64(i) / F64(count))))
 }
 
 test "the widest gap is the greatest in any direction" (inner: Outline, outer: Outline) {
@@ -95,8 +97,7 @@ test "the widest gap is the greatest in any direction" (inner: Outline, outer: O
     greatest = max(greatest, between(inner, outer, :toward(lean)))
   }
 
-  // The directions are 0.0004 radians apart, and a very flat oval's reach turns sharply near one.
-  expect greatest - 1e-6 <= widest(inner, outer) <= greatest + 0.5
+  expect greatest - 1e-6 <= widest(inner, outer) <= greatest + 0.05
 }
 
 test "no gap in a sector is more than its bound" (
