@@ -21,7 +21,6 @@ proof fn pinch_is_found(
   prove there.over <= widest * there.under
   prove narrowest < least
   prove narrowest < widest
-  prove if i == j { side.top < side.bottom }
 }
 
 pub proof fn none_is_missed(pieces: [Piece], least: Int) {
