@@ -1,14 +1,15 @@
 # Notes
 
 ## Open questions
-- **Who's in charge of data that had several operators before any could be retired?** The newest who
-  still has an account. The others are retired at the first start, whatever its `OPERATOR_NAME`, so
-  that rule 8 holds for that data too. If that's the wrong person, start with a new name.
+- **Is a sharp square of 0.01 mm round?** Half its width rounds down to 0, so by the ticket's words it
+  is. But a sketch with no radii would then lose a ledge, against rule 10. So a radius of 0 is never
+  round.
 
 ## Rules that must always hold
 1. A bottle gets a quote only if it holds its labeled volume and the required air, with the pump in.
-   That's never less air than 3 % of its label.
-2. A sketch whose inner shape crosses the outer one, at any height, is refused.
+   That's never less air than 3 % of its label, and what rounded corners take away isn't room.
+2. A sketch whose inner shape crosses the outer one, at any height, is refused, even if they cross at
+   a corner alone.
 3. No glassmaker ever sees or changes another's limits or prices.
 4. A glassmaker never quotes for a bottle that breaks one of their limits, in any direction or at any
    throat, and the designer is told every height where it does.
@@ -16,9 +17,14 @@
 6. A designer's sketch is seen by nobody else, and isn't lost once it has been accepted.
 7. An operator's account is never admitted as a glassmaker, even once they're retired.
 8. Once a new operator has been added, no earlier one can list, admit or remove anyone.
+9. No glassmaker quotes for a bottle with an outer corner that's sharper than their minimum, at any
+   height.
+10. A sketch with no radii, under terms with no minimum corner, gets the figures and verdicts that it
+    got before corners could be rounded.
 
 ## Other rules
 - Touching counts as crossing, and shapes that come within about 0.01 mm may count as touching.
+- Every figure follows the rounded shape, but the neck, the bore and throats go by width and depth.
 - The required air is what the perfume grows by from 20 °C to its warmest, plus a cushion. The
   defaults are 50 °C, 0.11 % a degree and 3 % of the label, and a sketch may give its own.
 - A bottle that's too small is still kept and measured. Every glassmaker declines it.
@@ -33,9 +39,15 @@
   10 mm opening is 23 mm thick there.
 - A thin collar or shelf isn't a wall, since real necks have thin beads. It only meets the rules on
   ledges and taper.
-- Taper is how far a section's steepest side leans from upright, in or out, on either shape.
-- A ledge is where a section doesn't start with the size and shape that the one below ended with.
-  `allows_ledges` decides those, and `max_taper_deg` doesn't.
+- Taper is how far a section's steepest side leans from upright, in or out, on either shape. A
+  rounded corner is a side too, even where only its radius changes. The corners of a section that's
+  sharp at both ends aren't.
+- A ledge is where a section doesn't start with the size, shape and radius that the one below ended
+  with. `allows_ledges` decides those, and `max_taper_deg` doesn't.
+- A square whose radius is half its width, rounded down to 0.01 mm, is round. It meets a round oval
+  of that width with no ledge.
+- The minimum corner applies to each outer rectangle that isn't round at both ends. The failure spans
+  the whole section, even on a slope, and shows its least radius. A sharp corner measures 0.
 - The neck and the opening are measured at the rim. Both their width and their depth have to suit.
 - A throat is any height where the inside's width, or its depth, is less than at some lower height.
   That width or depth is held to the minimum bore, but not the maximum. The failure spans the whole
@@ -56,6 +68,8 @@
   no report or list.
 - A retired operator can still log in and leave, and stays a designer if they were admitted as one.
   Everyone whom they admitted stays. The operator in charge can remove their account.
+- In data that had several operators before any could be retired, the newest who still has an account
+  is in charge. The others are retired at the first start, whatever its `OPERATOR_NAME`.
 - A start with no name, a name that was used before or a member's name retires nobody and restores
   nobody.
 - The operator in charge gets 403 `outranked` for removing themselves, but can leave by `DELETE /me`.
