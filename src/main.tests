@@ -7,7 +7,7 @@ import server/scenarios { Reply, TestClient, anonymous, as_user, day, kill, star
 import server/two_worlds
 import ./limits { Bound }
 import ./readings { Figure }
-import ./samples { block, cylinder, flacon, tapered, upright, usual_terms }
+import ./samples { block, cylinder, flacon, soft_flacon, tapered, upright, usual_terms }
 import ./sketches { Label, Perfume, Pump, Sketch }
 import ./stacks { Length, Stack }
 import ./terms { Terms }
@@ -359,6 +359,36 @@ test "a throat is held to the minimum bore, but a narrow floor isn't" with scena
   })
 }
 
+test "a report shows the radii, and its sketch can be sent again" with scenarios {
+  with_server(() => {
+    ann = admitted("ann", "designer").client
+    report = submit(ann, soft_flacon())
+    expect report.json_at("sketch.outer.0.bottom.corner_mm") == "8.00"
+    expect report.json_at("sketch.inner.0.bottom.corner_mm") == "5.00"
+
+    again = ann.post("/bottles", report.json_at("sketch"))
+    expect again.status() == 201 and again.json_at("sketch") == report.json_at("sketch")
+
+    left_out = json.encode(flacon()).replace(`,"corner_mm":0.00`, "")
+    expect not left_out.contains("corner_mm")
+    expect ann.post("/bottles", left_out).json_at("sketch") == json.encode(flacon())
+  })
+}
+
+test "a radius is refused if it's out of range, too fine or on an oval" with scenarios {
+  with_server(() => {
+    (ann, sketch) = (admitted("ann", "designer").client, json.encode(soft_flacon()))
+    for radius in ["15.01", "-1", "8.001", "null", "1e18"] {
+      changed = sketch.replace(`"corner_mm":8.00`, "\"corner_mm\":{radius}")
+      expect ann.post("/bottles", changed).status() == 400
+    }
+
+    neck = sketch.replace(`"depth_mm":16.00,"corner_mm":0.00`, `"depth_mm":16,"corner_mm":1`)
+    expect ann.post("/bottles", neck).status() == 400
+    expect ann.get("/bottles").int_at("bottles.size") == 0
+  })
+}
+
 test "a saved bottle is quoted for any quantity, on the terms of the day" with scenarios {
   with_server(() => {
     (ann, bo) = (admitted("ann", "designer").client, admitted("bo", "glassmaker").client)
@@ -638,6 +668,9 @@ test "nor whether a glassmaker has any terms" with scenarios {
 
     // An exact guess at Bo's terms is treated like any other.
     expect set_terms(cy, usual_terms()).status() == 200
+
+    // A made-up sketch would be refused for its radii, before the route could give anything away.
+    for outsider in outsiders { expect submit(outsider, soft_flacon()).status() is 401 | 403 }
   })
 }
 

@@ -2,7 +2,7 @@
 import ./limits { Limits, Range }
 import ./prices { Prices, Tier }
 import ./sketches { Grams, Ml, Pump, Sketch }
-import ./stacks { Dimensions, Length, Mm, Section, Shape }
+import ./stacks { Corner, Dimensions, Length, Mm, Section, Shape }
 import ./terms { Terms }
 
 pub fn upright(shape: Shape, height: Length, width: Length, depth: Length) -> Section {
@@ -26,6 +26,21 @@ pub fn tapered(section: Section, width: Length, depth: Length) -> Section {
   Section { ..section, top: Dimensions { width_mm: width, depth_mm: depth } }
 }
 
+pub fn rounded(section: Section, bottom: Corner, top: Corner) -> Section {
+  Section {
+    ..section,
+    bottom: Dimensions { ..section.bottom, corner_mm: bottom },
+    top: Dimensions { ..(section.top else section.bottom), corner_mm: top },
+  }
+}
+
+pub fn soft_block(height: Length, width: Length, depth: Length, corner_mm: Corner) -> Section {
+  Section {
+    ..block(height, width, depth),
+    bottom: Dimensions { width_mm: width, depth_mm: depth, corner_mm },
+  }
+}
+
 // A square-shouldered bottle, 80 mm high. Its walls and neck are 3 mm thick, its shoulder is 4 mm
 // and its base is 6 mm.
 pub fn flacon() -> Sketch {
@@ -43,6 +58,15 @@ pub fn flacon() -> Sketch {
       tube_length_mm: 53,
       weight_g: 12,
     },
+  }
+}
+
+// The flacon with rounded corners.
+pub fn soft_flacon(outer_corner: Corner = 8, inner_corner: Corner = 5) -> Sketch {
+  Sketch {
+    ..flacon(),
+    outer: [soft_block(70, 46, 30, outer_corner), cylinder(10, 16)],
+    inner: [soft_block(60, 40, 24, inner_corner), cylinder(14, 10)],
   }
 }
 

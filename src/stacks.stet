@@ -4,12 +4,20 @@ import math { pi }
 
 pub type Mm = Decimal(2)
 pub type Length = Mm where 0.01 <= it <= 500
+pub type Corner = Mm where 0 <= it <= 250
 
 pub type Shape = oval | rectangle
-pub data Dimensions { width_mm: Length, depth_mm: Length }
+
+// A rectangle's corners are quarter circles with a radius of `corner_mm`.
+pub data Dimensions { width_mm: Length, depth_mm: Length, corner_mm: Corner = 0 }
+  where 2 * corner_mm.units <= min(width_mm.units, depth_mm.units),
+    "corner_mm can't be more than half the width or the depth"
 
 // Its sides run straight from `bottom` to `top`, and are upright if it has no `top`.
 pub data Section { shape: Shape, height_mm: Length, bottom: Dimensions, top: Dimensions? }
+  where shape is :rectangle or (bottom.corner_mm == 0 and (top else bottom).corner_mm == 0),
+    "an oval can't have a corner_mm"
+
 pub Section is Json
 
 // From the bottom up.
