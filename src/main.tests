@@ -389,6 +389,42 @@ test "a radius is refused if it's out of range, too fine or on an oval" with sce
   })
 }
 
+fn figure_at(report: Reply, path: Str) -> Figure { json.decode<Figure>(report.json_at(path)) }
+
+test "the soft flacon's figures follow its corners, also after a restart" with scenarios {
+  with_server(() => {
+    (ann, bo) = (admitted("ann", "designer").client, admitted("bo", "glassmaker").client)
+    report = ask_bo(ann, bo, bos_terms(), soft_flacon())
+    expect report.json_at("filling.capacity_ml") == "57.411"
+    expect figure_at(report, "filling.fill_height_mm") == 59.45
+    expect figure_at(report, "balance.glass_weight_g") == 93.39
+    expect 21.65 <= figure_at(report, "balance.filled.tipping_angle_deg") <= 21.75
+    expect figure_at(report, "quotes.0.price.total_eur") == 13_821
+
+    kill()
+    start([])
+    expect ann.get("/bottles/{report.text_at("id")}").body == report.body
+  })
+}
+
+test "what rounded corners take from the inside isn't room" with scenarios {
+  with_server(() => {
+    (ann, bo) = (admitted("ann", "designer").client, admitted("bo", "glassmaker").client)
+    roomy = ask_bo(ann, bo, bos_terms(), Sketch { ..soft_flacon(), label_ml: 52.9 })
+    expect figure_at(roomy, "quotes.0.price.total_eur") == 13_821
+
+    too_full: [(Label, Figure); 2] = [(53, 0.1), (54, 1.17)]
+    for (label_ml, missing) in too_full {
+      report = submit(ann, Sketch { ..soft_flacon(), label_ml })
+      expect report.int_at("quotes.size") == 0 and measured(report) == missing
+      expect report.text_at("declined.0.failures.0.rule") == "too_little_room"
+    }
+
+    sharp = submit(ann, Sketch { ..flacon(), label_ml: 54 })
+    expect figure_at(sharp, "quotes.0.price.total_eur") == 13_897
+  })
+}
+
 test "a saved bottle is quoted for any quantity, on the terms of the day" with scenarios {
   with_server(() => {
     (ann, bo) = (admitted("ann", "designer").client, admitted("bo", "glassmaker").client)

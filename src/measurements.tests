@@ -13,7 +13,9 @@ fn area_at(stack: [Section], height: F64) -> F64 {
       top = section.top else section.bottom
       width = F64(section.bottom.width_mm) * (1.0 - up) + F64(top.width_mm) * up
       depth = F64(section.bottom.depth_mm) * (1.0 - up) + F64(top.depth_mm) * up
-      return if section.shape is :oval { pi * width * depth / 4.0 } else { width * depth }
+      if section.shape is :oval { return pi * width * depth / 4.0 }
+      radius = F64(section.bottom.corner_mm) * (1.0 - up) + F64(top.corner_mm) * up
+      return width * depth - 4.0 * (radius * radius - pi * radius * radius / 4.0)
     }
 
     left -= F64(section.height_mm)

@@ -71,7 +71,9 @@ pub fn soft_flacon(outer_corner: Corner = 8, inner_corner: Corner = 5) -> Sketch
 }
 
 pub type Step = Int where 0 <= it <= 15
-pub data DrawnSection { shape: Shape, height: Step, sizes: [Step; 4] }
+
+// A rectangle's radii are these many fifteenths of the most that they can be.
+pub data DrawnSection { shape: Shape, height: Step, sizes: [Step; 4], corners: [Step; 2]? }
 
 // A generated Sketch is hardly ever a bottle, but one of these always is.
 pub data Drawing {
@@ -84,7 +86,17 @@ pub data Drawing {
 
 fn DrawnSection.section(self, height: Int, least: Int, step: Int) -> Section {
   sizes = @sizes.map(steps => Mm(least + step * steps))
-  tapered(upright(@shape, Mm(height), sizes[0], sizes[1]), sizes[2], sizes[3])
+  section = tapered(upright(@shape, Mm(height), sizes[0], sizes[1]), sizes[2], sizes[3])
+  rounded_by(section, @corners)
+}
+
+pub fn rounded_by(section: Section, fifteenths: [Step; 2]?) -> Section {
+  if section.shape is :oval { return section }
+  steps = fifteenths else return section
+  most = [section.bottom, section.top else section.bottom].map(
+    end => min(end.width_mm, end.depth_mm).units / 2
+  )
+  rounded(section, Mm.units(most[0] * steps[0] / 15), Mm.units(most[1] * steps[1] / 15))
 }
 
 // The inside is 5 to 20 mm across, and the outside 29 to 59 mm. Their sections end at different

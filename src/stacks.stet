@@ -28,6 +28,7 @@ pub type Stack = List<Section>
 // The geometry is worked out in hundredths of a millimeter. A Level is a height above the table.
 pub type Level = Int where 0 <= it <= 100_000
 pub type Extent = Int where 1 <= it <= 50_000
+pub type Radius = Int where 0 <= it <= 25_000
 
 pub fn mm(hundredths: Int) -> Mm { Mm.units(hundredths) }
 
@@ -42,8 +43,24 @@ pub data Outline { shape: Shape, width: Extent, depth: Extent }
 // How a width or a depth changes from the bottom of a piece to its top.
 pub data Side { bottom: Extent, top: Extent }
 
+// How the radius of its corners does.
+pub data Rounding { bottom: Radius, top: Radius }
+
+pub const sharp = Rounding { bottom: 0, top: 0 }
+
 // A section in its place.
-pub data Piece { shape: Shape, from: Level, to: Level, width: Side, depth: Side } where from < to
+pub data Piece {
+  shape: Shape,
+  from: Level,
+  to: Level,
+  width: Side,
+  depth: Side,
+  corner: Rounding = sharp,
+}
+  where from < to
+    and 2 * corner.bottom <= min(width.bottom, depth.bottom)
+    and 2 * corner.top <= min(width.top, depth.top)
+    and (shape is :rectangle or corner == sharp)
 
 // Whether these are the stack's own sections, each standing on the one before.
 pub spec fn is_placed(pieces: [Piece], stack: [Section]) -> Bool {
@@ -60,6 +77,8 @@ pub spec fn is_piece_of(piece: Piece, section: Section) -> Bool {
     and piece.depth.bottom == section.bottom.depth_mm.units
     and piece.width.top == top.width_mm.units
     and piece.depth.top == top.depth_mm.units
+    and piece.corner.bottom == section.bottom.corner_mm.units
+    and piece.corner.top == top.corner_mm.units
 }
 
 pub fn place(stack: Stack, floor: Level) -> List<Piece> {
@@ -72,7 +91,8 @@ pub fn place(stack: Stack, floor: Level) -> List<Piece> {
     to = from + height_mm.units
     width = Side { bottom: bottom.width_mm.units, top: end.width_mm.units }
     depth = Side { bottom: bottom.depth_mm.units, top: end.depth_mm.units }
-    pieces.push(Piece { shape, from, to, width, depth })
+    corner = Rounding { bottom: bottom.corner_mm.units, top: end.corner_mm.units }
+    pieces.push(Piece { shape, from, to, width, depth, corner })
     from = to
   }
 
@@ -100,23 +120,34 @@ pub type Picoliters = Int
 // π/4 lies between this many billionths and one more.
 const quarter_pi = 785_398_163
 
-// Six times the volume that the piece would have as a rectangle, by the prismatoid formula.
+// Six times the volume that the piece would have as a sharp rectangle, by the prismatoid formula.
 pub fn Piece.six_boxes(self) -> Int {
   ends = @width.bottom * @depth.bottom + @width.top * @depth.top
   four_middles = (@width.bottom + @width.top) * (@depth.bottom + @depth.top)
   @height() * (ends + four_middles)
 }
 
+// The four corners make a circle. This is the same for the square around that circle.
+pub fn Piece.six_corner_boxes(self) -> Int {
+  Rounding { bottom, top } = @corner
+  8 * @height() * (bottom * bottom + bottom * top + top * top)
+}
+
+// Six billion times a rectangular piece's volume, if π/4 is this many billionths.
+fn Piece.rounded_boxes(self, circle_share: Int) -> i128 {
+  i128(@six_boxes()) * 1_000_000_000 - i128(@six_corner_boxes()) * (1_000_000_000 - circle_share)
+}
+
 pub fn Piece.volume_at_least(self) -> Picoliters {
   match @shape {
-    :rectangle => @six_boxes() / 6
+    :rectangle => Int(@rounded_boxes(quarter_pi) / 6_000_000_000)
     :oval => Int(i128(@six_boxes()) * quarter_pi / 6_000_000_000)
   }
 }
 
 pub fn Piece.volume_at_most(self) -> Picoliters {
   match @shape {
-    :rectangle => @six_boxes().ceil_div(6)
+    :rectangle => Int((@rounded_boxes(quarter_pi + 1) + 5_999_999_999) / 6_000_000_000)
     :oval => Int(i128(@six_boxes()) * (quarter_pi + 1) / 6_000_000_000) + 1
   }
 }
@@ -191,8 +222,9 @@ pub fn solid_below(pieces: [Piece], level: Level) -> Solid {
 fn Piece.area_at(self, level: F64) -> F64 {
   up = (level - F64(@from)) / F64(@height())
   box = @width.partway(up) * @depth.partway(up)
+  radius = F64(@corner.bottom) + F64(@corner.top - @corner.bottom) * up
   match @shape {
-    :rectangle => box
+    :rectangle => box - (4.0 - pi) * radius * radius
     :oval => box * pi / 4.0
   }
 }

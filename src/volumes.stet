@@ -53,10 +53,19 @@ pub spec fn of_stack(stack: [Section], pi: Int) -> Int {
   stack.sum(section => of_section(section, pi))
 }
 
-// An oval covers π/4 of the rectangle around it.
+// An oval covers π/4 of the rectangle around it. A rounded corner covers π/4 of the square of its
+// radius, so the four of them take (4 - π) such squares from a rectangle.
 spec fn of_section(section: Section, pi: Int) -> Int {
   quarters = if section.shape is :oval { pi } else { 4_000_000_000_000 }
-  section.height_mm.units * six_mean_areas(section) * quarters
+  corners = section.height_mm.units * six_mean_squares(section) * 4 * (4_000_000_000_000 - pi)
+  section.height_mm.units * six_mean_areas(section) * quarters - corners
+}
+
+// The integral of the radius squared, from the bottom to the top, times six.
+spec fn six_mean_squares(section: Section) -> Int {
+  radius = section.bottom.corner_mm.units
+  rounder = (section.top else section.bottom).corner_mm.units - radius
+  6 * radius * radius + 6 * radius * rounder + 2 * rounder * rounder
 }
 
 // The integral of width times depth, from the bottom to the top, times six.

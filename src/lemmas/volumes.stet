@@ -31,6 +31,8 @@ proof fn piece_is_bounded(piece: Piece, section: Section) {
 
   prove piece.six_boxes() == section.height_mm.units * six_mean_areas(section)
   prove 0 <= piece.six_boxes() <= (piece.to - piece.from) * 15_000_000_000
+  prove piece.six_corner_boxes() == 4 * section.height_mm.units * six_mean_squares(section)
+  prove 0 <= piece.six_corner_boxes() <= (piece.to - piece.from) * 15_000_000_000
 }
 
 pub proof fn stack_is_bounded(pieces: [Piece], stack: [Section]) {
