@@ -76,14 +76,57 @@ fn ends_fit(inner: Slope, outer: Slope) -> Bool {
 }
 
 fn fits(inner: Outline, outer: Outline) -> Bool {
-  if inner.shape is :rectangle and outer.shape is :oval {
-    across = i128(inner.width) * outer.depth
-    along = i128(inner.depth) * outer.width
-    whole = i128(outer.width) * outer.depth
-    across * across + along * along < whole * whole
-  } else {
-    inner.width < outer.width and inner.depth < outer.depth
+  if inner.width >= outer.width or inner.depth >= outer.depth { return false }
+  match (inner.shape, outer.shape) {
+    // Even fully round corners stay outside an oval of the same width and depth.
+    (:oval, _) => true
+    (:rectangle, :rectangle) => rounded_corner_clears(inner, outer)
+    (:rectangle, :oval) => sharp_corner_fits(inner, outer)
+      or (inner.corner_diameter > 0 and rounded_corner_fits(inner, outer, best_split(inner, outer)))
   }
+}
+
+// Taking the inner radius off both outlines leaves a sharp corner, which has to be inside what's
+// left of the outer one's curve.
+fn rounded_corner_clears(inner: Outline, outer: Outline) -> Bool {
+  curve = outer.corner_diameter - inner.corner_diameter
+  (across, along) = (curve - (outer.width - inner.width), curve - (outer.depth - inner.depth))
+  across <= 0 or along <= 0 or across * across + along * along < curve * curve
+}
+
+fn sharp_corner_fits(inner: Outline, oval: Outline) -> Bool {
+  across = i128(inner.width) * oval.depth
+  along = i128(inner.depth) * oval.width
+  whole = i128(oval.width) * oval.depth
+  across * across + along * along < whole * whole
+}
+
+// A circle of radius r around (x, y) is inside an oval with radii a and b just if some t, between 0
+// and the smaller of a² and b², makes x² / (a² - t) + y² / (b² - t) + r² / t less than 1. This
+// tries one t, exactly, so a poor one can't pass a corner that crosses.
+fn rounded_corner_fits(inner: Outline, oval: Outline, t: Int) -> Bool {
+  r = i128(inner.corner_diameter)
+  (x, y) = (inner.width - r, inner.depth - r)
+  (across, along) = (i128(oval.width) * oval.width - t, i128(oval.depth) * oval.depth - t)
+  t > 0
+    and across > 0
+    and along > 0
+    and (x * x * along + y * y * across) * t + r * r * across * along < across * along * t
+}
+
+// The t that makes that sum least. The sum is convex, so this looks for where it starts to rise.
+fn best_split(inner: Outline, oval: Outline) -> Int {
+  r = F64(inner.corner_diameter)
+  (x, y) = (F64(inner.width) - r, F64(inner.depth) - r)
+  (a_squared, b_squared) = (oval.width * oval.width, oval.depth * oval.depth)
+  var low = 1, high = min(a_squared, b_squared)
+  while high - low > 1 {
+    t = (low + high) / 2
+    rise = (x / F64(a_squared - t)).powi(2) + (y / F64(b_squared - t)).powi(2)
+    if rise > (r / F64(t)).powi(2) { high = t } else { low = t }
+  }
+
+  low
 }
 
 // What the claims mean by "inside". They speak of every height in nanometers, and round no size.

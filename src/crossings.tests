@@ -1,5 +1,6 @@
-import ./samples { block, cylinder, tapered, upright }
-import ./stacks { Level, Stack }
+import math { pi }
+import ./samples { block, cylinder, rounded, soft_block, Step, tapered, upright }
+import ./stacks { Level, Mm, Stack }
 
 fn crossed(inner: Stack, floor: Level, outer: Stack) -> List<(Int, Int)> {
   find(stacks.place(inner, floor), stacks.place(outer, 0))
@@ -43,6 +44,42 @@ test "a nearly flat twist doesn't cross an oval that's well clear of it" {
 test "crossings that are apart are listed apart" {
   inner: Stack = [cylinder(5, 25), cylinder(5, 10), cylinder(5, 25), cylinder(5, 26)]
   expect crossed(inner, 0, [cylinder(20, 20)]) == [(0, 500), (1000, 2000)]
+}
+
+// The inner corner is (3, 4) mm from the center of the outer one's curve.
+test "a rounded outside cuts into a sharp corner, and touching it counts" {
+  expect crossed([block(10, 16, 18)], 0, [soft_block(10, 20, 20, 5)]) == [(0, 1000)]
+  expect crossed([block(10, 16, 17.99)], 0, [soft_block(10, 20, 20, 5)]) == []
+  expect crossed([soft_block(10, 16, 18, 0.01)], 0, [soft_block(10, 20, 20, 5)]) == []
+}
+
+// The center of the inner curve is 20 mm from the axis.
+test "a rounded inside fits an oval until its corners touch" {
+  expect crossed([soft_block(10, 34, 42, 5)], 0, [cylinder(10, 50)]) == [(0, 1000)]
+  expect crossed([soft_block(10, 34, 42, 5)], 0, [cylinder(10, 50.01)]) == []
+}
+
+test "a round square and a circle fit in each other with 0.01 mm to spare, at any size" {
+  sizes: [stacks.Length; 3] = [0.02, 16, 499.98]
+  for size in sizes {
+    (circle, square) = (cylinder(10, size), soft_block(10, size, size, Mm.units(size.units / 2)))
+    wider = soft_block(10, size + 0.02, size + 0.02, Mm.units(size.units / 2 + 1))
+    expect crossed([square], 0, [cylinder(10, size + 0.01)]) == []
+    expect crossed([circle], 0, [wider]) == [] and crossed([square], 0, [wider]) == []
+    expect crossed([square], 0, [circle]) == [(0, 1000)]
+    expect crossed([circle], 0, [square]) == [(0, 1000)]
+  }
+}
+
+test "a corner crosses from the height where its radius gets too large" {
+  expect crossed([block(10, 16, 18)], 0, [rounded(block(10, 20, 20), 0, 10)]) == [(499, 1000)]
+}
+
+test "rounded corners that are inside at both ends can cross in the middle" {
+  outer = tapered(upright(:oval, 100, 100, 30), 30, 100)
+  inner = rounded(tapered(block(100, 90, 10), 10, 90), 2, 2)
+  [(from, to)] = crossed([inner], 0, [outer]) else panic("they cross once")
+  expect 0 < from < 5000 < to < 10_000
 }
 
 type Few = Int where 1 <= it <= 30
@@ -103,4 +140,105 @@ test "corners in a section 0.01 mm high are listed only if they reach the oval w
 
   is_listed = not find([Piece { ..inner, to: 1 }], [Piece { ..outer, to: 1 }]).is_empty()
   if is_listed { expect furthest > 1.0 - 1e-9 } else { expect furthest < 1.0 }
+}
+
+// The plain version for rounded shapes: points around the inner outline, each tried in the outer.
+
+// Half of the width and of the depth, and the radius.
+fn halves_at(piece: Piece, level: F64) -> (F64, F64, F64) {
+  up = level / F64(piece.to)
+  radius = F64(piece.corner.bottom) * (1.0 - up) + F64(piece.corner.top) * up
+  (between(piece.width, up) / 2.0, between(piece.depth, up) / 2.0, radius)
+}
+
+fn has_point(piece: Piece, level: F64, x: F64, y: F64) -> Bool {
+  (a, b, r) = halves_at(piece, level)
+  if piece.shape is :oval { return (x / a).hypot(y / b) < 1.0 }
+  x < a and y < b and (x <= a - r or y <= b - r or (x - a + r).hypot(y - b + r) < r)
+}
+
+// Whether the inner outline reaches the outer one, once it has grown by this much all around.
+fn reaches(inner: Piece, outer: Piece, level: F64, grown: F64) -> Bool {
+  (a, b, r) = halves_at(inner, level)
+  for i in 0..=200 {
+    (u, v) = ((F64(i) * pi / 400.0).cos(), (F64(i) * pi / 400.0).sin())
+    (x, y) = if inner.shape is :oval { (a * u, b * v) } else { (a - r + r * u, b - r + r * v) }
+    if not has_point(outer, level, x + grown * u, y + grown * v) { return true }
+  }
+
+  false
+}
+
+data Soft { shape: stacks.Shape, sizes: [Few; 4], corners: [Step; 2] }
+
+fn Soft.piece(self, sizes: [Int]) -> Piece {
+  lengths = sizes.map(size => Mm.units(size))
+  section = tapered(upright(@shape, 10, lengths[0], lengths[1]), lengths[2], lengths[3])
+  stacks.place([samples.rounded_by(section, @corners)], 0)[0]
+}
+
+// The outside is always wider and deeper, so it's the corners that decide.
+test "rounded shapes are listed where they cross, and not where they're 0.03 mm apart" (
+  a: Soft,
+  b: Soft,
+) {
+  sizes = a.sizes.map(size => size * 97)
+  inner = a.piece(sizes)
+  outer = b.piece([0, 1, 2, 3].map(i => sizes[i] + b.sizes[i] * b.sizes[i]))
+  found = find([inner], [outer])
+  for level in 0..=1000 by 25 {
+    if found.any(span => span.from <= level <= span.to) {
+      // A listed span is 0.01 mm high, and each shape may be taken at either end of it.
+      expect reaches(inner, outer, F64(level), grown: 3.0 + sway(inner) + sway(outer))
+    } else {
+      expect not reaches(inner, outer, F64(level), grown: 0.0)
+    }
+  }
+}
+
+// The most that an outline moves in one level.
+fn sway(piece: Piece) -> F64 {
+  ((a, b, r), (next_a, next_b, next_r)) = (halves_at(piece, 0.0), halves_at(piece, 1.0))
+  (next_a - a).hypot(next_b - b) + (next_r - r).abs() * 0.42
+}
+
+// This grows the outside until it's taken to fit, so every run ends right at the limit.
+test "an outside is accepted once it clears the corners by 0.01 mm, and never while they touch" (
+  inner: Outline,
+  outer_shape: stacks.Shape,
+  roundness: Step,
+  deeper: Step,
+) {
+  var last: Outline? = none
+  for wider in 0..=50_000 - inner.width {
+    (width, depth) = (inner.width + wider, inner.depth + wider * (1 + deeper) / 8)
+    if depth > 50_000 { break }
+    corner_diameter = if outer_shape is :oval { 0 } else { min(width, depth) * roundness / 30 * 2 }
+    outer = Outline { shape: outer_shape, width, depth, corner_diameter }
+    inside = Outline { ..inner, corner_diameter: inner.corner_diameter / 2 * 2 }
+    if not fits(inside, outer) {
+      last = outer
+      continue
+    }
+
+    expect not reaches(column(inside), column(outer), 0.0, grown: 0.0)
+    if last is some(refused) {
+      expect reaches(column(inside), column(refused), 0.0, grown: 1.0)
+    }
+
+    break
+  }
+}
+
+fn column(outline: Outline) -> Piece {
+  Outline { shape, width, depth, corner_diameter } = outline
+  corner = stacks.Rounding { bottom: corner_diameter / 2, top: corner_diameter / 2 }
+  Piece {
+    shape,
+    from: 0,
+    to: 1,
+    width: Side { bottom: width, top: width },
+    depth: Side { bottom: depth, top: depth },
+    corner,
+  }
 }

@@ -100,13 +100,16 @@ test "the widest gap is the greatest in any direction" (inner: Outline, outer: O
   expect greatest - 1e-6 <= widest(inner, outer) <= greatest + 0.05
 }
 
+fn reshaped(outline: Outline, shape: Shape) -> Outline {
+  if shape is :oval { oval(outline.width, outline.depth) } else { Outline { ..outline, shape } }
+}
+
 test "no gap in a sector is more than its bound" (
   inner: Slope,
   outer: Slope,
   ends: (Size100, Size100),
 ) {
-  sloping =
-    [inner, outer].map(it => Slope { ..it, top: Outline { ..it.top, shape: it.bottom.shape } })
+  sloping = [inner, outer].map(it => Slope { ..it, top: reshaped(it.top, it.bottom.shape) })
   (from, to) = (F64(min(ends.0, ends.1) - 1) / 100.0, F64(max(ends.0, ends.1)) / 100.0)
   bound = at_most(sloping[0], sloping[1], Sector { from, to })
   for part in leans(50) {

@@ -425,6 +425,28 @@ test "what rounded corners take from the inside isn't room" with scenarios {
   })
 }
 
+test "rounding the outside can cut into the inside" with scenarios {
+  with_server(() => {
+    ann = admitted("ann", "designer").client
+    refused = submit(ann, soft_flacon(11, 0))
+    expect refused.status() == 422 and refused.text_at("error") == "shapes_cross"
+    expect refused.json_at("heights") == `[{"from_mm":6.00,"to_mm":66.00}]`
+    expect submit(ann, soft_flacon(10, 0)).status() == 201
+  })
+}
+
+test "rounding the inside can make it fit an oval" with scenarios {
+  with_server(() => {
+    ann = admitted("ann", "designer").client
+    outer: Stack = [upright(:oval, 70, 50, 36), cylinder(10, 16)]
+    refused = submit(ann, Sketch { ..flacon(), outer, label_ml: 45 })
+    expect refused.status() == 422 and refused.text_at("error") == "shapes_cross"
+
+    report = submit(ann, Sketch { ..soft_flacon(inner_corner: 10), outer, label_ml: 45 })
+    expect report.status() == 201 and report.json_at("filling.capacity_ml") == "53.549"
+  })
+}
+
 test "a saved bottle is quoted for any quantity, on the terms of the day" with scenarios {
   with_server(() => {
     (ann, bo) = (admitted("ann", "designer").client, admitted("bo", "glassmaker").client)

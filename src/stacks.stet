@@ -37,8 +37,12 @@ pub data Span { from: Level, to: Level } where from <= to
 
 pub spec fn Span.has(self, level: Int) -> Bool { @from <= level <= @to }
 
-// A horizontal cut through a shape.
-pub data Outline { shape: Shape, width: Extent, depth: Extent }
+pub type Diameter = Int where 0 <= it <= 50_000
+
+// A horizontal cut through a shape. Its corners are given by their diameter, so that they can be
+// fully round at an odd width.
+pub data Outline { shape: Shape, width: Extent, depth: Extent, corner_diameter: Diameter = 0 }
+  where corner_diameter <= min(width, depth) and (shape is :rectangle or corner_diameter == 0)
 
 // How a width or a depth changes from the bottom of a piece to its top.
 pub data Side { bottom: Extent, top: Extent }
@@ -103,15 +107,20 @@ pub fn Piece.height(self) -> Int { @to - @from }
 pub fn Piece.span(self) -> Span { Span { from: @from, to: @to } }
 
 pub fn Piece.bottom(self) -> Outline {
-  Outline { shape: @shape, width: @width.bottom, depth: @depth.bottom }
+  Outline {
+    shape: @shape,
+    width: @width.bottom,
+    depth: @depth.bottom,
+    corner_diameter: 2 * @corner.bottom,
+  }
 }
 
 pub fn Piece.top(self) -> Outline {
-  Outline { shape: @shape, width: @width.top, depth: @depth.top }
+  Outline { shape: @shape, width: @width.top, depth: @depth.top, corner_diameter: 2 * @corner.top }
 }
 
 pub fn Piece.is_upright(self) -> Bool {
-  @width.bottom == @width.top and @depth.bottom == @depth.top
+  @width.bottom == @width.top and @depth.bottom == @depth.top and @corner.bottom == @corner.top
 }
 
 // A cube with sides of 0.01 mm holds one picoliter.
@@ -157,24 +166,30 @@ fn Piece.scaled(self, side: Side, level: Level) -> Int {
   side.bottom * (@to - level) + side.top * (level - @from)
 }
 
+fn Piece.scaled_corner_diameter(self, level: Level) -> Int {
+  2 * (@corner.bottom * (@to - level) + @corner.top * (level - @from))
+}
+
 pub fn Piece.covers(self, span: Span) -> Bool { @from <= span.from and span.to <= @to }
 
-// The piece's outline at a level, with its width and its depth rounded up.
+// The piece's outline at a level, with its width and its depth rounded up, and its corners sharper.
 pub fn Piece.outline_at_most(self, level: Level) -> Outline {
   require @from <= level <= @to
 
   width = @scaled(@width, level).ceil_div(@height())
   depth = @scaled(@depth, level).ceil_div(@height())
-  Outline { shape: @shape, width, depth }
+  corner_diameter = @scaled_corner_diameter(level) / @height()
+  Outline { shape: @shape, width, depth, corner_diameter }
 }
 
-// The same, rounded down.
+// The same, rounded down, and with rounder corners unless they're fully round already.
 pub fn Piece.outline_at_least(self, level: Level) -> Outline {
   require @from <= level <= @to
 
   width = @scaled(@width, level) / @height()
   depth = @scaled(@depth, level) / @height()
-  Outline { shape: @shape, width, depth }
+  corner_diameter = min(@scaled_corner_diameter(level).ceil_div(@height()), min(width, depth))
+  Outline { shape: @shape, width, depth, corner_diameter }
 }
 
 // A part of a shape, whose sides run straight from one outline to another.
