@@ -62,11 +62,31 @@ fn least_reach(slope: Slope, lean: F64) -> F64 {
 
 fn radii(outline: Outline) -> (F64, F64) { (F64(outline.width) / 2.0, F64(outline.depth) / 2.0) }
 
+// A rectangle's corner, as the center and the radius of its curve.
+data Curve { x: F64, y: F64, radius: F64 }
+
+fn curve_of(rectangle: Outline) -> Curve {
+  ((a, b), radius) = (radii(rectangle), F64(rectangle.corner_diameter) / 2.0)
+  Curve { x: a - radius, y: b - radius, radius }
+}
+
+// Its reach is the gap between the two, though any of its numbers may be negative.
+fn Curve.beyond(self, inner: Curve) -> Curve {
+  Curve { x: @x - inner.x, y: @y - inner.y, radius: @radius - inner.radius }
+}
+
+fn Curve.reach(self, lean: F64) -> F64 { @x * lean.sqrt() + @y * (1.0 - lean).sqrt() + @radius }
+
+// In any direction. That's toward the center, if it's off both axes, or else along one of them.
+fn Curve.furthest(self) -> F64 {
+  @radius + if @x > 0.0 and @y > 0.0 { @x.hypot(@y) } else { max(@x, @y) }
+}
+
 // How far an outline reaches in the direction whose squared cosine with its width is `lean`.
 fn reach(outline: Outline, lean: F64) -> F64 {
   (a, b) = radii(outline)
   match outline.shape {
-    :rectangle => a * lean.sqrt() + b * (1.0 - lean).sqrt()
+    :rectangle => curve_of(outline).reach(lean)
     :oval => oval_reach(a, b, lean)
   }
 }
@@ -79,14 +99,12 @@ fn gap_toward(inner: Outline, outer: Outline, lean: F64) -> F64 {
 
 // The greatest gap in any direction. Neither outline has to be around the other.
 pub fn widest(inner: Outline, outer: Outline) -> F64 {
-  (frontways, sideways) =
-    (max(gap_toward(inner, outer, 0.0), 0.0), max(gap_toward(inner, outer, 1.0), 0.0))
-  on_axes = max(frontways, sideways)
+  on_axes = max(max(gap_toward(inner, outer, 0.0), gap_toward(inner, outer, 1.0)), 0.0)
   match (inner.shape, outer.shape) {
     (:rectangle, :oval) => on_axes
     (:oval, :oval) => max(on_axes, gap_toward(inner, outer, turning_lean(inner, outer)))
-    (:oval, :rectangle) => max(on_axes, -corner_to_oval(outer, inner))
-    (:rectangle, :rectangle) => frontways.hypot(sideways)
+    (:oval, :rectangle) => max(on_axes, -curve_to_oval(curve_of(outer), inner))
+    (:rectangle, :rectangle) => max(on_axes, curve_of(outer).beyond(curve_of(inner)).furthest())
   }
 }
 
@@ -94,9 +112,10 @@ pub fn widest(inner: Outline, outer: Outline) -> F64 {
 pub fn nearest(inner: Outline, outer: Outline) -> F64 {
   on_axes = min(gap_toward(inner, outer, 0.0), gap_toward(inner, outer, 1.0))
   match (inner.shape, outer.shape) {
-    (_, :rectangle) => on_axes
+    (:oval, :rectangle) => on_axes
     (:oval, :oval) => min(on_axes, gap_toward(inner, outer, turning_lean(inner, outer)))
-    (:rectangle, :oval) => corner_to_oval(inner, outer)
+    (:rectangle, :oval) => curve_to_oval(curve_of(inner), outer)
+    (:rectangle, :rectangle) => -curve_of(inner).beyond(curve_of(outer)).furthest()
   }
 }
 
@@ -110,10 +129,20 @@ fn turning_lean(inner: Outline, outer: Outline) -> F64 {
   if 0.0 < lean < 1.0 { lean } else { 0.0 }
 }
 
-// The oval's nearest point to the corner (x, y) is (a²x / (a² - t), b²y / (b² - t)), for the t that
-// puts it on the oval. The distance is negative if the corner is outside.
-fn corner_to_oval(rectangle: Outline, oval: Outline) -> F64 {
-  ((x, y), (a, b)) = (radii(rectangle), radii(oval))
+// It's negative if the curve comes outside the oval.
+fn curve_to_oval(curve: Curve, oval: Outline) -> F64 {
+  (a, b) = radii(oval)
+  point_to_oval(curve.x, curve.y, a, b) - curve.radius
+}
+
+// The oval's nearest point to (x, y) is (a²x / (a² - t), b²y / (b² - t)), for the t that puts it on
+// the oval. The distance is negative if (x, y) is outside.
+fn point_to_oval(x: F64, y: F64, a: F64, b: F64) -> F64 {
+  // A fully round end is centered on an axis. Deep inside the long one, t is the short radius
+  // squared.
+  if x == 0.0 and y == 0.0 { return min(a, b) }
+  if x == 0.0 and a * a <= b * (b - y) { return a * (1.0 - y * y / (b * b - a * a)).sqrt() }
+  if y == 0.0 and b * b <= a * (a - x) { return b * (1.0 - x * x / (a * a - b * b)).sqrt() }
 
   // This t is too large, and `excess` is convex, so Newton's method falls steadily to the answer.
   var t = min(a * (a - x), b * (b - y))

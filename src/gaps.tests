@@ -1,4 +1,6 @@
+import arrays
 import math { pi }
+import ./samples { extent, Step }
 import ./stacks { Shape }
 
 fn oval(width: stacks.Extent, depth: stacks.Extent) -> Outline {
@@ -7,6 +9,10 @@ fn oval(width: stacks.Extent, depth: stacks.Extent) -> Outline {
 
 fn rectangle(width: stacks.Extent, depth: stacks.Extent) -> Outline {
   Outline { shape: :rectangle, width, depth }
+}
+
+fn rounded(width: stacks.Extent, depth: stacks.Extent, radius: stacks.Radius) -> Outline {
+  Outline { shape: :rectangle, width, depth, corner_diameter: 2 * radius }
 }
 
 // The gap between two upright slopes.
@@ -29,6 +35,21 @@ test "gaps that can be worked by hand" {
   expect between(inner, outer, :nearest) == 100.0 and between(inner, outer, :toward(0.0)) == 100.0
   expect between(inner, outer, :toward(1.0)) == 300.0
   expect is_near(between(inner, outer, :toward(0.5)), 400.0 / 2.0.sqrt())
+}
+
+test "so can gaps at rounded corners" {
+  expect is_near(nearest(rectangle(1600, 1600), rounded(2000, 2200, 600)), 100.0)
+  expect is_near(widest(rounded(4000, 2400, 500), rounded(4600, 3000, 800)), 300.0)
+  expect is_near(
+    widest(rounded(1000, 1000, 500), rectangle(1000, 1000)),
+    500.0 * 2.0.sqrt() - 500.0,
+  )
+  expect is_near(nearest(rounded(1000, 1000, 500), oval(1600, 1600)), 300.0)
+  expect is_near(widest(oval(1000, 1000), rounded(1600, 1600, 800)), 300.0)
+
+  // The center of the end is 240 from the axis, and 240 from the oval at (375, 198.4).
+  expect is_near(nearest(rounded(680, 200, 100), oval(1000, 600)), 140.0)
+  expect is_near(nearest(rounded(200, 680, 100), oval(600, 1000)), 140.0)
 }
 
 test "two flat ovals are nearer between their axes than on them" {
@@ -98,6 +119,28 @@ test "the widest gap is the greatest in any direction" (inner: Outline, outer: O
   }
 
   expect greatest - 1e-6 <= widest(inner, outer) <= greatest + 0.05
+}
+
+// Radii in fifteenths of the most, since a fully round end is a case of its own.
+test "the nearest and the widest gap are the least and the greatest at any corners" (
+  outlines: [Outline; 2],
+  roundness: [Step; 2],
+) {
+  [inner, outer] = arrays.map([0, 1], i => {
+    Outline { shape, width, depth, .. } = outlines[i]
+    most = if shape is :oval { 0 } else { min(width, depth) }
+    Outline { shape, width, depth, corner_diameter: most * roundness[i] / 15 }
+  })
+
+  var least = F64.infinity(), greatest = 0.0
+  for lean in leans(4000) {
+    (u, v) = (lean.sqrt(), (1.0 - lean).sqrt())
+    gap = extent(outer, u, v) - extent(inner, u, v)
+    (least, greatest) = (min(least, gap), max(greatest, gap))
+  }
+
+  expect greatest - 1e-6 <= widest(inner, outer) <= greatest + 0.05
+  expect max(least, 0.0) - 0.05 <= between(inner, outer, :nearest) <= max(least, 0.0) + 1e-6
 }
 
 fn reshaped(outline: Outline, shape: Shape) -> Outline {

@@ -427,11 +427,16 @@ test "what rounded corners take from the inside isn't room" with scenarios {
 
 test "rounding the outside can cut into the inside" with scenarios {
   with_server(() => {
-    ann = admitted("ann", "designer").client
+    (ann, bo) = (admitted("ann", "designer").client, admitted("bo", "glassmaker").client)
     refused = submit(ann, soft_flacon(11, 0))
     expect refused.status() == 422 and refused.text_at("error") == "shapes_cross"
     expect refused.json_at("heights") == `[{"from_mm":6.00,"to_mm":66.00}]`
-    expect submit(ann, soft_flacon(10, 0)).status() == 201
+
+    thin = ask_bo(ann, bo, bos_terms(), soft_flacon(10, 0))
+    expect thin.int_at("quotes.size") == 0 and thin.int_at("declined.0.failures.size") == 1
+    expect thin.text_at("declined.0.failures.0.rule") == "wall_too_thin" and measured(thin) == 0.1
+    expect figure_at(thin, "declined.0.failures.0.from_mm") == 6
+    expect figure_at(thin, "declined.0.failures.0.to_mm") == 66
   })
 }
 

@@ -2,7 +2,7 @@
 import ./limits { Limits, Range }
 import ./prices { Prices, Tier }
 import ./sketches { Grams, Ml, Pump, Sketch }
-import ./stacks { Corner, Dimensions, Length, Mm, Section, Shape }
+import ./stacks { Corner, Dimensions, Length, Mm, Outline, Section, Shape }
 import ./terms { Terms }
 
 pub fn upright(shape: Shape, height: Length, width: Length, depth: Length) -> Section {
@@ -72,8 +72,10 @@ pub fn soft_flacon(outer_corner: Corner = 8, inner_corner: Corner = 5) -> Sketch
 
 pub type Step = Int where 0 <= it <= 15
 
-// A rectangle's radii are these many fifteenths of the most that they can be.
-pub data DrawnSection { shape: Shape, height: Step, sizes: [Step; 4], corners: [Step; 2]? }
+// A rectangle's radii at its bottom and its top, in fifteenths of the most that they can be.
+pub type Corners = [Step; 2]?
+
+pub data DrawnSection { shape: Shape, height: Step, sizes: [Step; 4], corners: Corners }
 
 // A generated Sketch is hardly ever a bottle, but one of these always is.
 pub data Drawing {
@@ -90,7 +92,7 @@ fn DrawnSection.section(self, height: Int, least: Int, step: Int) -> Section {
   rounded_by(section, @corners)
 }
 
-pub fn rounded_by(section: Section, fifteenths: [Step; 2]?) -> Section {
+pub fn rounded_by(section: Section, fifteenths: Corners) -> Section {
   if section.shape is :oval { return section }
   steps = fifteenths else return section
   most = [section.bottom, section.top else section.bottom].map(
@@ -151,6 +153,13 @@ pub fn Fold.sketch(self) -> Sketch {
     inner: [@inner[0].straight(1, 5, 1), inner_fold, @inner[2].straight(above, 5, 1)],
     pump: tiny_pump(),
   }
+}
+
+// How far an outline reaches along a unit vector.
+pub fn extent(outline: Outline, x: F64, y: F64) -> F64 {
+  (a, b) = (F64(outline.width) / 2.0 * x, F64(outline.depth) / 2.0 * y)
+  if outline.shape is :oval { return (a * a + b * b).sqrt() }
+  a.abs() + b.abs() - F64(outline.corner_diameter) / 2.0 * (x.abs() + y.abs() - 1.0)
 }
 
 pub fn tiny_pump() -> Pump {

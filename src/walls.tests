@@ -1,5 +1,8 @@
 import math { pi }
-import ./samples { block, cylinder, Drawing, flacon, Fold, tapered, tiny_pump }
+import ./samples {
+  block, Corners, cylinder, Drawing, extent, flacon, Fold, rounded, rounded_by, soft_block,
+  soft_flacon, tapered, tiny_pump,
+}
 import ./sketches { Sketch }
 import ./stacks { Length, Outline, Section, Shape, Stack }
 
@@ -91,6 +94,31 @@ test "a square inside is thinnest at its corners" {
   expect wall.thinnest == 5 and wall.thickest == 15
 }
 
+test "rounded corners with one center have an even wall, and others are thinner or thicker" {
+  even = wall_at(Bottle(soft_flacon()), 3000)
+  expect even.thinnest == 3 and even.thickest == 3
+
+  // The centers are 2√2 mm apart, either way.
+  expect wall_at(Bottle(soft_flacon(10, 5)), 3000).thinnest == 2.17
+  expect wall_at(Bottle(soft_flacon(6, 5)), 3000).thickest == 3.82
+}
+
+// The corner is 3 mm from each side, so at a radius of r its wall is 3√2 - (√2 - 1) r on the level.
+test "a wall follows a corner where only the radius changes" {
+  bottle = bottle_of([rounded(block(100, 46, 30), 0, 10)], 5, [block(95, 40, 24)])
+  expect wall_at(bottle, 2000).thinnest == 3
+  expect 0.9 <= wall_at(bottle, 8000).thinnest <= 0.92
+}
+
+// Sharp corners spread 1.95 mm past the opening, and these only 1.8 mm, as the sides do.
+test "a top isn't thin if rounding keeps the corners from spreading under it" {
+  inner: Stack = [soft_block(43.1, 13.6, 11.5, 1), block(1.9, 10, 10)]
+  expect wall_at(bottle_of([block(50, 20, 20)], 5, inner), 4810).thinnest == 3.2
+
+  round_opening: Stack = [block(48, 10, 10), soft_block(2, 10, 10, 5)]
+  expect wall_at(bottle_of([block(55, 20, 20)], 5, round_opening), 5300).thinnest == 2
+}
+
 // The plain version: points on both surfaces, and the distance between every pair.
 
 type Point = (F64, F64, F64)
@@ -99,13 +127,27 @@ fn ring(piece: Piece, level: Int, count: Int) -> List<Point> {
   up = F64(level - piece.from) / F64(piece.to - piece.from)
   a = (F64(piece.width.bottom) * (1.0 - up) + F64(piece.width.top) * up) / 200.0
   b = (F64(piece.depth.bottom) * (1.0 - up) + F64(piece.depth.top) * up) / 200.0
-  List.filled_by(count + 1, i => {
-    (part, z) = (F64(i) / F64(count), F64(level) / 100.0)
-    match piece.shape {
-      :oval => (a * (part * pi / 2.0).cos(), b * (part * pi / 2.0).sin(), z)
-      :rectangle => (a * min(2.0 - 2.0 * part, 1.0), b * min(2.0 * part, 1.0), z)
+  r = (F64(piece.corner.bottom) * (1.0 - up) + F64(piece.corner.top) * up) / 100.0
+  z = F64(level) / 100.0
+  var points = List<Point>()
+  for i in 0..=count {
+    part = F64(i) / F64(count)
+    (u, v) = ((part * pi / 2.0).cos(), (part * pi / 2.0).sin())
+    if piece.shape is :oval {
+      points.push((a * u, b * v, z))
+    } else {
+      points.push(
+        if part <= 0.5 {
+          (a, (b - r) * 2.0 * part, z)
+        } else {
+          ((a - r) * (2.0 - 2.0 * part), b, z)
+        }
+      )
+      if r > 0.0 { points.push((a - r + r * u, b - r + r * v, z)) }
     }
-  })
+  }
+
+  points
 }
 
 fn least_distance(inside: [Point], outside: [Point]) -> F64 {
@@ -131,10 +173,11 @@ test "the thinnest wall is the least distance between points on the two surfaces
   outer_steps: [Step; 4],
   inner_steps: [Step; 4],
   height: Step,
+  corners: [Corners; 2],
 ) {
   // The opening is as wide as the inside ever is, so there's no roof.
-  bottle = bottle_of([drawn(shapes.0, 4, 10, outer_steps)], 1, [
-    drawn(shapes.1, 2.5, 2, inner_steps),
+  bottle = bottle_of([rounded_by(drawn(shapes.0, 4, 10, outer_steps), corners[0])], 1, [
+    rounded_by(drawn(shapes.1, 2.5, 2, inner_steps), corners[1]),
     samples.upright(shapes.1, 0.5, 6, 6),
   ])
   level = 120 + height * 50
@@ -150,13 +193,17 @@ type Millimeters = Int where 4 <= it <= 60
 test "the thickest wall is as deep as the inside is under any point of the outside" (
   shapes: (Shape, Shape),
   sizes: [Millimeters; 4],
+  corners: (samples.Step, samples.Step)?,
 ) {
-  // Half as much again leaves room for a rectangle's corners in an oval.
-  room = if shapes == (:oval, :rectangle) { 3 } else { 2 }
+  // Half as much again leaves room for a rectangle's corners in an oval, or in rounded ones.
+  room = if shapes == (:oval, :rectangle) or corners is not none { 3 } else { 2 }
   (width, depth) = (sizes[0] * room / 2 + sizes[2], sizes[1] * room / 2 + sizes[3])
-  bottle = bottle_of([samples.upright(shapes.0, 2, Mm(width), Mm(depth))], 1, [
-    samples.upright(shapes.1, 1, Mm(sizes[0]), Mm(sizes[1])),
-  ])
+  (outer, inner) = corners else (0, 0)
+  bottle = bottle_of(
+    [rounded_by(samples.upright(shapes.0, 2, Mm(width), Mm(depth)), [outer, outer])],
+    1,
+    [rounded_by(samples.upright(shapes.1, 1, Mm(sizes[0]), Mm(sizes[1])), [inner, inner])],
+  )
   inside = ring(bottle.inner[0], 150, 600)
   var plain = 0.0
   for point in ring(bottle.outer[0], 150, 100) {
@@ -180,7 +227,14 @@ fn cuts(piece: Piece, span: Span, steps: Int) -> List<Cut> {
     sizes = [piece.width, piece.depth].map(
       side => (side.bottom * above + side.top * below) / (above + below)
     )
-    outline = Outline { shape: piece.shape, width: sizes[0], depth: sizes[1] }
+    diameter = 2 * (piece.corner.bottom * above + piece.corner.top * below) / (above + below)
+    outline = Outline {
+      shape: piece.shape,
+      width: sizes[0],
+      depth: sizes[1],
+      corner_diameter: diameter,
+    }
+
     Cut { level: F64(at) / F64(steps), outline }
   })
 }
@@ -195,12 +249,6 @@ fn scanned(inside: Cut, outside: [Cut], gap_to: fn(Outline) -> F64) -> F64 {
   }
 
   least / 100.0
-}
-
-// How far an outline reaches along a unit vector.
-fn extent(outline: Outline, x: F64, y: F64) -> F64 {
-  (a, b) = (F64(outline.width) / 2.0 * x, F64(outline.depth) / 2.0 * y)
-  if outline.shape is :oval { (a * a + b * b).sqrt() } else { a.abs() + b.abs() }
 }
 
 // The greatest figure along any unit vector. It tries every 3°, and closes in on each peak.
@@ -288,7 +336,11 @@ fn widened(stack: Stack) -> Stack {
     (bottom, top) = (section.bottom, section.top else section.bottom)
     wide =
       samples.upright(section.shape, section.height_mm, bottom.width_mm * 8, bottom.depth_mm * 8)
-    tapered(wide, top.width_mm * 8, top.depth_mm * 8)
+    rounded(
+      tapered(wide, top.width_mm * 8, top.depth_mm * 8),
+      bottom.corner_mm * 8,
+      top.corner_mm * 8,
+    )
   })
 }
 
