@@ -7,7 +7,9 @@ import server/scenarios { Reply, TestClient, anonymous, as_user, day, kill, star
 import server/two_worlds
 import ./limits { Bound }
 import ./readings { Figure }
-import ./samples { block, cylinder, flacon, soft_flacon, tapered, upright, usual_terms }
+import ./samples {
+  blended_flacon, block, cylinder, flacon, soft_flacon, tapered, upright, usual_terms,
+}
 import ./sketches { Label, Perfume, Pump, Sketch }
 import ./stacks { Length, Stack }
 import ./terms { Terms }
@@ -449,6 +451,24 @@ test "rounding the inside can make it fit an oval" with scenarios {
 
     report = submit(ann, Sketch { ..soft_flacon(inner_corner: 10), outer, label_ml: 45 })
     expect report.status() == 201 and report.json_at("filling.capacity_ml") == "53.549"
+  })
+}
+
+fn failures(report: Reply) -> List<Text> {
+  List.filled_by(report.int_at("declined.0.failures.size"), i => {
+    at = "declined.0.failures.{i}"
+    heights = "{report.json_at("{at}.from_mm")}-{report.json_at("{at}.to_mm")}"
+    "{report.text_at("{at}.rule")} {heights}: {report.json_at("{at}.measured")}"
+  })
+}
+
+test "a shoulder's corners lean further than its flat sides" with scenarios {
+  with_server(() => {
+    (ann, bo) = (admitted("ann", "designer").client, admitted("bo", "glassmaker").client)
+    var terms = bos_terms()
+    terms.limits.max_taper_deg = 38
+    expect failures(ask_bo(ann, bo, terms, blended_flacon()))
+      == ["outer_taper 55.00-75.00: 39.62", "inner_taper 55.00-75.00: 39.62"]
   })
 }
 

@@ -139,12 +139,24 @@ fn tapers(rule: Rule, pieces: [Piece]) -> List<Reading> {
 // How far a piece's steepest side leans from upright, either way, rounded up. It's never none, but
 // a claim can't call a function that panics.
 pub fn taper(piece: Piece) -> Figure? {
-  change =
-    max((piece.width.top - piece.width.bottom).abs(), (piece.depth.top - piece.depth.bottom).abs())
-  degrees = (F64(change) / 2.0).atan2(F64(piece.height())).to_degrees()
+  (wider, deeper) = (piece.width.top - piece.width.bottom, piece.depth.top - piece.depth.bottom)
+  var shift = F64(max(wider.abs(), deeper.abs())) / 2.0
+  if piece.corner != stacks.sharp { shift = max(shift, corner_shift(piece, wider, deeper)) }
+  degrees = shift.atan2(F64(piece.height())).to_degrees()
 
   // The allowance keeps a float's last digit from making 45° into 45.01°.
   Figure.from_float(degrees - 1e-9, :ceiling)
+}
+
+// How far a rounded corner moves, in or out, along the line that its center moves on. Only there
+// can it move further than the flat sides do. It's 0 if no part of the corner faces along that
+// line.
+fn corner_shift(piece: Piece, wider: Int, deeper: Int) -> F64 {
+  rounder = F64(piece.corner.top - piece.corner.bottom)
+  (x, y) = (F64(wider) / 2.0 - rounder, F64(deeper) / 2.0 - rounder)
+  if x > 0.0 and y > 0.0 { return (rounder + x.hypot(y)).abs() }
+  if x < 0.0 and y < 0.0 { return (rounder - x.hypot(y)).abs() }
+  0.0
 }
 
 // A piece that doesn't start as the one below it ends leaves a flat ledge.

@@ -70,6 +70,24 @@ pub fn soft_flacon(outer_corner: Corner = 8, inner_corner: Corner = 5) -> Sketch
   }
 }
 
+// Its shoulders run from rounded rectangles into a round neck, with no ledge.
+pub fn blended_flacon(shoulder_corner: Corner = 8) -> Sketch {
+  Sketch {
+    ..flacon(),
+    outer: [
+      soft_block(55, 46, 30, 8),
+      rounded(tapered(block(20, 46, 30), 16, 16), 8, shoulder_corner),
+      cylinder(10, 16),
+    ],
+    inner: [
+      soft_block(49, 40, 24, 5),
+      rounded(tapered(block(20, 40, 24), 10, 10), 5, 5),
+      cylinder(10, 10),
+    ],
+    pump: Pump { ..flacon().pump, tube_length_mm: 58 },
+  }
+}
+
 pub type Step = Int where 0 <= it <= 15
 
 // A rectangle's radii at its bottom and its top, in fifteenths of the most that they can be.
