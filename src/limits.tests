@@ -1,10 +1,11 @@
 import ./balance
 import ./bottles { Bottle }
 import ./samples {
-  block, cylinder, Drawing, flacon, roomy_limits, Step, tapered, tiny_pump, upright,
+  block, cylinder, Drawing, flacon, roomy_limits, rounded, soft_block, Step, tapered, tiny_pump,
+  upright,
 }
 import ./sketches { Sketch }
-import ./stacks { mm, Stack }
+import ./stacks { mm, Section, Stack }
 import ./walls
 
 fn failed(sketch: Sketch, limits: Limits) -> List<Text> {
@@ -95,6 +96,34 @@ test "a ledge fails unless the glassmaker allows them, even if only the shape ch
   expect failed(tube, smooth) == []
   expect failed(Sketch { ..tube, outer: [block(40, 16, 16), cylinder(40, 16)] }, smooth)
     == ["outer_ledge 40.00-40.00: 90.00"]
+}
+
+// Whether one section makes a ledge on the other, which mustn't depend on which is on top.
+fn make_ledge(a: Section, b: Section) -> Bool {
+  found = [[a, b], [b, a]].map(pair => {
+    outer: Stack = [pair[0], pair[1], block(78, 46, 30)]
+    sketch = Sketch { ..flacon(), outer, inner: [cylinder(74, 10)] }
+    failed(sketch, Limits { ..roomy_limits(), allows_ledges: false })
+      .any(line => line.starts_with("outer_ledge 1.00-"))
+  })
+
+  expect found[0] == found[1]
+  found[0]
+}
+
+test "a change of radius is a ledge, but a round square meets a circle of its width without one" {
+  expect not make_ledge(soft_block(1, 20, 16, 5), soft_block(1, 20, 16, 5))
+  expect make_ledge(soft_block(1, 20, 16, 5), soft_block(1, 20, 16, 5.01))
+
+  expect not make_ledge(soft_block(1, 16, 16, 8), cylinder(1, 16))
+  expect not make_ledge(soft_block(1, 16.01, 16.01, 8), cylinder(1, 16.01))
+  expect make_ledge(soft_block(1, 16, 16, 7.99), cylinder(1, 16))
+  expect make_ledge(soft_block(1, 16.01, 16.01, 8), cylinder(1, 16))
+  expect make_ledge(soft_block(1, 16.01, 16, 8), upright(:oval, 1, 16.01, 16))
+}
+
+test "the smallest sharp square still makes a ledge on a circle" {
+  expect make_ledge(block(1, 0.01, 0.01), cylinder(1, 0.01))
 }
 
 fn bore_failures(inner: Stack) -> List<Text> {

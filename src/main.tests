@@ -462,6 +462,19 @@ fn failures(report: Reply) -> List<Text> {
   })
 }
 
+test "a shoulder that ends round blends into the neck with no ledge" with scenarios {
+  with_server(() => {
+    (ann, bo) = (admitted("ann", "designer").client, admitted("bo", "glassmaker").client)
+    var terms = bos_terms()
+    terms.limits.allows_ledges = false
+    report = ask_bo(ann, bo, terms, blended_flacon())
+    expect report.json_at("filling.capacity_ml") == "55.544"
+    expect figure_at(report, "balance.glass_weight_g") == 83.02
+    expect figure_at(report, "quotes.0.price.total_eur") == 13_696
+    expect failures(submit(ann, blended_flacon(7.99))) == ["outer_ledge 75.00-75.00: 90.00"]
+  })
+}
+
 test "a shoulder's corners lean further than its flat sides" with scenarios {
   with_server(() => {
     (ann, bo) = (admitted("ann", "designer").client, admitted("bo", "glassmaker").client)

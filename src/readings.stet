@@ -79,9 +79,13 @@ spec fn is_throat(reading: Reading, pieces: [Piece]) -> Bool {
 }
 
 pub spec fn has_ledge(below: Piece, above: Piece) -> Bool {
-  below.shape != above.shape
-    or below.width.top != above.width.bottom
-    or below.depth.top != above.depth.bottom
+  (width, depth) = (above.width.bottom, above.depth.bottom)
+  below.width.top != width or below.depth.top != depth or match (below.shape, above.shape) {
+    (:oval, :oval) => false
+    (:oval, :rectangle) => not stacks.is_round_square(width, depth, above.corner.bottom)
+    (:rectangle, :oval) => not stacks.is_round_square(width, depth, below.corner.top)
+    (:rectangle, :rectangle) => below.corner.top != above.corner.bottom
+  }
 }
 
 // Each rule's readings are together, from the bottom up.
@@ -167,7 +171,7 @@ fn ledges(rule: Rule, pieces: [Piece]) -> List<Reading> {
 
   var found = List<Reading>()
   for i in 1..pieces.size {
-    if pieces[i - 1].top() != pieces[i].bottom() {
+    if not are_flush(pieces[i - 1].top(), pieces[i].bottom()) {
       found.push(Reading {
         rule,
         span: Span { from: pieces[i].from, to: pieces[i].from },
@@ -177,6 +181,10 @@ fn ledges(rule: Rule, pieces: [Piece]) -> List<Reading> {
   }
 
   found
+}
+
+fn are_flush(below: Outline, above: Outline) -> Bool {
+  below == above or (below.is_round() and above.is_round() and below.width == above.width)
 }
 
 // Each spans its whole piece, even if only part of a slope is narrow.

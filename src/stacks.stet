@@ -44,6 +44,12 @@ pub type Diameter = Int where 0 <= it <= 50_000
 pub data Outline { shape: Shape, width: Extent, depth: Extent, corner_diameter: Diameter = 0 }
   where corner_diameter <= min(width, depth) and (shape is :rectangle or corner_diameter == 0)
 
+// A circle, or a square whose radius is within a rounding of making it one. A sharp square never
+// is, however small.
+pub fn Outline.is_round(self) -> Bool {
+  @width == @depth and (@shape is :oval or @corner_diameter >= max(@width - 1, 1))
+}
+
 // How a width or a depth changes from the bottom of a piece to its top.
 pub data Side { bottom: Extent, top: Extent }
 
@@ -83,6 +89,11 @@ pub spec fn is_piece_of(piece: Piece, section: Section) -> Bool {
     and piece.depth.top == top.depth_mm.units
     and piece.corner.bottom == section.bottom.corner_mm.units
     and piece.corner.top == top.corner_mm.units
+}
+
+// Whether a rectangle is a square whose radius is half its width, rounded down, and isn't 0.
+pub spec fn is_round_square(width: Int, depth: Int, radius: Int) -> Bool {
+  width == depth and radius == width / 2 and radius > 0
 }
 
 pub fn place(stack: Stack, floor: Level) -> List<Piece> {
