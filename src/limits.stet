@@ -10,11 +10,13 @@ import ./walls { Wall }
 
 pub type Bound = Figure where 0 <= it <= 1_000_000
 pub type Taper = Figure where 0 <= it <= 90
+pub type LeastCorner = Figure where 0 <= it <= 250
 
 // Both ends are allowed.
 pub data Range { min: Bound, max: Bound } where min <= max, "min can't be more than max"
 
-// No field has a default, so a limit that's forgotten doesn't let everything through.
+// Only the minimum corner has a default, so any other limit that's forgotten is refused, and
+// doesn't let everything through.
 pub data Limits {
   wall_mm: Range,
   max_taper_deg: Taper,
@@ -22,6 +24,7 @@ pub data Limits {
   neck_mm: Range,  // the outside, at the rim
   bore_mm: Range,  // the opening, and for the minimum any throat below it
   glass_weight_g: Range,
+  min_corner_mm: LeastCorner = 0,  // the radius, on the outside
 }
 
 pub Limits is Json
@@ -44,6 +47,7 @@ pub spec fn Limits.are_broken(self, measured: Measurements, rule: Rule, level: I
     :inner_taper => leans_past(bottle.inner, level, @max_taper_deg)
     :outer_ledge => not @allows_ledges and has_ledge_at(bottle.outer, level)
     :inner_ledge => not @allows_ledges and has_ledge_at(bottle.inner, level)
+    :corner_too_sharp => has_sharp_corner_at(bottle.outer, level, @min_corner_mm)
     :neck_too_narrow => level == bottle.rim and ends_under(neck, @neck_mm.min)
     :neck_too_wide => level == bottle.rim and ends_over(neck, @neck_mm.max)
     :bore_too_narrow => (level == bottle.rim and ends_under(bore, @bore_mm.min))
@@ -63,6 +67,14 @@ spec fn leans_past(pieces: [Piece], level: Int, limit: Taper) -> Bool {
 spec fn has_ledge_at(pieces: [Piece], level: Int) -> Bool {
   any i in 1..pieces.size {
     pieces[i].from == level and readings.has_ledge(pieces[i - 1], pieces[i])
+  }
+}
+
+spec fn has_sharp_corner_at(pieces: [Piece], level: Int, limit: LeastCorner) -> Bool {
+  any piece in pieces {
+    piece.from <= level <= piece.to
+      and piece.has_corners()
+      and (piece.corner.bottom < limit.units or piece.corner.top < limit.units)
   }
 }
 
@@ -104,6 +116,7 @@ pub fn Limits.allow(self, reading: Reading) -> Bool {
     :wall_too_thick => figure <= @wall_mm.max
     :outer_taper | :inner_taper => figure <= @max_taper_deg
     :outer_ledge | :inner_ledge => @allows_ledges
+    :corner_too_sharp => figure >= @min_corner_mm
     :neck_too_narrow => figure >= @neck_mm.min
     :neck_too_wide => figure <= @neck_mm.max
     :bore_too_narrow => figure >= @bore_mm.min
@@ -118,11 +131,12 @@ pub spec fn covers(failure: Reading, reading: Reading) -> Bool {
   failure.rule == reading.rule
     and failure.span.from <= reading.span.from
     and reading.span.to <= failure.span.to
-    and if reading.rule is :wall_too_thin | :neck_too_narrow | :bore_too_narrow | :too_light {
-      failure.figure <= reading.figure
-    } else {
-      failure.figure >= reading.figure
-    }
+    and if reading.rule is :wall_too_thin | :corner_too_sharp | :neck_too_narrow | :bore_too_narrow
+        | :too_light {
+          failure.figure <= reading.figure
+        } else {
+          failure.figure >= reading.figure
+        }
 }
 
 // Whether the failure's start, its end and its figure each come from a reading that isn't allowed.

@@ -126,6 +126,34 @@ test "the smallest sharp square still makes a ledge on a circle" {
   expect make_ledge(block(1, 0.01, 0.01), cylinder(1, 0.01))
 }
 
+fn corner_failures(outer: Stack, min_corner_mm: LeastCorner) -> List<Text> {
+  failed(
+    Sketch { ..flacon(), outer, inner: [cylinder(74, 10)] },
+    Limits { ..roomy_limits(), min_corner_mm },
+  ).filter(line => line.starts_with("corner"))
+}
+
+test "a slope is held to the minimum corner at its sharper end, unless it's round at both" {
+  expect corner_failures([rounded(block(80, 46, 30), 9, 4)], 4) == []
+  expect corner_failures([rounded(block(80, 46, 30), 9, 4)], 4.01)
+    == ["corner_too_sharp 0.00-80.00: 4.00"]
+  expect corner_failures([rounded(block(80, 46, 30), 4, 9)], 4.01)
+    == ["corner_too_sharp 0.00-80.00: 4.00"]
+
+  expect corner_failures([rounded(tapered(block(80, 30.01, 30.01), 16, 16), 15, 8)], 250) == []
+  expect corner_failures([rounded(tapered(block(80, 30, 30), 16, 16), 14.99, 8)], 9)
+    == ["corner_too_sharp 0.00-80.00: 8.00"]
+  expect corner_failures([block(1, 0.01, 0.01), cylinder(79, 16)], 0.01)
+    == ["corner_too_sharp 0.00-1.00: 0.00"]
+}
+
+test "sharp corners that are apart are listed apart, and the inside's aren't at all" {
+  outer: Stack = [soft_block(10, 46, 30, 2), upright(:oval, 60, 46, 12), block(10, 16, 16)]
+  expect corner_failures(outer, 3)
+    == ["corner_too_sharp 0.00-10.00: 2.00", "corner_too_sharp 70.00-80.00: 0.00"]
+  expect failed(samples.soft_flacon(3, 0), Limits { ..roomy_limits(), min_corner_mm: 3 }) == []
+}
+
 fn bore_failures(inner: Stack) -> List<Text> {
   sketch = Sketch { ..flacon(), inner, pump: tiny_pump() }
   failed(sketch, roomy_limits()).filter(line => line.starts_with("bore"))

@@ -1,8 +1,9 @@
 // A service that tells a designer whether a perfume bottle can be made, and at what price.
 //
 // What must never happen, and what stops it:
-// - A bottle is quoted though it's too small, has under 3 % of air, pinches to a narrow throat or
-//   breaks another limit, or at the wrong price. See the claims on `Terms.judge`.
+// - A bottle is quoted though it's too small, has under 3 % of air, pinches to a narrow throat, has
+//   too sharp a corner or breaks another limit, or at the wrong price. See the claims on
+//   `Terms.judge`.
 // - A report drops a verdict, or puts it under the wrong name. See the claims on `access.offers`,
 //   `reports.of_bottle` and the handlers in designers.stet.
 // - A glassmaker who was removed still quotes. See the claim on `access.offers`.
@@ -13,8 +14,8 @@
 //   too.
 // - An earlier operator lists, admits or removes anyone. Their routes take an `access.Operator`,
 //   and see `State.rules` and the claim on `participants.remove`.
-// - A sketch whose shapes cross is accepted. Only a `Bottle` is saved or measured, and it has
-//   claims.
+// - A sketch whose shapes cross is accepted, even at a corner alone. Only a `Bottle` is saved or
+//   measured, and it has claims.
 // - Someone else sees or changes a designer's sketch. See access.stet's claims and `State.rules`.
 
 import cores

@@ -8,7 +8,7 @@ import server/two_worlds
 import ./limits { Bound }
 import ./readings { Figure }
 import ./samples {
-  blended_flacon, block, cylinder, flacon, soft_flacon, tapered, upright, usual_terms,
+  blended_flacon, block, cylinder, flacon, soft_block, soft_flacon, tapered, upright, usual_terms,
 }
 import ./sketches { Label, Perfume, Pump, Sketch }
 import ./stacks { Length, Stack }
@@ -198,6 +198,7 @@ fn set_terms(glassmaker: TestClient, terms: Terms) -> Reply {
 fn other_terms() -> Terms {
   var terms = usual_terms()
   terms.limits.wall_mm.min = 3.5
+  terms.limits.min_corner_mm = 6.25
   terms.prices.mold_eur = 7_000
   terms
 }
@@ -243,7 +244,9 @@ test "a designer gets the cheapest quote first, and the heights where a rule fai
     expect report.text_at("declined.0.glassmaker.company") == "Maison cy"
     expect report.json_at("declined.0.failures.0")
       == `{"rule":"wall_too_thin","from_mm":6.00,"to_mm":66.00,"measured":3.00,"unit":"mm"}`
-    expect not report.contains("3.50") and not report.contains("7000.00")
+    expect not report.contains("3.50")
+      and not report.contains("6.25")
+      and not report.contains("7000.00")
   })
 }
 
@@ -482,6 +485,42 @@ test "a shoulder's corners lean further than its flat sides" with scenarios {
     terms.limits.max_taper_deg = 38
     expect failures(ask_bo(ann, bo, terms, blended_flacon()))
       == ["outer_taper 55.00-75.00: 39.62", "inner_taper 55.00-75.00: 39.62"]
+  })
+}
+
+fn with_min_corner(min_corner_mm: limits.LeastCorner) -> Terms {
+  var terms = bos_terms()
+  terms.limits.min_corner_mm = min_corner_mm
+  terms
+}
+
+test "a glassmaker declines an outer corner that's under their minimum" with scenarios {
+  with_server(() => {
+    (ann, bo) = (admitted("ann", "designer").client, admitted("bo", "glassmaker").client)
+    on_limit = ask_bo(ann, bo, with_min_corner(8), soft_flacon())
+    expect figure_at(on_limit, "quotes.0.price.total_eur") == 13_821
+    expect ask_bo(ann, bo, with_min_corner(8.01), soft_flacon()).json_at("declined.0.failures")
+      == `[{"rule":"corner_too_sharp","from_mm":0.00,"to_mm":70.00,"measured":8.00,"unit":"mm"}]`
+
+    for neck in [cylinder(10, 16), soft_block(10, 16, 16, 8)] {
+      sharp = Sketch { ..flacon(), outer: [block(70, 46, 30), neck] }
+      expect failures(ask_bo(ann, bo, with_min_corner(9), sharp))
+        == ["corner_too_sharp 0.00-70.00: 0.00"]
+    }
+  })
+}
+
+test "a minimum corner is 0 if it's left out, and a bad one changes nothing" with scenarios {
+  with_server(() => {
+    (bo, terms) = (admitted("bo", "glassmaker").client, json.encode(with_min_corner(250)))
+    expect bo.put("/terms", terms).json_at("limits.min_corner_mm") == "250.00"
+    for least in ["-1", "250.01", "8.001"] {
+      expect bo.put("/terms", terms.replace("250.00", least)).status() == 400
+      expect bo.get("/terms").body == terms
+    }
+
+    expect bo.put("/terms", terms.replace(`,"min_corner_mm":250.00`, "")).status() == 200
+    expect bo.get("/terms").json_at("limits.min_corner_mm") == "0.00"
   })
 }
 

@@ -7,20 +7,21 @@ import ./throats
 import ./walls { Wall }
 
 // A rule is named for how it fails. It's either a minimum or a maximum.
-pub table Rule    | unit: Str | is_minimum: Bool {
-  too_little_room | "ml"      | false  // The reading is how much room is missing.
-  wall_too_thin   | "mm"      | true
-  wall_too_thick  | "mm"      | false
-  outer_taper     | "deg"     | false
-  inner_taper     | "deg"     | false
-  outer_ledge     | "deg"     | false
-  inner_ledge     | "deg"     | false
-  neck_too_narrow | "mm"      | true
-  neck_too_wide   | "mm"      | false
-  bore_too_narrow | "mm"      | true
-  bore_too_wide   | "mm"      | false
-  too_light       | "g"       | true
-  too_heavy       | "g"       | false
+pub table Rule     | unit: Str | is_minimum: Bool {
+  too_little_room  | "ml"      | false  // The reading is how much room is missing.
+  wall_too_thin    | "mm"      | true
+  wall_too_thick   | "mm"      | false
+  outer_taper      | "deg"     | false
+  inner_taper      | "deg"     | false
+  outer_ledge      | "deg"     | false
+  inner_ledge      | "deg"     | false
+  corner_too_sharp | "mm"      | true
+  neck_too_narrow  | "mm"      | true
+  neck_too_wide    | "mm"      | false
+  bore_too_narrow  | "mm"      | true
+  bore_too_wide    | "mm"      | false
+  too_light        | "g"       | true
+  too_heavy        | "g"       | false
 }
 
 pub Rule is Json
@@ -47,6 +48,7 @@ pub spec fn is_due(reading: Reading, bottle: Bottle, measured: [Wall], weight: G
     :inner_taper => is_taper(reading, bottle.inner)
     :outer_ledge => is_ledge(reading, bottle.outer)
     :inner_ledge => is_ledge(reading, bottle.inner)
+    :corner_too_sharp => is_corner(reading, bottle.outer)
     :neck_too_narrow => reading.says(rim, rim, min(neck.width.top, neck.depth.top))
     :neck_too_wide => reading.says(rim, rim, max(neck.width.top, neck.depth.top))
     :bore_too_narrow => reading.says(rim, rim, min(bore.width.top, bore.depth.top))
@@ -69,6 +71,13 @@ spec fn is_taper(reading: Reading, pieces: [Piece]) -> Bool {
 spec fn is_ledge(reading: Reading, pieces: [Piece]) -> Bool {
   any i in 1..pieces.size {
     has_ledge(pieces[i - 1], pieces[i]) and reading.says(pieces[i].from, pieces[i].from, 9000)
+  }
+}
+
+spec fn is_corner(reading: Reading, pieces: [Piece]) -> Bool {
+  any piece in pieces {
+    piece.has_corners()
+      and reading.says(piece.from, piece.to, min(piece.corner.bottom, piece.corner.top))
   }
 }
 
@@ -101,6 +110,7 @@ pub fn of(bottle: Bottle, measured: [Wall], glass_weight: Grams) -> List<Reading
     + tapers(:inner_taper, bottle.inner)
     + ledges(:outer_ledge, bottle.outer)
     + ledges(:inner_ledge, bottle.inner)
+    + corner_readings(bottle.outer)
     + [
       length(:neck_too_narrow, rim, min(neck.width, neck.depth)),
       length(:neck_too_wide, rim, max(neck.width, neck.depth)),
@@ -185,6 +195,21 @@ fn ledges(rule: Rule, pieces: [Piece]) -> List<Reading> {
 
 fn are_flush(below: Outline, above: Outline) -> Bool {
   below == above or (below.is_round() and above.is_round() and below.width == above.width)
+}
+
+// Each spans its whole piece, with the radius of its sharper end.
+fn corner_readings(pieces: [Piece]) -> List<Reading> {
+  claim every reading: Reading {
+    result.has(reading) == (reading.rule is :corner_too_sharp and is_corner(reading, pieces))
+  }
+
+  var found = List<Reading>()
+  for piece in pieces {
+    if piece.shape is :oval or (piece.bottom().is_round() and piece.top().is_round()) { continue }
+    found.push(length(:corner_too_sharp, piece.span(), min(piece.corner.bottom, piece.corner.top)))
+  }
+
+  found
 }
 
 // Each spans its whole piece, even if only part of a slope is narrow.

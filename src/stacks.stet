@@ -96,6 +96,25 @@ pub spec fn is_round_square(width: Int, depth: Int, radius: Int) -> Bool {
   width == depth and radius == width / 2 and radius > 0
 }
 
+// Whether it's a rectangle that isn't round at both ends.
+pub spec fn Piece.has_corners(self) -> Bool {
+  @shape is :rectangle
+    and not (is_round_square(@width.bottom, @depth.bottom, @corner.bottom)
+      and is_round_square(@width.top, @depth.top, @corner.top))
+}
+
+// Whether no corner's radius is under `least`, at any height.
+pub spec fn have_corners_of_at_least(pieces: [Piece], least: Int) -> Bool {
+  every piece in pieces {
+    every level in piece.from..=piece.to {
+      if piece.has_corners() {
+        piece.corner.bottom * (piece.to - level) + piece.corner.top * (level - piece.from)
+          >= least * (piece.to - piece.from)
+      }
+    }
+  }
+}
+
 pub fn place(stack: Stack, floor: Level) -> List<Piece> {
   claim is_placed(result, stack) and result[0].from == floor
   claim result[result.size - 1].to > floor

@@ -5,6 +5,7 @@ import ./measurements { Measurements }
 import ./prices { Prices, Quote }
 import ./readings { Reading, Rule }
 import ./sketches { Quantity }
+import ./stacks
 import ./throats
 import ./volumes
 
@@ -49,6 +50,11 @@ pub fn Terms.judge(self, measured: Measurements, quantity: Quantity) -> Verdict 
     throats.are_at_least(measured.bottle.inner, @limits.bore_mm.min.units)
   }
 
+  // Nor for one with an outer corner that's sharper than they can form, at any height.
+  claim if result.quote is not none {
+    stacks.have_corners_of_at_least(measured.bottle.outer, @limits.min_corner_mm.units)
+  }
+
   // No mold is quoted for a bottle that can't hold its perfume, however lax the limits are.
   claim if result.quote is not none { volumes.spare_room(measured.bottle.sketch) >= 0 }
   claim if result.quote is not none { volumes.has_least_air(measured.bottle.sketch) }
@@ -66,6 +72,7 @@ pub fn Terms.judge(self, measured: Measurements, quantity: Quantity) -> Verdict 
   failures = @limits.failures(measured.readings)
   proof limits.failures_are_reported(@limits, measured, failures)
   proof limits.throats_are_clear(@limits, measured)
+  proof limits.corners_are_clear(@limits, measured)
   priced = @prices.quote(quantity, measured.balance.glass_weight_g)
   Verdict {
     quote: if failures.is_empty() { priced } else { none },

@@ -56,6 +56,18 @@ proof fn breach_has_reading(limits: Limits, measured: Measurements, rule: Rule, 
       span = Span { from: level, to: level }
       consider(limits, measured, level, Reading { rule, span, figure: 90 })
     }
+    :corner_too_sharp => {
+      prove every piece in bottle.outer {
+        if piece.span().has(level)
+            and piece.has_corners()
+            and min(piece.corner.bottom, piece.corner.top) < limits.min_corner_mm.units {
+          is_refused
+        }
+      } by {
+        figure = Figure.units(min(piece.corner.bottom, piece.corner.top))
+        consider(limits, measured, level, Reading { rule, span: piece.span(), figure })
+      }
+    }
     :neck_too_narrow | :neck_too_wide | :bore_too_narrow | :bore_too_wide => {
       end = if rule is :neck_too_narrow | :neck_too_wide { bottle.neck() } else { bottle.bore() }
       span = Span { from: bottle.rim, to: bottle.rim }
@@ -134,5 +146,20 @@ pub proof fn throats_are_clear(limits: Limits, measured: Measurements) {
     }
 
     throats.none_is_missed(inner, least)
+  }
+}
+
+pub proof fn corners_are_clear(limits: Limits, measured: Measurements) {
+  spec (outer, least) = (measured.bottle.outer, limits.min_corner_mm.units)
+  claim if every level: Int { not limits.are_broken(measured, :corner_too_sharp, level) } {
+    stacks.have_corners_of_at_least(outer, least)
+  }
+
+  if every level: Int { not limits.are_broken(measured, :corner_too_sharp, level) } {
+    prove every piece in outer {
+      if piece.has_corners() { min(piece.corner.bottom, piece.corner.top) >= least }
+    } by {
+      prove not limits.are_broken(measured, :corner_too_sharp, piece.from)
+    }
   }
 }
