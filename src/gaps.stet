@@ -33,7 +33,28 @@ pub fn at_most(inner: Slope, outer: Slope, sector: Sector) -> F64 {
   at_middle = middle - least_reach(inner, sector.middle())
   at_start = 2.0 * middle - least_reach(outer, sector.to) - least_reach(inner, sector.from)
   at_end = 2.0 * middle - least_reach(outer, sector.from) - least_reach(inner, sector.to)
-  max(max(at_start, at_end), max(at_middle, 0.0))
+  bound = max(max(at_start, at_end), at_middle)
+
+  // Rounded corners can have an even gap, which that bound takes hundreds of sectors to rule out.
+  // Sharp ones are left to it, since a closer bound could change the last digit of their figures.
+  ends = [inner.bottom, inner.top, outer.bottom, outer.top]
+  if ends.all(end => end.shape is :rectangle) and ends.any(end => end.corner_diameter > 0) {
+    return max(min(bound, between_curves_at_most(inner, outer, sector)), 0.0)
+  }
+
+  max(bound, 0.0)
+}
+
+// A rectangular slope reaches least far at an end. So the gap is from one of the inner ends, and is
+// no more than that end's gap to either outer one.
+fn between_curves_at_most(inner: Slope, outer: Slope, sector: Sector) -> F64 {
+  var most = -F64.infinity()
+  for inside in [curve_of(inner.bottom), curve_of(inner.top)] {
+    to_bottom = curve_of(outer.bottom).beyond(inside).furthest_in(sector)
+    most = max(most, min(to_bottom, curve_of(outer.top).beyond(inside).furthest_in(sector)))
+  }
+
+  most
 }
 
 // Only the ends matter. A convex outline that's around both ends of a slope is around all of it,
@@ -80,6 +101,12 @@ fn Curve.reach(self, lean: F64) -> F64 { @x * lean.sqrt() + @y * (1.0 - lean).sq
 // In any direction. That's toward the center, if it's off both axes, or else along one of them.
 fn Curve.furthest(self) -> F64 {
   @radius + if @x > 0.0 and @y > 0.0 { @x.hypot(@y) } else { max(@x, @y) }
+}
+
+fn Curve.furthest_in(self, sector: Sector) -> F64 {
+  to_center = @x * @x / (@x * @x + @y * @y)
+  if @x > 0.0 and @y > 0.0 and sector.from < to_center < sector.to { return @furthest() }
+  max(@reach(sector.from), @reach(sector.to))
 }
 
 // How far an outline reaches in the direction whose squared cosine with its width is `lean`.

@@ -232,6 +232,8 @@ pub fn Piece.slope_at_most(self, span: Span) -> Slope {
 
 // A slope that's within this span of the piece.
 pub fn Piece.slope_at_least(self, span: Span) -> Slope {
+  // Measuring walls mostly asks for whole pieces, and those need no dividing.
+  if span == @span() { return Slope { bottom: @bottom(), top: @top() } }
   Slope { bottom: @outline_at_least(span.from), top: @outline_at_least(span.to) }
 }
 

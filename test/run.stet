@@ -70,9 +70,11 @@ fn largest_terms() -> Text {
 }
 
 // A hundred sections, whose width and depth trade places in each.
-fn zigzag(shape: Str, height: Str, large: Int, small: Int) -> Text {
-  wide = json.object().put("width_mm", large).put("depth_mm", small).finish()
-  deep = json.object().put("width_mm", small).put("depth_mm", large).finish()
+fn zigzag(shape: Str, height: Str, large: Int, small: Int, corner: Int = 0) -> Text {
+  wide =
+    json.object().put("width_mm", large).put("depth_mm", small).put("corner_mm", corner).finish()
+  deep =
+    json.object().put("width_mm", small).put("depth_mm", large).put("corner_mm", corner).finish()
   start = "\{\"shape\":\"{shape}\",\"height_mm\":{height}"
   pair = "{start},\"bottom\":{wide},\"top\":{deep}},{start},\"bottom\":{deep},\"top\":{wide}}"
   List.filled(50, pair).join(",")
@@ -87,6 +89,14 @@ fn giant(outer: Str, inner: Str) -> Text {
 // Slow to measure: as tall as can be, with corners far inside a twisting oval.
 fn largest_sketch() -> Text {
   giant(zigzag("oval", "5", 500, 300), zigzag("rectangle", "4.99", 20, 10))
+}
+
+// Rounded corners that only just fit in a twisting oval, and a wall that's even all the way around.
+fn rounded_sketches() -> List<Text> {
+  [
+    giant(zigzag("oval", "5", 500, 499), zigzag("rectangle", "4.99", 498, 497, 248)),
+    giant(zigzag("rectangle", "5", 500, 499, 20), zigzag("rectangle", "4.99", 480, 479, 10)),
+  ]
 }
 
 // The slowest to search around: thin ovals that are all 60 mm from the corners of a square inside,
@@ -123,14 +133,15 @@ fn main() {
   }
 
   (ann, sketch) = (admitted(operator, "ann", "designer"), largest_sketch())
-  reports = tasks.map_index(4, _ => submit(ann, sketch)) + [submit(ann, ringed_sketch())]
+  reports = tasks.map_index(4, _ => submit(ann, sketch))
+    + ([ringed_sketch()] + rounded_sketches()).map(other => submit(ann, other))
   if reports.any(report => report.quotes.size != glassmaker_count) { panic("a quote is missing") }
 
   // The sketch and the terms are really on the disk.
   _ = exec.stop(server, :kill, 0s)
   server = start()
-  if ann.get_json<Report>("/bottles/{reports[0].id}") != reports[0] {
-    panic("the report has changed")
+  for report in [reports[0], reports[reports.size - 1]] {
+    if ann.get_json<Report>("/bottles/{report.id}") != report { panic("the report has changed") }
   }
 
   if exec.stop(server, :term, 10s) is not :exited(0) { panic("the server didn't stop cleanly") }
