@@ -2,9 +2,9 @@
 //
 // Comparing the ends of each section isn't enough, since a rectangle's corners can come through an
 // oval partway up when their proportions change.
-part lemmas/crossings
+part lemmas/crossings, lemmas/outlines
 
-import ./stacks { Outline, Piece, Side, Slope, Span }
+import ./stacks { Outline, Piece, Shape, Slope, Span }
 
 // The spans are in order, and right to about 0.01 mm. What's closer than that may count as
 // touching.
@@ -76,6 +76,9 @@ fn ends_fit(inner: Slope, outer: Slope) -> Bool {
 }
 
 fn fits(inner: Outline, outer: Outline) -> Bool {
+  claim if result { is_inside(cut_of(inner), cut_of(outer)) }
+
+  proof fit_is_sound(inner, outer)
   if inner.width >= outer.width or inner.depth >= outer.depth { return false }
   match (inner.shape, outer.shape) {
     // Even fully round corners stay outside an oval of the same width and depth.
@@ -105,6 +108,8 @@ fn sharp_corner_fits(inner: Outline, oval: Outline) -> Bool {
 // and the smaller of a² and b², makes x² / (a² - t) + y² / (b² - t) + r² / t less than 1. This
 // tries one t, exactly, so a poor one can't pass a corner that crosses.
 fn rounded_corner_fits(inner: Outline, oval: Outline, t: Int) -> Bool {
+  claim if result { is_split_by(inner, oval, t) }
+
   r = i128(inner.corner_diameter)
   (x, y) = (inner.width - r, inner.depth - r)
   (across, along) = (i128(oval.width) * oval.width - t, i128(oval.depth) * oval.depth - t)
@@ -149,26 +154,87 @@ spec fn is_clear(inner: Piece, outer: Piece, from: Int, to: Int) -> Bool {
 
 // Each size is multiplied by the heights of both pieces, which leaves their proportions alone.
 spec fn is_inside_at(inner: Piece, outer: Piece, nm: Int) -> Bool {
-  is_inside(
-    inner.shape is :rectangle and outer.shape is :oval,
-    size_at(inner, inner.width, nm) * (outer.to - outer.from),
-    size_at(inner, inner.depth, nm) * (outer.to - outer.from),
-    size_at(outer, outer.width, nm) * (inner.to - inner.from),
-    size_at(outer, outer.depth, nm) * (inner.to - inner.from),
-  )
+  is_inside(cut_at(inner, nm, outer.to - outer.from), cut_at(outer, nm, inner.to - inner.from))
 }
 
-spec fn size_at(piece: Piece, side: Side, nm: Int) -> Int {
-  side.bottom * (piece.to * nm_per_level - nm) + side.top * (nm - piece.from * nm_per_level)
-}
+// An outline of any size. Its `corner` is a diameter.
+spec data Cut { shape: Shape, width: Int, depth: Int, corner: Int }
 
-// A corner is inside an oval if (w / W)² + (d / D)² < 1.
-spec fn is_inside(has_corner_in_oval: Bool, w: Int, d: Int, outer_w: Int, outer_d: Int) -> Bool {
-  if has_corner_in_oval {
-    square(w * outer_d) + square(d * outer_w) < square(outer_w * outer_d)
-  } else {
-    w < outer_w and d < outer_d
+spec fn cut_of(outline: Outline) -> Cut {
+  Cut {
+    shape: outline.shape,
+    width: outline.width,
+    depth: outline.depth,
+    corner: outline.corner_diameter,
   }
+}
+
+spec fn cut_at(piece: Piece, nm: Int, scale: Int) -> Cut {
+  Cut {
+    shape: piece.shape,
+    width: size_at(piece, piece.width.bottom, piece.width.top, nm),
+    depth: size_at(piece, piece.depth.bottom, piece.depth.top, nm),
+    corner: 2 * size_at(piece, piece.corner.bottom, piece.corner.top, nm),
+  }.times(scale)
+}
+
+spec fn size_at(piece: Piece, bottom: Int, top: Int, nm: Int) -> Int {
+  bottom * (piece.to * nm_per_level - nm) + top * (nm - piece.from * nm_per_level)
+}
+
+spec fn Cut.times(self, scale: Int) -> Cut {
+  Cut { shape: @shape, width: @width * scale, depth: @depth * scale, corner: @corner * scale }
+}
+
+// The shapes are symmetric, so one quarter stands for all four. Every point of a quarter circle,
+// of any fineness, is put in the inner shape's corner, or stretched to fill its oval.
+spec fn is_inside(inner: Cut, outer: Cut) -> Bool {
+  every spot: Spot {
+    if spot.is_in_circle() { is_spot_inside(inner, outer, spot) }
+  }
+}
+
+spec data Spot { x: Int, y: Int, radius: Int }
+
+spec fn Spot.is_in_circle(self) -> Bool {
+  0 <= @x <= @radius
+    and 0 <= @y <= @radius
+    and @radius > 0
+    and square(@x) + square(@y) <= square(@radius)
+}
+
+spec fn is_spot_inside(inner: Cut, outer: Cut, spot: Spot) -> Bool {
+  outer.times(spot.radius).surrounds(inner.x_of(spot), inner.y_of(spot))
+}
+
+// Where the spot is in the cut, doubled as a width is, and times the spot's radius.
+spec fn Cut.x_of(self, spot: Spot) -> Int {
+  if @shape is :oval {
+    @width * spot.x
+  } else {
+    (@width - @corner) * spot.radius + @corner * spot.x
+  }
+}
+
+spec fn Cut.y_of(self, spot: Spot) -> Int {
+  if @shape is :oval {
+    @depth * spot.y
+  } else {
+    (@depth - @corner) * spot.radius + @corner * spot.y
+  }
+}
+
+// A point is inside an oval if (x / width)² + (y / depth)² < 1. In a rectangle, it has to be within
+// the sides, and either short of the corner's curve or within its circle.
+spec fn Cut.surrounds(self, x: Int, y: Int) -> Bool {
+  if @shape is :oval {
+    return square(x * @depth) + square(y * @width) < square(@width * @depth)
+  }
+
+  (across, along) = (x - (@width - @corner), y - (@depth - @corner))
+  x < @width
+    and y < @depth
+    and (across <= 0 or along <= 0 or square(across) + square(along) < square(@corner))
 }
 
 spec fn square(n: Int) -> Int { n * n }

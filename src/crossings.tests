@@ -1,6 +1,6 @@
 import math { pi }
 import ./samples { block, cylinder, rounded, soft_block, Step, tapered, upright }
-import ./stacks { Level, Mm, Stack }
+import ./stacks { Level, Mm, Side, Stack }
 
 fn crossed(inner: Stack, floor: Level, outer: Stack) -> List<(Int, Int)> {
   find(stacks.place(inner, floor), stacks.place(outer, 0))
