@@ -4,7 +4,7 @@ part lemmas/volumes
 
 import ./bottles { Bottle }
 import ./sketches { Pump, Sketch }
-import ./stacks { Length, Piece, Section }
+import ./stacks { Length, Mm, Piece, Section }
 
 // In trillionths. π is between these two.
 pub const pi_below = 3_141_592_653_589
@@ -61,43 +61,42 @@ spec fn of_section(section: Section, pi: Int) -> Int {
   section.height_mm.units * six_mean_areas(section) * quarters - corners
 }
 
-// The integral of the radius squared, from the bottom to the top, times six.
-spec fn six_mean_squares(section: Section) -> Int {
-  radius = section.bottom.corner_mm.units
-  rounder = (section.top else section.bottom).corner_mm.units - radius
-  6 * radius * radius + 6 * radius * rounder + 2 * rounder * rounder
-}
-
-// The integral of width times depth, from the bottom to the top, times six.
 spec fn six_mean_areas(section: Section) -> Int {
-  (width, depth) = (section.bottom.width_mm.units, section.bottom.depth_mm.units)
-  (wider, deeper) = (widening(section), deepening(section))
-  6 * width * depth + 3 * (width * deeper + depth * wider) + 2 * wider * deeper
+  (bottom, top) = (section.bottom, section.top else section.bottom)
+  six_mean_products(ramp(bottom.width_mm, top.width_mm), ramp(bottom.depth_mm, top.depth_mm))
 }
 
-spec fn widening(section: Section) -> Int {
-  (section.top else section.bottom).width_mm.units - section.bottom.width_mm.units
+spec fn six_mean_squares(section: Section) -> Int {
+  radius = ramp(section.bottom.corner_mm, (section.top else section.bottom).corner_mm)
+  six_mean_products(radius, radius)
 }
 
-spec fn deepening(section: Section) -> Int {
-  (section.top else section.bottom).depth_mm.units - section.bottom.depth_mm.units
+// A size that changes evenly from a section's bottom to its top.
+pub spec data Ramp { start: Int, growth: Int }
+
+spec fn ramp(bottom: Mm, top: Mm) -> Ramp {
+  Ramp { start: bottom.units, growth: top.units - bottom.units }
 }
 
-// The areas at the middles of the lowest `count` of `n` equal slices, added up, times 4n².
-spec fn sliced(section: Section, n: Int, count: Int) -> Int {
+// The integral of one size times another, from the bottom to the top, times six.
+spec fn six_mean_products(a: Ramp, b: Ramp) -> Int {
+  6 * a.start * b.start + 3 * (a.start * b.growth + b.start * a.growth) + 2 * a.growth * b.growth
+}
+
+// The products at the middles of the lowest `count` of `n` equal slices, added up, times 4n².
+spec fn sliced(a: Ramp, b: Ramp, n: Int, count: Int) -> Int {
   if count <= 0 { return 0 }
-  width = 2 * n * section.bottom.width_mm.units + (2 * count - 1) * widening(section)
-  depth = 2 * n * section.bottom.depth_mm.units + (2 * count - 1) * deepening(section)
-  sliced(section, n, count - 1) + width * depth
+  a_there = 2 * n * a.start + (2 * count - 1) * a.growth
+  b_there = 2 * n * b.start + (2 * count - 1) * b.growth
+  sliced(a, b, n, count - 1) + a_there * b_there
 }
 
-// So that the integral isn't taken on trust: the mean area of n slices differs from it by
-// widening × deepening / 12n², which vanishes as the slices get thinner.
-pub proof fn slices_approach_the_integral(section: Section, n: Int) {
+// So that the integral isn't taken on trust: the mean of n slices differs from it by the product
+// of the growths over 12n², which vanishes as the slices get thinner.
+pub proof fn slices_approach_the_integral(a: Ramp, b: Ramp, n: Int) {
   require n > 0
 
-  claim 3 * sliced(section, n, n)
-    == 2 * n * n * n * six_mean_areas(section) - n * widening(section) * deepening(section)
+  claim 3 * sliced(a, b, n, n) == 2 * n * n * n * six_mean_products(a, b) - n * a.growth * b.growth
 
-  slices_add_up(section, n, n)
+  slices_add_up(a, b, n, n)
 }

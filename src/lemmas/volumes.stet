@@ -1,19 +1,17 @@
 // Why the volumes that the code adds up are within a hair of the exact ones, on the safe side.
 part of volumes
 
-proof fn slices_add_up(section: Section, n: Int, count: Int) {
+proof fn slices_add_up(a: Ramp, b: Ramp, n: Int, count: Int) {
   require count >= 0
 
   decreases count
 
-  spec (width, depth) = (section.bottom.width_mm.units, section.bottom.depth_mm.units)
-  spec (wider, deeper) = (widening(section), deepening(section))
-  claim 3 * sliced(section, n, count)
-    == 12 * n * n * count * width * depth
-      + 6 * n * count * count * (width * deeper + depth * wider)
-      + count * (4 * count * count - 1) * wider * deeper
+  claim 3 * sliced(a, b, n, count)
+    == 12 * n * n * count * a.start * b.start
+      + 6 * n * count * count * (a.start * b.growth + b.start * a.growth)
+      + count * (4 * count * count - 1) * a.growth * b.growth
 
-  if count > 0 { slices_add_up(section, n, count - 1) }
+  if count > 0 { slices_add_up(a, b, n, count - 1) }
 }
 
 // The code's bounds are off by at most 5 pl for each level of height.
@@ -29,10 +27,43 @@ proof fn piece_is_bounded(piece: Piece, section: Section) {
     <= piece.volume_at_most() * picoliter - of_section(section, pi_above)
     <= slack(piece.to - piece.from)
 
-  prove piece.six_boxes() == section.height_mm.units * six_mean_areas(section)
-  prove 0 <= piece.six_boxes() <= (piece.to - piece.from) * 15_000_000_000
-  prove piece.six_corner_boxes() == 4 * section.height_mm.units * six_mean_squares(section)
-  prove 0 <= piece.six_corner_boxes() <= (piece.to - piece.from) * 15_000_000_000
+  (boxes, corners) = (piece.six_boxes(), piece.six_corner_boxes())
+  prove boxes == section.height_mm.units * six_mean_areas(section)
+  prove corners == 4 * section.height_mm.units * six_mean_squares(section)
+  boxes_are_bounded(piece)
+  prove of_section(section, pi_below) == of_boxes(piece, pi_below)
+  prove of_section(section, pi_above) == of_boxes(piece, pi_above)
+}
+
+spec fn of_boxes(piece: Piece, pi: Int) -> Int {
+  if piece.shape is :oval { return piece.six_boxes() * pi }
+  piece.six_boxes() * 4_000_000_000_000 - piece.six_corner_boxes() * (4_000_000_000_000 - pi)
+}
+
+proof fn boxes_are_bounded(piece: Piece) {
+  spec height = piece.to - piece.from
+  claim 0 <= of_boxes(piece, pi_below) - piece.volume_at_least() * picoliter <= slack(height)
+  claim 0 <= piece.volume_at_most() * picoliter - of_boxes(piece, pi_above) <= slack(height)
+
+  prove 0 <= piece.six_boxes() <= height * 15_000_000_000
+  corners_are_in_boxes(piece)
+}
+
+proof fn corners_are_in_boxes(piece: Piece) {
+  claim 0 <= piece.six_corner_boxes() <= piece.six_boxes()
+
+  (bottom, top) = (2 * piece.corner.bottom, 2 * piece.corner.top)
+  (width, depth) = (piece.width, piece.depth)
+  prove bottom * bottom <= width.bottom * depth.bottom
+  prove top * top <= width.top * depth.top
+  prove (bottom + top) * (bottom + top) <= (width.bottom + width.top) * (depth.bottom + depth.top)
+  mul_monotonic(
+    bottom * bottom + top * top + (bottom + top) * (bottom + top),
+    width.bottom * depth.bottom
+      + width.top * depth.top
+      + (width.bottom + width.top) * (depth.bottom + depth.top),
+    piece.to - piece.from,
+  )
 }
 
 pub proof fn stack_is_bounded(pieces: [Piece], stack: [Section]) {
