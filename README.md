@@ -60,6 +60,37 @@ at 21.85° when filled, and its `quotes` has one for €13,897. Had Bo asked for
 be under `declined`, with failures such as
 `{"rule":"wall_too_thin","from_mm":6.00,"to_mm":66.00,"measured":3.00,"unit":"mm"}`.
 
+Real bottles have rounded corners. This one's shoulder ends as a square whose radius is half its
+width. That's round, so it blends into the neck, and suits a glassmaker who forbids ledges.
+
+```sh
+api $(echo $ann | field token) POST /bottles '{
+  "name": "Blended", "label_ml": 50, "quantity": 10000,
+  "outer": [
+    {"shape": "rectangle", "height_mm": 55,
+     "bottom": {"width_mm": 46, "depth_mm": 30, "corner_mm": 8}},
+    {"shape": "rectangle", "height_mm": 20,
+     "bottom": {"width_mm": 46, "depth_mm": 30, "corner_mm": 8},
+     "top": {"width_mm": 16, "depth_mm": 16, "corner_mm": 8}},
+    {"shape": "oval", "height_mm": 10, "bottom": {"width_mm": 16, "depth_mm": 16}}
+  ],
+  "base_mm": 6,
+  "inner": [
+    {"shape": "rectangle", "height_mm": 49,
+     "bottom": {"width_mm": 40, "depth_mm": 24, "corner_mm": 5}},
+    {"shape": "rectangle", "height_mm": 20,
+     "bottom": {"width_mm": 40, "depth_mm": 24, "corner_mm": 5},
+     "top": {"width_mm": 10, "depth_mm": 10, "corner_mm": 5}},
+    {"shape": "oval", "height_mm": 10, "bottom": {"width_mm": 10, "depth_mm": 10}}
+  ],
+  "pump": {"body_diameter_mm": 8, "body_length_mm": 20, "tube_diameter_mm": 2,
+           "tube_length_mm": 58, "weight_g": 12}
+}'
+```
+
+It holds 55.544 ml and has 83.02 g of glass, and Bo quotes €13,696. His `limits` may also give a
+`min_corner_mm`, from 0 (the default) to 250, which is the least radius that he can form outside.
+
 | Who | Routes |
 |-|-|
 | Anyone | `POST /join`, `POST /login`, `GET /healthz` |
@@ -74,6 +105,9 @@ A list takes `?limit=`, and `?from=` with the `next` of the page before.
 - `outer` and `inner` each have up to 100 sections, from the bottom up, centered on one axis. A
   section with a `top`, written like its `bottom`, tapers to it. Sizes go from 0.01 to 500 mm, and
   heights are from the table.
+- A rectangle's `bottom` and `top` may each give a `corner_mm` (0), which is the radius of its four
+  corners, up to half the smaller of its width and its depth. The radius changes evenly between
+  them, and a section with no `top` keeps it. An oval can't have one above 0.
 - The inner shape starts `base_mm` up, and has to end exactly at the outer one's rim.
 - The pump's body hangs from the rim, and its tube from the body. Its `weight_g` includes the cap,
   and is centered at `center_above_rim_mm` (0).
@@ -84,16 +118,17 @@ A list takes `?limit=`, and `?from=` with the `next` of the page before.
 A sketch that isn't a bottle gets 422 with the `heights` at fault, and the `error` `shapes_cross`,
 `no_opening`, `pump_too_long` or `pump_too_wide`. A glassmaker declines one for `too_little_room`,
 `wall_too_thin`, `wall_too_thick`, `outer_taper`, `inner_taper`, `outer_ledge`, `inner_ledge`,
-`neck_too_narrow`, `neck_too_wide`, `bore_too_narrow`, `bore_too_wide`, `too_light` or `too_heavy`,
-or because the quantity is under their `minimum_order`. NOTES.md says how each is measured.
+`corner_too_sharp`, `neck_too_narrow`, `neck_too_wide`, `bore_too_narrow`, `bore_too_wide`,
+`too_light` or `too_heavy`, or because the quantity is under their `minimum_order`. NOTES.md says
+how each is measured.
 
 ## What's proved, and what's tested
 A proof covers the calls that return, and trusts sign-in, the store and the server library.
 
-**Proved, of a bottle:**
-- Its inner shape is strictly inside its outer one at every height, to the nanometer, and has a
-  base. No other sketch is saved. That a sound sketch is accepted, and which heights a refusal
-  lists, are only tested.
+**Proved, of a bottle,** whether its sections are oval, sharp or rounded:
+- Its inner shape is strictly inside its outer one at every height, to the nanometer, and all the
+  way around each corner. It has a base. No other sketch is saved. That a sound sketch is accepted,
+  and which heights a refusal lists, are only tested.
 - Its pump is the sketch's body and tube. It hangs from the rim, and neither touches the sides nor
   reaches below the floor.
 - It's quoted only if it has room for the label, the warm perfume's growth, the cushion and that
@@ -101,7 +136,7 @@ A proof covers the calls that return, and trusts sign-in, the store and the serv
   declined for room if it has 0.004 ml to spare.
 - Its capacity and its pump's volume are right to 0.002 ml, and its glass weight to 0.013 g. These
   and the room are held to exact volumes of the sketch (src/volumes.stet), which take only π's
-  digits and an oval's area on trust.
+  digits and the area of an oval or a circle on trust.
 
 **Proved, of a verdict:**
 - A glassmaker quotes exactly when the bottle breaks none of their limits at any height, and the
@@ -110,6 +145,10 @@ A proof covers the calls that return, and trusts sign-in, the store and the serv
   gap. The thickness that's found there, and a taper's angle, are only tested.
 - No quoted bottle has a throat that's under the minimum bore. A narrow throat counts as breaking
   that limit all through its section. That nothing else is taken for a throat is only tested.
+- No quoted bottle has an outer corner that's under the minimum radius, at any height. Ovals, and
+  sections that are round at both ends, have no corners.
+- A ledge is found wherever the size, the shape or the radius jumps, except between a round square
+  and a circle of its width, and nowhere else.
 - A quote is the mold plus the bottles, at the largest tier that the quantity reaches.
 - A report has one entry for each glassmaker who has terms and an account, under their own name,
   with their quote or all of their failures. It's for the sketch and the quantity that were asked
@@ -137,7 +176,10 @@ A proof covers the calls that return, and trusts sign-in, the store and the serv
 **Checked on every change:** only the operator admits members, and a designer has at most 10,000
 bottles.
 
-**Only tested:** wall thickness, against plain versions that use points, and that try every height
-all the way around, also in nearly flat sections; fill height, the weight with pump and perfume, and
-the tipping angle, against thin slices and figures worked by hand; that nobody else can tell that a
-designer has a sketch; and that what's saved survives crashes and disk faults.
+**Only tested,** of rounded shapes as of the others: wall thickness and a thin top, against plain
+versions that use points, and that try every height all the way around, also in nearly flat
+sections; taper, against a scan around each rounded corner; and fill height, the weight with pump
+and perfume, and the tipping angle, against thin slices and figures worked by hand.
+
+**Also only tested:** that sketches with no radii keep their earlier figures; that nobody else can
+tell that a designer has a sketch; and that what's saved survives crashes and disk faults.
