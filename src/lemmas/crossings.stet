@@ -91,8 +91,6 @@ proof fn clear_if_ends_fit(
   cut_is_mixed(inner, span, nm, outer_height)
   cut_is_mixed(outer, span, nm, inner_height)
   cut_is_sound(inner, nm, outer_height)
-  cut_is_sound(outer, from, inner_height)
-  cut_is_sound(outer, to, inner_height)
   prove every spot: Spot {
     if spot.is_in_circle() { is_spot_inside(inner_cut, outer_cut, spot) }
   } by {
@@ -108,8 +106,6 @@ proof fn cut_is_sound(piece: Piece, nm: Int, scale: Int) {
   claim cut_at(piece, nm, scale).is_sound()
 
   prove cut_at(piece, nm, 1).is_sound()
-
-  stays_sound(cut_at(piece, nm, 1), scale)
 }
 
 proof fn stays_sound(cut: Cut, scale: Int) {
@@ -190,7 +186,6 @@ proof fn spot_scales(inner: Cut, outer: Cut, spot: Spot, scale: Int) {
   surrounds_scales(outer.times(spot.radius), inner.x_of(spot), inner.y_of(spot), scale)
   prove inner.times(scale).x_of(spot) == inner.x_of(spot) * scale
   prove inner.times(scale).y_of(spot) == inner.y_of(spot) * scale
-  prove outer.times(scale).times(spot.radius) == outer.times(spot.radius).times(scale)
 }
 
 proof fn inside_if_smaller(inner: Cut, outer: Cut, most: Cut, least: Cut, spot: Spot) {
@@ -200,21 +195,8 @@ proof fn inside_if_smaller(inner: Cut, outer: Cut, most: Cut, least: Cut, spot: 
   claim is_spot_inside(inner, outer, spot)
 
   (x, y, n) = (inner.x_of(spot), inner.y_of(spot), spot.radius)
-  spot_is_bounded(inner, spot)
-  spot_is_nearer(inner, most, spot)
-  stays_sound(least, n)
   surrounds_nearer(least.times(n), most.x_of(spot), most.y_of(spot), x, y)
-  bounds_scale(outer, least, n)
   larger_surrounds(outer.times(n), least.times(n), x, y)
-}
-
-proof fn spot_is_nearer(cut: Cut, most: Cut, spot: Spot) {
-  require cut.is_at_most(most), spot.is_in_circle()
-
-  claim cut.x_of(spot) <= most.x_of(spot) and cut.y_of(spot) <= most.y_of(spot)
-
-  mul_monotonic(most.corner, cut.corner, spot.radius - spot.x)
-  mul_monotonic(most.corner, cut.corner, spot.radius - spot.y)
 }
 
 proof fn larger_surrounds(cut: Cut, least: Cut, x: Int, y: Int) {
@@ -223,8 +205,6 @@ proof fn larger_surrounds(cut: Cut, least: Cut, x: Int, y: Int) {
   claim cut.surrounds(x, y)
 
   if cut.shape is :oval {
-    mul_monotonic(least.width, cut.width, x * cut.depth * least.depth)
-    mul_monotonic(least.depth, cut.depth, y * cut.width * least.width)
     in_circle_if_nearer(
       x * cut.depth,
       y * cut.width,
@@ -266,7 +246,6 @@ proof fn mixes_fit(mix: Mix, inner: Cut, inside: Ends, outer: Cut, outside: Ends
   spot_is_bounded(inner, spot)
   stays_sound(outside.bottom, n)
   stays_sound(outside.top, n)
-  mix_scales(mix, outer, outside, n)
   mixed_cut_surrounds(
     mix,
     outer.times(n),
@@ -275,12 +254,6 @@ proof fn mixes_fit(mix: Mix, inner: Cut, inside: Ends, outer: Cut, outside: Ends
     inner.x_of(spot),
     inner.y_of(spot),
   )
-}
-
-proof fn mix_scales(mix: Mix, cut: Cut, ends: Ends, scale: Int) {
-  require mix.gives(cut, ends.bottom, ends.top)
-
-  claim mix.gives(cut.times(scale), ends.bottom.times(scale), ends.top.times(scale))
 }
 
 proof fn mixed_spot_fits(mix: Mix, inner: Cut, ends: Ends, outer: Cut, spot: Spot) {
@@ -347,7 +320,6 @@ proof fn mixed_cut_surrounds(mix: Mix, cut: Cut, bottom: Cut, top: Cut, x: Int, 
     )
   }
 
-  prove cut.times(mix.total()).surrounds(x * mix.total(), y * mix.total())
   surrounds_scales(cut, x, y, mix.total())
 }
 

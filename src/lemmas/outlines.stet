@@ -87,10 +87,11 @@ proof fn squeezed_circle(across: Int, along: Int, whole: Int, spot: Spot) {
 
   most = square(max(across, along))
   prove square(across) <= most and square(along) <= most and most < square(whole)
+
+  // Squeezing both ways by the larger factor leaves a smaller circle.
   mul_monotonic(square(across), most, square(spot.x))
   mul_monotonic(square(along), most, square(spot.y))
   mul_monotonic(square(spot.x) + square(spot.y), square(spot.radius), most)
-  mul_monotonic(most + 1, square(whole), square(spot.radius))
 }
 
 proof fn in_scaled_oval(oval: Cut, x: Int, y: Int, n: Int) {
@@ -162,11 +163,6 @@ proof fn split_scales(x: Int, y: Int, r: Int, across: Int, along: Int, t: Int, s
 
   curve = r * r * across * along
   mul_monotonic(square(spot.x) + square(spot.y), square(spot.radius), curve)
-  mul_monotonic(
-    (x * x * along + y * y * across) * t + curve + 1,
-    across * along * t,
-    square(spot.radius),
-  )
 }
 
 // If a / (across + t) and b / (along + t) are each at most a share, and the shares come to less
@@ -189,11 +185,6 @@ proof fn shares_add_up(
 
   mul_monotonic(a * across * t, a_share * (across + t), along * (along + t))
   mul_monotonic(b * along * t, b_share * (along + t), across * (across + t))
-  mul_monotonic(
-    a_share * along + b_share * across + 1,
-    whole * across * along * t,
-    (across + t) * (along + t),
-  )
   cancel(a * (along + t) + b * (across + t), whole * (across + t) * (along + t), across * along * t)
 }
 
@@ -232,6 +223,7 @@ proof fn clearances_add(a: Int, b: Int, corner: Int, more_a: Int, more_b: Int, m
 
   claim clears(a + more_a, b + more_b, corner + more_corner)
 
+  // The largest corner of the sum is at least the sum of the two largest corners.
   largest_corner(a, b, corner)
   largest_corner(more_a, more_b, more_corner)
   largest_corner(a + more_a, b + more_b, corner + more_corner)
@@ -247,7 +239,6 @@ proof fn roots_add(a: Int, b: Int, e: Int, c: Int, d: Int, f: Int) {
   claim square(e + f) < 2 * (a + c) * (b + d)
 
   mul_monotonic(square(e), 2 * a * b, square(f))
-  mul_monotonic(square(f), 2 * c * d, 2 * a * b)
   prove square(a * d - b * c) >= 0
   squares_grow(e * f, a * d + b * c)
 }
@@ -303,19 +294,7 @@ proof fn oval_in_rectangle(inner: Cut, outer: Cut, spot: Spot) {
   (a, b) = (corner * (n - spot.x), corner * (n - spot.y))
   (in_x, in_y) = (outer.width * n - inner.x_of(spot), outer.depth * n - inner.y_of(spot))
   spot_meets(spot, corner)
-  oval_stays_back(inner.width, outer.width, corner, spot.x, n)
-  oval_stays_back(inner.depth, outer.depth, corner, spot.y, n)
   if spot.x > 0 and spot.y > 0 { clearances_add(in_x - a, in_y - b, 0, a, b, corner * n) }
-}
-
-proof fn oval_stays_back(size: Int, outer_size: Int, corner: Int, part: Int, whole: Int) {
-  require 0 < size < outer_size, 0 <= corner <= outer_size, 0 <= part <= whole, whole > 0
-
-  claim size * part < outer_size * whole
-  claim outer_size * whole - size * part >= corner * (whole - part) + part
-
-  mul_monotonic(corner, outer_size, whole - part)
-  mul_monotonic(size + 1, outer_size, part)
 }
 
 proof fn surrounds_scales(cut: Cut, x: Int, y: Int, scale: Int) {
@@ -341,11 +320,4 @@ proof fn surrounds_nearer(cut: Cut, x: Int, y: Int, nearer_x: Int, nearer_y: Int
   require cut.surrounds(x, y), 0 <= nearer_x <= x, 0 <= nearer_y <= y, cut.width > 0, cut.depth > 0
 
   claim cut.surrounds(nearer_x, nearer_y)
-
-  if cut.shape is :oval {
-    squares_grow(nearer_x * cut.depth, x * cut.depth)
-    squares_grow(nearer_y * cut.width, y * cut.width)
-  } else {
-    clearances_add(cut.width - x, cut.depth - y, cut.corner, x - nearer_x, y - nearer_y, 0)
-  }
 }

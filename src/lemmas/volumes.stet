@@ -31,6 +31,8 @@ proof fn piece_is_bounded(piece: Piece, section: Section) {
   prove boxes == section.height_mm.units * six_mean_areas(section)
   prove corners == 4 * section.height_mm.units * six_mean_squares(section)
   boxes_are_bounded(piece)
+
+  // The exact volume can be written in the code's terms, at either bound of π.
   prove of_section(section, pi_below) == of_boxes(piece, pi_below)
   prove of_section(section, pi_above) == of_boxes(piece, pi_above)
 }
@@ -57,13 +59,6 @@ proof fn corners_are_in_boxes(piece: Piece) {
   prove bottom * bottom <= width.bottom * depth.bottom
   prove top * top <= width.top * depth.top
   prove (bottom + top) * (bottom + top) <= (width.bottom + width.top) * (depth.bottom + depth.top)
-  mul_monotonic(
-    bottom * bottom + top * top + (bottom + top) * (bottom + top),
-    width.bottom * depth.bottom
-      + width.top * depth.top
-      + (width.bottom + width.top) * (depth.bottom + depth.top),
-    piece.to - piece.from,
-  )
 }
 
 pub proof fn stack_is_bounded(pieces: [Piece], stack: [Section]) {
