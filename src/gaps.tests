@@ -1,4 +1,3 @@
-import arrays
 import math { pi }
 import ./samples { extent, Step }
 import ./stacks { Shape }
@@ -121,17 +120,17 @@ test "the widest gap is the greatest in any direction" (inner: Outline, outer: O
   expect greatest - 1e-6 <= widest(inner, outer) <= greatest + 0.05
 }
 
-// Radii in fifteenths of the most, since a fully round end is a case of its own.
+// In fifteenths of the most, so that fully round ends are often tried.
+fn rounded_by(outline: Outline, fifteenths: Step) -> Outline {
+  if outline.shape is :oval { return outline }
+  Outline { ..outline, corner_diameter: min(outline.width, outline.depth) * fifteenths / 15 }
+}
+
 test "the nearest and the widest gap are the least and the greatest at any corners" (
   outlines: [Outline; 2],
   roundness: [Step; 2],
 ) {
-  [inner, outer] = arrays.map([0, 1], i => {
-    Outline { shape, width, depth, .. } = outlines[i]
-    most = if shape is :oval { 0 } else { min(width, depth) }
-    Outline { shape, width, depth, corner_diameter: most * roundness[i] / 15 }
-  })
-
+  (inner, outer) = (rounded_by(outlines[0], roundness[0]), rounded_by(outlines[1], roundness[1]))
   var least = F64.infinity(), greatest = 0.0
   for lean in leans(4000) {
     (u, v) = (lean.sqrt(), (1.0 - lean).sqrt())
