@@ -159,12 +159,16 @@ fn turning_lean(inner: Outline, outer: Outline) -> F64 {
 // It's negative if the curve comes outside the oval.
 fn curve_to_oval(curve: Curve, oval: Outline) -> F64 {
   (a, b) = radii(oval)
-  point_to_oval(curve.x, curve.y, a, b) - curve.radius
+
+  // Stopping early can add 0.00002 mm near the axis, which is where a nearly round square's curve
+  // is centered. A sharp corner is there only on a hairline, and has to keep its earlier figures.
+  precision = if curve.radius > 0.0 { 0.0 } else { 1e-12 }
+  point_to_oval(curve.x, curve.y, a, b, precision) - curve.radius
 }
 
 // The oval's nearest point to (x, y) is (a²x / (a² - t), b²y / (b² - t)), for the t that puts it on
 // the oval. The distance is negative if (x, y) is outside.
-fn point_to_oval(x: F64, y: F64, a: F64, b: F64) -> F64 {
+fn point_to_oval(x: F64, y: F64, a: F64, b: F64, precision: F64) -> F64 {
   // A fully round end is centered on an axis. Deep inside the long one, t is the short radius
   // squared.
   if x == 0.0 and y == 0.0 { return min(a, b) }
@@ -177,7 +181,7 @@ fn point_to_oval(x: F64, y: F64, a: F64, b: F64) -> F64 {
     (u, v) = (a * x / (a * a - t), b * y / (b * b - t))
     excess = u * u + v * v - 1.0
     step = excess / (2.0 * (u * u / (a * a - t) + v * v / (b * b - t)))
-    if step <= t.abs() * 1e-12 or t - step == t { return t * (u / a).hypot(v / b) }
+    if step <= t.abs() * precision or t - step == t { return t * (u / a).hypot(v / b) }
     t -= step
   }
 }

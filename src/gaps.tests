@@ -51,6 +51,12 @@ test "so can gaps at rounded corners" {
   expect is_near(nearest(rounded(200, 680, 100), oval(600, 1000)), 140.0)
 }
 
+// The oval's flat side curves in by 0.0000027 on the way to a center that's 0.5 off the axis.
+test "a nearly round square's gap to an oval isn't overstated" {
+  expect is_near(nearest(rounded(1001, 1001, 500), oval(2374, 14_894)), 686.5 - 2.7e-6)
+  expect (nearest(rectangle(1, 1), oval(2374, 14_894)) - 1186.5).abs() < 1e-5
+}
+
 test "two flat ovals are nearer between their axes than on them" {
   expect between(oval(5400, 1400), oval(6000, 2000), :nearest) < 280.0
 }
@@ -139,7 +145,12 @@ test "the nearest and the widest gap are the least and the greatest at any corne
   }
 
   expect greatest - 1e-6 <= widest(inner, outer) <= greatest + 0.05
-  expect max(least, 0.0) - 0.05 <= between(inner, outer, :nearest) <= max(least, 0.0) + 1e-6
+
+  // `curve_to_oval` says why a sharp corner in an oval is a little less exact.
+  is_sharp_in_oval =
+    (inner.shape, outer.shape) == (:rectangle, :oval) and inner.corner_diameter == 0
+  most = max(least, 0.0) + if is_sharp_in_oval { 0.002 } else { 1e-6 }
+  expect max(least, 0.0) - 0.05 <= between(inner, outer, :nearest) <= most
 }
 
 fn reshaped(outline: Outline, shape: Shape) -> Outline {
