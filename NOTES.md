@@ -1,16 +1,17 @@
 # Notes
 
 ## Open questions
-- **Is a sharp square of 0.01 mm round?** Half its width rounds down to 0, so by the ticket's words it
-  is. But a sketch with no radii would then lose a ledge, against rule 10. So a radius of 0 is never
-  round.
+- **Should a glassmaker's trial show their rivals?** The ticket gives it "the report that a designer
+  would get", which has every glassmaker's quote or failures. Those give away prices and limits,
+  against rule 3 and SPEC.md. So a glassmaker's trial has only their own entry.
 
 ## Rules that must always hold
 1. A bottle gets a quote only if it holds its labeled volume and the required air, with the pump in.
    That's never less air than 3 % of its label, and what rounded corners take away isn't room.
 2. A sketch whose inner shape crosses the outer one, at any height, is refused, even if they cross at
    a corner alone.
-3. No glassmaker ever sees or changes another's limits or prices.
+3. No glassmaker ever sees or changes another's limits or prices. Their trial shows no rival's quote,
+   failures or name.
 4. A glassmaker never quotes for a bottle that breaks one of their limits, in any direction or at any
    throat, and the designer is told every height where it does.
 5. A quote is what the glassmaker's price table says for that quantity.
@@ -21,6 +22,9 @@
    height.
 10. A sketch with no radii, under terms with no minimum corner, gets the figures and verdicts that it
     got before corners could be rounded.
+11. A trial saves nothing, and changes no bottle and no terms.
+12. A glassmaker's quote or failures in a trial are exactly those that a designer would get from them
+    for the same sketch.
 
 ## Other rules
 - Touching counts as crossing, and shapes that come within about 0.01 mm may count as touching.
@@ -45,7 +49,7 @@
 - A ledge is where a section doesn't start with the size, shape and radius that the one below ended
   with. `allows_ledges` decides those, and `max_taper_deg` doesn't.
 - A square whose radius is half its width, rounded down to 0.01 mm, is round. It meets a round oval
-  of that width with no ledge.
+  of that width with no ledge. A radius of 0 is never round, even on a square of 0.01 mm.
 - The minimum corner applies to each outer rectangle that isn't round at both ends. The failure spans
   the whole section, even on a slope, and shows its least radius. A sharp corner measures 0.
 - The neck and the opening are measured at the rim. Both their width and their depth have to suit.
@@ -61,7 +65,11 @@
 - Prices are in euros before tax. A tier prices the whole order, so a larger order can cost less.
   One bottle is rounded to €0.0001 and the order to a cent, with a half going up.
 - Quotes aren't saved and bind nobody. Reading a bottle quotes it again, on the terms of the day.
-- A glassmaker who has no terms isn't in any report.
+- A glassmaker who has no terms isn't in any report, not even their own trial's.
+- A trial doesn't count toward a designer's 10,000 bottles, and one who has that many can still try.
+- An operator who's admitted as a designer can try a sketch, as any designer can.
+- On both routes that take a sketch, one that can't be read gets 400 before the member's role is
+  looked at. The role's 403 comes before any 422.
 - The operator admits each account in one role, for good, since quotes and failures give away a
   glassmaker's terms. They have to know who is behind it, as one person may have two accounts.
 - Removing a participant deletes their account, with its sketches or terms. From then on they're in
