@@ -389,7 +389,9 @@ test "a radius is refused if it's out of range, too fine or on an oval" with sce
     }
 
     neck = sketch.replace(`"depth_mm":16.00,"corner_mm":0.00`, `"depth_mm":16,"corner_mm":1`)
-    expect ann.post("/bottles", neck).status() == 400
+    refused = ann.post("/bottles", neck)
+    expect refused.status() == 400 and refused.text_at("field") == "outer[1]"
+    expect refused.text_at("message") == "outer[1]: an oval can't have a corner_mm"
     expect ann.get("/bottles").int_at("bottles.size") == 0
   })
 }
@@ -823,11 +825,20 @@ fn customer(name: Str, client: TestClient, refused: Str) -> Customer {
   }
 }
 
+// A sketch that's made up from nothing is never a bottle, so the tests copy this one. Each of its
+// shapes has a rectangle and an oval, and each of those has a `top`.
+fn flared_flacon(name: Str) -> Sketch {
+  Sketch {
+    ..flacon(),
+    name,
+    outer: [tapered(block(70, 46, 30), 48, 32), tapered(cylinder(10, 16), 15, 15)],
+    inner: [tapered(block(60, 40, 24), 41, 25), tapered(cylinder(14, 10), 9, 9)],
+  }
+}
+
 fn set_up_designer(name: Str) -> Customer {
   designer = admitted(name, "designer").client
-  outer: Stack = [tapered(block(70, 46, 30), 48, 32), tapered(cylinder(10, 16), 15, 15)]
-  inner: Stack = [tapered(block(60, 40, 24), 41, 25), tapered(cylinder(14, 10), 9, 9)]
-  expect submit(designer, Sketch { ..flacon(), name, outer, inner }).status() == 201
+  expect submit(designer, flared_flacon(name)).status() == 201
   customer(name, designer, refused: "/terms")
 }
 

@@ -1,4 +1,5 @@
 // A shape as a stack of sections. They share one upright axis, and their widths run the same way.
+import format { Levels, Reader }
 import json { Json }
 import math { pi }
 
@@ -18,7 +19,27 @@ pub data Section { shape: Shape, height_mm: Length, bottom: Dimensions, top: Dim
   where shape is :rectangle or (bottom.corner_mm == 0 and (top else bottom).corner_mm == 0),
     "an oval can't have a corner_mm"
 
-pub Section is Json
+// A Section as it's sent, before its shape is compared with its corners.
+data SentSection is Json { shape: Shape, height_mm: Length, bottom: Dimensions, top: Dimensions? }
+
+// This reads and writes what a plain `is Json` would. But the tests that make up requests lose
+// track of a list's item if they see its `where`, and then find no sound rectangle or `top` to try.
+pub Section is Json {
+  fn put_to(self, edit out: json.Out, depth: Levels) {
+    Section { shape, height_mm, bottom, top } = self
+    SentSection { shape, height_mm, bottom, top }.put_to(edit out, depth)
+  }
+
+  fn get_from<I: Reader of json.In>(edit input: I, depth: Levels) -> Section? {
+    SentSection { shape, height_mm, bottom, top } = try SentSection.get_from(edit input, depth)
+    if shape is :oval and (bottom.corner_mm != 0 or (top else bottom).corner_mm != 0) {
+      input.is_unlike("an oval can't have a corner_mm")
+      return none
+    }
+
+    Section { shape, height_mm, bottom, top }
+  }
+}
 
 // From the bottom up.
 pub type Stack = List<Section>
