@@ -13,9 +13,11 @@ import ./sketches { Ml, Quantity, Sketch }
 import ./state { database, State }
 import ./terms { Offer }
 
+// Measuring takes some 10 ms for a usual bottle, but up to 2 s for the largest.
+pub const measuring = http.Options { cpu: 5s }
+
 pub fn add_routes(edit router: http.Router<Text>) {
-  // Measuring takes some 10 ms for a usual bottle, but up to 2 s for the largest.
-  router.with(http.Options { cpu: 5s }, group => {
+  router.with(measuring, group => {
     // allow(mass-assignment): every field of a Sketch is the designer's to choose.
     group.write("POST /bottles", submit)
     group.read("GET /bottles/:id", show)
@@ -25,9 +27,9 @@ pub fn add_routes(edit router: http.Router<Text>) {
   router.write("DELETE /bottles/:id", delete)
 }
 
-type Examined = sound(Measurements) | refused(Refusal)
+pub type Examined = sound(Measurements) | refused(Refusal)
 
-fn examine(sketch: Sketch) -> Examined {
+pub fn examine(sketch: Sketch) -> Examined {
   bottle = Bottle(sketch) catch refusal { return :refused(refusal) }
   :sound(Measurements(bottle))
 }
@@ -45,7 +47,7 @@ fn submit(caller: SignedIn<Text>, request: Request, sketch: Sketch) -> Response 
 
   // A bottle is only reported once it has been saved, under the id in the report.
   claim before reports.of_bottle(id, measured, _) {
-    save_bottle(id: id, bottle: measured.bottle) returned _
+    id is some(saved_id) and save_bottle(id: saved_id, bottle: measured.bottle) returned _
   }
 
   access.permit(database.state(), caller, :designer)  // so that nobody else starts the long work

@@ -17,6 +17,7 @@
 // - A sketch whose shapes cross is accepted, even at a corner alone. Only a `Bottle` is saved or
 //   measured, and it has claims.
 // - Someone else sees or changes a designer's sketch. See access.stet's claims and `State.rules`.
+// - A trial saves or changes anything. Its route is a `read`, which can't.
 
 import cores
 import settings
@@ -35,6 +36,7 @@ import ./glassmakers
 import ./participants
 import ./privacy
 import ./state { database, operator_role }
+import ./trials
 
 // These are the only ways to look inside a private row, and each has a claim about whom it lets in.
 claim never uses private_rows.read_as except [access.designer_for, access.own_terms, access.offers]
@@ -47,6 +49,7 @@ fn add_routes(edit router: http.Router<Text>) {
   participants.add_routes(edit router)
   designers.add_routes(edit router)
   glassmakers.add_routes(edit router)
+  trials.add_routes(edit router)
   router.health("/healthz", () => true)
 }
 

@@ -183,11 +183,35 @@ test "whatever fails, an accepted sketch is kept and a retry doesn't save it twi
   })
 }
 
+// A sketch that's made up from nothing is never a bottle, so the tests copy this one. Each of its
+// shapes has a rectangle and an oval, and each of those has a `top`.
+fn flared_flacon(name: Str) -> Sketch {
+  Sketch {
+    ..flacon(),
+    name,
+    outer: [tapered(block(70, 46, 30), 48, 32), tapered(cylinder(10, 16), 15, 15)],
+    inner: [tapered(block(60, 40, 24), 41, 25), tapered(cylinder(14, 10), 9, 9)],
+  }
+}
+
 test "nobody else can tell that Ann has a sketch" with scenarios {
   two_worlds.run(with_server, worlds => {
     (ann, di) = (admitted("ann", "designer").client, admitted("di", "designer").client)
     (bo, guest) = (admitted("bo", "glassmaker").client, anonymous())
     _ = worlds.secretly(owner: ann, outsiders: [di, bo, guest], () => submit(ann, flacon()))
+    expect submit(di, flared_flacon("Flared")).status() == 201
+  })
+}
+
+// This isn't in the scene above, since two_worlds would vary a trial that works in more ways than
+// fit in a test.
+test "nor can they tell by a trial" with scenarios {
+  with_server(() => {
+    ann = admitted("ann", "designer").client
+    outsiders = [admitted("di", "designer").client, admitted("bo", "glassmaker").client]
+    before = outsiders.map(outsider => try_out(outsider, flared_flacon("Ann's")).body)
+    expect submit(ann, flared_flacon("Ann's")).status() == 201
+    expect outsiders.map(outsider => try_out(outsider, flared_flacon("Ann's")).body) == before
   })
 }
 
@@ -559,6 +583,52 @@ test "a verdict never mixes a glassmaker's old limits with their new prices" wit
   })
 }
 
+fn try_out(member: TestClient, sketch: Sketch) -> Reply {
+  member.post("/trials", json.encode(sketch))
+}
+
+// Ann, and Bo with his terms, as in README.md.
+fn ann_and_bo() -> (TestClient, TestClient) {
+  (ann, bo) = (admitted("ann", "designer").client, admitted("bo", "glassmaker").client)
+  expect set_terms(bo, bos_terms()).status() == 200
+  (ann, bo)
+}
+
+fn without_id(report: Reply) -> Text {
+  report.body.replace("\"id\":\"{report.text_at("id")}\",", "")
+}
+
+test "a designer's trial is the report that they'd get, with no id, and isn't kept" with scenarios {
+  with_server(() => {
+    (ann, _) = ann_and_bo()
+    trial = try_out(ann, flacon())
+    expect trial.status() == 200 and trial.json_at("quotes.0.price.total_eur") == "13897.00"
+    expect ann.get("/bottles").int_at("bottles.size") == 0
+
+    kill()
+    start([])
+    expect ann.get("/bottles").int_at("bottles.size") == 0
+    created = submit(ann, flacon())
+    expect created.status() == 201 and without_id(created) == trial.body
+  })
+}
+
+test "a trial is refused just as its sketch would be" with scenarios {
+  with_server(() => {
+    (ann, _) = ann_and_bo()
+    crossing = json.encode(soft_flacon(11, 0))
+    too_round = crossing.replace(`"corner_mm":11.00`, `"corner_mm":15.01`)
+    refused = ann.post("/trials", crossing)
+    expect refused.text_at("error") == "shapes_cross"
+    expect refused.json_at("heights") == `[{"from_mm":6.00,"to_mm":66.00}]`
+
+    for (sketch, status) in [(crossing, 422), (too_round, 400)] {
+      trial = ann.post("/trials", sketch)
+      expect trial.status() == status and trial.body == ann.post("/bottles", sketch).body
+    }
+  })
+}
+
 test "the operator lists participants, and can remove one with all that they kept" with scenarios {
   with_server(() => {
     (operator, ann, bo) =
@@ -778,6 +848,14 @@ test "in older data, the newest operator is in charge, and the others are retire
   })
 }
 
+// Sends a sound sketch to each route that takes one, so that two worlds can compare the replies.
+fn send_sketches(outsiders: [TestClient]) {
+  for outsider in outsiders {
+    _ = try_out(outsider, flared_flacon("Flared"))
+    _ = submit(outsider, flared_flacon("Flared"))
+  }
+}
+
 // Bo sets different terms in each of two worlds. Then the others try every route, and the test
 // fails if they're sent anything different.
 test "no rival, stranger or operator can tell what a glassmaker's terms are" with scenarios {
@@ -793,6 +871,7 @@ test "no rival, stranger or operator can tell what a glassmaker's terms are" wit
       () => set_terms(bo, other_terms()),
     )
     expect submit(cy, flacon()).status() == 403
+    send_sketches(outsiders)
   })
 }
 
@@ -808,6 +887,7 @@ test "nor whether a glassmaker has any terms" with scenarios {
 
     // A made-up sketch would be refused for its radii, before the route could give anything away.
     for outsider in outsiders { expect submit(outsider, soft_flacon()).status() is 401 | 403 }
+    send_sketches(outsiders)
   })
 }
 
@@ -825,20 +905,10 @@ fn customer(name: Str, client: TestClient, refused: Str) -> Customer {
   }
 }
 
-// A sketch that's made up from nothing is never a bottle, so the tests copy this one. Each of its
-// shapes has a rectangle and an oval, and each of those has a `top`.
-fn flared_flacon(name: Str) -> Sketch {
-  Sketch {
-    ..flacon(),
-    name,
-    outer: [tapered(block(70, 46, 30), 48, 32), tapered(cylinder(10, 16), 15, 15)],
-    inner: [tapered(block(60, 40, 24), 41, 25), tapered(cylinder(14, 10), 9, 9)],
-  }
-}
-
 fn set_up_designer(name: Str) -> Customer {
   designer = admitted(name, "designer").client
   expect submit(designer, flared_flacon(name)).status() == 201
+  expect try_out(designer, flared_flacon(name)).status() == 200
   customer(name, designer, refused: "/terms")
 }
 
@@ -857,7 +927,7 @@ test "each route keeps designers apart" with scenarios {
 
 test "each route keeps glassmakers apart" with scenarios {
   set_time_limit(5m)
-  access_test.run(with_server, set_up_glassmaker, [:untested("/bottles/*")])
+  access_test.run(with_server, set_up_glassmaker, [:untested("/bottles/*"), :untested("/trials")])
 }
 
 test "no sequence of requests breaks a rule" (seed: request_search.Seed) with scenarios {

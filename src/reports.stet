@@ -11,7 +11,7 @@ import ./stacks { mm, Mm }
 import ./terms { Offer }
 
 pub data Report {
-  id: Text,
+  id: Text?,  // none in a trial
   sketch: Sketch,
   filling: Filling,
   balance: Balance,
@@ -67,7 +67,7 @@ spec fn show_all(quotes: [Quoted], declined: [Declined], offers: [Offer]) -> Boo
     }
 }
 
-pub fn of_bottle(id: Str, measured: Measurements, offers: [Offer]) -> Report {
+pub fn of_bottle(id: Str?, measured: Measurements, offers: [Offer]) -> Report {
   claim result.id == id and result.sketch == measured.bottle.sketch
   claim result.filling == measured.filling and result.balance == measured.balance
   claim show_all(result.quotes, result.declined, offers)
