@@ -144,13 +144,46 @@ pub fn offers(
   for (glassmaker_id, stored) in current {
     terms = stored.read(private_rows.read_as(glassmaker_id))
       else panic("terms are under their owner's id")
-    maker = state.participants.get(glassmaker_id) else panic("terms are removed with their owner")
-    found.push(Offer {
-      glassmaker_id,
-      company: maker.company,
-      verdict: terms.judge(measured, quantity),
-    })
+    found.push(offer_by(state, glassmaker_id, terms, measured, quantity))
   }
 
   found
+}
+
+fn offer_by(
+  state: State,
+  glassmaker_id: Str,
+  terms: Terms,
+  measured: Measurements,
+  quantity: Quantity,
+) -> Offer {
+  maker = state.participants.get(glassmaker_id) else panic("terms are removed with their owner")
+  Offer { glassmaker_id, company: maker.company, verdict: terms.judge(measured, quantity) }
+}
+
+pub fn permit_trying(state: State, caller: SignedIn<Text>) {
+  if state.role_of(caller.id) is not some(:designer | :glassmaker) {
+    fail error.forbidden(
+      "Only an admitted designer or glassmaker can do this.",
+      code: "not_a_participant",
+    )
+  }
+}
+
+// A designer gets every offer. A glassmaker gets only their own, since a rival's quote or failures
+// would give away that rival's terms.
+pub fn trial_offers(
+  state: State,
+  accounts: Members,
+  caller: SignedIn<Text>,
+  measured: Measurements,
+  quantity: Quantity,
+) -> List<Offer> {
+  permit_trying(state, caller)
+  if state.role_of(caller.id) == :designer {
+    return offers(state, accounts, caller, measured, quantity)
+  }
+
+  if state.terms.get(caller.id) is none or not is_member(accounts, caller.id) { return [] }
+  [offer_by(state, caller.id, own_terms(state, caller), measured, quantity)]
 }

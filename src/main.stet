@@ -9,6 +9,8 @@
 // - A glassmaker who was removed still quotes. See the claim on `access.offers`.
 // - A glassmaker sees or changes another's terms. See privacy.stet, the claims below and in
 //   access.stet, and `State.rules`.
+// - A glassmaker's trial shows a rival's verdict, or isn't the one that a designer would get from
+//   them. See the claims on `access.trial_offers`, and privacy.stet.
 // - A glassmaker becomes a designer, and so sees rivals' quotes. `State.rules` refuses that.
 // - A glassmaker is the operator, and so admits a designer of their own. `State.rules` refuses that
 //   too.

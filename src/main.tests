@@ -194,24 +194,25 @@ fn flared_flacon(name: Str) -> Sketch {
   }
 }
 
+// Has each outsider try a sound sketch and submit it, so that two worlds compare the replies, and
+// returns the statuses. A trial goes as bytes, or two_worlds would vary it in more ways than fit in
+// a test.
+fn send_sketches(outsiders: [TestClient]) -> List<(Int, Int)> {
+  sketch = flared_flacon("Flared")
+  outsiders.map(outsider => {
+    as_json = outsider.with_header("content-type", "application/json")
+    trial = as_json.call_with_bytes("POST", "/trials", json.encode(sketch))
+    (trial.status(), submit(outsider, sketch).status())
+  })
+}
+
 test "nobody else can tell that Ann has a sketch" with scenarios {
+  set_time_limit(5m)
   two_worlds.run(with_server, worlds => {
     (ann, di) = (admitted("ann", "designer").client, admitted("di", "designer").client)
     (bo, guest) = (admitted("bo", "glassmaker").client, anonymous())
     _ = worlds.secretly(owner: ann, outsiders: [di, bo, guest], () => submit(ann, flacon()))
-    expect submit(di, flared_flacon("Flared")).status() == 201
-  })
-}
-
-// This isn't in the scene above, since two_worlds would vary a trial that works in more ways than
-// fit in a test.
-test "nor can they tell by a trial" with scenarios {
-  with_server(() => {
-    ann = admitted("ann", "designer").client
-    outsiders = [admitted("di", "designer").client, admitted("bo", "glassmaker").client]
-    before = outsiders.map(outsider => try_out(outsider, flared_flacon("Ann's")).body)
-    expect submit(ann, flared_flacon("Ann's")).status() == 201
-    expect outsiders.map(outsider => try_out(outsider, flared_flacon("Ann's")).body) == before
+    expect send_sketches([di, bo, guest]) == [(200, 201), (200, 403), (401, 401)]
   })
 }
 
@@ -600,9 +601,10 @@ fn without_id(report: Reply) -> Text {
 
 test "a designer's trial is the report that they'd get, with no id, and isn't kept" with scenarios {
   with_server(() => {
-    (ann, _) = ann_and_bo()
+    (ann, bo) = ann_and_bo()
     trial = try_out(ann, flacon())
     expect trial.status() == 200 and trial.json_at("quotes.0.price.total_eur") == "13897.00"
+    expect trial.body == try_out(bo, flacon()).body
     expect ann.get("/bottles").int_at("bottles.size") == 0
 
     kill()
@@ -615,7 +617,7 @@ test "a designer's trial is the report that they'd get, with no id, and isn't ke
 
 test "a trial is refused just as its sketch would be" with scenarios {
   with_server(() => {
-    (ann, _) = ann_and_bo()
+    (ann, bo) = ann_and_bo()
     crossing = json.encode(soft_flacon(11, 0))
     too_round = crossing.replace(`"corner_mm":11.00`, `"corner_mm":15.01`)
     refused = ann.post("/trials", crossing)
@@ -623,8 +625,101 @@ test "a trial is refused just as its sketch would be" with scenarios {
     expect refused.json_at("heights") == `[{"from_mm":6.00,"to_mm":66.00}]`
 
     for (sketch, status) in [(crossing, 422), (too_round, 400)] {
-      trial = ann.post("/trials", sketch)
-      expect trial.status() == status and trial.body == ann.post("/bottles", sketch).body
+      submitted = ann.post("/bottles", sketch)
+      for member in [ann, bo] {
+        trial = member.post("/trials", sketch)
+        expect trial.status() == status and trial.body == submitted.body
+      }
+    }
+  })
+}
+
+test "only an admitted designer or glassmaker may try a sketch" with scenarios {
+  with_server(() => {
+    (_, bo) = ann_and_bo()
+    (operator, di) = (operator_named("operator"), sign_up("di"))
+    for sketch in [flacon(), soft_flacon(11, 0)] {
+      for member in [operator, di] {
+        refused = try_out(member.client, sketch)
+        expect refused.status() == 403 and refused.text_at("error") == "not_a_participant"
+      }
+    }
+
+    expect try_out(anonymous(), flacon()).status() == 401
+    expect submit(bo, flacon()).status() == 403
+
+    expect admit(operator.client, operator, "designer").status() == 200
+    expect try_out(operator.client, flacon()).int_at("quotes.size") == 1
+  })
+}
+
+test "a glassmaker's trial has the bottle's figures, and their quote if they have terms"
+    with scenarios {
+  with_server(() => {
+    (_, bo) = ann_and_bo()
+    quoted = try_out(bo, flacon())
+    expect quoted.int_at("quotes.size") == 1
+    expect quoted.text_at("quotes.0.glassmaker.company") == "Maison bo"
+    expect figure_at(quoted, "quotes.0.price.total_eur") == 13_897
+
+    expect bo.delete("/terms").status() == 204
+    unquoted = try_out(bo, flacon())
+    expect unquoted.int_at("quotes.size") == 0
+    for trial in [quoted, unquoted] {
+      expect trial.status() == 200 and trial.body.starts_with(`{"sketch":`)
+      expect trial.json_at("filling.capacity_ml") == "58.699"
+      expect figure_at(trial, "balance.glass_weight_g") == 99.78
+      expect trial.int_at("declined.size") == 0
+    }
+  })
+}
+
+test "a trial shows a glassmaker what their tiers and their limits do" with scenarios {
+  with_server(() => {
+    (_, bo) = ann_and_bo()
+    least = try_out(bo, Sketch { ..flacon(), quantity: 5_000 })
+    expect figure_at(least, "quotes.0.price.total_eur") == 12_248.5
+    too_few = try_out(bo, Sketch { ..flacon(), quantity: 4_999 })
+    expect too_few.int_at("quotes.size") == 0 and failures(too_few).is_empty()
+    expect too_few.int_at("declined.0.minimum_order") == 5_000
+
+    var mistyped = bos_terms()
+    mistyped.prices.tiers[1].bottle_eur = 0.042
+    expect set_terms(bo, mistyped).status() == 200
+    expect figure_at(try_out(bo, flacon()), "quotes.0.price.total_eur") == 10_117
+
+    expect set_terms(bo, with_min_corner(8)).status() == 200
+    expect failures(try_out(bo, flacon())) == ["corner_too_sharp 0.00-70.00: 0.00"]
+    expect figure_at(try_out(bo, soft_flacon()), "quotes.0.price.total_eur") == 13_821
+  })
+}
+
+fn entries(report: Reply, list: Str) -> List<Text> {
+  List.filled_by(report.int_at("{list}.size"), i => report.json_at("{list}.{i}"))
+}
+
+test "a glassmaker's trial has their own entry from a designer's report, and no rival's"
+    with scenarios {
+  with_server(() => {
+    (ann, bo) = ann_and_bo()
+    var makers: List<TestClient> = [bo, admitted("eve", "glassmaker").client]  // Eve has no terms.
+    for (name, terms) in [("cy", other_terms()), ("di", with_min_corner(8))] {
+      maker = admitted(name, "glassmaker").client
+      expect set_terms(maker, terms).status() == 200
+      makers.push(maker)
+    }
+
+    for sketch in [flacon(), soft_flacon(), Sketch { ..blended_flacon(), quantity: 4_999 }] {
+      report = submit(ann, sketch)
+      expect report.int_at("quotes.size") + report.int_at("declined.size") == 3
+      expect try_out(ann, sketch).body == without_id(report)
+      for maker in makers {
+        trial = try_out(maker, sketch)
+        for list in ["quotes", "declined"] {
+          own = entries(report, list).filter(entry => entry.contains("Maison {maker.name}"))
+          expect entries(trial, list) == own
+        }
+      }
     }
   })
 }
@@ -848,17 +943,10 @@ test "in older data, the newest operator is in charge, and the others are retire
   })
 }
 
-// Sends a sound sketch to each route that takes one, so that two worlds can compare the replies.
-fn send_sketches(outsiders: [TestClient]) {
-  for outsider in outsiders {
-    _ = try_out(outsider, flared_flacon("Flared"))
-    _ = submit(outsider, flared_flacon("Flared"))
-  }
-}
-
 // Bo sets different terms in each of two worlds. Then the others try every route, and the test
 // fails if they're sent anything different.
 test "no rival, stranger or operator can tell what a glassmaker's terms are" with scenarios {
+  set_time_limit(5m)
   two_worlds.run(with_server, worlds => {
     (bo, cy) = (admitted("bo", "glassmaker").client, admitted("cy", "glassmaker").client)
     expect set_terms(cy, usual_terms()).status() == 200
@@ -871,11 +959,12 @@ test "no rival, stranger or operator can tell what a glassmaker's terms are" wit
       () => set_terms(bo, other_terms()),
     )
     expect submit(cy, flacon()).status() == 403
-    send_sketches(outsiders)
+    expect send_sketches(outsiders) == [(200, 403), (403, 403), (403, 403), (401, 401)]
   })
 }
 
 test "nor whether a glassmaker has any terms" with scenarios {
+  set_time_limit(5m)
   two_worlds.run(with_server, worlds => {
     (bo, cy) = (admitted("bo", "glassmaker").client, admitted("cy", "glassmaker").client)
     outsiders = [cy, sign_up("di").client, log_in("operator"), anonymous()]
@@ -887,7 +976,7 @@ test "nor whether a glassmaker has any terms" with scenarios {
 
     // A made-up sketch would be refused for its radii, before the route could give anything away.
     for outsider in outsiders { expect submit(outsider, soft_flacon()).status() is 401 | 403 }
-    send_sketches(outsiders)
+    expect send_sketches(outsiders) == [(200, 403), (403, 403), (403, 403), (401, 401)]
   })
 }
 
@@ -917,6 +1006,7 @@ fn set_up_glassmaker(name: Str) -> Customer {
   var terms = usual_terms()
   terms.limits.glass_weight_g.max = Figure(name.bytes.sum(letter => Int(letter)))  // theirs alone
   expect set_terms(glassmaker, terms).status() == 200
+  expect try_out(glassmaker, flared_flacon(name)).status() == 200
   customer(name, glassmaker, refused: "/bottles/*")
 }
 
@@ -927,7 +1017,7 @@ test "each route keeps designers apart" with scenarios {
 
 test "each route keeps glassmakers apart" with scenarios {
   set_time_limit(5m)
-  access_test.run(with_server, set_up_glassmaker, [:untested("/bottles/*"), :untested("/trials")])
+  access_test.run(with_server, set_up_glassmaker, [:untested("/bottles/*")])
 }
 
 test "no sequence of requests breaks a rule" (seed: request_search.Seed) with scenarios {

@@ -21,6 +21,8 @@ pub type Call =
   | remove_terms
   | permit_designer
   | offers(Measurements, Quantity)
+  | permit_trying
+  | trial_offers(Measurements, Quantity)
   | save_bottle(id: Text, Bottle)
   | show_sketch(id: Text)
   | list_bottles(Wanted)
@@ -51,6 +53,12 @@ fn run(edit state: State, caller: SignedIn<Text>, tx: Tx, call: Call) -> Outcome
     }
     :offers(measured, quantity) =>
       :offers(access.offers(state, tx.members, caller, measured, quantity))
+    :permit_trying => {
+      access.permit_trying(state, caller)
+      :done
+    }
+    :trial_offers(measured, quantity) =>
+      :offers(access.trial_offers(state, tx.members, caller, measured, quantity))
     :save_bottle(id, bottle) => {
       designers.save_bottle(edit state, caller, tx, id, bottle)
       :done

@@ -1,4 +1,4 @@
-// The route for trying a sketch without saving it.
+// The route for trying a sketch without saving it, which designers and glassmakers share.
 import json
 import server/http { Request, Response, SignedIn }
 import server/verbs { Verbs }
@@ -17,7 +17,7 @@ pub fn add_routes(edit router: http.Router<Text>) {
 }
 
 fn try_sketch(caller: SignedIn<Text>, request: Request, sketch: Sketch) -> Response {
-  access.permit(database.state(), caller, :designer)  // so that nobody else starts the long work
+  access.permit_trying(database.state(), caller)  // so that nobody else starts the long work
   measured = match request.compute(() => examine(sketch)) {
     :sound(measured) => measured
     :refused(refusal) => return http.json(422, json.encode(reports.of_refusal(refusal)))
@@ -26,7 +26,7 @@ fn try_sketch(caller: SignedIn<Text>, request: Request, sketch: Sketch) -> Respo
   accounts = database.members()
   offers = database.read(
     request,
-    state => access.offers(state, accounts, caller, measured, sketch.quantity),
+    state => access.trial_offers(state, accounts, caller, measured, sketch.quantity),
   )
   http.json_of(200, reports.of_bottle(none, measured, offers))
 }
