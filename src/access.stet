@@ -109,7 +109,7 @@ spec fn is_offer_of(
   state: State,
   row: (Text, Private<Terms>),
   measured: Measurements,
-  quantity: Int,
+  quantity: Quantity,
 ) -> Bool {
   (id, stored) = row
   offer.glassmaker_id == id
@@ -117,6 +117,7 @@ spec fn is_offer_of(
     and offer.company == maker.company
     and stored.read(private_rows.read_as(id)) is some(terms)
     and terms.give(offer.verdict, measured, quantity)
+    and offer.verdict == terms.judge(measured, quantity)
 }
 
 // Each glassmaker's verdict. This is the only code that reads terms for anyone but their owner, so
@@ -162,6 +163,8 @@ fn offer_by(
 }
 
 pub fn permit_trying(state: State, caller: SignedIn<Text>) {
+  claim succeeds == (state.role_of(caller.id) is some(:designer | :glassmaker))
+
   if state.role_of(caller.id) is not some(:designer | :glassmaker) {
     fail error.forbidden(
       "Only an admitted designer or glassmaker can do this.",
@@ -179,11 +182,26 @@ pub fn trial_offers(
   measured: Measurements,
   quantity: Quantity,
 ) -> List<Offer> {
+  claim succeeds == (state.role_of(caller.id) is some(:designer | :glassmaker))
+  claim if state.role_of(caller.id) == :designer and succeeds {
+    offers(state, accounts, caller, measured, quantity) returned result
+  }
+
+  // A glassmaker gets what `offers` would have for them, which is nothing if they have no terms.
+  claim if state.role_of(caller.id) == :glassmaker and succeeds {
+    if state.terms.row(caller.id) is some(stored) and accounts.get(caller.id) is not none {
+      result.size == 1 and is_offer_of(result[0], state, (caller.id, stored), measured, quantity)
+    } else {
+      result.is_empty()
+    }
+  }
+
   permit_trying(state, caller)
   if state.role_of(caller.id) == :designer {
     return offers(state, accounts, caller, measured, quantity)
   }
 
   if state.terms.get(caller.id) is none or not is_member(accounts, caller.id) { return [] }
-  [offer_by(state, caller.id, own_terms(state, caller), measured, quantity)]
+  terms = own_terms(state, caller) catch _ { panic("terms are under their owner's id") }
+  [offer_by(state, caller.id, terms, measured, quantity)]
 }

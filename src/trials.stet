@@ -4,12 +4,15 @@ import server/http { Request, Response, SignedIn }
 import server/verbs { Verbs }
 import ./access
 import ./designers { examine }
-import ./reports
+import ./measurements { Measurements }
+import ./reports { Report }
 import ./sketches { Sketch }
 import ./state { database }
 
 pub fn add_routes(edit router: http.Router<Text>) {
-  // It's a `read`, so the compiler checks that it saves nothing.
+  // The compiler checks that a route saves nothing unless it `writes`.
+  claim before http.Router.adds(_, route, _) { not route.writes }
+
   router.with(designers.measuring, group => {
     // allow(mass-assignment): every field of a Sketch is the caller's to choose.
     group.read("POST /trials", try_sketch)
@@ -17,6 +20,19 @@ pub fn add_routes(edit router: http.Router<Text>) {
 }
 
 fn try_sketch(caller: SignedIn<Text>, request: Request, sketch: Sketch) -> Response {
+  claim before Measurements.new(bottle) { bottle.sketch == sketch }
+  claim before access.trial_offers(_, _, asker, _, quantity) {
+    asker.id == caller.id and quantity == sketch.quantity
+  }
+
+  claim before reports.of_bottle(id, measured, offers) {
+    id is none and any access.trial_offers(_, _, _, judged, _) returned found {
+      judged == measured and found == offers
+    }
+  }
+
+  claim before http.json_of<Report>(_, sent) { reports.of_bottle returned sent }
+
   access.permit_trying(database.state(), caller)  // so that nobody else starts the long work
   measured = match request.compute(() => examine(sketch)) {
     :sound(measured) => measured
