@@ -3,7 +3,9 @@ import json
 import tasks
 import server/access_test { Customer }
 import server/request_search
-import server/scenarios { Reply, TestClient, anonymous, as_user, day, kill, start, wait }
+import server/scenarios {
+  Reply, TestClient, anonymous, as_user, day, kill, set_disk_fault, start, wait,
+}
 import server/two_worlds
 import ./limits { Bound }
 import ./readings { Figure }
@@ -720,6 +722,52 @@ test "a glassmaker's trial has their own entry from a designer's report, and no 
           expect entries(trial, list) == own
         }
       }
+    }
+  })
+}
+
+test "a trial writes nothing to the disk, and leaves bottles and terms as they were"
+    with scenarios {
+  with_server(() => {
+    (ann, bo) = ann_and_bo()
+    saved = submit(ann, flacon())
+    set_disk_fault(:full)
+    for member in [ann, bo] { expect try_out(member, soft_flacon()).status() == 200 }
+
+    expect submit(ann, soft_flacon()).status() == 507
+    set_disk_fault(:ok)
+    expect ann.get("/bottles").int_at("bottles.size") == 1
+    expect ann.get("/bottles/{saved.text_at("id")}").body == saved.body
+    expect bo.get("/terms").body == json.encode(bos_terms())
+  })
+}
+
+test "a repeated trial is on the terms of the day, even with the same key" with scenarios {
+  with_server(() => {
+    (_, bo) = ann_and_bo()
+    repeater = bo.with_header("idempotency-key", "key")
+    expect try_out(repeater, flacon()).int_at("quotes.size") == 1
+    expect set_terms(bo, other_terms()).status() == 200
+    expect try_out(repeater, flacon()).int_at("quotes.size") == 0
+  })
+}
+
+test "trials at the same time as new terms each get the old verdict or the new" with scenarios {
+  set_time_limit(5m)
+  with_server(() => {
+    (ann, bo) = ann_and_bo()
+    cy = admitted("cy", "glassmaker").client
+    expect set_terms(cy, usual_terms()).status() == 200
+    members = [ann, bo, cy]
+    before = members.map(member => try_out(member, flacon()).body)
+    replies = simulate(only: [], () => tasks.map_index(4, i => {
+      if i == 3 { set_terms(bo, other_terms()) } else { try_out(members[i], flacon()) }
+    }))
+
+    after = members.map(member => try_out(member, flacon()).body)
+    expect replies[3].status() == 200 and before[1] != after[1] and before[2] == after[2]
+    for i in 0..3 {
+      expect replies[i].body == before[i] or replies[i].body == after[i]
     }
   })
 }

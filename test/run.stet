@@ -1,5 +1,6 @@
-// A check of the built server, for what a simulation can't show: real sockets and files, and the
-// largest sketch. It runs in an empty folder, with the program in PROGRAM and its address in URL.
+// A check of the built server, for what a simulation can't show: real sockets and files, the
+// largest sketch and the most bottles. It runs in an empty folder, with the program in PROGRAM and
+// its address in URL.
 import exec
 import json { Json }
 import math { pi }
@@ -11,6 +12,7 @@ data Login is Json { name: Text, password: Text }
 data Joined is Json { id: Text, token: Text }
 data Quoted is Json { price: json.RawJson }
 data Report is Json { id: Text, quotes: List<Quoted> }
+data Trial is Json { quotes: List<Quoted> }
 
 const password = "a long password"
 const glassmaker_count = 20
@@ -124,18 +126,43 @@ fn submit(designer: web.Client, sketch: Str) -> Report {
   json.decode<Report>(designer.post("/bottles", :bytes("application/json", sketch)).body)
 }
 
+fn try_out(member: web.Client, sketch: Str) -> Trial {
+  json.decode<Trial>(member.post("/trials", :bytes("application/json", sketch)).body)
+}
+
+// Quick to measure.
+const vial = `{"name":"Vial","label_ml":0.01,"quantity":1,"outer":[{"shape":"rectangle","height_mm":2,"bottom":{"width_mm":9,"depth_mm":9}}],"base_mm":1,"inner":[{"shape":"rectangle","height_mm":1,"bottom":{"width_mm":7,"depth_mm":7}}],"pump":{"body_diameter_mm":1,"body_length_mm":0.1,"tube_diameter_mm":1,"tube_length_mm":0.1,"weight_g":0}}`
+
+// A trial takes none of a designer's 10,000 places, and needs none.
+fn fill_and_try(designer: web.Client) {
+  _ = try_out(designer, vial)
+  _ = tasks.map_index(20, _ => for _ in 0..500 { _ = submit(designer, vial) })
+  one_more = web.Request { method: "POST", body: :bytes("application/json", vial) }
+  :response(refused) = designer.send("/bottles", one_more) else panic("there was no response")
+  if refused.status != 409 { panic("a bottle past the limit wasn't refused") }
+  _ = try_out(designer, vial)
+}
+
 fn main() {
   var server = start()
   (_, operator) = sign_in("operator", is_new: false)
+  fill_and_try(admitted(operator, "di", "designer"))
+
   terms = largest_terms()
-  for i in 0..glassmaker_count {
-    _ = admitted(operator, "glassmaker-{i}", "glassmaker").request("/terms", put(terms))
-  }
+  makers = List.filled_by(glassmaker_count, i => admitted(operator, "glassmaker-{i}", "glassmaker"))
+  for maker in makers { _ = maker.request("/terms", put(terms)) }
 
   (ann, sketch) = (admitted(operator, "ann", "designer"), largest_sketch())
-  reports = tasks.map_index(4, _ => submit(ann, sketch))
-    + ([ringed_sketch()] + rounded_sketches()).map(other => submit(ann, other))
+  others = [ringed_sketch()] + rounded_sketches()
+  reports = tasks.map_index(4, _ => submit(ann, sketch)) + others.map(other => submit(ann, other))
   if reports.any(report => report.quotes.size != glassmaker_count) { panic("a quote is missing") }
+
+  // Every glassmaker has the same terms, and so the same price.
+  for i, tried in [sketch] + others {
+    quotes = reports[3 + i].quotes
+    trials = tasks.map_index(2, j => try_out(if j == 0 { ann } else { makers[0] }, tried).quotes)
+    if trials[0] != quotes or trials[1] != [quotes[0]] { panic("a trial has other quotes") }
+  }
 
   // The sketch and the terms are really on the disk.
   _ = exec.stop(server, :kill, 0s)
