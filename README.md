@@ -39,7 +39,7 @@ api $(echo $bo | field token) PUT /terms '{
   ]}
 }'
 
-api $(echo $ann | field token) POST /bottles '{
+flacon='{
   "name": "Flacon", "label_ml": 50, "quantity": 10000,
   "outer": [
     {"shape": "rectangle", "height_mm": 70, "bottom": {"width_mm": 46, "depth_mm": 30}},
@@ -53,12 +53,24 @@ api $(echo $ann | field token) POST /bottles '{
   "pump": {"body_diameter_mm": 8, "body_length_mm": 20, "tube_diameter_mm": 2,
            "tube_length_mm": 53, "weight_g": 12}
 }'
+api $(echo $ann | field token) POST /bottles "$flacon"
 ```
 
 The report says that this bottle holds 58.699 ml, fills to 58.26 mm, has 99.78 g of glass and tips
 at 21.85° when filled, and its `quotes` has one for €13,897. Had Bo asked for 3.5 mm walls, he would
 be under `declined`, with failures such as
 `{"rule":"wall_too_thin","from_mm":6.00,"to_mm":66.00,"measured":3.00,"unit":"mm"}`.
+
+Bo checks his terms with a trial, which takes the same sketch and saves nothing.
+
+```sh
+api $(echo $bo | field token) POST /trials "$flacon"
+```
+
+He gets 200 and that report with no `id`, and sees his own quote for €13,897. Had he typed 0.042 for
+0.42, it would say €10,117. A glassmaker's trial never shows a rival. A designer's has every
+glassmaker, so Ann can adjust a sketch before she submits it. Other members get 403
+`not_a_participant`.
 
 Real bottles have rounded corners. This one's shoulder ends as a square whose radius is half its
 width. That's round, so it blends into the neck, and suits a glassmaker who forbids ledges.
@@ -98,6 +110,7 @@ It holds 55.544 ml and has 83.02 g of glass, and Bo quotes €13,696. His `limit
 | Operator | `GET /participants`, `PUT /participants/:id`, `DELETE /participants/:id` |
 | Glassmaker | `PUT /terms`, `GET /terms`, `DELETE /terms` |
 | Designer | `POST /bottles`, `GET /bottles`, `GET /bottles/:id?quantity=N`, `DELETE /bottles/:id` |
+| Designer or glassmaker | `POST /trials` |
 
 A list takes `?limit=`, and `?from=` with the `next` of the page before.
 
@@ -150,10 +163,12 @@ A proof covers the calls that return, and trusts sign-in, the store and the serv
 - A ledge is found wherever the size, the shape or the radius jumps, except between a round square
   and a circle of its width, and nowhere else.
 - A quote is the mold plus the bottles, at the largest tier that the quantity reaches.
-- A report has one entry for each glassmaker who has terms and an account, under their own name,
-  with their quote or all of their failures. It's for the sketch and the quantity that were asked
-  for, and the cheapest quote is first. That the accounts are up to date, and writing it as JSON,
-  are only tested.
+- A designer's report, in a trial too, has one entry for each glassmaker who has terms and an
+  account, under their own name, with their quote or all of their failures. It's for the sketch and
+  the quantity that were asked for, and the cheapest quote is first. That the accounts are up to
+  date, and writing it as JSON, are only tested.
+- A glassmaker's trial has just the entry that a designer would get from them, or none if they have
+  no terms. That a trial refuses the same sketches as `POST /bottles` is only tested.
 
 **Proved, of who sees and changes what:**
 - A glassmaker's terms, and whether they have any, make no difference to what a rival, an operator
@@ -161,6 +176,7 @@ A proof covers the calls that return, and trusts sign-in, the store and the serv
   who's admitted as one. The proof covers the functions that src/privacy.stet lists, and not timing.
   That the routes use the data only through those functions is tested, by trying every route in two
   worlds.
+- A trial saves nothing, and only a designer or a glassmaker gets its report.
 - Stored terms are opened only for their owner or a designer, and a sketch only for its owner.
 - A change touches only the terms and sketches of the member that it's made for, and never overwrites
   a sketch. **This stops at removal.** When the operator removes a participant, their terms or
@@ -182,4 +198,5 @@ sections; taper, against a scan around each rounded corner; and fill height, the
 and perfume, and the tipping angle, against thin slices and figures worked by hand.
 
 **Also only tested:** that sketches with no radii keep their earlier figures; that nobody else can
-tell that a designer has a sketch; and that what's saved survives crashes and disk faults.
+tell that a designer has a sketch; that a designer with 10,000 bottles can still try more; and that
+what's saved survives crashes and disk faults.
