@@ -1022,7 +1022,7 @@ test "nor whether a glassmaker has any terms" with scenarios {
     // An exact guess at Bo's terms is treated like any other.
     expect set_terms(cy, usual_terms()).status() == 200
 
-    // A made-up sketch would be refused for its radii, before the route could give anything away.
+    // A made-up sketch would be refused as unsound, before a route could give anything away.
     for outsider in outsiders { expect submit(outsider, soft_flacon()).status() is 401 | 403 }
     expect send_sketches(outsiders) == [(200, 403), (403, 403), (403, 403), (401, 401)]
   })
