@@ -136,66 +136,71 @@ A sketch that isn't a bottle gets 422 with the `heights` at fault, and the `erro
 how each is measured.
 
 ## What's proved, and what's tested
-A proof covers the calls that return, and trusts sign-in, the store and the server library.
+The proofs cover calls that return. They trust sign-in, the store and the server library. Reading
+sketches and terms from JSON, and writing reports as JSON, are only tested.
 
 **Proved, of a bottle,** whether its sections are oval, sharp or rounded:
-- Its inner shape is strictly inside its outer one at every height, to the nanometer, and all the
-  way around each corner. It has a base. No other sketch is saved. That a sound sketch is accepted,
-  and which heights a refusal lists, are only tested.
+- It has a base, and its inner shape is strictly inside its outer one, at every height and all the
+  way around. No other sketch is saved. That a sound sketch is accepted, and which heights a refusal
+  lists, are only tested.
 - Its pump is the sketch's body and tube. It hangs from the rim, and neither touches the sides nor
   reaches below the floor.
 - It's quoted only if it has room for the label, the warm perfume's growth, the cushion and that
   pump. Its air is then at least 3 % of the label, whatever the sketch says of its perfume. It isn't
   declined for room if it has 0.004 ml to spare.
-- Its capacity and its pump's volume are right to 0.002 ml, and its glass weight to 0.013 g. These
-  and the room are held to exact volumes of the sketch (src/volumes.stet), which take only π's
-  digits and the area of an oval or a circle on trust.
+- Its capacity and its pump's volume are worked out to within 0.002 ml, and its glass weight to
+  within 0.013 g. The exact volumes that they're compared with (src/volumes.stet) take only π's
+  digits and the area of an oval on trust.
 
-**Proved, of a verdict:**
-- A glassmaker quotes exactly when the bottle breaks none of their limits at any height, and the
-  order reaches a tier. Each height where it breaks one is in a failure of that rule, and each
-  failure starts and ends at such a height. The wall is measured from the floor to the rim with no
-  gap. The thickness that's found there, and a taper's angle, are only tested.
-- No quoted bottle has a throat that's under the minimum bore. A narrow throat counts as breaking
-  that limit all through its section. That nothing else is taken for a throat is only tested.
+**Proved, of a verdict.** These take the measured wall thickness and taper as given. Measuring those
+is only tested, and a wall may come out 0.1 mm and 0.2 % too thin. Over a dished or beveled floor, it
+can come out far too thick (REVIEWS.md).
+- A glassmaker quotes exactly when the bottle breaks none of their limits, and the order reaches a
+  tier. No height between the floor and the rim is skipped. NOTES.md says where each limit applies.
+- Every height that breaks a limit is in a failure of that rule, and each failure starts and ends at
+  such a height.
+- No quoted bottle has a throat that's under the minimum bore. Which sections are listed as throats,
+  when one is declined, is only tested.
 - No quoted bottle has an outer corner that's under the minimum radius, at any height. Ovals, and
   sections that are round at both ends, have no corners.
-- A ledge is found wherever the size, the shape or the radius jumps, except between a round square
-  and a circle of its width, and nowhere else.
+- A ledge is found just where the size, the shape or the radius jumps. A round square that meets a
+  circle of its width makes none.
 - A quote is the mold plus the bottles, at the largest tier that the quantity reaches.
-- A designer's report, in a trial too, has one entry for each glassmaker who has terms and an
-  account, under their own name, with their quote or all of their failures. It's for the sketch and
-  the quantity that were asked for, and the cheapest quote is first. That the accounts are up to
-  date, and writing it as JSON, are only tested.
+- A designer's report, in a trial too, is for the sketch and the quantity that they asked for. It
+  has each glassmaker who has terms once, under their own name, with their quote or all of their
+  failures. The cheapest quote is first. That a removed glassmaker drops out at once is only tested.
+  A request that's repeated with the same `Idempotency-Key` gets its first report again.
 - A glassmaker's trial has just the entry that a designer would get from them, or none if they have
   no terms. That a trial refuses the same sketches as `POST /bottles` is only tested.
 
-**Proved, of who sees and changes what:**
-- A glassmaker's terms, and whether they have any, make no difference to what a rival, an operator
-  or an unadmitted member is told, even in a refusal. Designers see quotes, and so does an operator
-  who's admitted as one. The proof covers the functions that src/privacy.stet lists, and not timing.
-  That the routes use the data only through those functions is tested, by trying every route in two
-  worlds.
+**Proved, of who sees and changes what.** These are about accounts. Nothing can tell if one person
+has two, and a designer can work out a glassmaker's limits and prices by trying enough sketches.
+- A glassmaker's terms, and whether they have any, make no difference to what anyone else is told,
+  except a designer. An operator who's admitted as a designer counts as one. The proof covers the
+  functions in src/privacy.stet, and not timing. That the routes use no others is only tested.
 - A trial saves nothing, and only a designer or a glassmaker gets its report.
-- Stored terms are opened only for their owner or a designer, and a sketch only for its owner.
+- Stored terms are opened only for their owner, or to give a designer a verdict. A sketch is shown
+  only to its owner.
 - A change touches only the terms and sketches of the member that it's made for, and never overwrites
-  a sketch. **This stops at removal.** When the operator removes a participant, their terms or
-  sketches are deleted by a change that's made in that participant's name. That only the operator
-  or the member can remove an account is only tested.
+  a sketch. **Removing an account is the exception,** since that deletes them in the member's name.
+  That only the operator or the member can remove one is only tested.
 - No change switches a participant's role. That a removed account can't come back in the other role
   is only tested.
-- An operator's account is never admitted as a glassmaker, and a glassmaker admits nobody. Nothing
-  can tell if one person has two accounts.
+- An operator's account is never admitted as a glassmaker, and a glassmaker admits nobody. Telling
+  which accounts are operators' is only tested.
 - Only the operator who's recorded as in charge admits anyone. That each new operator is recorded,
   and that a retired one can't list or remove anyone, are only tested.
 
-**Checked on every change:** only the operator admits members, and a designer has at most 10,000
-bottles.
+**Checked on every change:** whoever admits a member has an operator's account, and a designer has at
+most 10,000 bottles.
 
-**Only tested,** of rounded shapes as of the others: wall thickness and a thin top, against plain
-versions that use points, and that try every height all the way around, also in nearly flat
-sections; taper, against a scan around each rounded corner; and fill height, the weight with pump
-and perfume, and the tipping angle, against thin slices and figures worked by hand.
+**Only tested,** for ovals and for sharp and rounded rectangles:
+- Wall thickness and a thin top, against slow versions that try every height all the way around.
+  Those leave out the underside, as the service does.
+- Taper, against a scan around each rounded corner.
+- Fill height, the weight with pump and perfume, and the tipping angle, against thin slices and
+  figures worked by hand.
+- The figures that a report shows for air space, growth and required air.
 
 **Also only tested:** that sketches with no radii keep their earlier figures; that nobody else can
 tell that a designer has a sketch; that a designer with 10,000 bottles can still try more; and that
