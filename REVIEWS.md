@@ -75,3 +75,43 @@ README.md or NOTES.md names or borders on each, so none is counted as a bug.
 - Four kills during writes, and 10,020 large bottles from eight callers: exactly 10,000 were kept, and
   went with their designer. A log that's halved, emptied, missing or altered stops the start. One cut
   within its last record loses that record, and says so. Data behind a link, or replaced in use, held.
+
+## 2027-01-08, of 5f0c3d2
+No new bug was found. The code is as it was, so the bug above is still open. Cases start from the
+same flacon and terms.
+
+### More gaps that could hurt a user, for the owner to decide
+None is counted as a bug. The first five break no rule in SPEC.md, README.md or NOTES.md. The sixth
+goes against README.md, but it took a contrived sketch, and nothing was lost.
+1. **Grooves of 0.01 mm hide a thick wall.** With an outer body of 60 by 44, Bo declines the flacon
+   for `wall_too_thick`, measured 14.14. Make that body of seven pairs of sections, one 9.99 high at
+   60 by 44 and one 0.01 high at 46 by 30, and he quotes €16,541, though his maximum is 8. He also
+   quotes €15,283 for a solid fin, 200 by 30 and 10 high, that starts 30 up the body.
+2. **A neck needs no height.** One that's 0.01 high, around a bore 4.01 high and with a tube of 30,
+   gets €13,861. No pump could be fixed to it.
+3. **The pump's size is taken on trust.** With a label of 54.5 ml, the flacon is declined as 0.41 ml
+   short. With a pump whose four sizes are all 0.01, in the same 10 mm bore, it gets €13,897.
+4. **A tier that leaves out `glass_eur_per_kg` charges nothing for glass.** Without it in his second
+   tier, Bo quotes €12,700 and not €13,897. Neither README.md nor NOTES.md gives that default.
+5. **Nobody can change or reset a password.** Logging out leaves a member's other sessions open. So
+   the only cure for a leaked or forgotten one is to remove the account, with its sketches or terms.
+6. **A repeat of a very large `POST /bottles` doesn't get its first report,** as README.md says it
+   does. With 200 sections and 71 glassmakers the report was 1.2 MB, and the same `Idempotency-Key`
+   then got 409 `already_done`, with no id. The bottle was saved once, and was in the list.
+
+### What else was tried, on the built server, and held
+- Upgrades. About 650 bottles each were saved by f00c853, 47650b0 and 93ae803, and all open now, with
+  the old sessions and terms. Only the newer of two operators is in charge. Those of 93ae803, from
+  before rounded corners, keep their figures and verdicts (rule 10). Most reports from the two older
+  builds differ. The rules have changed since, and the differences weren't checked one by one.
+- About 15,000 random sketches under random limits, against a separate model of inner taper, throats,
+  and the thinnest and thickest wall at 116,000 heights. Like the service, it leaves out the underside.
+  It differed only where failures within 1 mm are joined, and at seven heights where a top spreads
+  out by its depth, to within 0.01 mm.
+- The same sketches with width and depth swapped, with each section cut in two, and with circles
+  written as round squares. Figures agreed within 0.02, and the same rules failed, walls not compared.
+- A search for slow sketches that bred the slowest of 3,500. The worst took 1.2 s, of the 5 s allowed.
+- While a bottle was being measured: its designer removed, leaving or logging out, a glassmaker
+  leaving, and terms changing. A removed designer's name, taken again, has none of their bottles.
+- Starts under the name of an operator who has left, in other capitals, or under a member's name.
+  `HEAD` and `OPTIONS` in each role, and `DELETE /me` after ten minutes, when it needs the password.
