@@ -772,6 +772,68 @@ test "trials at the same time as new terms each get the old verdict or the new" 
   })
 }
 
+// Ann's report on a sketch, which has to be the same whether she tries it or submits it.
+fn judged(ann: TestClient, sketch: Sketch) -> Reply {
+  report = submit(ann, sketch)
+  expect report.status() == 201 and try_out(ann, sketch).body == without_id(report)
+  report
+}
+
+fn total(report: Reply) -> Figure { figure_at(report, "quotes.0.price.total_eur") }
+
+// A round bottle with 3 mm sides, whose inside starts by spreading out from a narrower foot.
+fn dished(base_mm: Length, foot: Length, rise: Length, body: Length) -> Sketch {
+  Sketch {
+    ..flacon(),
+    label_ml: 45,
+    outer: [cylinder(base_mm + rise + body + 4, 40), cylinder(10, 16)],
+    base_mm,
+    inner: [tapered(cylinder(rise, foot), 34, 34), cylinder(body, 34), cylinder(14, 10)],
+  }
+}
+
+test "a bevel is no thicker than its height above the table" with scenarios {
+  with_server(() => {
+    (ann, _) = ann_and_bo()
+    expect total(judged(ann, dished(base_mm: 3, foot: 22, rise: 6, body: 57))) == 13_701
+    expect total(judged(ann, dished(base_mm: 3, foot: 22, rise: 6.01, body: 56.99))) == 13_701
+  })
+}
+
+test "a bevel on a heavy base is too thick only if it's too steep to be floor" with scenarios {
+  with_server(() => {
+    (ann, _) = ann_and_bo()
+    expect total(judged(ann, dished(base_mm: 10, foot: 22, rise: 6, body: 57))) == 13_965
+    expect failures(judged(ann, dished(base_mm: 10, foot: 22, rise: 6.01, body: 56.99)))
+      == ["wall_too_thick 10.00-11.00: 9.00"]
+  })
+}
+
+test "a dish is held to the minimum wall, but not the maximum" with scenarios {
+  with_server(() => {
+    (ann, bo) = ann_and_bo()
+    sound = dished(base_mm: 4, foot: 10, rise: 2, body: 60)
+    expect failures(judged(ann, sound)) == ["inner_taper 4.00-6.00: 80.54"]
+
+    var terms = bos_terms()
+    terms.limits.max_taper_deg = 90
+    expect set_terms(bo, terms).status() == 200
+    expect total(judged(ann, sound)) == 13_707
+    expect failures(judged(ann, dished(base_mm: 1, foot: 10, rise: 2, body: 63)))
+      == ["wall_too_thin 0.00-2.00: 1.00"]
+  })
+}
+
+test "a thick side fails only from where it's that far above the table" with scenarios {
+  with_server(() => {
+    (ann, _) = ann_and_bo()
+    heavy = Sketch { ..flacon(), outer: [block(70, 60, 44), cylinder(10, 16)] }
+    expect failures(judged(ann, heavy)) == ["wall_too_thick 8.05-61.95: 14.14"]
+    expect total(judged(ann, flacon())) == 13_897
+    expect total(judged(ann, blended_flacon())) == 13_696
+  })
+}
+
 test "the operator lists participants, and can remove one with all that they kept" with scenarios {
   with_server(() => {
     (operator, ann, bo) =
