@@ -33,6 +33,15 @@ pub spec fn is_rod(piece: Piece, diameter: Length, length: Length) -> Bool {
     and piece.depth == piece.width
 }
 
+// Whether an inner piece is floor. Its width and its depth grow by at least twice its height, and
+// so do those of every piece below it.
+pub spec fn is_floor(inner: [Piece], index: Int) -> Bool {
+  0 <= index < inner.size and every i in 0..=index {
+    inner[i].width.top - inner[i].width.bottom >= 2 * (inner[i].to - inner[i].from)
+      and inner[i].depth.top - inner[i].depth.bottom >= 2 * (inner[i].to - inner[i].from)
+  }
+}
+
 pub table Fault | message: Str {
   shapes_cross  | "The inner shape crosses or touches the outer one."
   no_opening    | "The inner shape ends below the rim, so the bottle has no opening."

@@ -1,5 +1,6 @@
 // All that a glassmaker keeps with us, and that their rivals mustn't learn.
 import json { Json }
+import ./bottles
 import ./limits { Limits }
 import ./measurements { Measurements }
 import ./prices { Prices, Quote }
@@ -53,6 +54,23 @@ pub fn Terms.judge(self, measured: Measurements, quantity: Quantity) -> Verdict 
   // Nor for one with an outer corner that's sharper than they can form, at any height.
   claim if result.quote is not none {
     stacks.have_corners_of_at_least(measured.bottle.outer, @limits.min_corner_mm.units)
+  }
+
+  // No floor is called too thick, and nor is a wall that's within the maximum of the underside.
+  spec inner = measured.bottle.inner
+  claim every failure in result.failures {
+    if failure.rule is :wall_too_thick {
+      failure.span.from > @limits.wall_mm.max.units and every i in 0..inner.size {
+        if bottles.is_floor(inner, i) { inner[i].to <= failure.span.from }
+      }
+    }
+  }
+
+  // Wherever the inside is nearer to the underside than the minimum, the designer is told.
+  claim every level in measured.bottle.floor..measured.bottle.rim {
+    if level < @limits.wall_mm.min.units {
+      any failure in result.failures { failure.rule is :wall_too_thin and failure.span.has(level) }
+    }
   }
 
   // No mold is quoted for a bottle that can't hold its perfume, however lax the limits are.

@@ -15,6 +15,12 @@ fn wall_at(bottle: Bottle, level: Int) -> Wall {
     else panic("no wall there")
 }
 
+// The same wall, once the bottle is on a plinth that puts the underside too far away to count.
+fn raised_wall_at(bottle: Bottle, level: Int) -> Wall {
+  Sketch { outer, base_mm, inner, .. } = bottle.sketch
+  wall_at(bottle_of([block(400, 500, 500)] + outer, base_mm + 400, inner), level + 40_000)
+}
+
 test "upright walls are measured exactly, from the floor to the rim" {
   bottle = Bottle(flacon())
   expect wall_at(bottle, 3000).thinnest == 3 and wall_at(bottle, 3000).thickest == 4.24
@@ -185,7 +191,7 @@ test "the thinnest wall is the least distance between points on the two surfaces
   for at in 0..=400 by 5 { outside.append(ring(bottle.outer[0], at, 60)) }
 
   plain = least_distance(ring(bottle.inner[0], level, 40), outside)
-  expect plain - 0.1 <= F64(wall_at(bottle, level).thinnest) <= plain + 1e-6
+  expect plain - 0.1 <= F64(raised_wall_at(bottle, level).thinnest) <= plain + 1e-6
 }
 
 type Millimeters = Int where 4 <= it <= 60
@@ -210,7 +216,7 @@ test "the thickest wall is as deep as the inside is under any point of the outsi
     plain = max(plain, least_distance(inside, [point]))
   }
 
-  expect least_for(plain) <= F64(wall_at(bottle, 150).thickest) <= plain + 0.001
+  expect least_for(plain) <= F64(raised_wall_at(bottle, 150).thickest) <= plain + 0.001
 }
 
 // A second plain version, for whole stacks: from heights all through a band, try every height
@@ -289,25 +295,38 @@ fn glass_above(bottle: Bottle, inside: Cut) -> F64 {
 // The least that may be reported for a true thickness, as the comment on Wall says.
 fn least_for(thickness: F64) -> F64 { thickness * 0.998 - 0.1 }
 
+// The thinnest and the thickest glass around one cut, in mm.
+data Glass { thinnest: F64, thickest: F64 }
+
+// The plain version's rounding adds up to 0.01 mm.
+fn check_wall(wall: Wall, plain: [Glass]) {
+  thinnest = plain.map(glass => glass.thinnest).min() else panic("a band has cuts")
+  thickest = plain.map(glass => glass.thickest).max() else panic("a band has cuts")
+  expect least_for(thinnest) <= F64(wall.thinnest) <= thinnest + 0.01
+  expect least_for(thickest) <= F64(wall.thickest) <= thickest + 0.01
+}
+
 fn check_band(bottle: Bottle, piece: Piece, from: Int, steps: Int) {
   span = Span { from, to: min(from + band_height, piece.to) }
   var outside =
     bottle.outer.flat_map(around => cuts(around, around.span(), max(around.height(), 40)))
-  var thinnest = F64.infinity(), thickest = 0.0
+  var raised = List<Glass>(), on_table = List<Glass>()
   for inside in cuts(piece, span, steps) {
     outside.sort_by(cut => (cut.level - inside.level).abs())
     nearest = scanned(inside, outside, outline => gaps.nearest(inside.outline, outline))
-    thinnest = min(thinnest, min(nearest, glass_above(bottle, inside)))
-    thickest = max(thickest, greatest_around((x, y) => {
+    thinnest = min(nearest, glass_above(bottle, inside))
+    thickest = greatest_around((x, y) => {
       reached = extent(inside.outline, x, y)
       scanned(inside, outside, outline => extent(outline, x, y) - reached)
-    }))
+    })
+
+    below = inside.level / 100.0
+    raised.push(Glass { thinnest, thickest })
+    on_table.push(Glass { thinnest: min(thinnest, below), thickest: min(thickest, below) })
   }
 
-  // The plain version's rounding adds up to 0.01 mm.
-  wall = wall_at(bottle, span.to)
-  expect least_for(thinnest) <= F64(wall.thinnest) <= thinnest + 0.01
-  expect least_for(thickest) <= F64(wall.thickest) <= thickest + 0.01
+  check_wall(raised_wall_at(bottle, span.to), raised)
+  check_wall(wall_at(bottle, span.to), on_table)
 }
 
 type Percent = Int where 0 <= it < 100
