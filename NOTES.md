@@ -1,9 +1,7 @@
 # Notes
 
 ## Open questions
-- **Should a glassmaker's trial show their rivals?** The ticket gives it "the report that a designer
-  would get", which has every glassmaker's quote or failures. Those give away prices and limits,
-  against rule 3 and SPEC.md. So a glassmaker's trial has only their own entry.
+None.
 
 ## Rules that must always hold
 1. A bottle gets a quote only if it holds its labeled volume and the required air, with the pump in.
@@ -21,10 +19,12 @@
 9. No glassmaker quotes for a bottle with an outer corner that's sharper than their minimum, at any
    height.
 10. A sketch with no radii, under terms with no minimum corner, gets the figures and verdicts that it
-    got before corners could be rounded.
+    got before corners could be rounded, except where the underside or the floor changes a verdict.
 11. A trial saves nothing, and changes no bottle and no terms.
 12. A glassmaker's quote or failures in a trial are exactly those that a designer would get from them
     for the same sketch.
+13. No bottle is declined for a thick wall at a height where it has none, and a floor is never too
+    thick.
 
 ## Other rules
 - Touching counts as crossing, and shapes that come within about 0.01 mm may count as touching.
@@ -36,6 +36,11 @@
 - A wall's thickness is the shortest distance from the inside to the outside, in any direction. Each
   0.05 mm of height gets its worst figure, which is never overstated. On any section it may be
   understated by up to 0.1 mm and 0.2 %.
+- The underside is part of the outside, for both wall limits, so no wall is thicker than its height
+  above the table.
+- Counting up from the lowest inner section, each one whose width and depth both grow by at least
+  twice its height is floor, until one doesn't. Floor is held to the minimum wall and to taper, but
+  not to the maximum wall.
 - The maximum wall is compared with the thickest wall in any direction around the bottle.
 - The base is held to the minimum wall but not the maximum. So is the height of a flat top, wherever
   the inside spreads out from the opening by more than that, in any direction. The opening's own wall

@@ -153,12 +153,14 @@ sketches and terms from JSON, and writing reports as JSON, are only tested.
   digits and the area of an oval on trust.
 
 **Proved, of a verdict.** These take the measured wall thickness and taper as given. Measuring those
-is only tested, and a wall may come out 0.1 mm and 0.2 % too thin. Over a dished or beveled floor, it
-can come out far too thick (REVIEWS.md).
+is only tested, and a wall may come out 0.1 mm and 0.2 % too thin.
 - A glassmaker quotes exactly when the bottle breaks none of their limits, and the order reaches a
   tier. No height between the floor and the rim is skipped. NOTES.md says where each limit applies.
 - Every height that breaks a limit is in a failure of that rule, and each failure starts and ends at
   such a height.
+- No `wall_too_thick` failure reaches down into the floor, or to within the maximum wall of the
+  table. Every height of the inside that's under the minimum wall is in a `wall_too_thin` failure.
+  That there's really a thick wall at any other height in a failure is only tested.
 - No quoted bottle has a throat that's under the minimum bore. Which sections are listed as throats,
   when one is declined, is only tested.
 - No quoted bottle has an outer corner that's under the minimum radius, at any height. Ovals, and
@@ -196,7 +198,6 @@ most 10,000 bottles.
 
 **Only tested,** for ovals and for sharp and rounded rectangles:
 - Wall thickness and a thin top, against slow versions that try every height all the way around.
-  Those leave out the underside, as the service does.
 - Taper, against a scan around each rounded corner.
 - Fill height, the weight with pump and perfume, and the tipping angle, against thin slices and
   figures worked by hand.

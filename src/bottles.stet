@@ -9,6 +9,7 @@ pub type Bottle {
   pub readonly inner: List<Piece>,
   pub readonly pump: List<Piece>,  // what's below the rim
   pub readonly floor: Level,       // the bottom of the inside
+  pub readonly floor_top: Level,   // the top of its dish, or `floor` if it's flat
   pub readonly rim: Level,
 }
   claim stacks.is_placed(@outer, @sketch.outer) and stacks.is_placed(@inner, @sketch.inner)
@@ -18,6 +19,10 @@ pub type Bottle {
   claim @inner.size > 0 and @outer.size > 0 and 0 < @floor < @rim
   claim @inner[0].from == @floor and @inner[@inner.size - 1].to == @rim
   claim @outer[0].from == 0 and @outer[@outer.size - 1].to == @rim
+  // The pieces that are floor lie below `floor_top`, and the others above it.
+  claim every i, piece in @inner {
+    if is_floor(@inner, i) { piece.to <= @floor_top } else { @floor_top <= piece.from }
+  }
   // The pump is the sketch's. Its body hangs from the rim, and its tube from the body.
   claim @pump.size == 2 and @pump[1].to == @rim and @pump[0].to == @pump[1].from
   claim is_rod(@pump[1], @sketch.pump.body_diameter_mm, @sketch.pump.body_length_mm)
@@ -67,7 +72,13 @@ pub fn Bottle.new(sketch: Sketch) -> Bottle {
 
   pump = hang(sketch.pump, floor, rim)
   refuse_any(:pump_too_wide, crossings.find(pump, inner))
-  Bottle { sketch, outer, inner, pump, floor, rim }
+  floor_top = inner.first_where(piece => not is_dished(piece))?.from else rim
+  Bottle { sketch, outer, inner, pump, floor, floor_top, rim }
+}
+
+fn is_dished(piece: Piece) -> Bool {
+  min(piece.width.top - piece.width.bottom, piece.depth.top - piece.depth.bottom)
+    >= 2 * piece.height()
 }
 
 // The outside and the inside, at the rim.

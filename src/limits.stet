@@ -40,8 +40,10 @@ pub spec fn Limits.are_broken(self, measured: Measurements, rule: Rule, level: I
       or any wall in measured.walls {
         wall.span.has(level) and wall.thinnest.units < @wall_mm.min.units
       }
-    :wall_too_thick => any wall in measured.walls {
-      wall.span.has(level) and wall.thickest.units > @wall_mm.max.units
+    :wall_too_thick => level >= bottle.floor_top and any wall in measured.walls {
+      wall.span.has(level)
+        and wall.span.to > bottle.floor_top
+        and wall.thickest.units > @wall_mm.max.units
     }
     :outer_taper => leans_past(bottle.outer, level, @max_taper_deg)
     :inner_taper => leans_past(bottle.inner, level, @max_taper_deg)

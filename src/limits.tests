@@ -5,7 +5,7 @@ import ./samples {
   upright,
 }
 import ./sketches { Sketch }
-import ./stacks { mm, Section, Stack }
+import ./stacks { mm, Mm, Section, Stack }
 import ./walls
 
 fn failed(sketch: Sketch, limits: Limits) -> List<Text> {
@@ -61,7 +61,25 @@ test "walls fail at the heights where they're thin or thick" {
 
 test "the base is held to the thinnest wall" {
   sketch = Sketch { ..flacon(), base_mm: 1, inner: [block(65, 40, 24), cylinder(14, 10)] }
-  expect failed(sketch, roomy_limits()) == ["wall_too_thin 0.00-1.00: 1.00"]
+  expect failed(sketch, roomy_limits()) == ["wall_too_thin 0.00-2.00: 1.00"]
+}
+
+// Where the wall starts to be too thick, over a base of 20 mm and in a block that's thick all over.
+fn thick_from(inner: Stack) -> Mm? {
+  outer: Stack = [block(20 + mm(inner.sum(section => section.height_mm.units)), 200, 200)]
+  bottle = Bottle(Sketch { ..flacon(), outer, base_mm: 20, inner, pump: tiny_pump() })
+  failures = tight().failures(readings.of(bottle, walls.measure(bottle), 0))
+  failures.first_where(it => it.rule is :wall_too_thick).map(it => mm(it.span.from))
+}
+
+test "the floor ends at the first section that doesn't spread by twice its height, both ways" {
+  dish = tapered(cylinder(2, 10), 14, 14)
+  expect thick_from([dish, dish]) is none
+  expect thick_from([dish, dish, cylinder(2, 14)]) == 24
+  expect thick_from([dish, cylinder(0.01, 14), dish]) == 22
+  expect thick_from([tapered(cylinder(2, 10), 13.99, 30), dish]) == 20
+  expect thick_from([tapered(cylinder(2, 10), 30, 13.99), dish]) == 20
+  expect thick_from([tapered(cylinder(2, 14), 10, 10), dish]) == 20
 }
 
 test "a taper fails inside or out, whichever way it leans, with the steepest of a run" {

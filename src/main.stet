@@ -4,6 +4,8 @@
 // - A bottle is quoted though it's too small, has under 3 % of air, pinches to a narrow throat, has
 //   too sharp a corner or breaks another limit, or at the wrong price. See the claims on
 //   `Terms.judge`.
+// - A bottle is declined for a thick floor, or for a wall that's thicker than its height above the
+//   table. See those claims too.
 // - A report drops a verdict, or puts it under the wrong name. See the claims on `access.offers`,
 //   `reports.of_bottle` and the handlers in designers.stet.
 // - A glassmaker who was removed still quotes. See the claim on `access.offers`.

@@ -319,7 +319,7 @@ test "a box's corners are held to the maximum wall" with scenarios {
     report = ask_bo(ann, bo, bos_terms(), box)
     expect report.int_at("quotes.size") == 0 and report.int_at("declined.0.failures.size") == 1
     expect report.text_at("declined.0.failures.0.rule") == "wall_too_thick"
-    expect report.json_at("declined.0.failures.0.from_mm") == "6.00"
+    expect report.json_at("declined.0.failures.0.from_mm") == "8.05"
     expect 61.9 <= json.decode<Figure>(report.json_at("declined.0.failures.0.to_mm")) <= 62
     expect 8.53 <= measured(report) <= 8.65
 

@@ -21,6 +21,7 @@ pub type Measurements {
   }
   claim balance.is_glass_weight(@bottle.sketch, @balance.glass_weight_g)
   claim walls.cover(@walls, @bottle.floor, @bottle.rim)
+  claim every wall in @walls { wall.counts_underside() }
   // The first reading is of the room in the whole of the inside.
   claim @readings.size > 0 and @readings[0].rule is :too_little_room
   claim @readings[0].span.from == @bottle.floor and @readings[0].span.to == @bottle.rim

@@ -42,7 +42,8 @@ pub spec fn is_due(reading: Reading, bottle: Bottle, measured: [Wall], weight: G
       reading.says(wall.span.from, wall.span.to, wall.thinnest.units)
     }
     :wall_too_thick => any wall in measured {
-      reading.says(wall.span.from, wall.span.to, wall.thickest.units)
+      wall.span.to > bottle.floor_top
+        and reading.says(max(wall.span.from, bottle.floor_top), wall.span.to, wall.thickest.units)
     }
     :outer_taper => is_taper(reading, bottle.outer)
     :inner_taper => is_taper(reading, bottle.inner)
@@ -128,7 +129,8 @@ fn length(rule: Rule, span: Span, hundredths: Int) -> Reading {
   Reading { rule, span, figure: Figure.units(hundredths) }
 }
 
-// The base has to be as thick as a wall, but a heavy base isn't held to a wall's maximum.
+// The base has to be as thick as a wall, but a heavy base isn't held to a wall's maximum. A dished
+// floor is part of the base.
 fn wall_readings(bottle: Bottle, measured: [Wall]) -> List<Reading> {
   claim every reading: Reading {
     result.has(reading)
@@ -137,7 +139,9 @@ fn wall_readings(bottle: Bottle, measured: [Wall]) -> List<Reading> {
 
   [length(:wall_too_thin, Span { from: 0, to: bottle.floor }, bottle.floor)]
     + measured.map(wall => length(:wall_too_thin, wall.span, wall.thinnest.units))
-    + measured.map(wall => length(:wall_too_thick, wall.span, wall.thickest.units))
+    + measured.filter_map(wall => {
+      length(:wall_too_thick, try wall.span.above(bottle.floor_top), wall.thickest.units)
+    })
 }
 
 fn tapers(rule: Rule, pieces: [Piece]) -> List<Reading> {

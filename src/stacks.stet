@@ -58,6 +58,11 @@ pub data Span { from: Level, to: Level } where from <= to
 
 pub spec fn Span.has(self, level: Int) -> Bool { @from <= level <= @to }
 
+// The part from a level up, or none if the span ends at that level or below it.
+pub fn Span.above(self, level: Int) -> Span? {
+  if @to > level { Span { from: max(@from, level), to: @to } } else { none }
+}
+
 pub type Diameter = Int where 0 <= it <= 50_000
 
 // A horizontal cut through a shape. Its corners are given by their diameter, so that they can be

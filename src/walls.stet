@@ -1,5 +1,6 @@
 // How thick the glass is at each height of the inner shape. Thickness is the shortest distance to
-// the outside, so a slope or a flat shoulder is measured straight through and not on the level.
+// the outside, so a slope or a flat shoulder is measured straight through and not on the level. The
+// underside is part of the outside.
 import ./bottles { Bottle }
 import ./gaps { Direction, Sector }
 import ./stacks { Level, mm, Mm, Piece, Slope, Span }
@@ -17,6 +18,11 @@ pub spec fn cover(walls: [Wall], from: Int, to: Int) -> Bool {
   (every level in from..to {
     any wall in walls { wall.span.from <= level < wall.span.to }
   }) and every wall in walls { from <= wall.span.from and wall.span.to <= to }
+}
+
+// Whether neither figure is more than the wall's height above the table, anywhere in its span.
+pub spec fn Wall.counts_underside(self) -> Bool {
+  @thinnest.units <= @span.from and @thickest.units <= @span.from
 }
 
 // Whether a band has been measured at every height between two levels.
@@ -40,6 +46,7 @@ spec fn has_every_band(walls: [Wall]) -> Bool {
 
 pub fn measure(bottle: Bottle) -> List<Wall> {
   claim cover(result, bottle.floor, bottle.rim)
+  claim every wall in result { wall.counts_underside() }
   claim is_measured(bottle.floor, bottle.rim) and has_every_band(result)
   claim before measure_band(measured, piece, span) {
     measured == bottle and bottle.inner.has(piece) and piece.covers(span)
@@ -76,7 +83,7 @@ data Band { span: Span, slope: Slope }
 const allowance = 1e-6
 
 fn measure_band(bottle: Bottle, piece: Piece, span: Span) -> Wall {
-  claim result.span == span
+  claim result.span == span and result.counts_underside()
 
   band = Band { span, slope: piece.slope_at_most(span) }
   var thinnest = rounded_down(band.nearest_stretch(bottle.outer, :nearest).distance)
@@ -85,7 +92,8 @@ fn measure_band(bottle: Bottle, piece: Piece, span: Span) -> Wall {
     thinnest = top
   }
 
-  Wall { span, thinnest, thickest: rounded_down(band.thickest(bottle.outer)) }
+  (thickest, to_underside) = (rounded_down(band.thickest(bottle.outer)), mm(span.from))
+  Wall { span, thinnest: min(thinnest, to_underside), thickest: min(thickest, to_underside) }
 }
 
 fn rounded_down(distance: F64) -> Mm {

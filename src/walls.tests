@@ -81,11 +81,11 @@ test "a thick spot is found at the end of a nearly flat slope" {
 test "a thick spot is found where a nearly flat section twists, inside or out" {
   waist = tapered(samples.upright(:oval, 0.05, 40, 4), 4, 40)
   inside = bottle_of([block(50, 50, 50)], 5, [cylinder(20, 44), waist, cylinder(24.95, 44)])
-  expect wall_at(inside, 2505).thickest == 25.09
+  expect raised_wall_at(inside, 2505).thickest == 25.09
 
   // The corners are 45 / √2 mm from the axis, at every height.
   outer: Stack = [block(25, 60, 30), tapered(block(0.05, 60, 30), 30, 60), block(24.95, 30, 60)]
-  expect wall_at(bottle_of(outer, 5, [cylinder(45, 10)]), 2505).thickest == 26.81
+  expect raised_wall_at(bottle_of(outer, 5, [cylinder(45, 10)]), 2505).thickest == 26.81
 }
 
 // The inside is never both 30 mm wide and 30 mm deep, so its corners stay √226 mm from the axis.

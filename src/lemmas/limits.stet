@@ -34,9 +34,13 @@ proof fn breach_has_reading(limits: Limits, measured: Measurements, rule: Rule, 
 
       consider(limits, measured, level, base)
       prove every wall in measured.walls {
-        if wall.span.has(level) and not limits.allow(of_wall(rule, wall)) { is_refused }
+        if of_wall(rule, wall, bottle.floor_top) is some(reading)
+            and reading.span.has(level)
+            and not limits.allow(reading) {
+          is_refused
+        }
       } by {
-        consider(limits, measured, level, of_wall(rule, wall))
+        consider(limits, measured, level, of_wall(rule, wall, bottle.floor_top) else base)
       }
     }
     :outer_taper | :inner_taper => {
@@ -92,9 +96,10 @@ proof fn breach_has_reading(limits: Limits, measured: Measurements, rule: Rule, 
   }
 }
 
-spec fn of_wall(rule: Rule, wall: Wall) -> Reading {
+spec fn of_wall(rule: Rule, wall: Wall, floor_top: Int) -> Reading? {
+  span = if rule is :wall_too_thin { wall.span } else { try wall.span.above(floor_top) }
   thickness = if rule is :wall_too_thin { wall.thinnest } else { wall.thickest }
-  Reading { rule, span: wall.span, figure: Figure.units(thickness.units) }
+  Reading { rule, span, figure: Figure.units(thickness.units) }
 }
 
 proof fn reading_is_breach(limits: Limits, measured: Measurements, reading: Reading, level: Int) {
