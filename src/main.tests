@@ -834,6 +834,39 @@ test "a thick side fails only from where it's that far above the table" with sce
   })
 }
 
+// Bo's terms, without the glass prices that have these figures.
+fn terms_without(glass_prices: [Str]) -> Text {
+  var terms = json.encode(bos_terms())
+  for price in glass_prices { terms = terms.replace(",\"glass_eur_per_kg\":{price}", "") }
+  terms
+}
+
+test "a glass price that's left out of one tier is refused, and the terms stay" with scenarios {
+  with_server(() => {
+    (ann, bo) = ann_and_bo()
+    for tier, price in ["1.5000", "1.2000"] {
+      refused = bo.put("/terms", terms_without([price]))
+      expect refused.status() == 400 and refused.text_at("message").contains("glass_eur_per_kg")
+      expect refused.text_at("field") == "prices.tiers[{tier}].glass_eur_per_kg"
+      expect total(judged(ann, flacon())) == 13_897
+    }
+  })
+}
+
+test "a glass price is 0 if that's written, or if it's left out of every tier" with scenarios {
+  with_server(() => {
+    (ann, bo) = ann_and_bo()
+    written = json.encode(bos_terms())
+    expect bo.put("/terms", written.replace("1.5000", "null").replace("1.2000", "null")).status()
+      == 400
+
+    for free in [written.replace("1.2000", "0"), terms_without(["1.5000", "1.2000"])] {
+      expect bo.put("/terms", written).status() == 200 and bo.put("/terms", free).status() == 200
+      expect total(judged(ann, flacon())) == 12_700
+    }
+  })
+}
+
 test "the operator lists participants, and can remove one with all that they kept" with scenarios {
   with_server(() => {
     (operator, ann, bo) =
