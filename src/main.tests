@@ -8,6 +8,7 @@ import server/scenarios {
 }
 import server/two_worlds
 import ./limits { Bound }
+import ./prices { Rate }
 import ./readings { Figure }
 import ./samples {
   blended_flacon, block, cylinder, flacon, soft_block, soft_flacon, tapered, upright, usual_terms,
@@ -863,6 +864,47 @@ test "a glass price is 0 if that's written, or if it's left out of every tier" w
     for free in [written.replace("1.2000", "0"), terms_without(["1.5000", "1.2000"])] {
       expect bo.put("/terms", written).status() == 200 and bo.put("/terms", free).status() == 200
       expect total(judged(ann, flacon())) == 12_700
+    }
+  })
+}
+
+type PriceField = mold_eur | bottle_eur | glass_eur_per_kg
+data DrawnTier { bottle_eur: Rate, glass_eur_per_kg: Rate, is_forgetful: Bool }
+type DrawnTiers = List<DrawnTier> where 1 <= it.size <= 5
+
+test "every saved price was written, unless no tier prices its glass" (
+  drawn: DrawnTiers,
+  forgotten: PriceField,
+) with scenarios {
+  set_time_limit(120s)
+  forgetful = drawn.count(tier => tier.is_forgetful)
+  is_glass_free = forgotten is :glass_eur_per_kg and forgetful == drawn.size
+  var meant = bos_terms(), sent = List<Text>()
+  meant.prices.tiers = List.filled_by(drawn.size, i => prices.Tier {
+    min_quantity: i + 1,
+    bottle_eur: drawn[i].bottle_eur,
+    glass_eur_per_kg: if is_glass_free { 0 } else { drawn[i].glass_eur_per_kg },
+  })
+
+  for i, tier in meant.prices.tiers {
+    var fields = json.parse(json.encode(tier)).root().tree()
+    if drawn[i].is_forgetful { _ = fields.remove(forgotten.name) }
+    sent.push(json.encode_deep(fields))
+  }
+
+  mold = if forgotten is :mold_eur { "" } else { `"mold_eur":8500,` }
+  terms = `{"limits":LIMITS,"prices":{PRICES}}`
+    .replace("LIMITS", json.encode(meant.limits))
+    .replace("PRICES", "{mold}\"tiers\":[{sent.join(",")}]")
+  is_sound = forgotten is not :mold_eur and (forgetful == 0 or is_glass_free)
+  with_server(() => {
+    (_, bo) = ann_and_bo()
+    reply = bo.put("/terms", terms)
+    if is_sound {
+      expect reply.status() == 200 and bo.get("/terms").body == json.encode(meant)
+    } else {
+      expect reply.status() == 400 and reply.text_at("field").ends_with(forgotten.name)
+      expect bo.get("/terms").body == json.encode(bos_terms())
     }
   })
 }
