@@ -69,6 +69,8 @@ None.
   fails nothing.
 - Prices are in euros before tax. A tier prices the whole order, so a larger order can cost less.
   One bottle is rounded to €0.0001 and the order to a cent, with a half going up.
+- Either every tier gives `glass_eur_per_kg`, or none does and it's 0. A written 0 counts as given.
+  Other terms get 400, which names the first tier without it, and the earlier terms stay.
 - Quotes aren't saved and bind nobody. Reading a bottle quotes it again, on the terms of the day.
 - A glassmaker who has no terms isn't in any report, not even their own trial's.
 - A trial doesn't count toward a designer's 10,000 bottles, and one who has that many can still try.

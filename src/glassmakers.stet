@@ -1,5 +1,7 @@
 // The routes for a glassmaker's own limits and prices. None takes an id, so none can name a
 // rival's.
+import error
+import json
 import server/http { Request, Response, SignedIn }
 import server/private_rows { Private }
 import server/saved_state { Tx }
@@ -16,8 +18,24 @@ pub fn add_routes(edit router: http.Router<Text>) {
 }
 
 // Limits and prices are replaced together, so no quote mixes old ones with new.
-fn set(caller: SignedIn<Text>, request: Request, terms: Terms) -> Response {
+fn set(
+  caller: SignedIn<Text>,
+  request: Request,
+  terms: Terms,
+  sent: http.Later<json.Doc>,
+) -> Response {
+  check_glass_prices(sent.read())
   database.write(request, caller, (state, tx) => save_terms(edit state, caller, tx, terms))
+}
+
+// A glass price that's left out is read as 0, so only the JSON shows that a tier forgot it.
+fn check_glass_prices(sent: json.Doc) {
+  tiers = sent.at("prices").at("tiers").items()
+  given = tiers.map(tier => tier.at("glass_eur_per_kg").has_value())
+  if given.has(true) and given.find(false) is some(index) {
+    refusal = error.bad_request("is needed, since another tier has it")
+    fail error.with_field(refusal, "prices.tiers[{index}].glass_eur_per_kg")
+  }
 }
 
 pub fn save_terms(edit state: State, caller: SignedIn<Text>, tx: Tx, terms: Terms) -> Response {

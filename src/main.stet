@@ -6,6 +6,7 @@
 //   `Terms.judge`.
 // - A bottle is declined for a thick floor, or for a wall that's thicker than its height above the
 //   table. See those claims too.
+// - Glass is free because one tier forgot its price. `glassmakers.check_glass_prices` refuses that.
 // - A report drops a verdict, or puts it under the wrong name. See the claims on `access.offers`,
 //   `reports.of_bottle` and the handlers in designers.stet.
 // - A glassmaker who was removed still quotes. See the claim on `access.offers`.

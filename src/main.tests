@@ -904,6 +904,7 @@ test "every saved price was written, unless no tier prices its glass" (
       expect reply.status() == 200 and bo.get("/terms").body == json.encode(meant)
     } else {
       expect reply.status() == 400 and reply.text_at("field").ends_with(forgotten.name)
+      expect reply.text_at("error") == "bad_request"
       expect bo.get("/terms").body == json.encode(bos_terms())
     }
   })
