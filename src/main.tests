@@ -910,6 +910,41 @@ test "every saved price was written, unless no tier prices its glass" (
   })
 }
 
+fn necked(neck: Stack) -> Sketch { Sketch { ..flacon(), outer: [block(70, 46, 30)] + neck } }
+
+test "a chamfer or a lip doesn't hide a neck that's too wide or too narrow" with scenarios {
+  with_server(() => {
+    (ann, bo) = ann_and_bo()
+    chamfered = necked([cylinder(8.5, 23), tapered(cylinder(1.5, 23), 20, 20)])
+    expect failures(judged(ann, chamfered)) == ["neck_too_wide 77.00-80.00: 23.00"]
+    expect failures(judged(ann, necked([cylinder(9.99, 23), cylinder(0.01, 16)])))
+      == ["neck_too_wide 77.00-79.99: 23.00"]
+    expect total(judged(ann, necked([cylinder(7, 23), cylinder(3, 16)]))) == 13_942
+
+    var terms = bos_terms()
+    terms.limits.neck_mm.min = 15
+    expect set_terms(bo, terms).status() == 200
+    expect failures(judged(ann, necked([cylinder(9, 14), cylinder(1, 16)])))
+      == ["neck_too_narrow 77.00-79.00: 14.00"]
+  })
+}
+
+fn short_necked(height: Length) -> Sketch {
+  Sketch {
+    ..necked([cylinder(height, 16)]),
+    inner: [block(60, 40, 24), cylinder(height + 4, 10)],
+    pump: Pump { ..flacon().pump, tube_length_mm: 30 },
+  }
+}
+
+test "a neck that's under 3 mm high takes in the shoulder" with scenarios {
+  with_server(() => {
+    (ann, _) = ann_and_bo()
+    expect total(judged(ann, short_necked(3))) == 13_872
+    expect failures(judged(ann, short_necked(2.99))) == ["neck_too_wide 69.99-70.00: 46.00"]
+  })
+}
+
 test "the operator lists participants, and can remove one with all that they kept" with scenarios {
   with_server(() => {
     (operator, ann, bo) =
