@@ -3,6 +3,7 @@ import json { Json }
 import ./bottles
 import ./limits { Limits }
 import ./measurements { Measurements }
+import ./necks
 import ./prices { Prices, Quote }
 import ./readings { Reading, Rule }
 import ./sketches { Quantity }
@@ -54,6 +55,12 @@ pub fn Terms.judge(self, measured: Measurements, quantity: Quantity) -> Verdict 
   // Nor for one with an outer corner that's sharper than they can form, at any height.
   claim if result.quote is not none {
     stacks.have_corners_of_at_least(measured.bottle.outer, @limits.min_corner_mm.units)
+  }
+
+  // Nor for one that's outside their neck limits anywhere in its top 3 mm.
+  spec neck = @limits.neck_mm
+  claim if result.quote is not none {
+    necks.is_within(measured.bottle.outer, measured.bottle.rim, neck.min.units, neck.max.units)
   }
 
   // No floor is called too thick, and nor is a wall that's within the maximum of the underside.
