@@ -19,12 +19,14 @@ None.
 9. No glassmaker quotes for a bottle with an outer corner that's sharper than their minimum, at any
    height.
 10. A sketch with no radii, under terms with no minimum corner, gets the figures and verdicts that it
-    got before corners could be rounded, except where the underside or the floor changes a verdict.
+    got before corners could be rounded, except where the underside, the floor or the neck's 3 mm
+    changes a verdict.
 11. A trial saves nothing, and changes no bottle and no terms.
 12. A glassmaker's quote or failures in a trial are exactly those that a designer would get from them
     for the same sketch.
 13. No bottle is declined for a thick wall at a height where it has none, and a floor is never too
     thick.
+14. No glassmaker quotes for a bottle that breaks their neck limits anywhere in its top 3 mm.
 
 ## Other rules
 - Touching counts as crossing, and shapes that come within about 0.01 mm may count as touching.
@@ -57,7 +59,11 @@ None.
   of that width with no ledge. A radius of 0 is never round, even on a square of 0.01 mm.
 - The minimum corner applies to each outer rectangle that isn't round at both ends. The failure spans
   the whole section, even on a slope, and shows its least radius. A sharp corner measures 0.
-- The neck and the opening are measured at the rim. Both their width and their depth have to suit.
+- The neck is the top 3 mm of the outside, or all of a shorter bottle. Its width and its depth have to
+  suit at every height there. A section that ends exactly 3 mm below the rim doesn't count. A failure
+  spans its section's whole part of the neck, even on a slope, and shows that part's worst figure,
+  rounded against the bottle.
+- The opening is measured at the rim. Both its width and its depth have to suit.
 - A throat is any height where the inside's width, or its depth, is less than at some lower height.
   That width or depth is held to the minimum bore, but not the maximum. The failure spans the whole
   section, even on a slope. An inside that only widens from a narrow floor has no throat.

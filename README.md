@@ -161,6 +161,7 @@ is only tested, and a wall may come out 0.1 mm and 0.2 % too thin.
 - No `wall_too_thick` failure reaches down into the floor, or to within the maximum wall of the
   table. Every height of the inside that's under the minimum wall is in a `wall_too_thin` failure.
   That there's really a thick wall at any other height in a failure is only tested.
+- No quoted bottle has a width or a depth that's outside the neck limits, anywhere in its top 3 mm.
 - No quoted bottle has a throat that's under the minimum bore. Which sections are listed as throats,
   when one is declined, is only tested.
 - No quoted bottle has an outer corner that's under the minimum radius, at any height. Ovals, and

@@ -81,8 +81,7 @@ fn is_dished(piece: Piece) -> Bool {
     >= 2 * piece.height()
 }
 
-// The outside and the inside, at the rim.
-pub fn Bottle.neck(self) -> Outline { @outer[@outer.size - 1].top() }
+// The inside, at the rim.
 pub fn Bottle.bore(self) -> Outline { @inner[@inner.size - 1].top() }
 
 fn refuse_any(fault: Fault, heights: [Span]) {

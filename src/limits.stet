@@ -3,6 +3,7 @@ part lemmas/limits
 
 import json { Json }
 import ./measurements { Measurements }
+import ./necks
 import ./readings { Figure, Reading, Rule }
 import ./stacks { Piece, Span }
 import ./throats
@@ -21,7 +22,7 @@ pub data Limits {
   wall_mm: Range,
   max_taper_deg: Taper,
   allows_ledges: Bool,
-  neck_mm: Range,  // the outside, at the rim
+  neck_mm: Range,  // the top 3 mm of the outside
   bore_mm: Range,  // the opening, and for the minimum any throat below it
   glass_weight_g: Range,
   min_corner_mm: LeastCorner = 0,  // the radius, on the outside
@@ -33,7 +34,7 @@ pub Limits is Json
 // goes by the bottle and the limits, and uses neither the readings nor `allow`.
 pub spec fn Limits.are_broken(self, measured: Measurements, rule: Rule, level: Int) -> Bool {
   (bottle, weight) = (measured.bottle, measured.balance.glass_weight_g.units)
-  (neck, bore) = (bottle.outer[bottle.outer.size - 1], bottle.inner[bottle.inner.size - 1])
+  bore = bottle.inner[bottle.inner.size - 1]
   match rule {
     :too_little_room => bottle.floor <= level <= bottle.rim and not measured.filling.holds_label
     :wall_too_thin => (0 <= level <= bottle.floor and bottle.floor < @wall_mm.min.units)
@@ -50,8 +51,12 @@ pub spec fn Limits.are_broken(self, measured: Measurements, rule: Rule, level: I
     :outer_ledge => not @allows_ledges and has_ledge_at(bottle.outer, level)
     :inner_ledge => not @allows_ledges and has_ledge_at(bottle.inner, level)
     :corner_too_sharp => has_sharp_corner_at(bottle.outer, level, @min_corner_mm)
-    :neck_too_narrow => level == bottle.rim and ends_under(neck, @neck_mm.min)
-    :neck_too_wide => level == bottle.rim and ends_over(neck, @neck_mm.max)
+    :neck_too_narrow => any piece in bottle.outer {
+      necks.has(piece, bottle.rim, level) and necks.is_narrow(piece, bottle.rim, @neck_mm.min.units)
+    }
+    :neck_too_wide => any piece in bottle.outer {
+      necks.has(piece, bottle.rim, level) and necks.is_wide(piece, bottle.rim, @neck_mm.max.units)
+    }
     :bore_too_narrow => (level == bottle.rim and ends_under(bore, @bore_mm.min))
       or has_throat_at(bottle.inner, level, @bore_mm.min)
     :bore_too_wide => level == bottle.rim and ends_over(bore, @bore_mm.max)

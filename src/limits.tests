@@ -32,9 +32,9 @@ test "a figure that's right on a limit passes" { expect failed(flacon(), tight()
 
 test "the neck, the bore and the weight each fail just past their limits" {
   expect failed(flacon(), Limits { ..tight(), neck_mm: exactly(16.01) })
-    == ["neck_too_narrow 80.00-80.00: 16.00"]
+    == ["neck_too_narrow 77.00-80.00: 16.00"]
   expect failed(flacon(), Limits { ..tight(), neck_mm: exactly(15.99) })
-    == ["neck_too_wide 80.00-80.00: 16.00"]
+    == ["neck_too_wide 77.00-80.00: 16.00"]
   expect failed(flacon(), Limits { ..tight(), bore_mm: exactly(10.01) })
     == ["bore_too_narrow 66.00-80.00: 10.00"]
   expect failed(flacon(), Limits { ..tight(), bore_mm: exactly(9.99) })
@@ -48,7 +48,30 @@ test "the neck, the bore and the weight each fail just past their limits" {
 test "an oval neck has to suit in both width and depth" {
   sketch = Sketch { ..flacon(), outer: [block(70, 46, 30), upright(:oval, 10, 17, 15)] }
   expect failed(sketch, Limits { ..roomy_limits(), neck_mm: exactly(16) })
-    == ["neck_too_narrow 80.00-80.00: 15.00", "neck_too_wide 80.00-80.00: 17.00"]
+    == ["neck_too_narrow 77.00-80.00: 15.00", "neck_too_wide 77.00-80.00: 17.00"]
+}
+
+fn neck_failures(outer: Stack) -> List<Text> {
+  inner: Stack = [cylinder(mm(outer.sum(section => section.height_mm.units)) - 1, 10)]
+  sketch = Sketch { ..flacon(), outer, base_mm: 1, inner, pump: tiny_pump() }
+  failed(sketch, roomy_limits()).filter(line => line.starts_with("neck"))
+}
+
+// At 7 mm, these are 20, 20.003, 13 and 12.997 mm across.
+test "a slope is measured from where the neck starts, and rounded against the bottle" {
+  expect neck_failures([tapered(cylinder(10, 27), 17, 17)]) == []
+  expect neck_failures([tapered(cylinder(10, 27.01), 17, 17)])
+    == ["neck_too_wide 7.00-10.00: 20.01"]
+  expect neck_failures([tapered(cylinder(10, 12.3), 13.3, 13.3)]) == []
+  expect neck_failures([tapered(cylinder(10, 12.29), 13.3, 13.3)])
+    == ["neck_too_narrow 7.00-10.00: 12.99"]
+}
+
+test "a short bottle is all neck, and beads that are apart fail apart" {
+  expect neck_failures([tapered(cylinder(2, 21), 12, 16)])
+    == ["neck_too_narrow 0.00-2.00: 12.00", "neck_too_wide 0.00-2.00: 21.00"]
+  expect neck_failures([cylinder(7.5, 22), cylinder(2, 16), cylinder(0.5, 21)])
+    == ["neck_too_wide 7.00-7.50: 22.00", "neck_too_wide 9.50-10.00: 21.00"]
 }
 
 // Just above the inner shoulder, the bore is more than 3 mm from the foot of the neck.

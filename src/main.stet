@@ -2,8 +2,8 @@
 //
 // What must never happen, and what stops it:
 // - A bottle is quoted though it's too small, has under 3 % of air, pinches to a narrow throat, has
-//   too sharp a corner or breaks another limit, or at the wrong price. See the claims on
-//   `Terms.judge`.
+//   too sharp a corner, has the wrong neck anywhere in its top 3 mm or breaks another limit, or at
+//   the wrong price. See the claims on `Terms.judge`.
 // - A bottle is declined for a thick floor, or for a wall that's thicker than its height above the
 //   table. See those claims too.
 // - Glass is free because one tier forgot its price. `glassmakers.check_glass_prices` refuses that.

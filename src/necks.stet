@@ -1,5 +1,25 @@
 // The neck is the top 3 mm of the outside, which the pump grips, or all of a shorter bottle.
-import ./stacks { Piece, Side }
+part lemmas/necks
+
+import ./stacks { Level, Piece, Side, Span }
+
+const neck_height = 300
+
+// One piece's part of the neck, with the least and the greatest of its widths and depths. They're
+// rounded against the bottle.
+pub data Part { span: Span, narrowest: Int, widest: Int }
+
+// Returns none if the piece is below the neck. Its sides are straight, so only the ends matter.
+pub fn part_of(piece: Piece, rim: Level) -> Part? {
+  span = try piece.span().above(rim - neck_height)
+  (width, depth) = (piece.scaled(piece.width, span.from), piece.scaled(piece.depth, span.from))
+  (height, top) = (piece.height(), piece.top())
+  Part {
+    span,
+    narrowest: min(min(width, depth) / height, min(top.width, top.depth)),
+    widest: max((max(width, depth) + height - 1) / height, max(top.width, top.depth)),
+  }
+}
 
 // Whether a height of the piece is in the neck. A piece that ends where the neck starts has none.
 pub spec fn has(piece: Piece, rim: Int, level: Int) -> Bool {
@@ -17,6 +37,14 @@ spec fn is_under(piece: Piece, level: Int, least: Int) -> Bool {
 
 spec fn is_over(piece: Piece, level: Int, most: Int) -> Bool {
   excess(piece, piece.width, level, most) > 0 or excess(piece, piece.depth, level, most) > 0
+}
+
+pub spec fn is_narrow(piece: Piece, rim: Int, least: Int) -> Bool {
+  any level in piece.from..=piece.to { has(piece, rim, level) and is_under(piece, level, least) }
+}
+
+pub spec fn is_wide(piece: Piece, rim: Int, most: Int) -> Bool {
+  any level in piece.from..=piece.to { has(piece, rim, level) and is_over(piece, level, most) }
 }
 
 // Whether the width and the depth are from `least` to `most`, at every height of the neck.

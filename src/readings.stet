@@ -1,8 +1,9 @@
 // The figures that a glassmaker's limits are compared with, each with the heights where it applies.
 import json { Json }
 import ./bottles { Bottle }
+import ./necks
 import ./sketches { Grams }
-import ./stacks { Extent, mm, Outline, Piece, Span }
+import ./stacks { Extent, Level, mm, Outline, Piece, Span }
 import ./throats
 import ./walls { Wall }
 
@@ -34,7 +35,7 @@ pub data Reading { rule: Rule, span: Span, figure: Figure }
 // Whether a bottle with these walls and this weight calls for the reading. Room is left to
 // `Measurements`.
 pub spec fn is_due(reading: Reading, bottle: Bottle, measured: [Wall], weight: Grams) -> Bool {
-  (neck, bore) = (bottle.outer[bottle.outer.size - 1], bottle.inner[bottle.inner.size - 1])
+  bore = bottle.inner[bottle.inner.size - 1]
   rim = bottle.rim
   match reading.rule {
     :too_little_room => false
@@ -50,8 +51,7 @@ pub spec fn is_due(reading: Reading, bottle: Bottle, measured: [Wall], weight: G
     :outer_ledge => is_ledge(reading, bottle.outer)
     :inner_ledge => is_ledge(reading, bottle.inner)
     :corner_too_sharp => is_corner(reading, bottle.outer)
-    :neck_too_narrow => reading.says(rim, rim, min(neck.width.top, neck.depth.top))
-    :neck_too_wide => reading.says(rim, rim, max(neck.width.top, neck.depth.top))
+    :neck_too_narrow | :neck_too_wide => is_neck(reading, bottle.outer, rim)
     :bore_too_narrow => reading.says(rim, rim, min(bore.width.top, bore.depth.top))
       or is_throat(reading, bottle.inner)
     :bore_too_wide => reading.says(rim, rim, max(bore.width.top, bore.depth.top))
@@ -82,6 +82,17 @@ spec fn is_corner(reading: Reading, pieces: [Piece]) -> Bool {
   }
 }
 
+spec fn is_neck(reading: Reading, pieces: [Piece], rim: Level) -> Bool {
+  any piece in pieces {
+    necks.part_of(piece, rim) is some(necks.Part { span, narrowest, widest })
+      and reading.says(
+        span.from,
+        span.to,
+        if reading.rule is :neck_too_narrow { narrowest } else { widest },
+      )
+  }
+}
+
 spec fn is_throat(reading: Reading, pieces: [Piece]) -> Bool {
   any i in 0..pieces.size {
     throats.least_in(pieces, i) is some(size) and reading.says(pieces[i].from, pieces[i].to, size)
@@ -105,17 +116,15 @@ pub fn of(bottle: Bottle, measured: [Wall], glass_weight: Grams) -> List<Reading
   }
 
   (whole, rim) = (Span { from: 0, to: bottle.rim }, Span { from: bottle.rim, to: bottle.rim })
-  (neck, bore) = (bottle.neck(), bottle.bore())
+  bore = bottle.bore()
   wall_readings(bottle, measured)
     + tapers(:outer_taper, bottle.outer)
     + tapers(:inner_taper, bottle.inner)
     + ledges(:outer_ledge, bottle.outer)
     + ledges(:inner_ledge, bottle.inner)
     + corner_readings(bottle.outer)
-    + [
-      length(:neck_too_narrow, rim, min(neck.width, neck.depth)),
-      length(:neck_too_wide, rim, max(neck.width, neck.depth)),
-    ]
+    + neck_readings(:neck_too_narrow, bottle)
+    + neck_readings(:neck_too_wide, bottle)
     + throat_readings(bottle.inner)
     + [
       length(:bore_too_narrow, rim, min(bore.width, bore.depth)),
@@ -211,6 +220,27 @@ fn corner_readings(pieces: [Piece]) -> List<Reading> {
   for piece in pieces {
     if piece.shape is :oval or (piece.bottom().is_round() and piece.top().is_round()) { continue }
     found.push(length(:corner_too_sharp, piece.span(), min(piece.corner.bottom, piece.corner.top)))
+  }
+
+  found
+}
+
+// Each spans the whole of its piece's part of the neck, even if only some of a slope doesn't suit.
+fn neck_readings(rule: Rule, bottle: Bottle) -> List<Reading> {
+  claim every reading: Reading {
+    result.has(reading) == (reading.rule == rule and is_neck(reading, bottle.outer, bottle.rim))
+  }
+
+  var found = List<Reading>()
+  for done, piece in bottle.outer {
+    invariant every reading: Reading {
+      found.has(reading)
+        == (reading.rule == rule and is_neck(reading, bottle.outer[..done], bottle.rim))
+    }
+
+    if necks.part_of(piece, bottle.rim) is some(necks.Part { span, narrowest, widest }) {
+      found.push(length(rule, span, if rule is :neck_too_narrow { narrowest } else { widest }))
+    }
   }
 
   found

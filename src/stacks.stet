@@ -218,7 +218,7 @@ pub fn Piece.volume_at_most(self) -> Picoliters {
 }
 
 // A side's size at a level, times the piece's height so that it's a whole number.
-fn Piece.scaled(self, side: Side, level: Level) -> Int {
+pub fn Piece.scaled(self, side: Side, level: Level) -> Int {
   side.bottom * (@to - level) + side.top * (level - @from)
 }
 

@@ -72,8 +72,22 @@ proof fn breach_has_reading(limits: Limits, measured: Measurements, rule: Rule, 
         consider(limits, measured, level, Reading { rule, span: piece.span(), figure })
       }
     }
-    :neck_too_narrow | :neck_too_wide | :bore_too_narrow | :bore_too_wide => {
-      end = if rule is :neck_too_narrow | :neck_too_wide { bottle.neck() } else { bottle.bore() }
+    :neck_too_narrow | :neck_too_wide => {
+      parts_are_exact(limits, measured)
+      prove every piece in bottle.outer {
+        if necks.part_of(piece, bottle.rim) is some(found)
+            and found.span.has(level)
+            and not limits.allow(of_neck(rule, found)) {
+          is_refused
+        }
+      } by {
+        if necks.part_of(piece, bottle.rim) is some(refused) {
+          consider(limits, measured, level, of_neck(rule, refused))
+        }
+      }
+    }
+    :bore_too_narrow | :bore_too_wide => {
+      end = bottle.bore()
       span = Span { from: bottle.rim, to: bottle.rim }
       size = if rule.is_minimum { min(end.width, end.depth) } else { max(end.width, end.depth) }
       consider(limits, measured, level, Reading { rule, span, figure: Figure.units(size) })
@@ -102,10 +116,30 @@ spec fn of_wall(rule: Rule, wall: Wall, floor_top: Int) -> Reading? {
   Reading { rule, span, figure: Figure.units(thickness.units) }
 }
 
+spec fn of_neck(rule: Rule, found: necks.Part) -> Reading {
+  size = if rule is :neck_too_narrow { found.narrowest } else { found.widest }
+  Reading { rule, span: found.span, figure: Figure.units(size) }
+}
+
+proof fn parts_are_exact(limits: Limits, measured: Measurements) {
+  spec (rim, least, most) =
+    (measured.bottle.rim, limits.neck_mm.min.units, limits.neck_mm.max.units)
+  claim every piece in measured.bottle.outer {
+    if necks.part_of(piece, rim) is some(found) {
+      (found.narrowest < least) == necks.is_narrow(piece, rim, least)
+        and (found.widest > most) == necks.is_wide(piece, rim, most)
+    }
+  } by {
+    necks.part_is_exact(piece, rim, least, most)
+  }
+}
+
 proof fn reading_is_breach(limits: Limits, measured: Measurements, reading: Reading, level: Int) {
   require measured.readings.has(reading), not limits.allow(reading), reading.span.has(level)
 
   claim limits.are_broken(measured, reading.rule, level)
+
+  parts_are_exact(limits, measured)
 }
 
 pub proof fn failures_are_reported(limits: Limits, measured: Measurements, failures: [Reading]) {
