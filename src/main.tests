@@ -1257,3 +1257,72 @@ test "an old session needs the password to delete the account" with scenarios {
     expect ann.call("DELETE", "/me", `{"password":"ann password"}`).status() == 204
   })
 }
+
+fn try_password(name: Str, password: Str) -> Reply {
+  anonymous().post("/login", "name={name}&password={password}", :form)
+}
+
+fn change_password(member: TestClient, from: Str, to: Str) -> Reply {
+  member.post("/me/password", "old_password={from}&new_password={to}", :form)
+}
+
+// Returns the member's new session.
+fn renewed(member: TestClient) -> TestClient {
+  changed = change_password(member, "{member.name}+password", "a+new+secret")
+  expect changed.status() == 200
+  as_user(member.name).with_login(changed)
+}
+
+test "a new password ends the old one and every earlier session, also after a restart"
+    with scenarios {
+  with_server(() => {
+    (ann, bo) = ann_and_bo()
+    (spare, operator) = (log_in("bo"), log_in("operator"))
+    path = "/bottles/{submit(ann, flacon()).text_at("id")}"
+    (new_ann, new_bo, new_operator) = (renewed(ann), renewed(bo), renewed(operator))
+    if each(false, true) { start([]) }
+
+    for earlier in [ann, bo, spare, operator] {
+      expect earlier.get("/terms").status() == 401
+      expect try_password(earlier.name, "{earlier.name}+password").status() == 401
+      expect try_password(earlier.name, "a+new+secret").status() == 200
+    }
+
+    expect new_bo.get("/terms").body == json.encode(bos_terms())
+    expect total(new_ann.get(path)) == 13_897
+    expect new_operator.get("/participants").status() == 200
+  })
+}
+
+test "a new password that's refused changes nothing" with scenarios {
+  with_server(() => {
+    (_, bo) = ann_and_bo()
+    spare = log_in("bo")
+    expect change_password(anonymous(), "bo+password", "a+new+secret").status() == 401
+
+    // Unlike leaving, this needs the old password even just after logging in.
+    expect bo.post("/me/password", "new_password=a+new+secret", :form).status() == 400
+    wrong = change_password(bo, "a+wrong+guess", "a+new+secret")
+    wait(day)
+    expect wrong.status() == 403
+    expect wrong.body == bo.call("DELETE", "/me", "password=a+wrong+guess", :form).body
+
+    for password in ["", "short", "password"] {
+      unfit = change_password(bo, "bo+password", password)
+      expect unfit.status() == 400
+      expect unfit.body == anonymous().post("/join", "name=di&password={password}", :form).body
+    }
+
+    expect bo.get("/terms").status() == 200 and spare.get("/terms").status() == 200
+    expect try_password("bo", "bo+password").status() == 200
+    expect try_password("bo", "a+new+secret").status() == 401
+  })
+}
+
+test "a retired operator with a new password is still retired" with scenarios {
+  with_server(() => {
+    start_as("second")
+    expect statuses_for(renewed(log_in("operator"))) == [403, 403, 403]
+    expect statuses_for(log_in("second")) == [200, 404, 404]
+  })
+}
