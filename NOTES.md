@@ -27,6 +27,7 @@ None.
 13. No bottle is declined for a thick wall at a height where it has none, and a floor is never too
     thick.
 14. No glassmaker quotes for a bottle that breaks their neck limits anywhere in its top 3 mm.
+15. Once a password is changed, the old one and every earlier session are useless.
 
 ## Other rules
 - Touching counts as crossing, and shapes that come within about 0.01 mm may count as touching.
@@ -87,8 +88,10 @@ None.
   glassmaker's terms. They have to know who is behind it, as one person may have two accounts.
 - Removing a participant deletes their account, with its sketches or terms. From then on they're in
   no report or list.
-- A retired operator can still log in and leave, and stays a designer if they were admitted as one.
-  Everyone whom they admitted stays. The operator in charge can remove their account.
+- Changing a password always takes the old one, even just after logging in. Leaving it out gets 400.
+- A retired operator can still log in, change their password and leave, and stays a designer if they
+  were admitted as one. Everyone whom they admitted stays. The operator in charge can remove their
+  account.
 - In data that had several operators before any could be retired, the newest who still has an account
   is in charge. The others are retired at the first start, whatever its `OPERATOR_NAME`.
 - A start with no name, a name that was used before or a member's name retires nobody and restores

@@ -106,13 +106,18 @@ It holds 55.544 ml and has 83.02 g of glass, and Bo quotes €13,696. His `limit
 | Who | Routes |
 |-|-|
 | Anyone | `POST /join`, `POST /login`, `GET /healthz` |
-| Any member | `POST /logout`, `DELETE /me` |
+| Any member | `POST /logout`, `POST /me/password`, `DELETE /me` |
 | Operator | `GET /participants`, `PUT /participants/:id`, `DELETE /participants/:id` |
 | Glassmaker | `PUT /terms`, `GET /terms`, `DELETE /terms` |
 | Designer | `POST /bottles`, `GET /bottles`, `GET /bottles/:id?quantity=N`, `DELETE /bottles/:id` |
 | Designer or glassmaker | `POST /trials` |
 
 A list takes `?limit=`, and `?from=` with the `next` of the page before.
+
+`POST /me/password` takes the form fields `old_password` and `new_password`. It answers 200 with a new
+`token`, and ends all of the member's earlier sessions. Their role, terms and sketches stay. A wrong
+old password gets 403 `bad_password`, and an unfit new one gets 400. A forgotten password can't be
+reset, and `OPERATOR_PASSWORD` only sets an operator's first one.
 
 ## A sketch
 - `outer` and `inner` each have up to 100 sections, from the bottom up, centered on one axis. A

@@ -1,4 +1,4 @@
-// Signing up, logging in and leaving.
+// Signing up, logging in, changing a password and leaving.
 import server/account
 import server/http { Anyone, NoLimit, Request, Response, SignedIn }
 import server/members
@@ -12,6 +12,7 @@ pub fn add_routes(edit router: http.Router<Text>) {
   router.with(members.slow, group => {
     group.write("POST /join", join)
     group.write("POST /login", log_in)
+    group.write("POST /me/password", change_password)
     group.write("DELETE /me", leave)
   })
 
@@ -29,6 +30,15 @@ fn log_in(_: Anyone<NoLimit>, request: Request) -> Response {
 
 fn log_out(caller: SignedIn<Text>, request: Request) -> Response {
   members.log_out(request, caller, database)
+}
+
+// This ends all of the caller's sessions, and the response has the token of a new one.
+fn change_password(caller: SignedIn<Text>, request: Request) -> Response {
+  old_password = account.password_in(request, "old_password")
+  new_password = account.password_in(request, "new_password")
+  members.new_password(request, caller, old_password, new_password, database, (_, member) => {
+    member.to_response()
+  })
 }
 
 // Ten minutes after logging in, a member has to send their password to do this.

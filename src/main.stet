@@ -19,6 +19,7 @@
 //   too.
 // - An earlier operator lists, admits or removes anyone. Their routes take an `access.Operator`,
 //   and see `State.rules` and the claim on `participants.remove`.
+// - An old password or an earlier session outlasts a change. `members.new_password` ends both.
 // - A sketch whose shapes cross is accepted, even at a corner alone. Only a `Bottle` is saved or
 //   measured, and it has claims.
 // - Someone else sees or changes a designer's sketch. See access.stet's claims and `State.rules`.
