@@ -209,6 +209,11 @@ fn send_sketches(outsiders: [TestClient]) -> List<(Int, Int)> {
   })
 }
 
+// The old password is wrong, since a change would end the sessions that two_worlds goes on to use.
+fn send_passwords(outsiders: [TestClient]) -> List<Int> {
+  outsiders.map(outsider => change_password(outsider, "a+wrong+guess", "a+new+secret").status())
+}
+
 test "nobody else can tell that Ann has a sketch" with scenarios {
   set_time_limit(5m)
   two_worlds.run(with_server, worlds => {
@@ -216,6 +221,7 @@ test "nobody else can tell that Ann has a sketch" with scenarios {
     (bo, guest) = (admitted("bo", "glassmaker").client, anonymous())
     _ = worlds.secretly(owner: ann, outsiders: [di, bo, guest], () => submit(ann, flacon()))
     expect send_sketches([di, bo, guest]) == [(200, 201), (200, 403), (401, 401)]
+    expect send_passwords([di, bo, guest]) == [403, 403, 401]
   })
 }
 
@@ -1181,6 +1187,7 @@ test "no rival, stranger or operator can tell what a glassmaker's terms are" wit
     )
     expect submit(cy, flacon()).status() == 403
     expect send_sketches(outsiders) == [(200, 403), (403, 403), (403, 403), (401, 401)]
+    expect send_passwords(outsiders) == [403, 403, 403, 401]
   })
 }
 
@@ -1198,6 +1205,7 @@ test "nor whether a glassmaker has any terms" with scenarios {
     // A made-up sketch would be refused as unsound, before a route could give anything away.
     for outsider in outsiders { expect submit(outsider, soft_flacon()).status() is 401 | 403 }
     expect send_sketches(outsiders) == [(200, 403), (403, 403), (403, 403), (401, 401)]
+    expect send_passwords(outsiders) == [403, 403, 403, 401]
   })
 }
 
@@ -1205,6 +1213,8 @@ test "nor whether a glassmaker has any terms" with scenarios {
 // name and quote, so each role is kept apart from its own kind in a test of its own.
 
 fn customer(name: Str, client: TestClient, refused: Str) -> Customer {
+  // Another member changes their password, so that the customer's own sessions last.
+  _ = renewed(sign_up("{name}-renewed").client)
   spare = log_in(name)
   Customer {
     people: [client],
@@ -1324,5 +1334,60 @@ test "a retired operator with a new password is still retired" with scenarios {
     start_as("second")
     expect statuses_for(renewed(log_in("operator"))) == [403, 403, 403]
     expect statuses_for(log_in("second")) == [200, 404, 404]
+  })
+}
+
+test "of two new passwords at once only one is kept, and a login beside them doesn't last"
+    with scenarios {
+  set_time_limit(5m)
+  with_server(() => {
+    (_, bo) = ann_and_bo()
+    sessions = [bo, log_in("bo")]
+    replies = simulate(only: [], () => tasks.map_index(3, i => {
+      if i == 2 { return try_password("bo", "bo+password") }
+      change_password(sessions[i], "bo+password", "new+secret+{i}")
+    }))
+
+    expect replies[..2].count(reply => reply.status() == 200) == 1
+    for i, reply in replies {
+      is_kept = i < 2 and reply.status() == 200
+      expect try_password("bo", "new+secret+{i}").status() == if is_kept { 200 } else { 401 }
+      if reply.status() == 200 {
+        expect as_user("bo").with_login(reply).get("/terms").status()
+          == if is_kept { 200 } else { 401 }
+      }
+    }
+  })
+}
+
+test "whatever fails, a new password and the end of the sessions are saved together"
+    with scenarios {
+  set_time_limit(5m)
+  with_server(() => {
+    (_, bo) = ann_and_bo()
+    reply = simulate(() => change_password(bo, "bo+password", "a+new+secret"))
+
+    statuses = (
+      try_password("bo", "a+new+secret").status(),
+      try_password("bo", "bo+password").status(),
+      bo.get("/terms").status(),
+    )
+    expect statuses == (200, 401, 401)
+      or (statuses == (401, 200, 200) and reply.end is not :status(200))
+  })
+}
+
+test "after a new password, repeating an earlier request's key gets no session" with scenarios {
+  with_server(() => {
+    calls = ["/join", "/login"].map(path => {
+      guest = anonymous().with_header("idempotency-key", "key-{path.size}")
+      guest.new_request("POST", path, "name=bo&password=bo+password", :form)
+    })
+
+    expect calls.all(call => call.send().contains("token"))
+    repeater = log_in("bo").with_header("idempotency-key", "key")
+    _ = renewed(repeater)
+    expect calls.map(call => call.send().status()) == [409, 401]
+    expect change_password(repeater, "bo+password", "a+new+secret").status() == 401
   })
 }
