@@ -1106,12 +1106,27 @@ test "a retired operator stays a designer, but can't repeat an old request" with
   })
 }
 
-test "a start with a member's name adds no operator, and retires nobody" with scenarios {
+fn expect_name_taken(name: Str) {
+  kill()
+  since = scenarios.checkpoint()
+  start_as(name)
+  expect since.exit_codes() == [2] and since.was_logged("name is taken")
+  expect anonymous().get("/healthz").end is not :status(_)
+}
+
+test "a start with a member's name fails, and promotes and retires nobody" with scenarios {
   with_server(() => {
-    eve = sign_up("eve").client
-    start_as("eve")
-    expect statuses_for(eve) == [403, 403, 403]
-    expect statuses_for(log_in("operator")) == [200, 404, 404]
+    (first, eve) = (log_in("operator"), sign_up("second").client)
+    expect_name_taken(each("second", "SECOND", " second "))
+
+    start_as("operator")
+    expect statuses_for(first) == [200, 404, 404] and statuses_for(eve) == [403, 403, 403]
+
+    for name in ["third", "operator"] {
+      start_as(name)
+      expect statuses_for(first) == [403, 403, 403] and statuses_for(eve) == [403, 403, 403]
+      expect statuses_for(log_in("third")) == [200, 404, 404]
+    }
   })
 }
 
