@@ -1050,7 +1050,7 @@ test "a new operator retires the earlier one for good" with scenarios {
 }
 
 type Candidate = operator | second | third
-type Event = start(Candidate) | start_unnamed | leave(Candidate)
+type Event = start(Candidate) | start_unnamed | join(Candidate) | leave(Candidate)
 type Events = List<Event> where it.size <= 6
 
 // It's 404 from someone in charge, since there's no such member.
@@ -1059,13 +1059,19 @@ fn statuses_for(client: TestClient) -> List<Int> {
   operate(client, nobody, nobody)
 }
 
-test "whoever starts or leaves, only the operator who was added last has any power" (events: Events)
+test "whoever starts, joins or leaves, only the newest operator has any power" (events: Events)
     with scenarios {
   set_time_limit(5m)
   with_server(() => {
-    var added: List<Candidate> = [:operator], present = Set.of(added)
-    for event in events {
+    var added: List<Candidate> = [:operator], present = Set.of(added), joined = Set<Candidate>()
+
+    // Few drawn histories have a join and then a start under one name, so each ends with those.
+    for event in events + Candidate.all.flat_map(it => [Event.join(it), Event.start(it)]) {
       match event {
+        :start(candidate) if joined.has(candidate) => {
+          expect_name_taken(candidate.name)
+          start(["OPERATOR_NAME="])
+        }
         :start(candidate) => {
           start_as(candidate.name)
           if not added.has(candidate) {
@@ -1074,14 +1080,20 @@ test "whoever starts or leaves, only the operator who was added last has any pow
           }
         }
         :start_unnamed => start(["OPERATOR_NAME="])
+        :join(candidate) => if not present.has(candidate) {
+          _ = sign_up(candidate.name)
+          present.add(candidate)
+          joined.add(candidate)
+        }
         :leave(candidate) => if present.has(candidate) {
           expect log_in(candidate.name).delete("/me").status() == 204
           present.retain(other => other != candidate)
+          joined.retain(other => other != candidate)
         }
       }
 
       for candidate in present {
-        expected: List<Int> = if added.last() == candidate {
+        expected: List<Int> = if added.last() == candidate and not joined.has(candidate) {
           [200, 404, 404]
         } else {
           [403, 403, 403]
