@@ -93,9 +93,10 @@ None.
   were admitted as one. Everyone whom they admitted stays. The operator in charge can remove their
   account.
 - In data that had several operators before any could be retired, the newest who still has an account
-  is in charge. The others are retired at the first start, whatever its `OPERATOR_NAME`.
-- A start with no name, a name that was used before or a member's name retires nobody and restores
-  nobody.
+  is in charge. The others are retired at the first start that serves, whatever its `OPERATOR_NAME`.
+- A start with no name, or a name that was used before, retires nobody and restores nobody.
+- A start under the name of a member who was never an operator fails, whatever its capitals, and even
+  if an operator who has left once had that name.
 - The operator in charge gets 403 `outranked` for removing themselves, but can leave by `DELETE /me`.
   Nobody is in charge then, until the server is started with a new `OPERATOR_NAME`.
 - An operator's account that was admitted as a glassmaker before rule 7 can't admit or remove anyone.

@@ -14,7 +14,8 @@ an account, but it's of no use until the operator admits it as a designer or a g
 operator's own account can't be a glassmaker, and gets 409 `operator_is_glassmaker`.
 
 To replace the operator, start it with a new `OPERATOR_NAME`. Every earlier operator is then retired
-for good, and gets 403 `operator_is_retired` on the `/participants` routes.
+for good, and gets 403 `operator_is_retired` on the `/participants` routes. If the name belongs to a
+member who was never an operator, the server says that it's taken, and exits with 2 before it listens.
 
 ```sh
 api() { curl -s -X "$2" "127.0.0.1:8080$3" -H "Authorization: Bearer $1" ${4:+--json "$4"}; }

@@ -54,6 +54,11 @@ pub fn permit_admitting(accounts: Members, member_id: Str, role: Role) {
   }
 }
 
+// Whether the name is that of a member who was never an operator, and so can't be given to one.
+pub fn is_taken(accounts: Members, name: Str) -> Bool {
+  accounts.by_name(name) is some(member) and not is_operator(accounts, member.id)
+}
+
 // Retired operators have the same rank as the one in charge, so a rank can't decide for them.
 pub fn permission_to_remove(
   operator: Operator,

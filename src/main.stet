@@ -19,6 +19,8 @@
 //   too.
 // - An earlier operator lists, admits or removes anyone. Their routes take an `access.Operator`,
 //   and see `State.rules` and the claim on `participants.remove`.
+// - The server starts under a member's name, with the old operator still in charge. `main` fails
+//   first.
 // - An old password or an earlier session outlasts a change. `members.new_password` ends both.
 // - A sketch whose shapes cross is accepted, even at a corner alone. Only a `Bottle` is saved or
 //   measured, and it has claims.
@@ -79,6 +81,10 @@ fn main() {
   // Check the settings first, since opening the data may upgrade it, and that can't be undone.
   http_config.validate(host)
   with saved_state.Store = database.open() {
+    if settings.text("OPERATOR_NAME") is some(name) and access.is_taken(database.members(), name) {
+      fail settings.invalid("OPERATOR_NAME", "that name is taken by a member who isn't an operator")
+    }
+
     members.add_admin_from_env_with(
       "OPERATOR_NAME",
       "OPERATOR_PASSWORD",
