@@ -8,10 +8,6 @@ proof fn rounding_is_fair(piece: Piece, side: Side, level: Level, least: Int, mo
   spec (scaled, height) = (piece.scaled(side, level), piece.height())
   claim (scaled / height < least) == (excess(piece, side, level, least) < 0)
   claim ((scaled + height - 1) / height > most) == (excess(piece, side, level, most) > 0)
-
-  prove scaled >= 0
-  prove excess(piece, side, level, least) == scaled - least * height
-  prove excess(piece, side, level, most) == scaled - most * height
 }
 
 proof fn worst_is_at_an_end(piece: Piece, side: Side, start: Int, size: Int) {
@@ -42,7 +38,6 @@ pub proof fn part_is_exact(piece: Piece, rim: Level, least: Int, most: Int) {
     prove (narrowest < least)
       == (is_under(piece, span.from, least) or is_under(piece, piece.to, least))
     prove (widest > most) == (is_over(piece, span.from, most) or is_over(piece, piece.to, most))
-    prove has(piece, rim, span.from) and has(piece, rim, piece.to)
     worst_is_at_an_end(piece, piece.width, span.from, least)
     worst_is_at_an_end(piece, piece.depth, span.from, least)
     worst_is_at_an_end(piece, piece.width, span.from, most)
