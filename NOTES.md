@@ -1,7 +1,10 @@
 # Notes
 
 ## Open questions
-None.
+- **Should thick spots that are within 1 mm of each other be listed apart?** They're still joined into
+  one failure, as every rule's are. So a `wall_too_thick` failure starts and ends at thick glass, but
+  may span up to 1 mm at a time that isn't. Rule 13 could be read to forbid that. No verdict depends
+  on it.
 
 ## Rules that must always hold
 1. A bottle gets a quote only if it holds its labeled volume and the required air, with the pump in.
@@ -87,7 +90,7 @@ None.
 - The operator admits each account in one role, for good, since quotes and failures give away a
   glassmaker's terms. They have to know who is behind it, as one person may have two accounts.
 - Removing a participant deletes their account, with its sketches or terms. From then on they're in
-  no report or list.
+  no new report or list.
 - Changing a password always takes the old one, even just after logging in. Leaving it out gets 400.
 - A retired operator can still log in, change their password and leave, and stays a designer if they
   were admitted as one. Everyone whom they admitted stays. The operator in charge can remove their

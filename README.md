@@ -141,6 +141,13 @@ A sketch that isn't a bottle gets 422 with the `heights` at fault, and the `erro
 `too_light` or `too_heavy`, or because the quantity is under their `minimum_order`. NOTES.md says
 how each is measured.
 
+## Known limits
+- Grooves and fins can hide thick glass, since a wall is measured to the nearest part of the outside.
+- The pump's size is taken on trust. A sketch that understates it can pass with too little room.
+- A `POST /bottles` that's repeated with the same `Idempotency-Key`, within a day, gets the first
+  report, even one with a glassmaker who has since been removed. If that report was very large, it
+  gets 409 `already_done` instead.
+
 ## What's proved, and what's tested
 The proofs cover calls that return. They trust sign-in, the store and the server library. Reading
 sketches and terms from JSON, and writing reports as JSON, are only tested.
@@ -163,11 +170,12 @@ is only tested, and a wall may come out 0.1 mm and 0.2 % too thin.
 - A glassmaker quotes exactly when the bottle breaks none of their limits, and the order reaches a
   tier. No height between the floor and the rim is skipped. NOTES.md says where each limit applies.
 - Every height that breaks a limit is in a failure of that rule, and each failure starts and ends at
-  such a height.
+  such a height. A slope breaks a corner, throat or neck limit as a whole, as NOTES.md says.
 - No `wall_too_thick` failure reaches down into the floor, or to within the maximum wall of the
-  table. Every height of the inside that's under the minimum wall is in a `wall_too_thin` failure.
-  That there's really a thick wall at any other height in a failure is only tested.
+  table. Wherever the inside is nearer to the table than the minimum wall, there's a `wall_too_thin`
+  failure. That no wall is overstated higher up is only tested.
 - No quoted bottle has a width or a depth that's outside the neck limits, anywhere in its top 3 mm.
+  The figure that a neck's failure shows is only tested.
 - No quoted bottle has a throat that's under the minimum bore. Which sections are listed as throats,
   when one is declined, is only tested.
 - No quoted bottle has an outer corner that's under the minimum radius, at any height. Ovals, and
@@ -178,7 +186,6 @@ is only tested, and a wall may come out 0.1 mm and 0.2 % too thin.
 - A designer's report, in a trial too, is for the sketch and the quantity that they asked for. It
   has each glassmaker who has terms once, under their own name, with their quote or all of their
   failures. The cheapest quote is first. That a removed glassmaker drops out at once is only tested.
-  A request that's repeated with the same `Idempotency-Key` gets its first report again.
 - A glassmaker's trial has just the entry that a designer would get from them, or none if they have
   no terms. That a trial refuses the same sketches as `POST /bottles` is only tested.
 
@@ -210,6 +217,11 @@ most 10,000 bottles.
   figures worked by hand.
 - The figures that a report shows for air space, growth and required air.
 
-**Also only tested:** that sketches with no radii keep their earlier figures; that nobody else can
-tell that a designer has a sketch; that a designer with 10,000 bottles can still try more; and that
-what's saved survives crashes and disk faults.
+**Also only tested:**
+- Terms are refused if only some of their tiers give `glass_eur_per_kg`.
+- A new password ends the old one, and every earlier session.
+- The server doesn't start under the name of a member who was never an operator.
+- Sketches with no radii keep their earlier volumes, weights, fill heights and tipping angles.
+- Nobody else can tell that a designer has a sketch.
+- A designer with 10,000 bottles can still try more.
+- What's saved survives crashes and disk faults.
