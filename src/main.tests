@@ -27,15 +27,20 @@ fn with_server(scenario: fn()) {
 
 data Member { id: Text, client: TestClient }
 
-fn sign_up(name: Str) -> Member {
-  joined = anonymous().post("/join", "name={name}&password={name}+password", :form)
-  Member { id: joined.text_at("id"), client: as_user(name).with_login(joined) }
+fn signed_in(name: Str, reply: Reply) -> Member {
+  Member { id: reply.text_at("id"), client: as_user(name).with_login(reply) }
 }
 
-fn log_in(name: Str) -> TestClient {
-  as_user(name)
-    .with_login(anonymous().post("/login", "name={name}&password={name}+password", :form))
+// A member's first password is their name and " password".
+fn sign_up(name: Str) -> Member {
+  signed_in(name, anonymous().post("/join", "name={name}&password={name}+password", :form))
 }
+
+fn try_password(name: Str, password: Str) -> Reply {
+  anonymous().post("/login", "name={name}&password={password}", :form)
+}
+
+fn log_in(name: Str) -> Member { signed_in(name, try_password(name, "{name}+password")) }
 
 fn admit(by: TestClient, member: Member, role: Str) -> Reply {
   admission = json.object().put("role", role).put("company", "Maison {member.client.name}")
@@ -44,13 +49,13 @@ fn admit(by: TestClient, member: Member, role: Str) -> Reply {
 
 fn admitted(name: Str, role: Str) -> Member {
   member = sign_up(name)
-  expect admit(log_in("operator"), member, role).status() == 200
+  expect admit(log_in("operator").client, member, role).status() == 200
   member
 }
 
 test "only the operator admits members, and a role is for good" with scenarios {
   with_server(() => {
-    (operator, bo) = (log_in("operator"), sign_up("bo"))
+    (operator, bo) = (log_in("operator").client, sign_up("bo"))
     expect admit(bo.client, bo, "designer").status() == 403
     expect admit(operator, Member { ..bo, id: "nobody" }, "designer").status() == 404
     expect admit(operator, bo, "glassmaker").text_at("role") == "glassmaker"
@@ -62,11 +67,6 @@ test "only the operator admits members, and a role is for good" with scenarios {
   })
 }
 
-fn operator_named(name: Str) -> Member {
-  logged_in = anonymous().post("/login", "name={name}&password={name}+password", :form)
-  Member { id: logged_in.text_at("id"), client: as_user(name).with_login(logged_in) }
-}
-
 fn start_as(name: Str) {
   start(["OPERATOR_NAME={name}", "OPERATOR_PASSWORD={name} password"])
 }
@@ -75,7 +75,7 @@ test "no operator can be a glassmaker, whether they're in charge or retired" wit
   with_server(() => {
     kill()
     start_as("second")
-    (first, second) = (operator_named("operator"), operator_named("second"))
+    (first, second) = (log_in("operator"), log_in("second"))
     for member in [first, second] {
       refused = admit(second.client, member, "glassmaker")
       expect refused.status() == 409 and refused.text_at("error") == "operator_is_glassmaker"
@@ -90,7 +90,7 @@ test "an operator can leave, but neither they nor an earlier one can remove them
   with_server(() => {
     kill()
     start_as("second")
-    (first, second) = (operator_named("operator"), operator_named("second"))
+    (first, second) = (log_in("operator"), log_in("second"))
     for (member, reason) in [(first, "operator_is_retired"), (second, "outranked")] {
       refused = member.client.delete("/participants/{second.id}")
       expect refused.status() == 403 and refused.text_at("error") == reason
@@ -104,7 +104,7 @@ test "an operator can leave, but neither they nor an earlier one can remove them
 
 test "when a member is given both roles at once, only one is kept" with scenarios {
   with_server(() => {
-    (operator, bo) = (log_in("operator"), sign_up("bo"))
+    (operator, bo) = (log_in("operator").client, sign_up("bo"))
     statuses = simulate(only: [], () => tasks.map_index(2, i => {
       admit(operator, bo, if i == 0 { "designer" } else { "glassmaker" }).status()
     }))
@@ -646,7 +646,7 @@ test "a trial is refused just as its sketch would be" with scenarios {
 test "only an admitted designer or glassmaker may try a sketch" with scenarios {
   with_server(() => {
     (_, bo) = ann_and_bo()
-    (operator, di) = (operator_named("operator"), sign_up("di"))
+    (operator, di) = (log_in("operator"), sign_up("di"))
     for sketch in [flacon(), soft_flacon(11, 0)] {
       for member in [operator, di] {
         refused = try_out(member.client, sketch)
@@ -954,7 +954,7 @@ test "a neck that's under 3 mm high takes in the shoulder" with scenarios {
 test "the operator lists participants, and can remove one with all that they kept" with scenarios {
   with_server(() => {
     (operator, ann, bo) =
-      (log_in("operator"), admitted("ann", "designer"), admitted("bo", "glassmaker"))
+      (log_in("operator").client, admitted("ann", "designer"), admitted("bo", "glassmaker"))
     expect set_terms(bo.client, usual_terms()).status() == 200
     expect operator.get("/participants").text_at("participants.1.company") == "Maison bo"
     expect bo.client.get("/participants").status() == 403
@@ -973,7 +973,7 @@ test "the operator lists participants, and can remove one with all that they kep
 test "a glassmaker quotes for nothing once their removal is confirmed" with scenarios {
   with_server(() => {
     (operator, ann, bo) =
-      (log_in("operator"), admitted("ann", "designer").client, admitted("bo", "glassmaker"))
+      (log_in("operator").client, admitted("ann", "designer").client, admitted("bo", "glassmaker"))
     expect set_terms(bo.client, usual_terms()).status() == 200
     path = "/bottles/{submit(ann, flacon()).text_at("id")}"
 
@@ -986,7 +986,7 @@ test "whatever fails, no reply names a member who is gone, or drops one who stay
   set_time_limit(5m)
   leaves = each(true, false)
   with_server(() => {
-    (operator, ann) = (log_in("operator"), admitted("ann", "designer").client)
+    (operator, ann) = (log_in("operator").client, admitted("ann", "designer").client)
     (bo, cy) = (admitted("bo", "glassmaker"), admitted("cy", "glassmaker"))
     for maker in [bo, cy] {
       expect set_terms(maker.client, usual_terms()).status() == 200
@@ -1029,11 +1029,11 @@ test "a new operator retires the earlier one for good" with scenarios {
   with_server(() => {
     (ann, bo, eve) = (admitted("ann", "designer"), admitted("bo", "glassmaker"), sign_up("eve"))
     expect set_terms(bo.client, bos_terms()).status() == 200
-    first = operator_named("operator")
+    first = log_in("operator")
 
     start_as("second")
-    second = log_in("second")
-    for client in [first.client, log_in("operator")] {
+    second = log_in("second").client
+    for client in [first.client, log_in("operator").client] {
       expect operate(client, eve, bo) == [403, 403, 403]
     }
 
@@ -1086,7 +1086,7 @@ test "whoever starts, joins or leaves, only the newest operator has any power" (
           joined.add(candidate)
         }
         :leave(candidate) => if present.has(candidate) {
-          expect log_in(candidate.name).delete("/me").status() == 204
+          expect log_in(candidate.name).client.delete("/me").status() == 204
           present.retain(other => other != candidate)
           joined.retain(other => other != candidate)
         }
@@ -1099,7 +1099,7 @@ test "whoever starts, joins or leaves, only the newest operator has any power" (
           [403, 403, 403]
         }
 
-        expect statuses_for(log_in(candidate.name)) == expected
+        expect statuses_for(log_in(candidate.name).client) == expected
       }
     }
   })
@@ -1107,7 +1107,7 @@ test "whoever starts, joins or leaves, only the newest operator has any power" (
 
 test "a retired operator stays a designer, but can't repeat an old request" with scenarios {
   with_server(() => {
-    first = operator_named("operator")
+    first = log_in("operator")
     repeater = first.client.with_header("idempotency-key", "key")
     expect admit(repeater, first, "designer").status() == 200
 
@@ -1128,7 +1128,7 @@ fn expect_name_taken(name: Str) {
 
 test "a start with a member's name fails, and promotes and retires nobody" with scenarios {
   with_server(() => {
-    (first, eve) = (log_in("operator"), sign_up("second").client)
+    (first, eve) = (log_in("operator").client, sign_up("second").client)
     expect_name_taken(each("second", "SECOND", " second "))
 
     start_as("operator")
@@ -1137,7 +1137,7 @@ test "a start with a member's name fails, and promotes and retires nobody" with 
     for name in ["third", "operator"] {
       start_as(name)
       expect statuses_for(first) == [403, 403, 403] and statuses_for(eve) == [403, 403, 403]
-      expect statuses_for(log_in("third")) == [200, 404, 404]
+      expect statuses_for(log_in("third").client) == [200, 404, 404]
     }
   })
 }
@@ -1145,11 +1145,11 @@ test "a start with a member's name fails, and promotes and retires nobody" with 
 test "whatever fails in a start, the new operator is never there beside the old" with scenarios {
   set_time_limit(5m)
   with_server(() => {
-    first = log_in("operator")
+    first = log_in("operator").client
     simulate(() => start_as("second"))
 
     start(["OPERATOR_NAME="])
-    login = anonymous().post("/login", "name=second&password=second+password", :form)
+    login = try_password("second", "second+password")
     expect first.get("/participants").status() == if login.status() == 200 { 403 } else { 200 }
   })
 }
@@ -1183,7 +1183,7 @@ test "in older data, the newest operator is in charge, and the others are retire
   ]
 
   scenarios.run(upgraded_main, settings: older, () => {
-    (first, second) = (operator_named("operator"), log_in("second"))
+    (first, second) = (log_in("operator"), log_in("second").client)
     expect statuses_for(first.client) == [403, 403, 403]
     expect statuses_for(second) == [200, 404, 404]
 
@@ -1205,7 +1205,7 @@ test "no rival, stranger or operator can tell what a glassmaker's terms are" wit
     (bo, cy) = (admitted("bo", "glassmaker").client, admitted("cy", "glassmaker").client)
     expect set_terms(cy, usual_terms()).status() == 200
     expect submit(admitted("ann", "designer").client, flacon()).status() == 201
-    outsiders = [cy, sign_up("di").client, log_in("operator"), anonymous()]
+    outsiders = [cy, sign_up("di").client, log_in("operator").client, anonymous()]
     _ = worlds.secretly_either(
       owner: bo,
       outsiders: outsiders,
@@ -1222,7 +1222,7 @@ test "nor whether a glassmaker has any terms" with scenarios {
   set_time_limit(5m)
   two_worlds.run(with_server, worlds => {
     (bo, cy) = (admitted("bo", "glassmaker").client, admitted("cy", "glassmaker").client)
-    outsiders = [cy, sign_up("di").client, log_in("operator"), anonymous()]
+    outsiders = [cy, sign_up("di").client, log_in("operator").client, anonymous()]
     _ = worlds.secretly(owner: bo, outsiders: outsiders, () => set_terms(bo, usual_terms()))
     expect cy.get("/terms").status() == 404
 
@@ -1242,11 +1242,11 @@ test "nor whether a glassmaker has any terms" with scenarios {
 fn customer(name: Str, client: TestClient, refused: Str) -> Customer {
   // Another member changes their password, so that the customer's own sessions last.
   _ = renewed(sign_up("{name}-renewed").client)
-  spare = log_in(name)
+  spare = log_in(name).client
   Customer {
     people: [client],
     refused: [(client, refused)],
-    staff: [log_in("operator")],
+    staff: [log_in("operator").client],
     staff_only: ["/participants/*"],
     leavers: [(spare, spare.new_request("POST", "/logout", ""))],
   }
@@ -1295,10 +1295,6 @@ test "an old session needs the password to delete the account" with scenarios {
   })
 }
 
-fn try_password(name: Str, password: Str) -> Reply {
-  anonymous().post("/login", "name={name}&password={password}", :form)
-}
-
 fn change_password(member: TestClient, from: Str, to: Str) -> Reply {
   member.post("/me/password", "old_password={from}&new_password={to}", :form)
 }
@@ -1314,7 +1310,7 @@ test "a new password ends the old one and every earlier session, also after a re
     with scenarios {
   with_server(() => {
     (ann, bo) = ann_and_bo()
-    (spare, operator) = (log_in("bo"), log_in("operator"))
+    (spare, operator) = (log_in("bo").client, log_in("operator").client)
     path = "/bottles/{submit(ann, flacon()).text_at("id")}"
     (new_ann, new_bo, new_operator) = (renewed(ann), renewed(bo), renewed(operator))
     if each(false, true) { start([]) }
@@ -1334,7 +1330,7 @@ test "a new password ends the old one and every earlier session, also after a re
 test "a new password that's refused changes nothing" with scenarios {
   with_server(() => {
     (_, bo) = ann_and_bo()
-    spare = log_in("bo")
+    spare = log_in("bo").client
     expect change_password(anonymous(), "bo+password", "a+new+secret").status() == 401
 
     // Unlike leaving, this needs the old password even just after logging in.
@@ -1359,8 +1355,8 @@ test "a new password that's refused changes nothing" with scenarios {
 test "a retired operator with a new password is still retired" with scenarios {
   with_server(() => {
     start_as("second")
-    expect statuses_for(renewed(log_in("operator"))) == [403, 403, 403]
-    expect statuses_for(log_in("second")) == [200, 404, 404]
+    expect statuses_for(renewed(log_in("operator").client)) == [403, 403, 403]
+    expect statuses_for(log_in("second").client) == [200, 404, 404]
   })
 }
 
@@ -1369,7 +1365,7 @@ test "of two new passwords at once only one is kept, and a login beside them doe
   set_time_limit(5m)
   with_server(() => {
     (_, bo) = ann_and_bo()
-    sessions = [bo, log_in("bo")]
+    sessions = [bo, log_in("bo").client]
     replies = simulate(only: [], () => tasks.map_index(3, i => {
       if i == 2 { return try_password("bo", "bo+password") }
       change_password(sessions[i], "bo+password", "new+secret+{i}")
@@ -1412,7 +1408,7 @@ test "after a new password, repeating an earlier request's key gets no session" 
     })
 
     expect calls.all(call => call.send().contains("token"))
-    repeater = log_in("bo").with_header("idempotency-key", "key")
+    repeater = log_in("bo").client.with_header("idempotency-key", "key")
     _ = renewed(repeater)
     expect calls.map(call => call.send().status()) == [409, 401]
     expect change_password(repeater, "bo+password", "a+new+secret").status() == 401
