@@ -217,8 +217,8 @@ fn send_passwords(outsiders: [TestClient]) -> List<Int> {
 test "nobody else can tell that Ann has a sketch" with scenarios {
   set_time_limit(5m)
   two_worlds.run(with_server, worlds => {
-    (ann, di) = (admitted("ann", "designer").client, admitted("di", "designer").client)
-    (bo, guest) = (admitted("bo", "glassmaker").client, anonymous())
+    (ann, bo) = ann_and_bo(terms: none)
+    (di, guest) = (admitted("di", "designer").client, anonymous())
     _ = worlds.secretly(owner: ann, outsiders: [di, bo, guest], () => submit(ann, flacon()))
     expect send_sketches([di, bo, guest]) == [(200, 201), (200, 403), (401, 401)]
     expect send_passwords([di, bo, guest]) == [403, 403, 401]
@@ -254,10 +254,11 @@ test "each glassmaker keeps their own terms, through a crash" with scenarios {
 
 test "terms are refused from a designer, or if a range is upside down" with scenarios {
   with_server(() => {
-    expect set_terms(admitted("ann", "designer").client, usual_terms()).status() == 403
+    (ann, bo) = ann_and_bo(terms: none)
+    expect set_terms(ann, usual_terms()).status() == 403
 
     upside_down = json.encode(usual_terms()).replace(`"min":2.00`, `"min":21`)
-    refused = admitted("bo", "glassmaker").client.put("/terms", upside_down)
+    refused = bo.put("/terms", upside_down)
     expect refused.status() == 400 and refused.text_at("field") == "limits.wall_mm"
   })
 }
@@ -267,7 +268,7 @@ test "a designer gets the cheapest quote first, and the heights where a rule fai
     var cheap = usual_terms()
     cheap.prices.mold_eur = 8_000
     for (name, terms) in [("bo", usual_terms()), ("cy", other_terms()), ("di", cheap)] {
-      expect set_terms(admitted(name, "glassmaker").client, terms).status() == 200
+      _ = glassmaker_with(name, terms)
     }
 
     report = submit(admitted("ann", "designer").client, flacon())
@@ -286,8 +287,7 @@ test "a designer gets the cheapest quote first, and the heights where a rule fai
 
 test "nobody quotes for a bottle that's a microliter too small" with scenarios {
   with_server(() => {
-    expect set_terms(admitted("bo", "glassmaker").client, usual_terms()).status() == 200
-    ann = admitted("ann", "designer").client
+    (ann, _) = ann_and_bo(usual_terms())
     expect submit(ann, Sketch { ..flacon(), label_ml: 54.117 }).int_at("quotes.size") == 1
 
     report = submit(ann, Sketch { ..flacon(), label_ml: 54.118 })
@@ -306,37 +306,26 @@ fn bos_terms(max_wall: Bound = 8) -> Terms {
   terms
 }
 
-// Ann's report on a sketch, once Bo has set these terms.
-fn ask_bo(ann: TestClient, bo: TestClient, terms: Terms, sketch: Sketch) -> Reply {
-  expect set_terms(bo, terms).status() == 200
-  report = submit(ann, sketch)
-  expect report.status() == 201
-  report
-}
-
-fn measured(report: Reply) -> Figure {
-  json.decode<Figure>(report.json_at("declined.0.failures.0.measured"))
-}
-
 // The sides are 8 mm and the faces 3.3 mm, so the corners are 8.654 mm.
 test "a box's corners are held to the maximum wall" with scenarios {
   with_server(() => {
-    (ann, bo) = (admitted("ann", "designer").client, admitted("bo", "glassmaker").client)
+    (ann, bo) = ann_and_bo()
     box = Sketch { ..flacon(), outer: [block(70, 56, 30.6), cylinder(10, 16)] }
-    report = ask_bo(ann, bo, bos_terms(), box)
+    report = judged(ann, box)
     expect report.int_at("quotes.size") == 0 and report.int_at("declined.0.failures.size") == 1
     expect report.text_at("declined.0.failures.0.rule") == "wall_too_thick"
     expect report.json_at("declined.0.failures.0.from_mm") == "8.05"
-    expect 61.9 <= json.decode<Figure>(report.json_at("declined.0.failures.0.to_mm")) <= 62
-    expect 8.53 <= measured(report) <= 8.65
+    expect 61.9 <= figure_at(report, "declined.0.failures.0.to_mm") <= 62
+    expect 8.53 <= figure_at(report, measured) <= 8.65
 
-    expect ask_bo(ann, bo, bos_terms(8.66), box).json_at("quotes.0.price.total_eur") == "14598.00"
+    expect set_terms(bo, bos_terms(8.66)).status() == 200
+    expect judged(ann, box).json_at(total) == "14598.00"
   })
 }
 
 test "so are a box's corners around a flat oval" with scenarios {
   with_server(() => {
-    (ann, bo) = (admitted("ann", "designer").client, admitted("bo", "glassmaker").client)
+    (ann, _) = ann_and_bo(bos_terms(9))
     flask = Sketch {
       ..flacon(),
       label_ml: 40,
@@ -344,32 +333,32 @@ test "so are a box's corners around a flat oval" with scenarios {
       inner: [upright(:oval, 60, 70, 14), cylinder(14, 10)],
     }
 
-    report = ask_bo(ann, bo, bos_terms(9), flask)
+    report = judged(ann, flask)
     expect report.int_at("quotes.size") == 0 and report.int_at("declined.0.failures.size") == 1
     expect report.text_at("declined.0.failures.0.rule") == "wall_too_thick"
-    expect 9.02 <= measured(report) <= 9.14
+    expect 9.02 <= figure_at(report, measured) <= 9.14
   })
 }
 
 test "a bottle needs 3 % of air, even if its sketch asks for none" with scenarios {
   with_server(() => {
-    (ann, bo) = (admitted("ann", "designer").client, admitted("bo", "glassmaker").client)
+    (ann, _) = ann_and_bo()
     cold = Sketch { ..flacon(), perfume: Perfume { warmest_celsius: 20, air_cushion_percent: 0 } }
     too_full: [(Label, Str); 2] = [(57.5, "1.725"), (55.9, "1.677")]
     for (label_ml, required) in too_full {
-      report = ask_bo(ann, bo, bos_terms(), Sketch { ..cold, label_ml })
+      report = judged(ann, Sketch { ..cold, label_ml })
       expect report.json_at("filling.expansion_ml") == "0.000"
       expect report.json_at("filling.required_air_ml") == required
       expect report.text_at("declined.0.failures.0.rule") == "too_little_room"
     }
 
-    roomy = ask_bo(ann, bo, bos_terms(), Sketch { ..cold, label_ml: 55.8 })
+    roomy = judged(ann, Sketch { ..cold, label_ml: 55.8 })
     expect roomy.json_at("filling.required_air_ml") == "1.674"
-    expect roomy.json_at("quotes.0.price.total_eur") == "13897.00"
+    expect roomy.json_at(total) == "13897.00"
 
-    usual = ask_bo(ann, bo, bos_terms(), flacon())
+    usual = judged(ann, flacon())
     expect usual.json_at("filling.required_air_ml") == "3.150"
-    expect usual.json_at("quotes.0.price.total_eur") == "13897.00"
+    expect usual.json_at(total) == "13897.00"
   })
 }
 
@@ -383,18 +372,19 @@ fn pinched_to(throat: Length) -> Sketch {
 
 test "a throat is held to the minimum bore, but a narrow floor isn't" with scenarios {
   with_server(() => {
-    (ann, bo) = (admitted("ann", "designer").client, admitted("bo", "glassmaker").client)
-    pinched = ask_bo(ann, bo, bos_terms(), pinched_to(5))
+    (ann, bo) = ann_and_bo()
+    pinched = judged(ann, pinched_to(5))
     expect pinched.int_at("quotes.size") == 0
     expect pinched.json_at("declined.0.failures")
       == `[{"rule":"bore_too_narrow","from_mm":66.00,"to_mm":69.00,"measured":5.00,"unit":"mm"}]`
 
-    on_limit = ask_bo(ann, bo, bos_terms(), pinched_to(8))
-    expect on_limit.json_at("quotes.0.price.total_eur") == "13900.00"
+    on_limit = judged(ann, pinched_to(8))
+    expect on_limit.json_at(total) == "13900.00"
 
     inner: Stack = [tapered(block(18, 4, 4), 40, 24), block(42, 40, 24), cylinder(14, 10)]
-    funnel = ask_bo(ann, bo, bos_terms(30), Sketch { ..flacon(), label_ml: 40, inner })
-    expect funnel.json_at("quotes.0.price.total_eur") == "14217.00"
+    expect set_terms(bo, bos_terms(30)).status() == 200
+    funnel = judged(ann, Sketch { ..flacon(), label_ml: 40, inner })
+    expect funnel.json_at(total) == "14217.00"
   })
 }
 
@@ -430,17 +420,21 @@ test "a radius is refused if it's out of range, too fine or on an oval" with sce
   })
 }
 
+// Paths in a report, to the cheapest quote's total and to the first failure's figure.
+const total = "quotes.0.price.total_eur"
+const measured = "declined.0.failures.0.measured"
+
 fn figure_at(report: Reply, path: Str) -> Figure { json.decode<Figure>(report.json_at(path)) }
 
 test "the soft flacon's figures follow its corners, also after a restart" with scenarios {
   with_server(() => {
-    (ann, bo) = (admitted("ann", "designer").client, admitted("bo", "glassmaker").client)
-    report = ask_bo(ann, bo, bos_terms(), soft_flacon())
+    (ann, _) = ann_and_bo()
+    report = judged(ann, soft_flacon())
     expect report.json_at("filling.capacity_ml") == "57.411"
     expect figure_at(report, "filling.fill_height_mm") == 59.45
     expect figure_at(report, "balance.glass_weight_g") == 93.39
     expect 21.65 <= figure_at(report, "balance.filled.tipping_angle_deg") <= 21.75
-    expect figure_at(report, "quotes.0.price.total_eur") == 13_821
+    expect figure_at(report, total) == 13_821
 
     kill()
     start([])
@@ -450,32 +444,33 @@ test "the soft flacon's figures follow its corners, also after a restart" with s
 
 test "what rounded corners take from the inside isn't room" with scenarios {
   with_server(() => {
-    (ann, bo) = (admitted("ann", "designer").client, admitted("bo", "glassmaker").client)
-    roomy = ask_bo(ann, bo, bos_terms(), Sketch { ..soft_flacon(), label_ml: 52.9 })
-    expect figure_at(roomy, "quotes.0.price.total_eur") == 13_821
+    (ann, _) = ann_and_bo()
+    roomy = judged(ann, Sketch { ..soft_flacon(), label_ml: 52.9 })
+    expect figure_at(roomy, total) == 13_821
 
     too_full: [(Label, Figure); 2] = [(53, 0.1), (54, 1.17)]
     for (label_ml, missing) in too_full {
       report = submit(ann, Sketch { ..soft_flacon(), label_ml })
-      expect report.int_at("quotes.size") == 0 and measured(report) == missing
+      expect report.int_at("quotes.size") == 0 and figure_at(report, measured) == missing
       expect report.text_at("declined.0.failures.0.rule") == "too_little_room"
     }
 
     sharp = submit(ann, Sketch { ..flacon(), label_ml: 54 })
-    expect figure_at(sharp, "quotes.0.price.total_eur") == 13_897
+    expect figure_at(sharp, total) == 13_897
   })
 }
 
 test "rounding the outside can cut into the inside" with scenarios {
   with_server(() => {
-    (ann, bo) = (admitted("ann", "designer").client, admitted("bo", "glassmaker").client)
+    (ann, _) = ann_and_bo()
     refused = submit(ann, soft_flacon(11, 0))
     expect refused.status() == 422 and refused.text_at("error") == "shapes_cross"
     expect refused.json_at("heights") == `[{"from_mm":6.00,"to_mm":66.00}]`
 
-    thin = ask_bo(ann, bo, bos_terms(), soft_flacon(10, 0))
+    thin = judged(ann, soft_flacon(10, 0))
     expect thin.int_at("quotes.size") == 0 and thin.int_at("declined.0.failures.size") == 1
-    expect thin.text_at("declined.0.failures.0.rule") == "wall_too_thin" and measured(thin) == 0.1
+    expect thin.text_at("declined.0.failures.0.rule") == "wall_too_thin"
+      and figure_at(thin, measured) == 0.1
     expect figure_at(thin, "declined.0.failures.0.from_mm") == 6
     expect figure_at(thin, "declined.0.failures.0.to_mm") == 66
   })
@@ -503,23 +498,23 @@ fn failures(report: Reply) -> List<Text> {
 
 test "a shoulder that ends round blends into the neck with no ledge" with scenarios {
   with_server(() => {
-    (ann, bo) = (admitted("ann", "designer").client, admitted("bo", "glassmaker").client)
     var terms = bos_terms()
     terms.limits.allows_ledges = false
-    report = ask_bo(ann, bo, terms, blended_flacon())
+    (ann, _) = ann_and_bo(terms)
+    report = judged(ann, blended_flacon())
     expect report.json_at("filling.capacity_ml") == "55.544"
     expect figure_at(report, "balance.glass_weight_g") == 83.02
-    expect figure_at(report, "quotes.0.price.total_eur") == 13_696
+    expect figure_at(report, total) == 13_696
     expect failures(submit(ann, blended_flacon(7.99))) == ["outer_ledge 75.00-75.00: 90.00"]
   })
 }
 
 test "a shoulder's corners lean further than its flat sides" with scenarios {
   with_server(() => {
-    (ann, bo) = (admitted("ann", "designer").client, admitted("bo", "glassmaker").client)
     var terms = bos_terms()
     terms.limits.max_taper_deg = 38
-    expect failures(ask_bo(ann, bo, terms, blended_flacon()))
+    (ann, _) = ann_and_bo(terms)
+    expect failures(judged(ann, blended_flacon()))
       == ["outer_taper 55.00-75.00: 39.62", "inner_taper 55.00-75.00: 39.62"]
   })
 }
@@ -532,16 +527,17 @@ fn with_min_corner(min_corner_mm: limits.LeastCorner) -> Terms {
 
 test "a glassmaker declines an outer corner that's under their minimum" with scenarios {
   with_server(() => {
-    (ann, bo) = (admitted("ann", "designer").client, admitted("bo", "glassmaker").client)
-    on_limit = ask_bo(ann, bo, with_min_corner(8), soft_flacon())
-    expect figure_at(on_limit, "quotes.0.price.total_eur") == 13_821
-    expect ask_bo(ann, bo, with_min_corner(8.01), soft_flacon()).json_at("declined.0.failures")
+    (ann, bo) = ann_and_bo(with_min_corner(8))
+    expect figure_at(judged(ann, soft_flacon()), total) == 13_821
+
+    expect set_terms(bo, with_min_corner(8.01)).status() == 200
+    expect judged(ann, soft_flacon()).json_at("declined.0.failures")
       == `[{"rule":"corner_too_sharp","from_mm":0.00,"to_mm":70.00,"measured":8.00,"unit":"mm"}]`
 
+    expect set_terms(bo, with_min_corner(9)).status() == 200
     for neck in [cylinder(10, 16), soft_block(10, 16, 16, 8)] {
       sharp = Sketch { ..flacon(), outer: [block(70, 46, 30), neck] }
-      expect failures(ask_bo(ann, bo, with_min_corner(9), sharp))
-        == ["corner_too_sharp 0.00-70.00: 0.00"]
+      expect failures(judged(ann, sharp)) == ["corner_too_sharp 0.00-70.00: 0.00"]
     }
   })
 }
@@ -562,7 +558,7 @@ test "a minimum corner is 0 if it's left out, and a bad one changes nothing" wit
 
 test "a saved bottle is quoted for any quantity, on the terms of the day" with scenarios {
   with_server(() => {
-    (ann, bo) = (admitted("ann", "designer").client, admitted("bo", "glassmaker").client)
+    (ann, bo) = ann_and_bo(terms: none)
     path = "/bottles/{submit(ann, flacon()).text_at("id")}"
     expect ann.get(path).int_at("quotes.size") == 0
 
@@ -579,8 +575,7 @@ test "a saved bottle is quoted for any quantity, on the terms of the day" with s
 test "a verdict never mixes a glassmaker's old limits with their new prices" with scenarios {
   set_time_limit(5m)
   with_server(() => {
-    (ann, bo) = (admitted("ann", "designer").client, admitted("bo", "glassmaker").client)
-    expect set_terms(bo, usual_terms()).status() == 200
+    (ann, bo) = ann_and_bo(usual_terms())
     replies = simulate(only: [], () => tasks.map_index(3, i => {
       if i == 1 { set_terms(bo, other_terms()) } else { submit(ann, flacon()) }
     }))
@@ -597,10 +592,16 @@ fn try_out(member: TestClient, sketch: Sketch) -> Reply {
   member.post("/trials", json.encode(sketch))
 }
 
+fn glassmaker_with(name: Str, terms: Terms) -> Member {
+  maker = admitted(name, "glassmaker")
+  expect set_terms(maker.client, terms).status() == 200
+  maker
+}
+
 // Ann, and Bo with his terms, as in README.md.
-fn ann_and_bo() -> (TestClient, TestClient) {
+fn ann_and_bo(terms: Terms? = bos_terms()) -> (TestClient, TestClient) {
   (ann, bo) = (admitted("ann", "designer").client, admitted("bo", "glassmaker").client)
-  expect set_terms(bo, bos_terms()).status() == 200
+  if terms is some(given) { expect set_terms(bo, given).status() == 200 }
   (ann, bo)
 }
 
@@ -612,7 +613,7 @@ test "a designer's trial is the report that they'd get, with no id, and isn't ke
   with_server(() => {
     (ann, bo) = ann_and_bo()
     trial = try_out(ann, flacon())
-    expect trial.status() == 200 and trial.json_at("quotes.0.price.total_eur") == "13897.00"
+    expect trial.status() == 200 and trial.json_at(total) == "13897.00"
     expect trial.body == try_out(bo, flacon()).body
     expect ann.get("/bottles").int_at("bottles.size") == 0
 
@@ -669,7 +670,7 @@ test "a glassmaker's trial has the bottle's figures, and their quote if they hav
     quoted = try_out(bo, flacon())
     expect quoted.int_at("quotes.size") == 1
     expect quoted.text_at("quotes.0.glassmaker.company") == "Maison bo"
-    expect figure_at(quoted, "quotes.0.price.total_eur") == 13_897
+    expect figure_at(quoted, total) == 13_897
 
     expect bo.delete("/terms").status() == 204
     unquoted = try_out(bo, flacon())
@@ -687,7 +688,7 @@ test "a trial shows a glassmaker what their tiers and their limits do" with scen
   with_server(() => {
     (_, bo) = ann_and_bo()
     least = try_out(bo, Sketch { ..flacon(), quantity: 5_000 })
-    expect figure_at(least, "quotes.0.price.total_eur") == 12_248.5
+    expect figure_at(least, total) == 12_248.5
     too_few = try_out(bo, Sketch { ..flacon(), quantity: 4_999 })
     expect too_few.int_at("quotes.size") == 0 and failures(too_few).is_empty()
     expect too_few.int_at("declined.0.minimum_order") == 5_000
@@ -695,11 +696,11 @@ test "a trial shows a glassmaker what their tiers and their limits do" with scen
     var mistyped = bos_terms()
     mistyped.prices.tiers[1].bottle_eur = 0.042
     expect set_terms(bo, mistyped).status() == 200
-    expect figure_at(try_out(bo, flacon()), "quotes.0.price.total_eur") == 10_117
+    expect figure_at(try_out(bo, flacon()), total) == 10_117
 
     expect set_terms(bo, with_min_corner(8)).status() == 200
     expect failures(try_out(bo, flacon())) == ["corner_too_sharp 0.00-70.00: 0.00"]
-    expect figure_at(try_out(bo, soft_flacon()), "quotes.0.price.total_eur") == 13_821
+    expect figure_at(try_out(bo, soft_flacon()), total) == 13_821
   })
 }
 
@@ -713,9 +714,7 @@ test "a glassmaker's trial has their own entry from a designer's report, and no 
     (ann, bo) = ann_and_bo()
     var makers: List<TestClient> = [bo, admitted("eve", "glassmaker").client]  // Eve has no terms.
     for (name, terms) in [("cy", other_terms()), ("di", with_min_corner(8))] {
-      maker = admitted(name, "glassmaker").client
-      expect set_terms(maker, terms).status() == 200
-      makers.push(maker)
+      makers.push(glassmaker_with(name, terms).client)
     }
 
     for sketch in [flacon(), soft_flacon(), Sketch { ..blended_flacon(), quantity: 4_999 }] {
@@ -763,8 +762,7 @@ test "trials at the same time as new terms each get the old verdict or the new" 
   set_time_limit(5m)
   with_server(() => {
     (ann, bo) = ann_and_bo()
-    cy = admitted("cy", "glassmaker").client
-    expect set_terms(cy, usual_terms()).status() == 200
+    cy = glassmaker_with("cy", usual_terms()).client
     members = [ann, bo, cy]
     before = members.map(member => try_out(member, flacon()).body)
     replies = simulate(only: [], () => tasks.map_index(4, i => {
@@ -786,8 +784,6 @@ fn judged(ann: TestClient, sketch: Sketch) -> Reply {
   report
 }
 
-fn total(report: Reply) -> Figure { figure_at(report, "quotes.0.price.total_eur") }
-
 // A round bottle with 3 mm sides, whose inside starts by spreading out from a narrower foot.
 fn dished(base_mm: Length, foot: Length, rise: Length, body: Length) -> Sketch {
   Sketch {
@@ -802,15 +798,16 @@ fn dished(base_mm: Length, foot: Length, rise: Length, body: Length) -> Sketch {
 test "a bevel is no thicker than its height above the table" with scenarios {
   with_server(() => {
     (ann, _) = ann_and_bo()
-    expect total(judged(ann, dished(base_mm: 3, foot: 22, rise: 6, body: 57))) == 13_701
-    expect total(judged(ann, dished(base_mm: 3, foot: 22, rise: 6.01, body: 56.99))) == 13_701
+    expect figure_at(judged(ann, dished(base_mm: 3, foot: 22, rise: 6, body: 57)), total) == 13_701
+    expect figure_at(judged(ann, dished(base_mm: 3, foot: 22, rise: 6.01, body: 56.99)), total)
+      == 13_701
   })
 }
 
 test "a bevel on a heavy base is too thick only if it's too steep to be floor" with scenarios {
   with_server(() => {
     (ann, _) = ann_and_bo()
-    expect total(judged(ann, dished(base_mm: 10, foot: 22, rise: 6, body: 57))) == 13_965
+    expect figure_at(judged(ann, dished(base_mm: 10, foot: 22, rise: 6, body: 57)), total) == 13_965
     expect failures(judged(ann, dished(base_mm: 10, foot: 22, rise: 6.01, body: 56.99)))
       == ["wall_too_thick 10.00-11.00: 9.00"]
   })
@@ -825,7 +822,7 @@ test "a dish is held to the minimum wall, but not the maximum" with scenarios {
     var terms = bos_terms()
     terms.limits.max_taper_deg = 90
     expect set_terms(bo, terms).status() == 200
-    expect total(judged(ann, sound)) == 13_707
+    expect figure_at(judged(ann, sound), total) == 13_707
     expect failures(judged(ann, dished(base_mm: 1, foot: 10, rise: 2, body: 63)))
       == ["wall_too_thin 0.00-2.00: 1.00"]
   })
@@ -836,8 +833,8 @@ test "a thick side fails only from where it's that far above the table" with sce
     (ann, _) = ann_and_bo()
     heavy = Sketch { ..flacon(), outer: [block(70, 60, 44), cylinder(10, 16)] }
     expect failures(judged(ann, heavy)) == ["wall_too_thick 8.05-61.95: 14.14"]
-    expect total(judged(ann, flacon())) == 13_897
-    expect total(judged(ann, blended_flacon())) == 13_696
+    expect figure_at(judged(ann, flacon()), total) == 13_897
+    expect figure_at(judged(ann, blended_flacon()), total) == 13_696
   })
 }
 
@@ -855,7 +852,7 @@ test "a glass price that's left out of one tier is refused, and the terms stay" 
       refused = bo.put("/terms", terms_without([price]))
       expect refused.status() == 400 and refused.text_at("message").contains("glass_eur_per_kg")
       expect refused.text_at("field") == "prices.tiers[{tier}].glass_eur_per_kg"
-      expect total(judged(ann, flacon())) == 13_897
+      expect figure_at(judged(ann, flacon()), total) == 13_897
     }
   })
 }
@@ -869,7 +866,7 @@ test "a glass price is 0 if that's written, or if it's left out of every tier" w
 
     for free in [written.replace("1.2000", "0"), terms_without(["1.5000", "1.2000"])] {
       expect bo.put("/terms", written).status() == 200 and bo.put("/terms", free).status() == 200
-      expect total(judged(ann, flacon())) == 12_700
+      expect figure_at(judged(ann, flacon()), total) == 12_700
     }
   })
 }
@@ -925,7 +922,7 @@ test "a chamfer or a lip doesn't hide a neck that's too wide or too narrow" with
     expect failures(judged(ann, chamfered)) == ["neck_too_wide 77.00-80.00: 23.00"]
     expect failures(judged(ann, necked([cylinder(9.99, 23), cylinder(0.01, 16)])))
       == ["neck_too_wide 77.00-79.99: 23.00"]
-    expect total(judged(ann, necked([cylinder(7, 23), cylinder(3, 16)]))) == 13_942
+    expect figure_at(judged(ann, necked([cylinder(7, 23), cylinder(3, 16)])), total) == 13_942
 
     var terms = bos_terms()
     terms.limits.neck_mm.min = 15
@@ -946,16 +943,15 @@ fn short_necked(height: Length) -> Sketch {
 test "a neck that's under 3 mm high takes in the shoulder" with scenarios {
   with_server(() => {
     (ann, _) = ann_and_bo()
-    expect total(judged(ann, short_necked(3))) == 13_872
+    expect figure_at(judged(ann, short_necked(3)), total) == 13_872
     expect failures(judged(ann, short_necked(2.99))) == ["neck_too_wide 69.99-70.00: 46.00"]
   })
 }
 
 test "the operator lists participants, and can remove one with all that they kept" with scenarios {
   with_server(() => {
-    (operator, ann, bo) =
-      (log_in("operator").client, admitted("ann", "designer"), admitted("bo", "glassmaker"))
-    expect set_terms(bo.client, usual_terms()).status() == 200
+    _ = ann_and_bo(usual_terms())
+    (operator, ann, bo) = (log_in("operator").client, log_in("ann"), log_in("bo"))
     expect operator.get("/participants").text_at("participants.1.company") == "Maison bo"
     expect bo.client.get("/participants").status() == 403
     expect bo.client.delete("/participants/{ann.id}").status() == 403
@@ -972,9 +968,8 @@ test "the operator lists participants, and can remove one with all that they kep
 
 test "a glassmaker quotes for nothing once their removal is confirmed" with scenarios {
   with_server(() => {
-    (operator, ann, bo) =
-      (log_in("operator").client, admitted("ann", "designer").client, admitted("bo", "glassmaker"))
-    expect set_terms(bo.client, usual_terms()).status() == 200
+    (ann, _) = ann_and_bo(usual_terms())
+    (operator, bo) = (log_in("operator").client, log_in("bo"))
     path = "/bottles/{submit(ann, flacon()).text_at("id")}"
 
     expect operator.delete("/participants/{bo.id}").status() == 204
@@ -986,12 +981,9 @@ test "whatever fails, no reply names a member who is gone, or drops one who stay
   set_time_limit(5m)
   leaves = each(true, false)
   with_server(() => {
-    (operator, ann) = (log_in("operator").client, admitted("ann", "designer").client)
-    (bo, cy) = (admitted("bo", "glassmaker"), admitted("cy", "glassmaker"))
-    for maker in [bo, cy] {
-      expect set_terms(maker.client, usual_terms()).status() == 200
-    }
-
+    (ann, _) = ann_and_bo(usual_terms())
+    (operator, bo) = (log_in("operator").client, log_in("bo"))
+    cy = glassmaker_with("cy", usual_terms())
     path = "/bottles/{submit(ann, flacon()).text_at("id")}"
 
     simulate(() => {
@@ -1027,9 +1019,8 @@ fn operate(by: TestClient, newcomer: Member, leaver: Member) -> List<Int> {
 
 test "a new operator retires the earlier one for good" with scenarios {
   with_server(() => {
-    (ann, bo, eve) = (admitted("ann", "designer"), admitted("bo", "glassmaker"), sign_up("eve"))
-    expect set_terms(bo.client, bos_terms()).status() == 200
-    first = log_in("operator")
+    (ann, _) = ann_and_bo()
+    (first, bo, eve) = (log_in("operator"), log_in("bo"), sign_up("eve"))
 
     start_as("second")
     second = log_in("second").client
@@ -1039,7 +1030,7 @@ test "a new operator retires the earlier one for good" with scenarios {
 
     expect admit(second, eve, "designer").status() == 200
     expect admit(second, first, "glassmaker").status() == 409
-    expect submit(ann.client, flacon()).json_at("quotes.0.price.total_eur") == "13897.00"
+    expect submit(ann, flacon()).json_at(total) == "13897.00"
 
     start_as("operator")
     expect operate(first.client, eve, bo) == [403, 403, 403]
@@ -1202,9 +1193,9 @@ test "in older data, the newest operator is in charge, and the others are retire
 test "no rival, stranger or operator can tell what a glassmaker's terms are" with scenarios {
   set_time_limit(5m)
   two_worlds.run(with_server, worlds => {
-    (bo, cy) = (admitted("bo", "glassmaker").client, admitted("cy", "glassmaker").client)
-    expect set_terms(cy, usual_terms()).status() == 200
-    expect submit(admitted("ann", "designer").client, flacon()).status() == 201
+    (ann, bo) = ann_and_bo(terms: none)
+    cy = glassmaker_with("cy", usual_terms()).client
+    expect submit(ann, flacon()).status() == 201
     outsiders = [cy, sign_up("di").client, log_in("operator").client, anonymous()]
     _ = worlds.secretly_either(
       owner: bo,
@@ -1260,10 +1251,9 @@ fn set_up_designer(name: Str) -> Customer {
 }
 
 fn set_up_glassmaker(name: Str) -> Customer {
-  glassmaker = admitted(name, "glassmaker").client
   var terms = usual_terms()
   terms.limits.glass_weight_g.max = Figure(name.bytes.sum(letter => Int(letter)))  // theirs alone
-  expect set_terms(glassmaker, terms).status() == 200
+  glassmaker = glassmaker_with(name, terms).client
   expect try_out(glassmaker, flared_flacon(name)).status() == 200
   customer(name, glassmaker, refused: "/bottles/*")
 }
@@ -1322,7 +1312,7 @@ test "a new password ends the old one and every earlier session, also after a re
     }
 
     expect new_bo.get("/terms").body == json.encode(bos_terms())
-    expect total(new_ann.get(path)) == 13_897
+    expect figure_at(new_ann.get(path), total) == 13_897
     expect new_operator.get("/participants").status() == 200
   })
 }
