@@ -7,50 +7,25 @@ import server/scenarios {
   Reply, TestClient, anonymous, as_user, day, kill, set_disk_fault, start, wait,
 }
 import server/two_worlds
-import ./limits { Bound }
-import ./prices { Rate }
+import ./prices { Rate, Tier }
 import ./readings { Figure }
 import ./samples {
   blended_flacon, block, cylinder, flacon, soft_block, soft_flacon, tapered, upright, usual_terms,
 }
 import ./sketches { Label, Perfume, Pump, Sketch }
 import ./stacks { Length, Stack }
-import ./terms { Terms }
+import ./scenes/helpers {
+  admit, admitted, ann_and_bo, bos_terms, change_password, failures, figure_at, glassmaker_with,
+  judged, log_in, measured, Member, other_terms, renewed, set_terms, sign_up, submit, total,
+  try_out, try_password, with_min_corner, without_id,
+}
 
-fn with_server(scenario: fn()) {
+pub fn with_server(scenario: fn()) {
   scenarios.run(
     main,
     settings: ["OPERATOR_NAME=operator", "OPERATOR_PASSWORD=operator password"],
     scenario,
   )
-}
-
-data Member { id: Text, client: TestClient }
-
-fn signed_in(name: Str, reply: Reply) -> Member {
-  Member { id: reply.text_at("id"), client: as_user(name).with_login(reply) }
-}
-
-// A member's first password is their name and " password".
-fn sign_up(name: Str) -> Member {
-  signed_in(name, anonymous().post("/join", "name={name}&password={name}+password", :form))
-}
-
-fn try_password(name: Str, password: Str) -> Reply {
-  anonymous().post("/login", "name={name}&password={password}", :form)
-}
-
-fn log_in(name: Str) -> Member { signed_in(name, try_password(name, "{name}+password")) }
-
-fn admit(by: TestClient, member: Member, role: Str) -> Reply {
-  admission = json.object().put("role", role).put("company", "Maison {member.client.name}")
-  by.put("/participants/{member.id}", admission.finish())
-}
-
-fn admitted(name: Str, role: Str) -> Member {
-  member = sign_up(name)
-  expect admit(log_in("operator").client, member, role).status() == 200
-  member
 }
 
 test "only the operator admits members, and a role is for good" with scenarios {
@@ -111,10 +86,6 @@ test "when a member is given both roles at once, only one is kept" with scenario
 
     expect statuses.has(200) and statuses.has(409)
   })
-}
-
-fn submit(designer: TestClient, sketch: Sketch) -> Reply {
-  designer.post("/bottles", json.encode(sketch))
 }
 
 test "a designer keeps bottles, lists them in pages and deletes them" with scenarios {
@@ -225,18 +196,6 @@ test "nobody else can tell that Ann has a sketch" with scenarios {
   })
 }
 
-fn set_terms(glassmaker: TestClient, terms: Terms) -> Reply {
-  glassmaker.put("/terms", json.encode(terms))
-}
-
-fn other_terms() -> Terms {
-  var terms = usual_terms()
-  terms.limits.wall_mm.min = 3.5
-  terms.limits.min_corner_mm = 6.25
-  terms.prices.mold_eur = 7_000
-  terms
-}
-
 test "each glassmaker keeps their own terms, through a crash" with scenarios {
   with_server(() => {
     (bo, cy) = (admitted("bo", "glassmaker").client, admitted("cy", "glassmaker").client)
@@ -295,15 +254,6 @@ test "nobody quotes for a bottle that's a microliter too small" with scenarios {
     expect report.json_at("declined.0.failures")
       == `[{"rule":"too_little_room","from_mm":6.00,"to_mm":80.00,"measured":0.01,"unit":"ml"}]`
   })
-}
-
-// Bo's terms in README.md, but for his maximum wall.
-fn bos_terms(max_wall: Bound = 8) -> Terms {
-  var terms = usual_terms()
-  terms.limits.wall_mm.max = max_wall
-  terms.limits.max_taper_deg = 45
-  terms.limits.glass_weight_g.min = 30
-  terms
 }
 
 // The sides are 8 mm and the faces 3.3 mm, so the corners are 8.654 mm.
@@ -420,12 +370,6 @@ test "a radius is refused if it's out of range, too fine or on an oval" with sce
   })
 }
 
-// Paths in a report, to the cheapest quote's total and to the first failure's figure.
-const total = "quotes.0.price.total_eur"
-const measured = "declined.0.failures.0.measured"
-
-fn figure_at(report: Reply, path: Str) -> Figure { json.decode<Figure>(report.json_at(path)) }
-
 test "the soft flacon's figures follow its corners, also after a restart" with scenarios {
   with_server(() => {
     (ann, _) = ann_and_bo()
@@ -488,14 +432,6 @@ test "rounding the inside can make it fit an oval" with scenarios {
   })
 }
 
-fn failures(report: Reply) -> List<Text> {
-  List.filled_by(report.int_at("declined.0.failures.size"), i => {
-    at = "declined.0.failures.{i}"
-    heights = "{report.json_at("{at}.from_mm")}-{report.json_at("{at}.to_mm")}"
-    "{report.text_at("{at}.rule")} {heights}: {report.json_at("{at}.measured")}"
-  })
-}
-
 test "a shoulder that ends round blends into the neck with no ledge" with scenarios {
   with_server(() => {
     var terms = bos_terms()
@@ -517,12 +453,6 @@ test "a shoulder's corners lean further than its flat sides" with scenarios {
     expect failures(judged(ann, blended_flacon()))
       == ["outer_taper 55.00-75.00: 39.62", "inner_taper 55.00-75.00: 39.62"]
   })
-}
-
-fn with_min_corner(min_corner_mm: limits.LeastCorner) -> Terms {
-  var terms = bos_terms()
-  terms.limits.min_corner_mm = min_corner_mm
-  terms
 }
 
 test "a glassmaker declines an outer corner that's under their minimum" with scenarios {
@@ -586,27 +516,6 @@ test "a verdict never mixes a glassmaker's old limits with their new prices" wit
         or report.json_at("quotes.0.price.mold_eur") == "8500.00"
     }
   })
-}
-
-fn try_out(member: TestClient, sketch: Sketch) -> Reply {
-  member.post("/trials", json.encode(sketch))
-}
-
-fn glassmaker_with(name: Str, terms: Terms) -> Member {
-  maker = admitted(name, "glassmaker")
-  expect set_terms(maker.client, terms).status() == 200
-  maker
-}
-
-// Ann, and Bo with his terms, as in README.md.
-fn ann_and_bo(terms: Terms? = bos_terms()) -> (TestClient, TestClient) {
-  (ann, bo) = (admitted("ann", "designer").client, admitted("bo", "glassmaker").client)
-  if terms is some(given) { expect set_terms(bo, given).status() == 200 }
-  (ann, bo)
-}
-
-fn without_id(report: Reply) -> Text {
-  report.body.replace("\"id\":\"{report.text_at("id")}\",", "")
 }
 
 test "a designer's trial is the report that they'd get, with no id, and isn't kept" with scenarios {
@@ -777,13 +686,6 @@ test "trials at the same time as new terms each get the old verdict or the new" 
   })
 }
 
-// Ann's report on a sketch, which has to be the same whether she tries it or submits it.
-fn judged(ann: TestClient, sketch: Sketch) -> Reply {
-  report = submit(ann, sketch)
-  expect report.status() == 201 and try_out(ann, sketch).body == without_id(report)
-  report
-}
-
 // A round bottle with 3 mm sides, whose inside starts by spreading out from a narrower foot.
 fn dished(base_mm: Length, foot: Length, rise: Length, body: Length) -> Sketch {
   Sketch {
@@ -883,7 +785,7 @@ test "every saved price was written, unless no tier prices its glass" (
   forgetful = drawn.count(tier => tier.is_forgetful)
   is_glass_free = forgotten is :glass_eur_per_kg and forgetful == drawn.size
   var meant = bos_terms(), sent = List<Text>()
-  meant.prices.tiers = List.filled_by(drawn.size, i => prices.Tier {
+  meant.prices.tiers = List.filled_by(drawn.size, i => Tier {
     min_quantity: i + 1,
     bottle_eur: drawn[i].bottle_eur,
     glass_eur_per_kg: if is_glass_free { 0 } else { drawn[i].glass_eur_per_kg },
@@ -1283,17 +1185,6 @@ test "an old session needs the password to delete the account" with scenarios {
     expect ann.delete("/me").status() == 403
     expect ann.call("DELETE", "/me", `{"password":"ann password"}`).status() == 204
   })
-}
-
-fn change_password(member: TestClient, from: Str, to: Str) -> Reply {
-  member.post("/me/password", "old_password={from}&new_password={to}", :form)
-}
-
-// Returns the member's new session.
-fn renewed(member: TestClient) -> TestClient {
-  changed = change_password(member, "{member.name}+password", "a+new+secret")
-  expect changed.status() == 200
-  as_user(member.name).with_login(changed)
 }
 
 test "a new password ends the old one and every earlier session, also after a restart"
