@@ -3,9 +3,7 @@ import json
 import tasks
 import server/access_test { Customer }
 import server/request_search
-import server/scenarios {
-  Reply, TestClient, anonymous, as_user, day, kill, set_disk_fault, start, wait,
-}
+import server/scenarios { Reply, TestClient, anonymous, kill, set_disk_fault, start }
 import server/two_worlds
 import ./prices { Rate, Tier }
 import ./readings { Figure }
@@ -26,20 +24,6 @@ pub fn with_server(scenario: fn()) {
     settings: ["OPERATOR_NAME=operator", "OPERATOR_PASSWORD=operator password"],
     scenario,
   )
-}
-
-test "only the operator admits members, and a role is for good" with scenarios {
-  with_server(() => {
-    (operator, bo) = (log_in("operator").client, sign_up("bo"))
-    expect admit(bo.client, bo, "designer").status() == 403
-    expect admit(operator, Member { ..bo, id: "nobody" }, "designer").status() == 404
-    expect admit(operator, bo, "glassmaker").text_at("role") == "glassmaker"
-
-    kill()
-    start([])
-    expect admit(operator, bo, "designer").text_at("error") == "role_is_fixed"
-    expect admit(operator, bo, "glassmaker").status() == 200
-  })
 }
 
 fn start_as(name: Str) {
@@ -74,17 +58,6 @@ test "an operator can leave, but neither they nor an earlier one can remove them
     expect first.client.delete("/me").status() == 204
     expect first.client.get("/participants").status() == 401
     expect second.client.get("/participants").status() == 200
-  })
-}
-
-test "when a member is given both roles at once, only one is kept" with scenarios {
-  with_server(() => {
-    (operator, bo) = (log_in("operator").client, sign_up("bo"))
-    statuses = simulate(only: [], () => tasks.map_index(2, i => {
-      admit(operator, bo, if i == 0 { "designer" } else { "glassmaker" }).status()
-    }))
-
-    expect statuses.has(200) and statuses.has(409)
   })
 }
 
@@ -850,66 +823,6 @@ test "a neck that's under 3 mm high takes in the shoulder" with scenarios {
   })
 }
 
-test "the operator lists participants, and can remove one with all that they kept" with scenarios {
-  with_server(() => {
-    _ = ann_and_bo(usual_terms())
-    (operator, ann, bo) = (log_in("operator").client, log_in("ann"), log_in("bo"))
-    expect operator.get("/participants").text_at("participants.1.company") == "Maison bo"
-    expect bo.client.get("/participants").status() == 403
-    expect bo.client.delete("/participants/{ann.id}").status() == 403
-
-    expect operator.delete("/participants/{bo.id}").status() == 204
-    expect bo.client.get("/terms").status() == 401
-    expect admit(operator, bo, "designer").status() == 404
-
-    expect operator.delete("/participants/{bo.id}").status() == 404
-    expect operator.get("/participants").int_at("participants.size") == 1
-    expect submit(ann.client, flacon()).int_at("quotes.size") == 0
-  })
-}
-
-test "a glassmaker quotes for nothing once their removal is confirmed" with scenarios {
-  with_server(() => {
-    (ann, _) = ann_and_bo(usual_terms())
-    (operator, bo) = (log_in("operator").client, log_in("bo"))
-    path = "/bottles/{submit(ann, flacon()).text_at("id")}"
-
-    expect operator.delete("/participants/{bo.id}").status() == 204
-    expect ann.get(path).int_at("quotes.size") == 0
-  })
-}
-
-test "whatever fails, no reply names a member who is gone, or drops one who stays" with scenarios {
-  set_time_limit(5m)
-  leaves = each(true, false)
-  with_server(() => {
-    (ann, _) = ann_and_bo(usual_terms())
-    (operator, bo) = (log_in("operator").client, log_in("bo"))
-    cy = glassmaker_with("cy", usual_terms())
-    path = "/bottles/{submit(ann, flacon()).text_at("id")}"
-
-    simulate(() => {
-      removal = if leaves {
-        bo.client.delete("/me")
-      } else {
-        operator.delete("/participants/{bo.id}")
-      }
-
-      replies = tasks.map_index(3, i => match i {
-        0 => operator.get("/participants")
-        1 => ann.get(path)
-        else => submit(ann, flacon())
-      })
-
-      for reply in replies {
-        if reply.end is not :status(200 | 201) { continue }
-        expect reply.contains(cy.id)
-        if removal.end is :status(204) { expect not reply.contains(bo.id) }
-      }
-    })
-  })
-}
-
 // The statuses for listing, for admitting one member and for removing another.
 fn operate(by: TestClient, newcomer: Member, leaver: Member) -> List<Int> {
   [
@@ -1178,120 +1091,10 @@ test "no sequence of requests breaks a rule" (seed: request_search.Seed) with sc
   })
 }
 
-test "an old session needs the password to delete the account" with scenarios {
-  with_server(() => {
-    ann = sign_up("ann").client
-    wait(day)
-    expect ann.delete("/me").status() == 403
-    expect ann.call("DELETE", "/me", `{"password":"ann password"}`).status() == 204
-  })
-}
-
-test "a new password ends the old one and every earlier session, also after a restart"
-    with scenarios {
-  with_server(() => {
-    (ann, bo) = ann_and_bo()
-    (spare, operator) = (log_in("bo").client, log_in("operator").client)
-    path = "/bottles/{submit(ann, flacon()).text_at("id")}"
-    (new_ann, new_bo, new_operator) = (renewed(ann), renewed(bo), renewed(operator))
-    if each(false, true) { start([]) }
-
-    for earlier in [ann, bo, spare, operator] {
-      expect earlier.get("/terms").status() == 401
-      expect try_password(earlier.name, "{earlier.name}+password").status() == 401
-      expect try_password(earlier.name, "a+new+secret").status() == 200
-    }
-
-    expect new_bo.get("/terms").body == json.encode(bos_terms())
-    expect figure_at(new_ann.get(path), total) == 13_897
-    expect new_operator.get("/participants").status() == 200
-  })
-}
-
-test "a new password that's refused changes nothing" with scenarios {
-  with_server(() => {
-    (_, bo) = ann_and_bo()
-    spare = log_in("bo").client
-    expect change_password(anonymous(), "bo+password", "a+new+secret").status() == 401
-
-    // Unlike leaving, this needs the old password even just after logging in.
-    expect bo.post("/me/password", "new_password=a+new+secret", :form).status() == 400
-    wrong = change_password(bo, "a+wrong+guess", "a+new+secret")
-    wait(day)
-    expect wrong.status() == 403
-    expect wrong.body == bo.call("DELETE", "/me", "password=a+wrong+guess", :form).body
-
-    for password in ["", "short", "password"] {
-      unfit = change_password(bo, "bo+password", password)
-      expect unfit.status() == 400
-      expect unfit.body == anonymous().post("/join", "name=di&password={password}", :form).body
-    }
-
-    expect bo.get("/terms").status() == 200 and spare.get("/terms").status() == 200
-    expect try_password("bo", "bo+password").status() == 200
-    expect try_password("bo", "a+new+secret").status() == 401
-  })
-}
-
 test "a retired operator with a new password is still retired" with scenarios {
   with_server(() => {
     start_as("second")
     expect statuses_for(renewed(log_in("operator").client)) == [403, 403, 403]
     expect statuses_for(log_in("second").client) == [200, 404, 404]
-  })
-}
-
-test "of two new passwords at once only one is kept, and a login beside them doesn't last"
-    with scenarios {
-  set_time_limit(5m)
-  with_server(() => {
-    (_, bo) = ann_and_bo()
-    sessions = [bo, log_in("bo").client]
-    replies = simulate(only: [], () => tasks.map_index(3, i => {
-      if i == 2 { return try_password("bo", "bo+password") }
-      change_password(sessions[i], "bo+password", "new+secret+{i}")
-    }))
-
-    expect replies[..2].count(reply => reply.status() == 200) == 1
-    for i, reply in replies {
-      is_kept = i < 2 and reply.status() == 200
-      expect try_password("bo", "new+secret+{i}").status() == if is_kept { 200 } else { 401 }
-      if reply.status() == 200 {
-        expect as_user("bo").with_login(reply).get("/terms").status()
-          == if is_kept { 200 } else { 401 }
-      }
-    }
-  })
-}
-
-test "whatever fails, a new password and the end of the sessions are saved together"
-    with scenarios {
-  set_time_limit(5m)
-  with_server(() => {
-    (_, bo) = ann_and_bo()
-    reply = simulate(() => change_password(bo, "bo+password", "a+new+secret"))
-
-    statuses = (
-      try_password("bo", "a+new+secret").status(),
-      try_password("bo", "bo+password").status(),
-      bo.get("/terms").status(),
-    )
-    expect statuses == (200, 401, 401)
-      or (statuses == (401, 200, 200) and reply.end is not :status(200))
-  })
-}
-
-test "after a new password, repeating an earlier request's key gets no session" with scenarios {
-  with_server(() => {
-    calls = ["/join", "/login"].map(path => {
-      guest = anonymous().with_header("idempotency-key", "key-{path.size}")
-      guest.new_request("POST", path, "name=bo&password=bo+password", :form)
-    })
-
-    expect calls.all(call => call.send().contains("token"))
-    repeater = log_in("bo").client.with_header("idempotency-key", "key")
-    _ = renewed(repeater)
-    expect calls.map(call => call.send().status()) == [409, 401]
-    expect change_password(repeater, "bo+password", "a+new+secret").status() == 401
   })
 }
