@@ -14,8 +14,8 @@ import ./sketches { Label, Perfume, Pump, Sketch }
 import ./stacks { Length, Stack }
 import ./scenes/helpers {
   admit, admitted, ann_and_bo, bos_terms, change_password, failures, figure_at, glassmaker_with,
-  judged, log_in, measured, Member, other_terms, renewed, set_terms, sign_up, submit, total,
-  try_out, try_password, with_min_corner, without_id,
+  judged, log_in, measured, other_terms, renewed, set_terms, sign_up, submit, total, try_out,
+  with_min_corner, without_id,
 }
 
 pub fn with_server(scenario: fn()) {
@@ -24,41 +24,6 @@ pub fn with_server(scenario: fn()) {
     settings: ["OPERATOR_NAME=operator", "OPERATOR_PASSWORD=operator password"],
     scenario,
   )
-}
-
-fn start_as(name: Str) {
-  start(["OPERATOR_NAME={name}", "OPERATOR_PASSWORD={name} password"])
-}
-
-test "no operator can be a glassmaker, whether they're in charge or retired" with scenarios {
-  with_server(() => {
-    kill()
-    start_as("second")
-    (first, second) = (log_in("operator"), log_in("second"))
-    for member in [first, second] {
-      refused = admit(second.client, member, "glassmaker")
-      expect refused.status() == 409 and refused.text_at("error") == "operator_is_glassmaker"
-      expect set_terms(member.client, usual_terms()).status() == 403
-    }
-
-    expect admit(second.client, first, "designer").status() == 200
-  })
-}
-
-test "an operator can leave, but neither they nor an earlier one can remove them" with scenarios {
-  with_server(() => {
-    kill()
-    start_as("second")
-    (first, second) = (log_in("operator"), log_in("second"))
-    for (member, reason) in [(first, "operator_is_retired"), (second, "outranked")] {
-      refused = member.client.delete("/participants/{second.id}")
-      expect refused.status() == 403 and refused.text_at("error") == reason
-    }
-
-    expect first.client.delete("/me").status() == 204
-    expect first.client.get("/participants").status() == 401
-    expect second.client.get("/participants").status() == 200
-  })
 }
 
 test "a designer keeps bottles, lists them in pages and deletes them" with scenarios {
@@ -823,143 +788,6 @@ test "a neck that's under 3 mm high takes in the shoulder" with scenarios {
   })
 }
 
-// The statuses for listing, for admitting one member and for removing another.
-fn operate(by: TestClient, newcomer: Member, leaver: Member) -> List<Int> {
-  [
-    by.get("/participants").status(),
-    admit(by, newcomer, "designer").status(),
-    by.delete("/participants/{leaver.id}").status(),
-  ]
-}
-
-test "a new operator retires the earlier one for good" with scenarios {
-  with_server(() => {
-    (ann, _) = ann_and_bo()
-    (first, bo, eve) = (log_in("operator"), log_in("bo"), sign_up("eve"))
-
-    start_as("second")
-    second = log_in("second").client
-    for client in [first.client, log_in("operator").client] {
-      expect operate(client, eve, bo) == [403, 403, 403]
-    }
-
-    expect admit(second, eve, "designer").status() == 200
-    expect admit(second, first, "glassmaker").status() == 409
-    expect submit(ann, flacon()).json_at(total) == "13897.00"
-
-    start_as("operator")
-    expect operate(first.client, eve, bo) == [403, 403, 403]
-    expect second.get("/participants").status() == 200
-    expect second.delete("/participants/{first.id}").status() == 204
-    expect first.client.get("/participants").status() == 401
-  })
-}
-
-type Candidate = operator | second | third
-type Event = start(Candidate) | start_unnamed | join(Candidate) | leave(Candidate)
-type Events = List<Event> where it.size <= 6
-
-// It's 404 from someone in charge, since there's no such member.
-fn statuses_for(client: TestClient) -> List<Int> {
-  nobody = Member { id: "nobody", client }
-  operate(client, nobody, nobody)
-}
-
-test "whoever starts, joins or leaves, only the newest operator has any power" (events: Events)
-    with scenarios {
-  set_time_limit(5m)
-  with_server(() => {
-    var added: List<Candidate> = [:operator], present = Set.of(added), joined = Set<Candidate>()
-
-    // Few drawn histories have a join and then a start under one name, so each ends with those.
-    for event in events + Candidate.all.flat_map(it => [Event.join(it), Event.start(it)]) {
-      match event {
-        :start(candidate) if joined.has(candidate) => {
-          expect_name_taken(candidate.name)
-          start(["OPERATOR_NAME="])
-        }
-        :start(candidate) => {
-          start_as(candidate.name)
-          if not added.has(candidate) {
-            added.push(candidate)
-            present.add(candidate)
-          }
-        }
-        :start_unnamed => start(["OPERATOR_NAME="])
-        :join(candidate) => if not present.has(candidate) {
-          _ = sign_up(candidate.name)
-          present.add(candidate)
-          joined.add(candidate)
-        }
-        :leave(candidate) => if present.has(candidate) {
-          expect log_in(candidate.name).client.delete("/me").status() == 204
-          present.retain(other => other != candidate)
-          joined.retain(other => other != candidate)
-        }
-      }
-
-      for candidate in present {
-        expected: List<Int> = if added.last() == candidate and not joined.has(candidate) {
-          [200, 404, 404]
-        } else {
-          [403, 403, 403]
-        }
-
-        expect statuses_for(log_in(candidate.name).client) == expected
-      }
-    }
-  })
-}
-
-test "a retired operator stays a designer, but can't repeat an old request" with scenarios {
-  with_server(() => {
-    first = log_in("operator")
-    repeater = first.client.with_header("idempotency-key", "key")
-    expect admit(repeater, first, "designer").status() == 200
-
-    start_as("second")
-    expect submit(first.client, flacon()).status() == 201
-    expect admit(repeater, first, "designer").status() == 403
-    expect admit(first.client, first, "no such role").status() == 403
-  })
-}
-
-fn expect_name_taken(name: Str) {
-  kill()
-  since = scenarios.checkpoint()
-  start_as(name)
-  expect since.exit_codes() == [2] and since.was_logged("name is taken")
-  expect anonymous().get("/healthz").end is not :status(_)
-}
-
-test "a start with a member's name fails, and promotes and retires nobody" with scenarios {
-  with_server(() => {
-    (first, eve) = (log_in("operator").client, sign_up("second").client)
-    expect_name_taken(each("second", "SECOND", " second "))
-
-    start_as("operator")
-    expect statuses_for(first) == [200, 404, 404] and statuses_for(eve) == [403, 403, 403]
-
-    for name in ["third", "operator"] {
-      start_as(name)
-      expect statuses_for(first) == [403, 403, 403] and statuses_for(eve) == [403, 403, 403]
-      expect statuses_for(log_in("third").client) == [200, 404, 404]
-    }
-  })
-}
-
-test "whatever fails in a start, the new operator is never there beside the old" with scenarios {
-  set_time_limit(5m)
-  with_server(() => {
-    first = log_in("operator").client
-    simulate(() => start_as("second"))
-
-    start(["OPERATOR_NAME="])
-    login = try_password("second", "second+password")
-    expect first.get("/participants").status() == if login.status() == 200 { 403 } else { 200 }
-  })
-}
-
 // Saves what earlier releases did: two operators, a later member and no `operator_id`.
 fn save_older_data() {
   with saved_state.Store = database.open() {
@@ -980,7 +808,7 @@ fn upgraded_main() -> u8 {
   main()
 }
 
-test "in older data, the newest operator is in charge, and the others are retired" with scenarios {
+pub fn with_older_data(scenario: fn()) {
   older = [
     "OPERATOR_NAME=operator",
     "OPERATOR_PASSWORD=operator password",
@@ -988,19 +816,7 @@ test "in older data, the newest operator is in charge, and the others are retire
     "SECOND_PASSWORD=second password",
   ]
 
-  scenarios.run(upgraded_main, settings: older, () => {
-    (first, second) = (log_in("operator"), log_in("second").client)
-    expect statuses_for(first.client) == [403, 403, 403]
-    expect statuses_for(second) == [200, 404, 404]
-
-    if each(true, false) {
-      expect second.delete("/participants/{first.id}").status() == 204
-    } else {
-      expect second.delete("/me").status() == 204
-      start([])
-      expect statuses_for(first.client) == [403, 403, 403]
-    }
-  })
+  scenarios.run(upgraded_main, settings: older, scenario)
 }
 
 // Bo sets different terms in each of two worlds. Then the others try every route, and the test
@@ -1088,13 +904,5 @@ test "no sequence of requests breaks a rule" (seed: request_search.Seed) with sc
   request_search.run(with_server, seed, name => {
     (designer, glassmaker) = (set_up_designer(name), set_up_glassmaker("{name}-glass"))
     Customer { ..designer, people: designer.people + glassmaker.people }
-  })
-}
-
-test "a retired operator with a new password is still retired" with scenarios {
-  with_server(() => {
-    start_as("second")
-    expect statuses_for(renewed(log_in("operator").client)) == [403, 403, 403]
-    expect statuses_for(log_in("second").client) == [200, 404, 404]
   })
 }
