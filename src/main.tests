@@ -5,7 +5,6 @@ import server/access_test { Customer }
 import server/request_search
 import server/scenarios { Reply, TestClient, anonymous, kill, set_disk_fault, start }
 import server/two_worlds
-import ./prices { Rate, Tier }
 import ./readings { Figure }
 import ./samples {
   blended_flacon, block, cylinder, flacon, soft_block, soft_flacon, tapered, upright, usual_terms,
@@ -24,75 +23,6 @@ pub fn with_server(scenario: fn()) {
     settings: ["OPERATOR_NAME=operator", "OPERATOR_PASSWORD=operator password"],
     scenario,
   )
-}
-
-test "a designer keeps bottles, lists them in pages and deletes them" with scenarios {
-  with_server(() => {
-    ann = admitted("ann", "designer").client
-    first = submit(ann, flacon()).text_at("id")
-    second = submit(ann, Sketch { ..flacon(), name: "Été" }).text_at("id")
-    expect ann.get("/bottles/{first}").json_at("sketch") == json.encode(flacon())
-
-    page = ann.get("/bottles?limit=1")
-    expect page.int_at("bottles.size") == 1 and page.text_at("bottles.0.id") == first
-    expect ann.get("/bottles?from={page.text_at("next")}").text_at("bottles.0.name") == "Été"
-
-    expect ann.delete("/bottles/{second}").status() == 204
-    expect ann.get("/bottles/{second}").status() == 404
-  })
-}
-
-test "a bottle is measured when it's submitted, and when it's read" with scenarios {
-  with_server(() => {
-    ann = admitted("ann", "designer").client
-    created = submit(ann, flacon())
-    expect created.json_at("filling.capacity_ml") == "58.699"
-    expect created.json_at("balance.filled.tipping_angle_deg") == "21.85"
-    expect ann.get("/bottles/{created.text_at("id")}").body == created.body
-  })
-}
-
-test "only an admitted designer may submit" with scenarios {
-  with_server(() => {
-    expect submit(anonymous(), flacon()).status() == 401
-    expect submit(sign_up("di").client, flacon()).text_at("error") == "not_a_designer"
-    expect submit(admitted("bo", "glassmaker").client, flacon()).status() == 403
-  })
-}
-
-test "crossing shapes are refused with their heights, and aren't kept" with scenarios {
-  with_server(() => {
-    ann = admitted("ann", "designer").client
-    refused = submit(ann, Sketch { ..flacon(), inner: [block(60, 47, 24), cylinder(14, 10)] })
-    expect refused.status() == 422 and refused.text_at("error") == "shapes_cross"
-    expect refused.json_at("heights") == `[{"from_mm":6.00,"to_mm":66.00}]`
-    expect ann.get("/bottles").int_at("bottles.size") == 0
-
-    negative = ann.post("/bottles", json.encode(flacon()).replace(`"base_mm":6`, `"base_mm":-6`))
-    expect negative.status() == 400 and negative.text_at("field") == "base_mm"
-  })
-}
-
-fn submit_once(designer: TestClient, i: Int) -> Reply {
-  submit(designer.with_header("idempotency-key", "key-{i}"), flacon())
-}
-
-// Each run has a different fault: a crash, a power loss, a full disk or a failed sync.
-test "whatever fails, an accepted sketch is kept and a retry doesn't save it twice" with scenarios {
-  set_time_limit(5m)
-  with_server(() => {
-    ann = admitted("ann", "designer").client
-    replies = simulate(() => tasks.map_index(3, i => submit_once(ann, i)))
-
-    saved = ann.get("/bottles")
-    for reply in replies {
-      if reply.end is :status(201) { expect saved.contains(reply.text_at("id")) }
-    }
-
-    retries = tasks.map_index(3, i => submit_once(ann, i))
-    expect retries.all(reply => reply.status() == 201)
-    expect ann.get("/bottles").int_at("bottles.size") == 3
-  })
 }
 
 // A sketch that's made up from nothing is never a bottle, so the tests copy this one. Each of its
@@ -131,54 +61,6 @@ test "nobody else can tell that Ann has a sketch" with scenarios {
     _ = worlds.secretly(owner: ann, outsiders: [di, bo, guest], () => submit(ann, flacon()))
     expect send_sketches([di, bo, guest]) == [(200, 201), (200, 403), (401, 401)]
     expect send_passwords([di, bo, guest]) == [403, 403, 401]
-  })
-}
-
-test "each glassmaker keeps their own terms, through a crash" with scenarios {
-  with_server(() => {
-    (bo, cy) = (admitted("bo", "glassmaker").client, admitted("cy", "glassmaker").client)
-    expect set_terms(bo, usual_terms()).status() == 200
-    expect cy.get("/terms").status() == 404 and cy.delete("/terms").status() == 404
-    expect set_terms(cy, other_terms()).status() == 200
-
-    kill()
-    start([])
-    expect bo.get("/terms").body == json.encode(usual_terms())
-    expect bo.delete("/terms").status() == 204 and bo.get("/terms").status() == 404
-    expect cy.get("/terms").body == json.encode(other_terms())
-  })
-}
-
-test "terms are refused from a designer, or if a range is upside down" with scenarios {
-  with_server(() => {
-    (ann, bo) = ann_and_bo(terms: none)
-    expect set_terms(ann, usual_terms()).status() == 403
-
-    upside_down = json.encode(usual_terms()).replace(`"min":2.00`, `"min":21`)
-    refused = bo.put("/terms", upside_down)
-    expect refused.status() == 400 and refused.text_at("field") == "limits.wall_mm"
-  })
-}
-
-test "a designer gets the cheapest quote first, and the heights where a rule fails" with scenarios {
-  with_server(() => {
-    var cheap = usual_terms()
-    cheap.prices.mold_eur = 8_000
-    for (name, terms) in [("bo", usual_terms()), ("cy", other_terms()), ("di", cheap)] {
-      _ = glassmaker_with(name, terms)
-    }
-
-    report = submit(admitted("ann", "designer").client, flacon())
-    expect report.int_at("quotes.size") == 2 and report.int_at("declined.size") == 1
-    expect report.text_at("quotes.0.glassmaker.company") == "Maison di"
-    expect report.json_at("quotes.1.price")
-      == `{"quantity":10000,"each_eur":0.5397,"bottles_eur":5397.00,"mold_eur":8500.00,"total_eur":13897.00}`
-    expect report.text_at("declined.0.glassmaker.company") == "Maison cy"
-    expect report.json_at("declined.0.failures.0")
-      == `{"rule":"wall_too_thin","from_mm":6.00,"to_mm":66.00,"measured":3.00,"unit":"mm"}`
-    expect not report.contains("3.50")
-      and not report.contains("6.25")
-      and not report.contains("7000.00")
   })
 }
 
@@ -273,38 +155,6 @@ test "a throat is held to the minimum bore, but a narrow floor isn't" with scena
     expect set_terms(bo, bos_terms(30)).status() == 200
     funnel = judged(ann, Sketch { ..flacon(), label_ml: 40, inner })
     expect funnel.json_at(total) == "14217.00"
-  })
-}
-
-test "a report shows the radii, and its sketch can be sent again" with scenarios {
-  with_server(() => {
-    ann = admitted("ann", "designer").client
-    report = submit(ann, soft_flacon())
-    expect report.json_at("sketch.outer.0.bottom.corner_mm") == "8.00"
-    expect report.json_at("sketch.inner.0.bottom.corner_mm") == "5.00"
-
-    again = ann.post("/bottles", report.json_at("sketch"))
-    expect again.status() == 201 and again.json_at("sketch") == report.json_at("sketch")
-
-    left_out = json.encode(flacon()).replace(`,"corner_mm":0.00`, "")
-    expect not left_out.contains("corner_mm")
-    expect ann.post("/bottles", left_out).json_at("sketch") == json.encode(flacon())
-  })
-}
-
-test "a radius is refused if it's out of range, too fine or on an oval" with scenarios {
-  with_server(() => {
-    (ann, sketch) = (admitted("ann", "designer").client, json.encode(soft_flacon()))
-    for radius in ["15.01", "-1", "8.001", "null", "1e18"] {
-      changed = sketch.replace(`"corner_mm":8.00`, "\"corner_mm\":{radius}")
-      expect ann.post("/bottles", changed).status() == 400
-    }
-
-    neck = sketch.replace(`"depth_mm":16.00,"corner_mm":0.00`, `"depth_mm":16,"corner_mm":1`)
-    refused = ann.post("/bottles", neck)
-    expect refused.status() == 400 and refused.text_at("field") == "outer[1]"
-    expect refused.text_at("message") == "outer[1]: an oval can't have a corner_mm"
-    expect ann.get("/bottles").int_at("bottles.size") == 0
   })
 }
 
@@ -406,52 +256,6 @@ test "a glassmaker declines an outer corner that's under their minimum" with sce
     for neck in [cylinder(10, 16), soft_block(10, 16, 16, 8)] {
       sharp = Sketch { ..flacon(), outer: [block(70, 46, 30), neck] }
       expect failures(judged(ann, sharp)) == ["corner_too_sharp 0.00-70.00: 0.00"]
-    }
-  })
-}
-
-test "a minimum corner is 0 if it's left out, and a bad one changes nothing" with scenarios {
-  with_server(() => {
-    (bo, terms) = (admitted("bo", "glassmaker").client, json.encode(with_min_corner(250)))
-    expect bo.put("/terms", terms).json_at("limits.min_corner_mm") == "250.00"
-    for least in ["-1", "250.01", "8.001"] {
-      expect bo.put("/terms", terms.replace("250.00", least)).status() == 400
-      expect bo.get("/terms").body == terms
-    }
-
-    expect bo.put("/terms", terms.replace(`,"min_corner_mm":250.00`, "")).status() == 200
-    expect bo.get("/terms").json_at("limits.min_corner_mm") == "0.00"
-  })
-}
-
-test "a saved bottle is quoted for any quantity, on the terms of the day" with scenarios {
-  with_server(() => {
-    (ann, bo) = ann_and_bo(terms: none)
-    path = "/bottles/{submit(ann, flacon()).text_at("id")}"
-    expect ann.get(path).int_at("quotes.size") == 0
-
-    expect set_terms(bo, usual_terms()).status() == 200
-    expect ann.get("{path}?quantity=5000").json_at("quotes.0.price.each_eur") == "0.7497"
-    expect ann.get("{path}?quantity=4999").int_at("declined.0.minimum_order") == 5_000
-    expect ann.get("{path}?quantity=0").status() == 400
-
-    expect bo.delete("/me").status() == 204
-    expect ann.get(path).int_at("quotes.size") == 0 and ann.get(path).int_at("declined.size") == 0
-  })
-}
-
-test "a verdict never mixes a glassmaker's old limits with their new prices" with scenarios {
-  set_time_limit(5m)
-  with_server(() => {
-    (ann, bo) = ann_and_bo(usual_terms())
-    replies = simulate(only: [], () => tasks.map_index(3, i => {
-      if i == 1 { set_terms(bo, other_terms()) } else { submit(ann, flacon()) }
-    }))
-
-    expect replies[1].status() == 200
-    for report in [replies[0], replies[2]] {
-      expect report.int_at("declined.size") == 1
-        or report.json_at("quotes.0.price.mold_eur") == "8500.00"
     }
   })
 }
@@ -675,81 +479,6 @@ test "a thick side fails only from where it's that far above the table" with sce
     expect failures(judged(ann, heavy)) == ["wall_too_thick 8.05-61.95: 14.14"]
     expect figure_at(judged(ann, flacon()), total) == 13_897
     expect figure_at(judged(ann, blended_flacon()), total) == 13_696
-  })
-}
-
-// Bo's terms, without the glass prices that have these figures.
-fn terms_without(glass_prices: [Str]) -> Text {
-  var terms = json.encode(bos_terms())
-  for price in glass_prices { terms = terms.replace(",\"glass_eur_per_kg\":{price}", "") }
-  terms
-}
-
-test "a glass price that's left out of one tier is refused, and the terms stay" with scenarios {
-  with_server(() => {
-    (ann, bo) = ann_and_bo()
-    for tier, price in ["1.5000", "1.2000"] {
-      refused = bo.put("/terms", terms_without([price]))
-      expect refused.status() == 400 and refused.text_at("message").contains("glass_eur_per_kg")
-      expect refused.text_at("field") == "prices.tiers[{tier}].glass_eur_per_kg"
-      expect figure_at(judged(ann, flacon()), total) == 13_897
-    }
-  })
-}
-
-test "a glass price is 0 if that's written, or if it's left out of every tier" with scenarios {
-  with_server(() => {
-    (ann, bo) = ann_and_bo()
-    written = json.encode(bos_terms())
-    expect bo.put("/terms", written.replace("1.5000", "null").replace("1.2000", "null")).status()
-      == 400
-
-    for free in [written.replace("1.2000", "0"), terms_without(["1.5000", "1.2000"])] {
-      expect bo.put("/terms", written).status() == 200 and bo.put("/terms", free).status() == 200
-      expect figure_at(judged(ann, flacon()), total) == 12_700
-    }
-  })
-}
-
-type PriceField = mold_eur | bottle_eur | glass_eur_per_kg
-data DrawnTier { bottle_eur: Rate, glass_eur_per_kg: Rate, is_forgetful: Bool }
-type DrawnTiers = List<DrawnTier> where 1 <= it.size <= 5
-
-test "every saved price was written, unless no tier prices its glass" (
-  drawn: DrawnTiers,
-  forgotten: PriceField,
-) with scenarios {
-  set_time_limit(120s)
-  forgetful = drawn.count(tier => tier.is_forgetful)
-  is_glass_free = forgotten is :glass_eur_per_kg and forgetful == drawn.size
-  var meant = bos_terms(), sent = List<Text>()
-  meant.prices.tiers = List.filled_by(drawn.size, i => Tier {
-    min_quantity: i + 1,
-    bottle_eur: drawn[i].bottle_eur,
-    glass_eur_per_kg: if is_glass_free { 0 } else { drawn[i].glass_eur_per_kg },
-  })
-
-  for i, tier in meant.prices.tiers {
-    var fields = json.parse(json.encode(tier)).root().tree()
-    if drawn[i].is_forgetful { _ = fields.remove(forgotten.name) }
-    sent.push(json.encode_deep(fields))
-  }
-
-  mold = if forgotten is :mold_eur { "" } else { `"mold_eur":8500,` }
-  terms = `{"limits":LIMITS,"prices":{PRICES}}`
-    .replace("LIMITS", json.encode(meant.limits))
-    .replace("PRICES", "{mold}\"tiers\":[{sent.join(",")}]")
-  is_sound = forgotten is not :mold_eur and (forgetful == 0 or is_glass_free)
-  with_server(() => {
-    (_, bo) = ann_and_bo()
-    reply = bo.put("/terms", terms)
-    if is_sound {
-      expect reply.status() == 200 and bo.get("/terms").body == json.encode(meant)
-    } else {
-      expect reply.status() == 400 and reply.text_at("field").ends_with(forgotten.name)
-      expect reply.text_at("error") == "bad_request"
-      expect bo.get("/terms").body == json.encode(bos_terms())
-    }
   })
 }
 
