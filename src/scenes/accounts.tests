@@ -1,4 +1,4 @@
-// Changing a password, and leaving.
+// Changing a password, logging out and leaving.
 import json
 import tasks
 import server/scenarios { anonymous, as_user, day, start, wait }
@@ -107,6 +107,15 @@ test "after a new password, repeating an earlier request's key gets no session" 
     _ = renewed(repeater)
     expect calls.map(call => call.send().status()) == [409, 401]
     expect change_password(repeater, "bo+password", "a+new+secret").status() == 401
+  })
+}
+
+test "logging out ends only the session that asked" with scenarios {
+  with_server(() => {
+    (ann, _) = ann_and_bo()
+    spare = log_in("ann").client
+    expect ann.post("/logout", "").status() == 204
+    expect ann.get("/bottles").status() == 401 and spare.get("/bottles").status() == 200
   })
 }
 

@@ -4,8 +4,8 @@ import tasks
 import server/scenarios { Reply, TestClient, anonymous }
 import ../main { with_server }
 import ../samples { block, cylinder, flacon, soft_flacon }
-import ../sketches { Sketch }
-import ./helpers { admitted, sign_up, submit }
+import ../sketches { Perfume, Pump, Sketch }
+import ./helpers { admitted, ann_and_bo, figure_at, judged, sign_up, submit, total }
 
 test "a designer keeps bottles, lists them in pages and deletes them" with scenarios {
   with_server(() => {
@@ -33,11 +33,35 @@ test "a bottle is measured when it's submitted, and when it's read" with scenari
   })
 }
 
+test "a denser perfume changes how the filled bottle stands, and no other figure" with scenarios {
+  with_server(() => {
+    (ann, _) = ann_and_bo()
+    report = judged(ann, Sketch { ..flacon(), perfume: Perfume { grams_per_ml: 1 } })
+    expect report.json_at("balance.filled")
+      == `{"weight_g":161.78,"center_of_mass_mm":37.16,"tipping_angle_deg":21.98}`
+    expect figure_at(report, "balance.empty.weight_g") == 111.78
+    expect figure_at(report, "balance.empty.tipping_angle_deg") == 20.83
+    expect figure_at(report, "filling.fill_height_mm") == 58.26
+    expect figure_at(report, total) == 13_897
+  })
+}
+
 test "only an admitted designer may submit" with scenarios {
   with_server(() => {
     expect submit(anonymous(), flacon()).status() == 401
     expect submit(sign_up("di").client, flacon()).text_at("error") == "not_a_designer"
     expect submit(admitted("bo", "glassmaker").client, flacon()).status() == 403
+  })
+}
+
+test "a sketch is read before the role is looked at, and examined after" with scenarios {
+  with_server(() => {
+    (_, bo) = ann_and_bo()
+    unnamed = bo.post("/bottles", json.encode(flacon()).replace(`"Flacon"`, `""`))
+    expect unnamed.status() == 400 and unnamed.text_at("field") == "name"
+
+    closed = submit(bo, Sketch { ..flacon(), base_mm: 5 })
+    expect closed.status() == 403 and closed.text_at("error") == "not_a_designer"
   })
 }
 
@@ -51,6 +75,30 @@ test "crossing shapes are refused with their heights, and aren't kept" with scen
 
     negative = ann.post("/bottles", json.encode(flacon()).replace(`"base_mm":6`, `"base_mm":-6`))
     expect negative.status() == 400 and negative.text_at("field") == "base_mm"
+  })
+}
+
+test "a sketch with no opening, or whose pump doesn't fit, is refused on both routes"
+    with scenarios {
+  with_server(() => {
+    (ann, _) = ann_and_bo()
+    (sound, pump, path) = (flacon(), flacon().pump, each("/bottles", "/trials"))
+    closed = Sketch { ..sound, base_mm: 5 }
+    too_long = Sketch { ..sound, pump: Pump { ..pump, tube_length_mm: 54.01 } }
+    too_wide = Sketch { ..sound, pump: Pump { ..pump, body_diameter_mm: 10 } }
+    for (sketch, fault, heights) in [
+      (closed, "no_opening", `[{"from_mm":79.00,"to_mm":80.00}]`),
+      (too_long, "pump_too_long", `[{"from_mm":5.99,"to_mm":6.00}]`),
+      (too_wide, "pump_too_wide", `[{"from_mm":66.00,"to_mm":80.00}]`),
+    ] {
+      refused = ann.post(path, json.encode(sketch))
+      expect refused.status() == 422 and refused.text_at("error") == fault
+      expect refused.json_at("heights") == heights
+    }
+
+    wide_tube = json.encode(sound).replace(`"tube_diameter_mm":2.00`, `"tube_diameter_mm":9`)
+    unread = ann.post(path, wide_tube)
+    expect unread.status() == 400 and unread.text_at("field") == "pump"
   })
 }
 

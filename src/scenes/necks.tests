@@ -41,6 +41,18 @@ test "a chamfer or a lip doesn't hide a neck that's too wide or too narrow" with
   })
 }
 
+test "failures of one rule are joined if they're within 1 mm of each other" with scenarios {
+  with_server(() => {
+    (ann, _) = ann_and_bo()
+    joined = necked([cylinder(8, 22), cylinder(1, 16), cylinder(1, 21)])
+    expect failures(judged(ann, joined)) == ["neck_too_wide 77.00-80.00: 22.00"]
+
+    apart = necked([cylinder(8, 22), cylinder(1.01, 16), cylinder(0.99, 21)])
+    expect failures(judged(ann, apart))
+      == ["neck_too_wide 77.00-78.00: 22.00", "neck_too_wide 79.01-80.00: 21.00"]
+  })
+}
+
 test "a neck that's under 3 mm high takes in the shoulder" with scenarios {
   with_server(() => {
     (ann, _) = ann_and_bo()

@@ -3,7 +3,9 @@ import tasks
 import server/scenarios { kill, start }
 import ../main { with_server }
 import ../samples { flacon, usual_terms }
-import ./helpers { admit, ann_and_bo, glassmaker_with, log_in, Member, sign_up, submit }
+import ./helpers {
+  admit, ann_and_bo, figure_at, glassmaker_with, judged, log_in, Member, sign_up, submit, total,
+}
 
 test "only the operator admits members, and a role is for good" with scenarios {
   with_server(() => {
@@ -27,6 +29,37 @@ test "when a member is given both roles at once, only one is kept" with scenario
     }))
 
     expect statuses.has(200) and statuses.has(409)
+  })
+}
+
+test "admitting a glassmaker again renames their company, but not to a blank" with scenarios {
+  with_server(() => {
+    (ann, _) = ann_and_bo()
+    (operator, path) = (log_in("operator").client, "/participants/{log_in("bo").id}")
+    expect operator.put(path, `{"role":"glassmaker","company":"Verrerie Neuve"}`).status() == 200
+    report = judged(ann, flacon())
+    expect report.text_at("quotes.0.glassmaker.company") == "Verrerie Neuve"
+    expect figure_at(report, total) == 13_897
+
+    blank = operator.put(path, `{"role":"glassmaker","company":"   "}`)
+    expect blank.status() == 400 and blank.text_at("field") == "company"
+  })
+}
+
+test "participants are listed in pages of 1 to 200" with scenarios {
+  with_server(() => {
+    _ = ann_and_bo()
+    operator = log_in("operator").client
+    first = operator.get("/participants?limit=1")
+    second = operator.get("/participants?limit=1&from={first.text_at("next")}")
+    for (page, company) in [(first, "Maison ann"), (second, "Maison bo")] {
+      expect page.int_at("participants.size") == 1
+      expect page.text_at("participants.0.company") == company
+    }
+
+    expect second.json_at("next") == "null"
+    expect [200, 0, 201].map(limit => operator.get("/participants?limit={limit}").status())
+      == [200, 400, 400]
   })
 }
 

@@ -4,7 +4,7 @@ import ../main { with_server }
 import ../readings { Figure }
 import ../samples { flacon, soft_flacon, usual_terms }
 import ../sketches { Label, Perfume, Sketch }
-import ./helpers { ann_and_bo, figure_at, judged, measured, submit, total }
+import ./helpers { ann_and_bo, failures, figure_at, judged, measured, submit, total }
 
 test "nobody quotes for a bottle that's a microliter too small" with scenarios {
   with_server(() => {
@@ -55,5 +55,18 @@ test "what rounded corners take from the inside isn't room" with scenarios {
 
     sharp = submit(ann, Sketch { ..flacon(), label_ml: 54 })
     expect figure_at(sharp, total) == 13_897
+  })
+}
+
+test "a bottle that overflows has no fill heights, and its order can be too small as well"
+    with scenarios {
+  with_server(() => {
+    (ann, _) = ann_and_bo()
+    report = judged(ann, Sketch { ..flacon(), label_ml: 58, quantity: 4_999 })
+    expect report.json_at("filling.air_space_ml") == "-0.473"
+    expect report.json_at("filling.required_air_ml") == "3.654"
+    expect not report.contains("fill_height_mm")  // nor the warm one
+    expect report.int_at("declined.0.minimum_order") == 5_000
+    expect failures(report) == ["too_little_room 6.00-80.00: 4.13"]
   })
 }
