@@ -8,8 +8,8 @@ pub type Bottle {
   pub readonly outer: List<Piece>,
   pub readonly inner: List<Piece>,
   pub readonly pump: List<Piece>,  // what's below the rim
-  pub readonly floor: Level,       // the bottom of the inside
-  pub readonly floor_top: Level,   // the top of its dish, or `floor` if it's flat
+  pub readonly floor: Level,       // where the inside starts, on top of the base
+  pub readonly dish_top: Level,    // where its dish ends, or `floor` if it has none
   pub readonly rim: Level,
 }
   claim stacks.is_placed(@outer, @sketch.outer) and stacks.is_placed(@inner, @sketch.inner)
@@ -19,9 +19,9 @@ pub type Bottle {
   claim @inner.size > 0 and @outer.size > 0 and 0 < @floor < @rim
   claim @inner[0].from == @floor and @inner[@inner.size - 1].to == @rim
   claim @outer[0].from == 0 and @outer[@outer.size - 1].to == @rim
-  // The pieces that are floor lie below `floor_top`, and the others above it.
+  // The pieces of the dish lie below `dish_top`, and the others above it.
   claim every i, piece in @inner {
-    if is_floor(@inner, i) { piece.to <= @floor_top } else { @floor_top <= piece.from }
+    if is_in_dish(@inner, i) { piece.to <= @dish_top } else { @dish_top <= piece.from }
   }
   // The pump is the sketch's. Its body hangs from the rim, and its tube from the body.
   claim @pump.size == 2 and @pump[1].to == @rim and @pump[0].to == @pump[1].from
@@ -38,9 +38,9 @@ pub spec fn is_rod(piece: Piece, diameter: Length, length: Length) -> Bool {
     and piece.depth == piece.width
 }
 
-// Whether an inner piece is floor. Its width and its depth grow by at least twice its height, and
-// so do those of every piece below it.
-pub spec fn is_floor(inner: [Piece], index: Int) -> Bool {
+// Whether an inner piece is part of the dish, which is the shallow bottom of the inside. Its width
+// and its depth grow by at least twice its height, and so do those of every piece below it.
+pub spec fn is_in_dish(inner: [Piece], index: Int) -> Bool {
   0 <= index < inner.size and every i in 0..=index {
     inner[i].width.top - inner[i].width.bottom >= 2 * (inner[i].to - inner[i].from)
       and inner[i].depth.top - inner[i].depth.bottom >= 2 * (inner[i].to - inner[i].from)
@@ -72,11 +72,11 @@ pub fn Bottle.new(sketch: Sketch) -> Bottle {
 
   pump = hang(sketch.pump, floor, rim)
   refuse_any(:pump_too_wide, crossings.find(pump, inner))
-  floor_top = inner.first_where(piece => not is_dished(piece))?.from else rim
-  Bottle { sketch, outer, inner, pump, floor, floor_top, rim }
+  dish_top = inner.first_where(piece => not is_shallow(piece))?.from else rim
+  Bottle { sketch, outer, inner, pump, floor, dish_top, rim }
 }
 
-fn is_dished(piece: Piece) -> Bool {
+fn is_shallow(piece: Piece) -> Bool {
   min(piece.width.top - piece.width.bottom, piece.depth.top - piece.depth.bottom)
     >= 2 * piece.height()
 }

@@ -41,9 +41,9 @@ pub spec fn Limits.are_broken(self, measured: Measurements, rule: Rule, level: I
       or any wall in measured.walls {
         wall.span.has(level) and wall.thinnest.units < @wall_mm.min.units
       }
-    :wall_too_thick => level >= bottle.floor_top and any wall in measured.walls {
+    :wall_too_thick => level >= bottle.dish_top and any wall in measured.walls {
       wall.span.has(level)
-        and wall.span.to > bottle.floor_top
+        and wall.span.to > bottle.dish_top
         and wall.thickest.units > @wall_mm.max.units
     }
     :outer_taper => leans_past(bottle.outer, level, @max_taper_deg)

@@ -95,7 +95,7 @@ fn thick_from(inner: Stack) -> Mm? {
   failures.first_where(it => it.rule is :wall_too_thick).map(it => mm(it.span.from))
 }
 
-test "the floor ends at the first section that doesn't spread by twice its height, both ways" {
+test "the dish ends at the first section that doesn't spread by twice its height, both ways" {
   dish = tapered(cylinder(2, 10), 14, 14)
   expect thick_from([dish, dish]) is none
   expect thick_from([dish, dish, cylinder(2, 14)]) == 24

@@ -4,8 +4,8 @@
 // - A bottle is quoted though it's too small, has under 3 % of air, pinches to a narrow throat, has
 //   too sharp a corner, has the wrong neck anywhere in its top 3 mm or breaks another limit, or at
 //   the wrong price. See the claims on `Terms.judge`.
-// - A bottle is declined for a thick floor, or for a wall that's thicker than its height above the
-//   table. See those claims too.
+// - A bottle is declined for a thick base or dish, or for a wall that's thicker than its height
+//   above the table. See those claims too.
 // - Glass is free because one tier forgot its price. `glassmakers.check_glass_prices` refuses that.
 // - A report drops a verdict, or puts it under the wrong name. See the claims on `access.offers`,
 //   `reports.of_bottle` and the handlers in designers.stet.

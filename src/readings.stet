@@ -43,8 +43,8 @@ pub spec fn is_due(reading: Reading, bottle: Bottle, measured: [Wall], weight: G
       reading.says(wall.span.from, wall.span.to, wall.thinnest.units)
     }
     :wall_too_thick => any wall in measured {
-      wall.span.to > bottle.floor_top
-        and reading.says(max(wall.span.from, bottle.floor_top), wall.span.to, wall.thickest.units)
+      wall.span.to > bottle.dish_top
+        and reading.says(max(wall.span.from, bottle.dish_top), wall.span.to, wall.thickest.units)
     }
     :outer_taper => is_taper(reading, bottle.outer)
     :inner_taper => is_taper(reading, bottle.inner)
@@ -138,8 +138,8 @@ fn length(rule: Rule, span: Span, hundredths: Int) -> Reading {
   Reading { rule, span, figure: Figure.units(hundredths) }
 }
 
-// The base has to be as thick as a wall, but a heavy base isn't held to a wall's maximum. A dished
-// floor is part of the base.
+// The base has to be as thick as a wall, but a heavy base isn't held to a wall's maximum. Nor is
+// the glass under a dish.
 fn wall_readings(bottle: Bottle, measured: [Wall]) -> List<Reading> {
   claim every reading: Reading {
     result.has(reading)
@@ -149,7 +149,7 @@ fn wall_readings(bottle: Bottle, measured: [Wall]) -> List<Reading> {
   [length(:wall_too_thin, Span { from: 0, to: bottle.floor }, bottle.floor)]
     + measured.map(wall => length(:wall_too_thin, wall.span, wall.thinnest.units))
     + measured.filter_map(wall => {
-      length(:wall_too_thick, try wall.span.above(bottle.floor_top), wall.thickest.units)
+      length(:wall_too_thick, try wall.span.above(bottle.dish_top), wall.thickest.units)
     })
 }
 

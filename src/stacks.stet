@@ -141,11 +141,11 @@ pub spec fn have_corners_of_at_least(pieces: [Piece], least: Int) -> Bool {
   }
 }
 
-pub fn place(stack: Stack, floor: Level) -> List<Piece> {
-  claim is_placed(result, stack) and result[0].from == floor
-  claim result[result.size - 1].to > floor
+pub fn place(stack: Stack, start: Level) -> List<Piece> {
+  claim is_placed(result, stack) and result[0].from == start
+  claim result[result.size - 1].to > start
 
-  var pieces = List<Piece>(), from = floor
+  var pieces = List<Piece>(), from = start
   for Section { shape, height_mm, bottom, top } in stack {
     end = top else bottom
     to = from + height_mm.units

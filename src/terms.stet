@@ -63,12 +63,12 @@ pub fn Terms.judge(self, measured: Measurements, quantity: Quantity) -> Verdict 
     necks.is_within(measured.bottle.outer, measured.bottle.rim, neck.min.units, neck.max.units)
   }
 
-  // No floor is called too thick, and nor is a wall that's within the maximum of the underside.
+  // No dish is called too thick, and nor is a wall that's within the maximum of the underside.
   spec inner = measured.bottle.inner
   claim every failure in result.failures {
     if failure.rule is :wall_too_thick {
       failure.span.from > @limits.wall_mm.max.units and every i in 0..inner.size {
-        if bottles.is_floor(inner, i) { inner[i].to <= failure.span.from }
+        if bottles.is_in_dish(inner, i) { inner[i].to <= failure.span.from }
       }
     }
   }

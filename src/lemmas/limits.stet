@@ -34,13 +34,13 @@ proof fn breach_has_reading(limits: Limits, measured: Measurements, rule: Rule, 
 
       consider(limits, measured, level, base)
       prove every wall in measured.walls {
-        if of_wall(rule, wall, bottle.floor_top) is some(reading)
+        if of_wall(rule, wall, bottle.dish_top) is some(reading)
             and reading.span.has(level)
             and not limits.allow(reading) {
           is_refused
         }
       } by {
-        consider(limits, measured, level, of_wall(rule, wall, bottle.floor_top) else base)
+        consider(limits, measured, level, of_wall(rule, wall, bottle.dish_top) else base)
       }
     }
     :outer_taper | :inner_taper => {
@@ -110,8 +110,8 @@ proof fn breach_has_reading(limits: Limits, measured: Measurements, rule: Rule, 
   }
 }
 
-spec fn of_wall(rule: Rule, wall: Wall, floor_top: Int) -> Reading? {
-  span = if rule is :wall_too_thin { wall.span } else { try wall.span.above(floor_top) }
+spec fn of_wall(rule: Rule, wall: Wall, dish_top: Int) -> Reading? {
+  span = if rule is :wall_too_thin { wall.span } else { try wall.span.above(dish_top) }
   thickness = if rule is :wall_too_thin { wall.thinnest } else { wall.thickest }
   Reading { rule, span, figure: Figure.units(thickness.units) }
 }

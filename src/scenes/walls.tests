@@ -70,7 +70,7 @@ test "a bevel is no thicker than its height above the table" with scenarios {
   })
 }
 
-test "a bevel on a heavy base is too thick only if it's too steep to be floor" with scenarios {
+test "a bevel on a heavy base is too thick only if it's too steep to be a dish" with scenarios {
   with_server(() => {
     (ann, _) = ann_and_bo()
     expect figure_at(judged(ann, dished(base_mm: 10, foot: 22, rise: 6, body: 57)), total) == 13_965
