@@ -1,4 +1,9 @@
 // The level distance from an outline to another that's around it, in hundredths of a millimeter.
+//
+// Two searches here are a little coarser for sharp corners than for rounded ones, on purpose. A
+// saved bottle is measured again each time that it's read, and bottles with sharp corners have been
+// reported with the coarser figures. A finer search could move a wall's last digit, and so change
+// the verdict on a saved bottle that's right on a limit.
 import ./stacks { Outline, Slope }
 
 // A lean is a direction's squared cosine with the width, so 1 is sideways and 0 is frontways. The
@@ -36,7 +41,8 @@ pub fn at_most(inner: Slope, outer: Slope, sector: Sector) -> F64 {
   bound = max(max(at_start, at_end), at_middle)
 
   // Rounded corners can have an even gap, which that bound takes hundreds of sectors to rule out.
-  // Sharp ones are left to it, since a closer bound could change the last digit of their figures.
+  // So they get a closer one. Sharp corners mustn't, since the bound decides which directions are
+  // tried, and so could change a saved bottle's figures (see the top of this file).
   ends = [inner.bottom, inner.top, outer.bottom, outer.top]
   if ends.all(end => end.shape is :rectangle) and ends.any(end => end.corner_diameter > 0) {
     return max(min(bound, between_curves_at_most(inner, outer, sector)), 0.0)
@@ -161,7 +167,9 @@ fn curve_to_oval(curve: Curve, oval: Outline) -> F64 {
   (a, b) = radii(oval)
 
   // Stopping early can add 0.00002 mm near the axis, which is where a nearly round square's curve
-  // is centered. A sharp corner is there only on a hairline, and has to keep its earlier figures.
+  // is centered, so a rounded corner's search runs to the end. A sharp corner is that near only if
+  // its rectangle is as thin as a hair. It stops early, so that a saved bottle's figures don't
+  // change (see the top of this file).
   precision = if curve.radius > 0.0 { 0.0 } else { 1e-12 }
   point_to_oval(curve.x, curve.y, a, b, precision) - curve.radius
 }
