@@ -10,7 +10,7 @@ fn rectangle(width: stacks.Extent, depth: stacks.Extent) -> Outline {
   Outline { shape: :rectangle, width, depth }
 }
 
-fn rounded(width: stacks.Extent, depth: stacks.Extent, radius: stacks.Radius) -> Outline {
+fn soft_rectangle(width: stacks.Extent, depth: stacks.Extent, radius: stacks.Radius) -> Outline {
   Outline { shape: :rectangle, width, depth, corner_diameter: 2 * radius }
 }
 
@@ -37,23 +37,23 @@ test "gaps that can be worked by hand" {
 }
 
 test "so can gaps at rounded corners" {
-  expect is_near(nearest(rectangle(1600, 1600), rounded(2000, 2200, 600)), 100.0)
-  expect is_near(widest(rounded(4000, 2400, 500), rounded(4600, 3000, 800)), 300.0)
+  expect is_near(nearest(rectangle(1600, 1600), soft_rectangle(2000, 2200, 600)), 100.0)
+  expect is_near(widest(soft_rectangle(4000, 2400, 500), soft_rectangle(4600, 3000, 800)), 300.0)
   expect is_near(
-    widest(rounded(1000, 1000, 500), rectangle(1000, 1000)),
+    widest(soft_rectangle(1000, 1000, 500), rectangle(1000, 1000)),
     500.0 * 2.0.sqrt() - 500.0,
   )
-  expect is_near(nearest(rounded(1000, 1000, 500), oval(1600, 1600)), 300.0)
-  expect is_near(widest(oval(1000, 1000), rounded(1600, 1600, 800)), 300.0)
+  expect is_near(nearest(soft_rectangle(1000, 1000, 500), oval(1600, 1600)), 300.0)
+  expect is_near(widest(oval(1000, 1000), soft_rectangle(1600, 1600, 800)), 300.0)
 
   // The center of the end is 240 from the axis, and 240 from the oval at (375, 198.4).
-  expect is_near(nearest(rounded(680, 200, 100), oval(1000, 600)), 140.0)
-  expect is_near(nearest(rounded(200, 680, 100), oval(600, 1000)), 140.0)
+  expect is_near(nearest(soft_rectangle(680, 200, 100), oval(1000, 600)), 140.0)
+  expect is_near(nearest(soft_rectangle(200, 680, 100), oval(600, 1000)), 140.0)
 }
 
 // The oval's flat side curves in by 0.0000027 on the way to a center that's 0.5 off the axis.
 test "a nearly round square's gap to an oval isn't overstated" {
-  expect is_near(nearest(rounded(1001, 1001, 500), oval(2374, 14_894)), 686.5 - 2.7e-6)
+  expect is_near(nearest(soft_rectangle(1001, 1001, 500), oval(2374, 14_894)), 686.5 - 2.7e-6)
   expect (nearest(rectangle(1, 1), oval(2374, 14_894)) - 1186.5).abs() < 1e-5
 }
 
@@ -127,7 +127,7 @@ test "the widest gap is the greatest in any direction" (inner: Outline, outer: O
 }
 
 // In fifteenths of the most, so that fully round ends are often tried.
-fn rounded_by(outline: Outline, fifteenths: Step) -> Outline {
+fn softened(outline: Outline, fifteenths: Step) -> Outline {
   if outline.shape is :oval { return outline }
   Outline { ..outline, corner_diameter: min(outline.width, outline.depth) * fifteenths / 15 }
 }
@@ -136,7 +136,7 @@ test "the nearest and the widest gap are the least and the greatest at any corne
   outlines: [Outline; 2],
   roundness: [Step; 2],
 ) {
-  (inner, outer) = (rounded_by(outlines[0], roundness[0]), rounded_by(outlines[1], roundness[1]))
+  (inner, outer) = (softened(outlines[0], roundness[0]), softened(outlines[1], roundness[1]))
   var least = F64.infinity(), greatest = 0.0
   for lean in leans(4000) {
     (u, v) = (lean.sqrt(), (1.0 - lean).sqrt())

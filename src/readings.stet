@@ -3,7 +3,7 @@ import json { Json }
 import ./bottles { Bottle }
 import ./necks
 import ./sketches { Grams }
-import ./stacks { Extent, Level, mm, Outline, Piece, Span }
+import ./stacks { Level, mm, Outline, Piece, Span }
 import ./throats
 import ./walls { Wall }
 

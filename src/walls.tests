@@ -1,7 +1,7 @@
 import math { pi }
 import ./samples {
   block, Corners, cylinder, Drawing, extent, flacon, Fold, rounded, rounded_by, soft_block,
-  soft_flacon, tapered, tiny_pump,
+  soft_flacon, Step, tapered, tiny_pump,
 }
 import ./sketches { Sketch }
 import ./stacks { Length, Outline, Section, Shape, Stack }
@@ -167,23 +167,24 @@ fn least_distance(inside: [Point], outside: [Point]) -> F64 {
   least.sqrt()
 }
 
-type Step = Int where 0 <= it <= 4
+// One of five sizes or heights.
+type Notch = Int where 0 <= it <= 4
 
-fn drawn(shape: Shape, height: Length, least: Int, steps: [Step; 4]) -> Section {
-  sizes = steps.map(step => Mm(least + step))
+fn drawn(shape: Shape, height: Length, least: Int, notches: [Notch; 4]) -> Section {
+  sizes = notches.map(notch => Mm(least + notch))
   tapered(samples.upright(shape, height, sizes[0], sizes[1]), sizes[2], sizes[3])
 }
 
 test "the thinnest wall is the least distance between points on the two surfaces" (
   shapes: (Shape, Shape),
-  outer_steps: [Step; 4],
-  inner_steps: [Step; 4],
-  height: Step,
+  outer_notches: [Notch; 4],
+  inner_notches: [Notch; 4],
+  height: Notch,
   corners: [Corners; 2],
 ) {
   // The opening is as wide as the inside ever is, so there's no roof.
-  bottle = bottle_of([rounded_by(drawn(shapes.0, 4, 10, outer_steps), corners[0])], 1, [
-    rounded_by(drawn(shapes.1, 2.5, 2, inner_steps), corners[1]),
+  bottle = bottle_of([rounded_by(drawn(shapes.0, 4, 10, outer_notches), corners[0])], 1, [
+    rounded_by(drawn(shapes.1, 2.5, 2, inner_notches), corners[1]),
     samples.upright(shapes.1, 0.5, 6, 6),
   ])
   level = 120 + height * 50
@@ -199,7 +200,7 @@ type Millimeters = Int where 4 <= it <= 60
 test "the thickest wall is as deep as the inside is under any point of the outside" (
   shapes: (Shape, Shape),
   sizes: [Millimeters; 4],
-  corners: (samples.Step, samples.Step)?,
+  corners: (Step, Step)?,
 ) {
   // Half as much again leaves room for a rectangle's corners in an oval, or in rounded ones.
   room = if shapes == (:oval, :rectangle) or corners is not none { 3 } else { 2 }
