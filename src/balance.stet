@@ -2,7 +2,8 @@
 import ./bottles { Bottle }
 import ./filling
 import ./sketches { Grams, Sketch }
-import ./stacks { mm, Mm, Solid, solid_below }
+import ./solids { Solid, solid_below }
+import ./stacks { mm, Mm }
 import ./volumes { microliters }
 
 pub type Degrees = Decimal(2)

@@ -2,7 +2,8 @@
 // rounded to a microliter, and always against the bottle.
 import ./bottles { Bottle }
 import ./sketches { filling_celsius, Ml, Percent }
-import ./stacks { Level, mm, Mm, solid_below, Solid }
+import ./solids { Solid, solid_below }
+import ./stacks { Level, mm, Mm }
 import ./volumes { microliters }
 
 pub data Filling {

@@ -1,7 +1,6 @@
 // A shape as a stack of sections. They share one upright axis, and their widths run the same way.
 import format { Levels, Reader }
 import json { Json }
-import math { pi }
 
 pub type Mm = Decimal(2)
 pub type Length = Mm where 0.01 <= it <= 500
@@ -267,39 +266,3 @@ pub fn Span.halves(self) -> (Span, Span) {
   middle = (@from + @to) / 2
   (Span { from: @from, to: middle }, Span { from: middle, to: @to })
 }
-
-// In ml, and ml times mm above the table.
-pub data Solid { volume: F64, moment: F64 }
-
-pub fn Solid.without(self, hollow: Solid) -> Solid {
-  Solid { volume: @volume - hollow.volume, moment: @moment - hollow.moment }
-}
-
-// The part of a shape that's below a level. Simpson's rule is exact here, because a piece's area is
-// a quadratic of the height.
-pub fn solid_below(pieces: [Piece], level: Level) -> Solid {
-  var volume = 0.0, moment = 0.0
-  for piece in pieces {
-    if piece.from >= level { continue }
-    (from, to) = (F64(piece.from), F64(min(piece.to, level)))
-    for (at, weight) in [(from, 1.0), ((from + to) / 2.0, 4.0), (to, 1.0)] {
-      share = piece.area_at(at) * weight * (to - from) / 6.0
-      volume += share
-      moment += share * at
-    }
-  }
-
-  Solid { volume: volume / 1e9, moment: moment / 1e11 }
-}
-
-fn Piece.area_at(self, level: F64) -> F64 {
-  up = (level - F64(@from)) / F64(@height())
-  box = @width.partway(up) * @depth.partway(up)
-  radius = F64(@corner.bottom) + F64(@corner.top - @corner.bottom) * up
-  match @shape {
-    :rectangle => box - (4.0 - pi) * radius * radius
-    :oval => box * pi / 4.0
-  }
-}
-
-fn Side.partway(self, up: F64) -> F64 { F64(@bottom) + F64(@top - @bottom) * up }

@@ -1,3 +1,4 @@
+import math { pi }
 import ./samples { block, cylinder, rounded, soft_block, tapered }
 
 fn cubic_mm(section: Section) -> Int { place([section], 0)[0].volume_at_least() / 1_000_000 }
