@@ -4,6 +4,7 @@ import ./filling
 import ./sketches { Grams, Sketch }
 import ./solids { Solid, solid_below }
 import ./stacks { mm, Mm }
+import ./volume_bounds
 import ./volumes { microliters }
 
 pub type Degrees = Decimal(2)
@@ -60,8 +61,8 @@ fn glass_weight(bottle: Bottle) -> Grams {
   proof volumes.stack_is_bounded(bottle.outer, bottle.sketch.outer)
   proof volumes.stack_is_bounded(bottle.inner, bottle.sketch.inner)
 
-  outside = bottle.outer.sum(piece => piece.volume_at_most())
-  inside = bottle.inner.sum(piece => piece.volume_at_least())
+  outside = bottle.outer.sum(piece => volume_bounds.at_most(piece))
+  inside = bottle.inner.sum(piece => volume_bounds.at_least(piece))
   Grams.units((outside - inside).ceil_div(pl_per_centigram))
 }
 

@@ -4,6 +4,7 @@ import ./bottles { Bottle }
 import ./sketches { filling_celsius, Ml, Percent }
 import ./solids { Solid, solid_below }
 import ./stacks { Level, mm, Mm }
+import ./volume_bounds
 import ./volumes { microliters }
 
 pub data Filling {
@@ -49,8 +50,9 @@ pub fn measure(bottle: Bottle) -> Filling {
   proof volumes.pump_is_bounded(bottle)
 
   (label, perfume) = (bottle.sketch.label_ml, bottle.sketch.perfume)
-  capacity_ml = Ml.units(bottle.inner.sum(piece => piece.volume_at_least()).floor_div(pl_per_ul))
-  pump_ml = Ml.units(bottle.pump.sum(piece => piece.volume_at_most()).ceil_div(pl_per_ul))
+  capacity_ml =
+    Ml.units(bottle.inner.sum(piece => volume_bounds.at_least(piece)).floor_div(pl_per_ul))
+  pump_ml = Ml.units(bottle.pump.sum(piece => volume_bounds.at_most(piece)).ceil_div(pl_per_ul))
   air_space_ml = capacity_ml - pump_ml - label
 
   growth = perfume.expansion_percent_per_degree.units * (perfume.warmest_celsius - filling_celsius)

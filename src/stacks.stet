@@ -178,44 +178,6 @@ pub fn Piece.is_upright(self) -> Bool {
   @width.bottom == @width.top and @depth.bottom == @depth.top and @corner.bottom == @corner.top
 }
 
-// A cube with sides of 0.01 mm holds one picoliter.
-pub type Picoliters = Int
-
-// π/4 lies between this many billionths and one more.
-const quarter_pi = 785_398_163
-
-// Six times the volume that the piece would have as a sharp rectangle, by the prismatoid formula.
-pub fn Piece.six_boxes(self) -> Int {
-  ends = @width.bottom * @depth.bottom + @width.top * @depth.top
-  four_middles = (@width.bottom + @width.top) * (@depth.bottom + @depth.top)
-  @height() * (ends + four_middles)
-}
-
-// The four corners make a circle. This is the same for the square around that circle.
-pub fn Piece.six_corner_boxes(self) -> Int {
-  Rounding { bottom, top } = @corner
-  8 * @height() * (bottom * bottom + bottom * top + top * top)
-}
-
-// Six billion times a rectangular piece's volume, if π/4 is this many billionths.
-fn Piece.rounded_boxes(self, circle_share: Int) -> i128 {
-  i128(@six_boxes()) * 1_000_000_000 - i128(@six_corner_boxes()) * (1_000_000_000 - circle_share)
-}
-
-pub fn Piece.volume_at_least(self) -> Picoliters {
-  match @shape {
-    :rectangle => Int(@rounded_boxes(quarter_pi) / 6_000_000_000)
-    :oval => Int(i128(@six_boxes()) * quarter_pi / 6_000_000_000)
-  }
-}
-
-pub fn Piece.volume_at_most(self) -> Picoliters {
-  match @shape {
-    :rectangle => Int((@rounded_boxes(quarter_pi + 1) + 5_999_999_999) / 6_000_000_000)
-    :oval => Int(i128(@six_boxes()) * (quarter_pi + 1) / 6_000_000_000) + 1
-  }
-}
-
 // A side's size at a level, times the piece's height so that it's a whole number.
 pub fn Piece.scaled(self, side: Side, level: Level) -> Int {
   side.bottom * (@to - level) + side.top * (level - @from)

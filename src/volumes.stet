@@ -5,6 +5,7 @@ part lemmas/volumes
 import ./bottles { Bottle }
 import ./sketches { Pump, Sketch }
 import ./stacks { Length, Mm, Piece, Section }
+import ./volume_bounds { six_boxes, six_corner_boxes }  // only for the lemmas
 
 // In trillionths. π is between these two.
 pub const pi_below = 3_141_592_653_589

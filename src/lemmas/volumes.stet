@@ -21,13 +21,13 @@ proof fn piece_is_bounded(piece: Piece, section: Section) {
   require stacks.is_piece_of(piece, section)
 
   claim 0
-    <= of_section(section, pi_below) - piece.volume_at_least() * picoliter
+    <= of_section(section, pi_below) - volume_bounds.at_least(piece) * picoliter
     <= slack(piece.to - piece.from)
   claim 0
-    <= piece.volume_at_most() * picoliter - of_section(section, pi_above)
+    <= volume_bounds.at_most(piece) * picoliter - of_section(section, pi_above)
     <= slack(piece.to - piece.from)
 
-  (boxes, corners) = (piece.six_boxes(), piece.six_corner_boxes())
+  (boxes, corners) = (six_boxes(piece), six_corner_boxes(piece))
   prove boxes == section.height_mm.units * six_mean_areas(section)
   prove corners == 4 * section.height_mm.units * six_mean_squares(section)
   boxes_are_bounded(piece)
@@ -38,21 +38,21 @@ proof fn piece_is_bounded(piece: Piece, section: Section) {
 }
 
 spec fn of_boxes(piece: Piece, pi: Int) -> Int {
-  if piece.shape is :oval { return piece.six_boxes() * pi }
-  piece.six_boxes() * 4_000_000_000_000 - piece.six_corner_boxes() * (4_000_000_000_000 - pi)
+  if piece.shape is :oval { return six_boxes(piece) * pi }
+  six_boxes(piece) * 4_000_000_000_000 - six_corner_boxes(piece) * (4_000_000_000_000 - pi)
 }
 
 proof fn boxes_are_bounded(piece: Piece) {
   spec height = piece.to - piece.from
-  claim 0 <= of_boxes(piece, pi_below) - piece.volume_at_least() * picoliter <= slack(height)
-  claim 0 <= piece.volume_at_most() * picoliter - of_boxes(piece, pi_above) <= slack(height)
+  claim 0 <= of_boxes(piece, pi_below) - volume_bounds.at_least(piece) * picoliter <= slack(height)
+  claim 0 <= volume_bounds.at_most(piece) * picoliter - of_boxes(piece, pi_above) <= slack(height)
 
-  prove 0 <= piece.six_boxes() <= height * 15_000_000_000
+  prove 0 <= six_boxes(piece) <= height * 15_000_000_000
   corners_are_in_boxes(piece)
 }
 
 proof fn corners_are_in_boxes(piece: Piece) {
-  claim 0 <= piece.six_corner_boxes() <= piece.six_boxes()
+  claim 0 <= six_corner_boxes(piece) <= six_boxes(piece)
 
   (bottom, top) = (2 * piece.corner.bottom, 2 * piece.corner.top)
   (width, depth) = (piece.width, piece.depth)
@@ -68,10 +68,10 @@ pub proof fn stack_is_bounded(pieces: [Piece], stack: [Section]) {
 
   spec most = slack(pieces[pieces.size - 1].to - pieces[0].from)
   claim 0
-    <= of_stack(stack, pi_below) - pieces.sum(piece => piece.volume_at_least()) * picoliter
+    <= of_stack(stack, pi_below) - pieces.sum(piece => volume_bounds.at_least(piece)) * picoliter
     <= most
   claim 0
-    <= pieces.sum(piece => piece.volume_at_most()) * picoliter - of_stack(stack, pi_above)
+    <= pieces.sum(piece => volume_bounds.at_most(piece)) * picoliter - of_stack(stack, pi_above)
     <= most
 
   last = pieces.size - 1
@@ -83,14 +83,14 @@ proof fn rod_is_bounded(piece: Piece, diameter: Length, length: Length) {
   require bottles.is_rod(piece, diameter, length)
 
   claim 0
-    <= piece.volume_at_most() * picoliter - of_cylinder(diameter, length, pi_above)
+    <= volume_bounds.at_most(piece) * picoliter - of_cylinder(diameter, length, pi_above)
     <= slack(length.units)
 
-  prove 0 <= piece.six_boxes() <= length.units * 15_000_000_000
+  prove 0 <= six_boxes(piece) <= length.units * 15_000_000_000
 }
 
 pub proof fn pump_is_bounded(bottle: Bottle) {
-  spec measured = bottle.pump.sum(piece => piece.volume_at_most()) * picoliter
+  spec measured = bottle.pump.sum(piece => volume_bounds.at_most(piece)) * picoliter
   claim 0 <= measured - of_pump(bottle.sketch.pump, pi_above) <= slack(bottle.rim)
 
   pump = bottle.sketch.pump
