@@ -4,7 +4,8 @@
 // oval partway up when their proportions change.
 part lemmas/crossings, lemmas/outlines
 
-import ./stacks { Outline, Piece, Shape, Slope, Span }
+import ./slopes { Slope }
+import ./stacks { Outline, Piece, Shape, Span }
 
 // The spans are in order, and right to about 0.01 mm. What's closer than that may count as
 // touching.
@@ -43,7 +44,7 @@ fn search(inner: Piece, outer: Piece, span: Span, edit found: List<Span>) {
     (old found).is_empty() and is_clear(inner, outer, span.from, span.to)
   }
 
-  (inside, outside) = (inner.slope_at_most(span), outer.slope_at_least(span))
+  (inside, outside) = (slopes.at_most(inner, span), slopes.at_least(outer, span))
   if ends_fit(inside, outside) {
     prove every nm in span.from * nm_per_level..=span.to * nm_per_level {
       is_inside_at(inner, outer, nm)

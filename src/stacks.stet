@@ -183,46 +183,7 @@ pub fn Piece.scaled(self, side: Side, level: Level) -> Int {
   side.bottom * (@to - level) + side.top * (level - @from)
 }
 
-fn Piece.scaled_corner_diameter(self, level: Level) -> Int {
-  2 * (@corner.bottom * (@to - level) + @corner.top * (level - @from))
-}
-
 pub fn Piece.covers(self, span: Span) -> Bool { @from <= span.from and span.to <= @to }
-
-// The piece's outline at a level, with its width and its depth rounded up, and its corners sharper.
-pub fn Piece.outline_at_most(self, level: Level) -> Outline {
-  require @from <= level <= @to
-
-  width = @scaled(@width, level).ceil_div(@height())
-  depth = @scaled(@depth, level).ceil_div(@height())
-  corner_diameter = @scaled_corner_diameter(level) / @height()
-  Outline { shape: @shape, width, depth, corner_diameter }
-}
-
-// The same, rounded down, and with rounder corners unless they're fully round already.
-pub fn Piece.outline_at_least(self, level: Level) -> Outline {
-  require @from <= level <= @to
-
-  width = @scaled(@width, level) / @height()
-  depth = @scaled(@depth, level) / @height()
-  corner_diameter = min(@scaled_corner_diameter(level).ceil_div(@height()), min(width, depth))
-  Outline { shape: @shape, width, depth, corner_diameter }
-}
-
-// A part of a shape, whose sides run straight from one outline to another.
-pub data Slope { bottom: Outline, top: Outline }
-
-// A slope that's around this span of the piece.
-pub fn Piece.slope_at_most(self, span: Span) -> Slope {
-  Slope { bottom: @outline_at_most(span.from), top: @outline_at_most(span.to) }
-}
-
-// A slope that's within this span of the piece.
-pub fn Piece.slope_at_least(self, span: Span) -> Slope {
-  // Measuring walls mostly asks for whole pieces, and those need no dividing.
-  if span == @span() { return Slope { bottom: @bottom(), top: @top() } }
-  Slope { bottom: @outline_at_least(span.from), top: @outline_at_least(span.to) }
-}
 
 pub fn Span.halves(self) -> (Span, Span) {
   middle = (@from + @to) / 2

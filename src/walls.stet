@@ -3,7 +3,8 @@
 // underside is part of the outside.
 import ./bottles { Bottle }
 import ./gaps { Direction, Sector }
-import ./stacks { Level, mm, Mm, Piece, Slope, Span }
+import ./slopes { Slope }
+import ./stacks { Level, mm, Mm, Piece, Span }
 
 // Each figure is the worst in its band, in any direction, and neither is overstated. They can fall
 // short by up to 0.1 mm, and 0.2 % more.
@@ -85,7 +86,7 @@ const allowance = 1e-6
 fn measure_band(bottle: Bottle, piece: Piece, span: Span) -> Wall {
   claim result.span == span and result.counts_underside()
 
-  band = Band { span, slope: piece.slope_at_most(span) }
+  band = Band { span, slope: slopes.at_most(piece, span) }
   var thinnest = rounded_down(band.nearest_stretch(bottle.outer, :nearest).distance)
   top = mm(bottle.rim - span.to)
   if top < thinnest and (has_roof(bottle, piece, span.from) or has_roof(bottle, piece, span.to)) {
@@ -103,7 +104,8 @@ fn rounded_down(distance: F64) -> Mm {
 // Whether the glass between a level and the top face is a wall. The bore ends in that face, so it
 // only counts where the inside spreads out from the opening by more than it's below it.
 fn has_roof(bottle: Bottle, piece: Piece, level: Level) -> Bool {
-  gaps.widest(bottle.bore(), piece.outline_at_least(level)) > F64(bottle.rim - level) + allowance
+  gaps.widest(bottle.bore(), slopes.outline_at_least(piece, level))
+    > F64(bottle.rim - level) + allowance
 }
 
 // A part of the outer shape, none of which is nearer to the band than `distance`.
@@ -136,7 +138,7 @@ data Patch { slope: Slope, up: F64 }
 
 fn Band.patch(self, piece: Piece, span: Span) -> Patch {
   up = max(max(span.from - @span.to, @span.from - span.to), 0)
-  Patch { slope: piece.slope_at_least(span), up: F64(up) }
+  Patch { slope: slopes.at_least(piece, span), up: F64(up) }
 }
 
 fn slant(across: F64, up: F64) -> F64 { (across * across + up * up).sqrt() }
