@@ -1,7 +1,8 @@
 // A sketch whose shapes make a bottle. Everything that's measured is measured on one of these.
 import ./crossings
+import ./pieces { Level, Outline, Piece, Side, Span }
 import ./sketches { Pump, Sketch }
-import ./stacks { Length, Level, Outline, Piece, Side, Span }
+import ./stacks { Length }
 
 pub type Bottle {
   pub readonly sketch: Sketch,
@@ -12,7 +13,7 @@ pub type Bottle {
   pub readonly dish_top: Level,    // where its dish ends, or `floor` if it has none
   pub readonly rim: Level,
 }
-  claim stacks.is_placed(@outer, @sketch.outer) and stacks.is_placed(@inner, @sketch.inner)
+  claim pieces.is_placed(@outer, @sketch.outer) and pieces.is_placed(@inner, @sketch.inner)
   claim @floor == @sketch.base_mm.units
   // The inner shape doesn't cross or touch the outer one, at its sides, its base or its top.
   claim crossings.stays_inside(@inner, @outer)
@@ -60,7 +61,7 @@ pub fn Bottle.new(sketch: Sketch) -> Bottle {
   claim if succeeds { result.sketch == sketch }
 
   floor: Level = sketch.base_mm.units
-  (outer, inner) = (stacks.place(sketch.outer, 0), stacks.place(sketch.inner, floor))
+  (outer, inner) = (pieces.place(sketch.outer, 0), pieces.place(sketch.inner, floor))
   (rim, mouth) = (outer[outer.size - 1].to, inner[inner.size - 1].to)
 
   var crossed = crossings.find(inner, outer)

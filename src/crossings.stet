@@ -4,8 +4,9 @@
 // oval partway up when their proportions change.
 part lemmas/crossings, lemmas/outlines
 
+import ./pieces { Outline, Piece, Span }
 import ./slopes { Slope }
-import ./stacks { Outline, Piece, Shape, Span }
+import ./stacks { Shape }
 
 // The spans are in order, and right to about 0.01 mm. What's closer than that may count as
 // touching.

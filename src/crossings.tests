@@ -1,9 +1,10 @@
 import math { pi }
+import ./pieces { Level, Side }
 import ./samples { block, cylinder, rounded, soft_block, Step, tapered, upright }
-import ./stacks { Level, Mm, Side, Stack }
+import ./stacks { Mm, Stack }
 
 fn crossed(inner: Stack, floor: Level, outer: Stack) -> List<(Int, Int)> {
-  find(stacks.place(inner, floor), stacks.place(outer, 0))
+  find(pieces.place(inner, floor), pieces.place(outer, 0))
     .map(span => (Int(span.from), Int(span.to)))
 }
 
@@ -174,7 +175,7 @@ data Soft { shape: stacks.Shape, sizes: [Few; 4], corners: [Step; 2] }
 fn Soft.piece(self, sizes: [Int]) -> Piece {
   lengths = sizes.map(size => Mm.units(size))
   section = tapered(upright(@shape, 10, lengths[0], lengths[1]), lengths[2], lengths[3])
-  stacks.place([samples.rounded_by(section, @corners)], 0)[0]
+  pieces.place([samples.rounded_by(section, @corners)], 0)[0]
 }
 
 // The outside is always wider and deeper, so it's the corners that decide.
@@ -232,7 +233,7 @@ test "an outside is accepted once it clears the corners by 0.01 mm, and never wh
 
 fn column(outline: Outline) -> Piece {
   Outline { shape, width, depth, corner_diameter } = outline
-  corner = stacks.Rounding { bottom: corner_diameter / 2, top: corner_diameter / 2 }
+  corner = pieces.Rounding { bottom: corner_diameter / 2, top: corner_diameter / 2 }
   Piece {
     shape,
     from: 0,

@@ -1,9 +1,10 @@
 // Whether a bottle holds its perfume and the air that it needs, with the pump in. Each volume is
 // rounded to a microliter, and always against the bottle.
 import ./bottles { Bottle }
+import ./pieces { Level }
 import ./sketches { filling_celsius, Ml, Percent }
 import ./solids { Solid, solid_below }
-import ./stacks { Level, mm, Mm }
+import ./stacks { mm, Mm }
 import ./volume_bounds
 import ./volumes { microliters }
 

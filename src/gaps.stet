@@ -4,8 +4,8 @@
 // saved bottle is measured again each time that it's read, and bottles with sharp corners have been
 // reported with the coarser figures. A finer search could move a wall's last digit, and so change
 // the verdict on a saved bottle that's right on a limit.
+import ./pieces { Outline }
 import ./slopes { Slope }
-import ./stacks { Outline }
 
 // A lean is a direction's squared cosine with the width, so 1 is sideways and 0 is frontways. The
 // shapes are symmetric, so the leans between those stand for every direction.

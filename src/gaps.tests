@@ -1,16 +1,17 @@
 import math { pi }
+import ./pieces
 import ./samples { extent, Step }
 import ./stacks { Shape }
 
-fn oval(width: stacks.Extent, depth: stacks.Extent) -> Outline {
+fn oval(width: pieces.Extent, depth: pieces.Extent) -> Outline {
   Outline { shape: :oval, width, depth }
 }
 
-fn rectangle(width: stacks.Extent, depth: stacks.Extent) -> Outline {
+fn rectangle(width: pieces.Extent, depth: pieces.Extent) -> Outline {
   Outline { shape: :rectangle, width, depth }
 }
 
-fn soft_rectangle(width: stacks.Extent, depth: stacks.Extent, radius: stacks.Radius) -> Outline {
+fn soft_rectangle(width: pieces.Extent, depth: pieces.Extent, radius: pieces.Radius) -> Outline {
   Outline { shape: :rectangle, width, depth, corner_diameter: 2 * radius }
 }
 

@@ -4,8 +4,8 @@ part lemmas/limits
 import json { Json }
 import ./measurements { Measurements }
 import ./necks
+import ./pieces { Piece, Span }
 import ./readings { Figure, Reading, Rule }
-import ./stacks { Piece, Span }
 import ./throats
 import ./walls { Wall }
 

@@ -1,5 +1,6 @@
 import ./balance
 import ./bottles { Bottle }
+import ./pieces
 import ./samples {
   block, cylinder, Drawing, flacon, roomy_limits, rounded, soft_block, Step, tapered, tiny_pump,
   upright,
@@ -272,7 +273,7 @@ test "a failure never spans over 1 mm at which its rule is kept" (thicknesses: T
   all = List.filled_by(thicknesses.size, i => {
     Reading {
       rule: :wall_too_thin,
-      span: stacks.Span { from: i * 102, to: i * 102 + 102 },
+      span: pieces.Span { from: i * 102, to: i * 102 + 102 },
       figure: thicknesses[i],
     }
   })

@@ -2,8 +2,8 @@
 import ./balance { Balance }
 import ./bottles { Bottle }
 import ./filling { Filling }
+import ./pieces { Span }
 import ./readings { Figure, Reading }
-import ./stacks { Span }
 import ./volumes { microliters }
 import ./walls { Wall }
 

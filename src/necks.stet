@@ -1,7 +1,7 @@
 // The neck is the top 3 mm of the outside, which the pump grips, or all of a shorter bottle.
 part lemmas/necks
 
-import ./stacks { Level, Piece, Side, Span }
+import ./pieces { Level, Piece, Side, Span }
 
 const neck_height = 300
 

@@ -2,8 +2,9 @@
 import json { Json }
 import ./bottles { Bottle }
 import ./necks
+import ./pieces { is_round_square, Level, Outline, Piece, sharp, Span }
 import ./sketches { Grams }
-import ./stacks { Level, mm, Outline, Piece, Span }
+import ./stacks { mm }
 import ./throats
 import ./walls { Wall }
 
@@ -103,8 +104,8 @@ pub spec fn has_ledge(below: Piece, above: Piece) -> Bool {
   (width, depth) = (above.width.bottom, above.depth.bottom)
   below.width.top != width or below.depth.top != depth or match (below.shape, above.shape) {
     (:oval, :oval) => false
-    (:oval, :rectangle) => not stacks.is_round_square(width, depth, above.corner.bottom)
-    (:rectangle, :oval) => not stacks.is_round_square(width, depth, below.corner.top)
+    (:oval, :rectangle) => not is_round_square(width, depth, above.corner.bottom)
+    (:rectangle, :oval) => not is_round_square(width, depth, below.corner.top)
     (:rectangle, :rectangle) => below.corner.top != above.corner.bottom
   }
 }
@@ -168,7 +169,7 @@ fn tapers(rule: Rule, pieces: [Piece]) -> List<Reading> {
 pub fn taper(piece: Piece) -> Figure? {
   (wider, deeper) = (piece.width.top - piece.width.bottom, piece.depth.top - piece.depth.bottom)
   var shift = F64(max(wider.abs(), deeper.abs())) / 2.0
-  if piece.corner != stacks.sharp { shift = max(shift, corner_shift(piece, wider, deeper)) }
+  if piece.corner != sharp { shift = max(shift, corner_shift(piece, wider, deeper)) }
   degrees = shift.atan2(F64(piece.height())).to_degrees()
 
   // The allowance keeps a float's last digit from making 45° into 45.01°.

@@ -1,4 +1,5 @@
 import math { pi }
+import ./pieces
 import ./samples { block, extent, rounded, soft_block, tapered }
 import ./stacks { Section }
 
@@ -23,7 +24,7 @@ test "a taper is the least hundredth of a degree that no side leans past" (piece
   expect leans.any(lean => lean > (angle - 0.01).to_radians().tan())
 }
 
-fn taper_of(section: Section) -> Figure? { taper(stacks.place([section], 0)[0]) }
+fn taper_of(section: Section) -> Figure? { taper(pieces.place([section], 0)[0]) }
 
 test "a corner leans where only its radius changes, but a sharp one isn't a side" {
   expect taper_of(soft_block(10, 46, 30, 8)) == 0

@@ -1,8 +1,9 @@
 // Shapes, sketches and terms for the other tests.
 import ./limits { Limits, Range }
+import ./pieces { Outline }
 import ./prices { Prices, Tier }
 import ./sketches { Grams, Ml, Pump, Sketch }
-import ./stacks { Corner, Dimensions, Length, Mm, Outline, Section, Shape }
+import ./stacks { Corner, Dimensions, Length, Mm, Section, Shape }
 import ./terms { Terms }
 
 pub fn upright(shape: Shape, height: Length, width: Length, depth: Length) -> Section {

@@ -1,6 +1,6 @@
 // Parts of a piece, with their outlines rounded to whole numbers, outward or inward. Walls and
 // crossings are found from these.
-import ./stacks { Level, Outline, Piece, Span }
+import ./pieces { Level, Outline, Piece, Span }
 
 // A part of a shape, whose sides run straight from one outline to another.
 pub data Slope { bottom: Outline, top: Outline }

@@ -1,7 +1,7 @@
 // Volumes and moments in floating point, for the fill height and the balance. No verdict depends on
 // them.
 import math { pi }
-import ./stacks { Level, Piece, Side }
+import ./pieces { Level, Piece, Side }
 
 // In ml, and ml times mm above the table.
 pub data Solid { volume: F64, moment: F64 }

@@ -4,10 +4,10 @@ import ./bottles
 import ./limits { Limits }
 import ./measurements { Measurements }
 import ./necks
+import ./pieces
 import ./prices { Prices, Quote }
 import ./readings { Reading, Rule }
 import ./sketches { Quantity }
-import ./stacks
 import ./throats
 import ./volumes
 
@@ -54,7 +54,7 @@ pub fn Terms.judge(self, measured: Measurements, quantity: Quantity) -> Verdict 
 
   // Nor for one with an outer corner that's sharper than they can form, at any height.
   claim if result.quote is not none {
-    stacks.have_corners_of_at_least(measured.bottle.outer, @limits.min_corner_mm.units)
+    pieces.have_corners_of_at_least(measured.bottle.outer, @limits.min_corner_mm.units)
   }
 
   // Nor for one that's outside their neck limits anywhere in its top 3 mm.

@@ -1,7 +1,7 @@
 // A throat is a height where the inside's width or its depth is less than it is somewhere lower.
 part lemmas/throats
 
-import ./stacks { Extent, Piece, Side }
+import ./pieces { Extent, Piece, Side }
 
 type Axis = width | depth
 

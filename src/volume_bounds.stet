@@ -1,6 +1,6 @@
 // The least and the most that a piece's volume can be, in whole numbers. The room and the glass
 // weight are added up from these, and lemmas/volumes.stet holds them to the exact volumes.
-import ./stacks { Piece, Rounding }
+import ./pieces { Piece, Rounding }
 
 // A cube with sides of 0.01 mm holds one picoliter.
 pub type Picoliters = Int

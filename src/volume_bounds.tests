@@ -1,6 +1,7 @@
 import math { pi }
+import ./pieces { place }
 import ./samples { block, cylinder, rounded, soft_block, tapered }
-import ./stacks { place, Section }
+import ./stacks { Section }
 
 fn cubic_mm(section: Section) -> Int { at_least(place([section], 0)[0]) / 1_000_000 }
 

@@ -3,8 +3,9 @@
 part lemmas/volumes
 
 import ./bottles { Bottle }
+import ./pieces { is_piece_of, is_placed, Piece }
 import ./sketches { Pump, Sketch }
-import ./stacks { Length, Mm, Piece, Section }
+import ./stacks { Length, Mm, Section }
 import ./volume_bounds { six_boxes, six_corner_boxes }  // only for the lemmas
 
 // In trillionths. π is between these two.

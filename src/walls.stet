@@ -3,8 +3,9 @@
 // underside is part of the outside.
 import ./bottles { Bottle }
 import ./gaps { Direction, Sector }
+import ./pieces { Level, Piece, Span }
 import ./slopes { Slope }
-import ./stacks { Level, mm, Mm, Piece, Span }
+import ./stacks { mm, Mm }
 
 // Each figure is the worst in its band, in any direction, and neither is overstated. They can fall
 // short by up to 0.1 mm, and 0.2 % more.

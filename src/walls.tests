@@ -1,10 +1,11 @@
 import math { pi }
+import ./pieces { Outline }
 import ./samples {
   block, Corners, cylinder, Drawing, extent, flacon, Fold, rounded, rounded_by, soft_block,
   soft_flacon, Step, tapered, tiny_pump,
 }
 import ./sketches { Sketch }
-import ./stacks { Length, Outline, Section, Shape, Stack }
+import ./stacks { Length, Section, Shape, Stack }
 
 fn bottle_of(outer: Stack, base_mm: Length, inner: Stack) -> Bottle {
   Bottle(Sketch { ..flacon(), outer, base_mm, inner, pump: tiny_pump() })

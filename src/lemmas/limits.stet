@@ -191,7 +191,7 @@ pub proof fn throats_are_clear(limits: Limits, measured: Measurements) {
 pub proof fn corners_are_clear(limits: Limits, measured: Measurements) {
   spec (outer, least) = (measured.bottle.outer, limits.min_corner_mm.units)
   claim if every level: Int { not limits.are_broken(measured, :corner_too_sharp, level) } {
-    stacks.have_corners_of_at_least(outer, least)
+    pieces.have_corners_of_at_least(outer, least)
   }
 
   if every level: Int { not limits.are_broken(measured, :corner_too_sharp, level) } {

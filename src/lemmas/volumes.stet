@@ -18,7 +18,7 @@ proof fn slices_add_up(a: Ramp, b: Ramp, n: Int, count: Int) {
 spec fn slack(height: Int) -> Int { 5 * height * picoliter }
 
 proof fn piece_is_bounded(piece: Piece, section: Section) {
-  require stacks.is_piece_of(piece, section)
+  require is_piece_of(piece, section)
 
   claim 0
     <= of_section(section, pi_below) - volume_bounds.at_least(piece) * picoliter
@@ -62,7 +62,7 @@ proof fn corners_are_in_boxes(piece: Piece) {
 }
 
 pub proof fn stack_is_bounded(pieces: [Piece], stack: [Section]) {
-  require stacks.is_placed(pieces, stack), pieces.size > 0
+  require is_placed(pieces, stack), pieces.size > 0
 
   decreases pieces.size
 
