@@ -18,14 +18,17 @@ pub data Dimensions { width_mm: Length, depth_mm: Length, corner_mm: Corner = 0 
 
 // Its sides run straight from `bottom` to `top`, and are upright if it has no `top`.
 pub data Section { shape: Shape, height_mm: Length, bottom: Dimensions, top: Dimensions? }
-  where shape is :rectangle or (bottom.corner_mm == 0 and (top else bottom).corner_mm == 0),
-    "an oval can't have a corner_mm"
+  where corners_suit(shape, bottom, top)
+
+fn corners_suit(shape: Shape, bottom: Dimensions, top: Dimensions?) -> Bool {
+  shape is :rectangle or (bottom.corner_mm == 0 and (top else bottom).corner_mm == 0)
+}
 
 // A Section as it's sent, before its shape is compared with its corners.
 data SentSection is Json { shape: Shape, height_mm: Length, bottom: Dimensions, top: Dimensions? }
 
-// This reads and writes what a plain `is Json` would. But the tests that make up requests lose
-// track of a list's item if they see its `where`, and then find no sound rectangle or `top` to try.
+// A plain `is Json` would read and write the same sections. But the tests in scenes/access.tests
+// lose track of a list's item if they see its `where`, and then try no sound rectangle or `top`.
 pub Section is Json {
   fn put_to(self, edit out: json.Out, depth: Levels) {
     Section { shape, height_mm, bottom, top } = self
@@ -34,7 +37,7 @@ pub Section is Json {
 
   fn get_from<I: Reader of json.In>(edit input: I, depth: Levels) -> Section? {
     SentSection { shape, height_mm, bottom, top } = try SentSection.get_from(edit input, depth)
-    if shape is :oval and (bottom.corner_mm != 0 or (top else bottom).corner_mm != 0) {
+    if not corners_suit(shape, bottom, top) {
       input.is_unlike("an oval can't have a corner_mm")
       return none
     }
