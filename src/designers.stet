@@ -5,6 +5,7 @@ import server/private_rows { Private }
 import server/saved_state { Tx }
 import server/verbs { Verbs }
 import ./access
+import ./assessments { assess }
 import ./bottles { Bottle, Refusal }
 import ./measurements { Measurements }
 import ./paging { Wanted }
@@ -13,11 +14,8 @@ import ./sketches { Ml, Quantity, Sketch }
 import ./state { database, State }
 import ./terms { Offer }
 
-// Measuring takes some 10 ms for a usual bottle, but up to 2 s for the largest.
-pub const measuring = http.Options { cpu: 5s }
-
 pub fn add_routes(edit router: http.Router<Text>) {
-  router.with(measuring, group => {
+  router.with(assessments.measuring, group => {
     // allow(mass-assignment): every field of a Sketch is the designer's to choose.
     group.write("POST /bottles", submit)
     group.read("GET /bottles/:id", show)
@@ -25,13 +23,6 @@ pub fn add_routes(edit router: http.Router<Text>) {
 
   router.read("GET /bottles", list)
   router.write("DELETE /bottles/:id", delete)
-}
-
-pub type Examined = sound(Measurements) | refused(Refusal)
-
-pub fn examine(sketch: Sketch) -> Examined {
-  bottle = Bottle(sketch) catch refusal { return :refused(refusal) }
-  :sound(Measurements(bottle))
 }
 
 // Whether these are the offers that this request got for this bottle.
@@ -50,21 +41,15 @@ fn submit(caller: SignedIn<Text>, request: Request, sketch: Sketch) -> Response 
     id is some(saved_id) and save_bottle(id: saved_id, bottle: measured.bottle) returned _
   }
 
-  access.permit(database.state(), caller, :designer)  // so that nobody else starts the long work
-  measured = match request.compute(() => examine(sketch)) {
-    :sound(measured) => measured
-    :refused(refusal) => return http.json(422, json.encode(reports.of_refusal(refusal)))
+  access.permit(database.state(), caller, :designer)
+  assessed = assess(request, caller, :bottle, sketch, sketch.quantity) catch Refusal(refusal) {
+    return assessments.refusal_response(refusal)
   }
 
-  accounts = database.members()
-  offers = database.read(
-    request,
-    state => access.offers(state, accounts, caller, measured, sketch.quantity),
-  )
   database.write(request, caller, (state, tx) => {
     id = tx.new_id()
-    save_bottle(edit state, caller, tx, id, measured.bottle)
-    Created(reports.of_bottle(id, measured, offers)).respond()
+    save_bottle(edit state, caller, tx, id, assessed.measured.bottle)
+    Created(reports.of_bottle(id, assessed.measured, assessed.offers)).respond()
   })
 }
 
@@ -94,12 +79,12 @@ fn show(caller: SignedIn<Text>, request: Request, id: Str, order: Order) -> Repo
   claim if succeeds { reports.of_bottle returned result }
 
   sketch = database.read(request, state => access.designer_for(state, caller).sketch(state, id))
-  :sound(measured) = request.compute(() => examine(sketch)) else panic("only bottles are saved")
   quantity = order.quantity else sketch.quantity
-  accounts = database.members()
-  offers =
-    database.read(request, state => access.offers(state, accounts, caller, measured, quantity))
-  reports.of_bottle(id, measured, offers)
+  assessed = assess(request, caller, :bottle, sketch, quantity) catch Refusal(_) {
+    panic("only bottles are saved")
+  }
+
+  reports.of_bottle(id, assessed.measured, assessed.offers)
 }
 
 pub data Summary { id: Text, name: Text, label_ml: Ml }

@@ -1,9 +1,9 @@
 // The route for trying a sketch without saving it, which designers and glassmakers share.
-import json
 import server/http { Request, Response, SignedIn }
 import server/verbs { Verbs }
 import ./access
-import ./designers { examine }
+import ./assessments { assess }
+import ./bottles { Refusal }
 import ./measurements { Measurements }
 import ./reports { Report }
 import ./sketches { Sketch }
@@ -13,7 +13,7 @@ pub fn add_routes(edit router: http.Router<Text>) {
   // The compiler checks that a route saves nothing unless it `writes`.
   claim before http.Router.adds(_, route, _) { not route.writes }
 
-  router.with(designers.measuring, group => {
+  router.with(assessments.measuring, group => {
     // allow(mass-assignment): every field of a Sketch is the caller's to choose.
     group.read("POST /trials", try_sketch)
   })
@@ -33,16 +33,10 @@ fn try_sketch(caller: SignedIn<Text>, request: Request, sketch: Sketch) -> Respo
 
   claim before http.json_of<Report>(_, sent) { reports.of_bottle returned sent }
 
-  access.permit_trying(database.state(), caller)  // so that nobody else starts the long work
-  measured = match request.compute(() => examine(sketch)) {
-    :sound(measured) => measured
-    :refused(refusal) => return http.json(422, json.encode(reports.of_refusal(refusal)))
+  access.permit_trying(database.state(), caller)
+  assessed = assess(request, caller, :trial, sketch, sketch.quantity) catch Refusal(refusal) {
+    return assessments.refusal_response(refusal)
   }
 
-  accounts = database.members()
-  offers = database.read(
-    request,
-    state => access.trial_offers(state, accounts, caller, measured, sketch.quantity),
-  )
-  http.json_of(200, reports.of_bottle(none, measured, offers))
+  http.json_of(200, reports.of_bottle(none, assessed.measured, assessed.offers))
 }
