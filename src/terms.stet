@@ -1,6 +1,6 @@
 // All that a glassmaker keeps with us, and that their rivals mustn't learn.
 import json { Json }
-import ./bottles
+import ./bottles { Bottle }
 import ./limits { Limits }
 import ./measurements { Measurements }
 import ./necks
@@ -37,62 +37,67 @@ pub spec fn Terms.give(self, verdict: Verdict, measured: Measurements, quantity:
     }
 }
 
-pub fn Terms.judge(self, measured: Measurements, quantity: Quantity) -> Verdict {
-  claim @give(result, measured, quantity)
-
-  // No mold is quoted for a bottle that the glassmaker can't make.
-  claim if result.quote is not none {
-    every rule: Rule {
-      every level: Int { not @limits.are_broken(measured, rule, level) }
-    }
+// Whether the bottle breaks no limit, at any height.
+spec fn Terms.are_kept(self, measured: Measurements) -> Bool {
+  every rule: Rule {
+    every level: Int { not @limits.are_broken(measured, rule, level) }
   }
+}
 
-  // Nor for one whose inside pinches to under their least bore, at any height.
-  claim if result.quote is not none {
-    throats.are_at_least(measured.bottle.inner, @limits.bore_mm.min.units)
+// Whether each reading that breaks a limit is within one failure, whose figure is at least as bad.
+// `give` says nothing of figures.
+spec fn Terms.shows_worst_figures(self, failures: [Reading], measured: Measurements) -> Bool {
+  every reading in measured.readings {
+    @limits.allow(reading) or any failure in failures { limits.covers(failure, reading) }
   }
+}
 
-  // Nor for one with an outer corner that's sharper than they can form, at any height.
-  claim if result.quote is not none {
-    pieces.have_corners_of_at_least(measured.bottle.outer, @limits.min_corner_mm.units)
-  }
-
-  // Nor for one that's outside their neck limits anywhere in its top 3 mm.
-  spec neck = @limits.neck_mm
-  claim if result.quote is not none {
-    necks.is_within(measured.bottle.outer, measured.bottle.rim, neck.min.units, neck.max.units)
-  }
-
-  // No dish is called too thick, and nor is a wall that's within the maximum of the underside.
-  spec inner = measured.bottle.inner
-  claim every failure in result.failures {
+// Whether no failure calls the dish too thick, nor a wall that's within `most` of the table.
+spec fn spares_dish_and_base(failures: [Reading], bottle: Bottle, most: Int) -> Bool {
+  every failure in failures {
     if failure.rule is :wall_too_thick {
-      failure.span.from > @limits.wall_mm.max.units and every i in 0..inner.size {
-        if bottles.is_in_dish(inner, i) { inner[i].to <= failure.span.from }
+      failure.span.from > most and every i in 0..bottle.inner.size {
+        if bottles.is_in_dish(bottle.inner, i) { bottle.inner[i].to <= failure.span.from }
       }
     }
   }
+}
 
-  // Wherever the inside is nearer to the underside than the minimum, the designer is told.
-  claim every level in measured.bottle.floor..measured.bottle.rim {
-    if level < @limits.wall_mm.min.units {
-      any failure in result.failures { failure.rule is :wall_too_thin and failure.span.has(level) }
+// Whether there's a thin wall's failure wherever the inside is nearer to the table than `least`.
+spec fn shows_thin_base(failures: [Reading], bottle: Bottle, least: Int) -> Bool {
+  every level in bottle.floor..bottle.rim {
+    if level < least {
+      any failure in failures { failure.rule is :wall_too_thin and failure.span.has(level) }
     }
   }
+}
 
-  // No mold is quoted for a bottle that can't hold its perfume, however lax the limits are.
-  claim if result.quote is not none { volumes.spare_room(measured.bottle.sketch) >= 0 }
-  claim if result.quote is not none { volumes.has_least_air(measured.bottle.sketch) }
-  claim (result.quote is not none)
-    == (measured.readings.all(reading => @limits.allow(reading))
-      and @prices.tiers.any(tier => tier.min_quantity <= quantity))
-  claim every reading in measured.readings {
-    @limits.allow(reading) or any failure in result.failures { limits.covers(failure, reading) }
+// README.md lists these claims in the same order.
+pub fn Terms.judge(self, measured: Measurements, quantity: Quantity) -> Verdict {
+  // The main promise: the quote, the failures and the minimum order are what the terms call for.
+  claim @give(result, measured, quantity)
+
+  // No mold is quoted for a bottle that the glassmaker can't make.
+  claim if result.quote is not none { @are_kept(measured) }
+
+  // Nor for one that's too small, or has the wrong neck, a narrow throat or a sharp corner. These
+  // don't go by `are_broken`, so that a slip there can't hide one.
+  spec bottle = measured.bottle
+  spec neck = @limits.neck_mm
+  claim if result.quote is not none {
+    volumes.spare_room(bottle.sketch) >= 0 and volumes.has_least_air(bottle.sketch)
   }
 
-  claim if result.quote is some(quote) {
-    @prices.gives(quote, quantity, measured.balance.glass_weight_g)
+  claim if result.quote is not none {
+    necks.is_within(bottle.outer, bottle.rim, neck.min.units, neck.max.units)
+      and throats.are_at_least(bottle.inner, @limits.bore_mm.min.units)
+      and pieces.have_corners_of_at_least(bottle.outer, @limits.min_corner_mm.units)
   }
+
+  // The failures don't mislead the designer.
+  claim @shows_worst_figures(result.failures, measured)
+  claim spares_dish_and_base(result.failures, bottle, @limits.wall_mm.max.units)
+  claim shows_thin_base(result.failures, bottle, @limits.wall_mm.min.units)
 
   failures = @limits.failures(measured.readings)
   proof limits.failures_are_reported(@limits, measured, failures)
