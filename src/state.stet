@@ -1,5 +1,7 @@
 // The stored data, and the rules that it follows. Rows are kept in memory, and each change is
 // synced to a log on disk before its response is sent.
+part state_rules
+
 import json { Json }
 import server/members { Members, NewMember }
 import server/private_rows { Private }
@@ -51,7 +53,7 @@ pub fn State.find_operator(edit self, accounts: Members) {
   claim if old @operator_id is not none { @operator_id == old @operator_id }
 
   if @operator_id is none {
-    @operator_id = accounts.list().items.last_where(member => member.role >= operator_role)?.id
+    @operator_id = accounts.list().items.last_where(member => is_operator(accounts, member.id))?.id
   }
 }
 
@@ -68,73 +70,50 @@ pub State is saved_state.Stored {
   keeps_members = true
 
   // This runs after every change, whichever route made it. If a rule is broken, nothing is saved.
+  // No route can break one that has a `proved require`. state_rules.stet gives each one's reason.
   fn rules(before: State, after: State, edit tx: Tx) {
     // A new table won't compile until it's listed here.
-    State { participants, sketches, terms, operator_id: _ } = after
+    State { participants: _, sketches: _, terms: _, operator_id: _ } = after
 
-    by_operator = participants.all_changes(before.participants, (id, _, saved) => {
-      tx.role >= operator_role or (saved is none and id == tx.user_id)
-    })
+    // Who may admit a member, and in which role.
+    tx.guard_rule("only the operator admits a member", admitter_is_operator(before, after, tx))
+    not_by_retired =
+      tx.keeps_rule("a retired operator admits nobody", admitter_is_in_charge(before, after, tx))
+    proved require not_by_retired
 
-    tx.guard_rule("only the operator admits a member", by_operator)
+    same_role = tx.keeps_rule("a participant's role never changes", no_role_changes(before, after))
+    proved require same_role
 
-    not_by_retired = participants.all_changes(before.participants, (id, _, saved) => {
-      before.operator_id == tx.user_id or (saved is none and id == tx.user_id)
-    })
+    not_an_operator = tx.keeps_rule(
+      "an operator isn't admitted as a glassmaker",
+      admitted_glassmaker_is_no_operator(before, after, tx),
+    )
+    proved require not_an_operator
 
-    kept_not_by_retired = tx.keeps_rule("a retired operator admits nobody", not_by_retired)
-    proved require kept_not_by_retired
+    not_by_glassmaker =
+      tx.keeps_rule("a glassmaker admits nobody", admitter_is_no_glassmaker(before, after, tx))
+    proved require not_by_glassmaker
 
-    // A glassmaker who became a designer could ask for their rivals' quotes.
-    same_role = participants.all_changes(before.participants, (_, earlier, saved) => {
-      earlier is none or saved is none or earlier?.role == saved?.role
-    })
+    // Who may change terms and sketches.
+    own_terms = tx.keeps_rule(
+      "a glassmaker changes only their own terms",
+      changed_terms_are_own(before, after, tx),
+    )
+    proved require own_terms
 
-    kept_same_role = tx.keeps_rule("a participant's role never changes", same_role)
-    proved require kept_same_role
+    own_sketches = tx.keeps_rule(
+      "a designer changes only their own sketches",
+      changed_sketches_are_own(before, after, tx),
+    )
+    proved require own_sketches
 
-    // A glassmaker who was an operator could admit a designer of their own, and so read every
-    // rival's quotes. The second rule is for one who was admitted before there was a first.
-    no_operator_makes_glass = participants.all_changes(before.participants, (id, _, saved) => {
-      saved?.role != :glassmaker or not is_operator(tx.members, id)
-    })
+    same_sketch =
+      tx.keeps_rule("a saved sketch is never overwritten", no_sketch_is_overwritten(before, after))
+    proved require same_sketch
 
-    kept_operator_apart =
-      tx.keeps_rule("an operator isn't admitted as a glassmaker", no_operator_makes_glass)
-    proved require kept_operator_apart
-
-    no_glassmaker_admits = participants.all_changes(before.participants, (_, _, saved) => {
-      saved is none or before.role_of(tx.user_id) != :glassmaker
-    })
-
-    kept_glassmaker_apart = tx.keeps_rule("a glassmaker admits nobody", no_glassmaker_admits)
-    proved require kept_glassmaker_apart
-
-    own_terms = terms.all_changes(before.terms, (owner, _, saved) => {
-      owner == tx.user_id and (saved is none or saved?.owner == owner)
-    })
-
-    kept_own_terms = tx.keeps_rule("a glassmaker changes only their own terms", own_terms)
-    proved require kept_own_terms
-
-    own_sketches = sketches.all_changes(before.sketches, ((owner, _), _, saved) => {
-      owner == tx.user_id and (saved is none or saved?.owner == owner)
-    })
-
-    kept_own_sketches = tx.keeps_rule("a designer changes only their own sketches", own_sketches)
-    proved require kept_own_sketches
-
-    same_sketch = sketches.all_changes(before.sketches, (_, earlier, saved) => {
-      earlier is none or saved is none or earlier == saved
-    })
-
-    kept_same_sketch = tx.keeps_rule("a saved sketch is never overwritten", same_sketch)
-    proved require kept_same_sketch
-
-    count = sketches.count_under(tx.user_id)
     tx.guard_rule(
       "a designer has at most 10,000 sketches",
-      count <= 10_000 or count <= before.sketches.count_under(tx.user_id),
+      sketches_are_within_quota(before, after, tx),
       message: "You have too many bottles. Delete one first.",
     )
   }

@@ -39,6 +39,14 @@ test "only the operator admits a member" {
   expect not is_allowed("bo", state => state.participants.remove("cy"))
 }
 
+test "a plain member admits nobody, even if they're recorded as in charge" {
+  before = State { ..sample_state(), operator_id: "ann" }
+  var after = copy before, tx = saved_state.fake_tx("ann", Moment.epoch())
+  admit(edit after, "di", :designer)
+  saved_state.run_rules(before, after, edit tx)
+  expect tx.broken_rule is not none
+}
+
 test "a retired operator admits nobody" {
   expect not is_allowed("retired", state => admit(edit state, "di", :designer))
   expect not is_allowed("retired", state => state.participants.remove("cy"))
