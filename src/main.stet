@@ -8,7 +8,7 @@
 //   above the table. See those claims too.
 // - Glass is free because one tier forgot its price. `glassmakers.check_glass_prices` refuses that.
 // - A report drops a verdict, or puts it under the wrong name. See the claims on `access.offers`,
-//   `reports.of_bottle` and the handlers in designers.stet.
+//   `reports.of_bottle` and the handlers in designers.stet and trials.stet.
 // - A glassmaker who was removed still quotes. See the claim on `access.offers`.
 // - A glassmaker sees or changes another's terms. See privacy.stet, the claims below and in
 //   access.stet, and `State.rules`.
